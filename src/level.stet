@@ -1,0 +1,75 @@
+// The tile map. A level runs from left to right, and its checkpoints cut it into sections.
+import ./geometry { Coordinate, Point, tile }
+
+pub type Tile = air | solid | platform | hazard | start | checkpoint | finish | scenery
+
+table tile_for(char: Char) -> Tile {
+  ' ' or '.' => :air
+  '#'        => :solid
+  '='        => :platform
+  '^'        => :hazard
+  'S'        => :start
+  'C'        => :checkpoint
+  'F'        => :finish
+  else       => :scenery
+}
+
+pub type Level {
+  rows: List<List<Tile>>,
+  pub readonly columns: Size,
+  pub readonly start: Point,
+  // The left edge of each column that has a checkpoint, from left to right.
+  pub readonly checkpoints: List<Coordinate>,
+  pub readonly finish: Coordinate,
+}
+
+pub table MapProblem | message: Str {
+  not_one_start      | "the map needs exactly one S, for the start"
+  not_one_finish     | "the map needs an F, for the finish, in exactly one column"
+  out_of_order       | "the map has to run from S on the left, through each C, to F on the right"
+}
+
+pub fn Level.read(text: Str) -> Level {
+  rows = text.trim_end().lines().map(line => line.char_list().map(char => tile_for(char)))
+  starts = corners_of(rows, :start)
+  [corner] = starts else fail MapProblem.not_one_start
+  finishes = left_edges_of(rows, :finish)
+  [finish] = finishes else fail MapProblem.not_one_finish
+  checkpoints = left_edges_of(rows, :checkpoint)
+  if corner.x >= finish or not checkpoints.all(x => corner.x < x < finish) {
+    fail MapProblem.out_of_order
+  }
+
+  Level {
+    columns: rows.map(row => row.size).max() else panic("one row has the start"),
+    start: Point { x: corner.x + tile / 2, y: corner.y + tile / 2 },
+    rows,
+    checkpoints,
+    finish,
+  }
+}
+
+fn corners_of(rows: [List<Tile>], wanted: Tile) -> List<Point> {
+  var corners = List<Point>()
+  for y, row in rows {
+    for x, found in row {
+      if found == wanted { corners.push(Point { x: x * tile, y: y * tile }) }
+    }
+  }
+
+  corners
+}
+
+// A flag may be several tiles tall, so each column is listed once.
+fn left_edges_of(rows: [List<Tile>], wanted: Tile) -> List<Coordinate> {
+  var edges = corners_of(rows, wanted).map(corner => corner.x).sorted()
+  edges.dedup()
+  edges
+}
+
+pub fn Level.row_count(self) -> Size { @rows.size }
+
+// There's air outside the map, and past the end of a short row.
+pub fn Level.tile_at(self, column: Int, row: Int) -> Tile {
+  if 0 <= row < @rows.size and 0 <= column < @rows[row].size { @rows[row][column] } else { :air }
+}
