@@ -1,0 +1,141 @@
+// Reads one session's log, which is CSV with the columns time, event, x and y.
+import csv
+import ./geometry { Coordinate, Point, max_coordinate }
+
+// Wide enough for a clock that counts from 1970.
+const max_milliseconds = 1_000_000_000_000_000
+
+pub type Milliseconds = Int where 0 <= it <= max_milliseconds
+
+pub data Sample { time: Milliseconds, point: Point }
+
+// Only a position has a place. Games differ on whether a restart's line has the place that the
+// tester left or the one that they came back to, so neither is used.
+pub type Event = position(Sample) | death | restart | finish | quit
+
+pub data Log {
+  events: List<Event>,
+  // Whether the file stopped partway through a line, which was left out.
+  is_torn: Bool = false,
+}
+
+pub data BadLine { line: Size, reason: Text }
+
+// Where each column is in a row.
+data Header { time: Size, event: Size, x: Size, y: Size, size: Size }
+
+type Parser { header: Header? = none, events: List<Event> = [], time: Milliseconds = 0 }
+
+pub fn read(bytes: [u8]) -> Log {
+  // A crash can stop a file anywhere, even inside a number that still reads as a smaller one.
+  whole_size = if bytes.find_last('\n') is some(at) { at + 1 } else { 0 }
+  var parser = Parser {}
+  parser.add_lines(bytes[..whole_size])
+  tail = bytes[whole_size..].trim()
+  is_torn = not tail.is_empty() and not parser.add_ending(tail)
+  Log { events: take parser.events, is_torn }
+}
+
+fn Parser.add_lines(edit self, bytes: [u8]) {
+  // Bad UTF-8 is harmless in a column that isn't used, and is refused in any other.
+  text = bytes.utf8_lossy()
+  var reader = csv.reader(text, ',')
+  loop {
+    has_row = reader.next() catch e { fail BadLine { line: e.line, reason: "{e.kind.message()}" } }
+    if not has_row { return }
+    if reader.row.all(cell => cell.is_blank()) { continue }
+    if @header is some(header) {
+      @add_row(header, reader.row, reader.line)
+    } else {
+      @header = read_header(reader.row, reader.line)
+    }
+  }
+}
+
+// A last line needs no line break if it's a finish or a quit, since those words are all that's used
+// of it. Returns false for any other line.
+fn Parser.add_ending(edit self, line: [u8]) -> Bool {
+  header = @header else return false
+  rows = csv.rows(line.utf8_lossy(), ',') catch _ { return false }
+  [row] = rows else return false
+  match cell(row, header.event) {
+    "finish" => @events.push(:finish)
+    "quit" => @events.push(:quit)
+    else => return false
+  }
+
+  true
+}
+
+fn read_header(row: [Text], line: Size) -> Header {
+  Header {
+    time: find_column(row, "time", line),
+    event: find_column(row, "event", line),
+    x: find_column(row, "x", line),
+    y: find_column(row, "y", line),
+    size: row.size,
+  }
+}
+
+fn find_column(row: [Text], name: Str, line: Size) -> Size {
+  row.find_where(title => title.trim().equals_no_case_ascii(name))
+    else fail BadLine { line, reason: "the header has no {name}. Begin with time,event,x,y" }
+}
+
+// A row may stop after the last cell that it needs.
+fn cell(row: [Text], column: Size) -> Str {
+  if column < row.size { row[column].trim() } else { "" }
+}
+
+fn Parser.add_row(edit self, header: Header, row: [Text], line: Size) {
+  if row.size > header.size {
+    fail BadLine { line, reason: "there are more cells than columns. Write 1.5 and not 1,5" }
+  }
+
+  time = thousandths(cell(row, header.time), 0, max_milliseconds)
+    else fail BadLine { line, reason: "the time should be a number of seconds, from 0 up" }
+  name = cell(row, header.event)
+
+  // Many games set their clock back when the level restarts.
+  is_at_restart = name == "restart" or @events.last() == some(:restart)
+  if time < @time and not is_at_restart {
+    fail BadLine { line, reason: "the time goes back, and there's no restart here" }
+  }
+
+  @time = time
+  (x, y) = (cell(row, header.x), cell(row, header.y))
+  match name {
+    "pos" => @add_position(x, y, line)
+    "death" => {
+      if not x.is_empty() or not y.is_empty() { @add_position(x, y, line) }
+      @events.push(:death)
+    }
+    "restart" => @add_restart()
+    "finish" => @events.push(:finish)
+    "quit" => @events.push(:quit)
+    else => fail BadLine { line, reason: "the event should be pos, death, restart, finish or quit" }
+  }
+}
+
+fn Parser.add_position(edit self, x: Str, y: Str, line: Size) {
+  point = Point { x: coordinate(x, "x", line), y: coordinate(y, "y", line) }
+  @events.push(:position(Sample { time: @time, point }))
+}
+
+// Within one frame, a game may move the tester and log their position before it logs the restart.
+// So the last position is dropped if it's from that instant, or the move back would look like
+// travel.
+fn Parser.add_restart(edit self) {
+  if @events.last() is some(:position(sample)) and sample.time == @time { _ = @events.pop() }
+  @events.push(:restart)
+}
+
+fn coordinate(text: Str, name: Str, line: Size) -> Coordinate {
+  thousandths(text, -max_coordinate, max_coordinate)
+    else fail BadLine { line, reason: "{name} should be a number of tiles, within a billion of 0" }
+}
+
+fn thousandths(text: Str, low: Int, high: Int) -> Int? {
+  number = try text.to_float()
+  (number * 1000.0).round().to_int(low, high)
+}

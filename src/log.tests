@@ -1,0 +1,60 @@
+fn events_of(lines: Str) -> List<Event> { read("time,event,x,y\n{lines}").events }
+
+fn at(time: Milliseconds, x: Coordinate, y: Coordinate) -> Event {
+  :position(Sample { time, point: Point { x, y } })
+}
+
+test "each kind of line is read" {
+  events = events_of("0,pos,1.5,-2\n0.5,death,3,4\n1,restart,9,9\n2,death\n3,finish,,\n4,quit\n")
+  expect events
+    == [at(0, 1500, -2000), at(500, 3000, 4000), :death, :restart, :death, :finish, :quit]
+}
+
+test "columns are found by name, and others are ignored" {
+  log = read("\u{feff}Y, X ,note,Event,time\r\n\r\n2, 1e-3,\"a, b\",pos,7\r\n,,,,\r\n")
+  expect log == Log { events: [at(7000, 1, 2000)] }
+}
+
+test "a bad line is refused with its number" {
+  bad = each(
+    "x,pos,1,1",
+    "-1,pos,1,1",
+    "2,jump,1,1",
+    "2,pos,1",
+    "2,pos,NaN,1",
+    "2,pos,1,1e10",
+    "2,death,1,",
+    "2,pos,1,5,2,5",
+    "0.5,pos,1,1",
+    "2,p\"os,1,1",
+  )
+  expect events_of("1,pos,1,1\n{bad}\n") fails BadLine { line: 3, .. }
+  expect read("0,pos,1,1\n") fails BadLine { line: 1, .. }
+}
+
+test "the clock may go back at a restart" {
+  expected: List<Event> = [at(9000, 0, 0), :restart, at(1000, 0, 0)]
+  expect events_of("9,pos,0,0\n{each(0, 10)},restart\n1,pos,0,0\n") == expected
+}
+
+test "a position from the instant of a restart is dropped, since it may be the respawn" {
+  expect events_of("1,pos,30,0\n2,pos,1,0\n2,restart\n") == [at(1000, 30_000, 0), :restart]
+  expect events_of("2,death,30,0\n2,restart\n") == [at(2000, 30_000, 0), :death, :restart]
+}
+
+test "a log that's cut off at any byte gives just its whole lines" {
+  text = "time,event,x,y\n1,pos,12.5,34.5\n2,death,56.5,78.5\n3,restart\n4,pos,1,2\n"
+  size = each(0..=text.size)
+  whole = if text[..size].find_last('\n') is some(last) { text[..=last] } else { "" }
+  expect read(text[..size]) == Log { events: read(whole).events, is_torn: whole.size < size }
+}
+
+test "an ending needs no line break, but has to be whole" {
+  expect read("time,event,x,y\n1,quit") == Log { events: [:quit] }
+  expect read("time,event,x,y\n1,finish,3,") == Log { events: [:finish] }
+  expect read("time,event,x,y\n1,fini") == Log { events: [], is_torn: true }
+}
+
+test "no bytes make the reader panic" (bytes: List<u8>) {
+  _ = read(concat(["time,event,x,y\n", bytes])) catch _ {}
+}
