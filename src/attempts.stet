@@ -1,0 +1,121 @@
+// Splits a log into attempts, and decides how its session ended.
+//
+// An attempt is one unbroken run of positions, from the top of the log or from a restart. Positions
+// that come after a death, such as a falling body's, belong to no attempt.
+import ./geometry { Coordinate, Point, tile }
+import ./log { Event, Sample }
+
+pub table Ending | title: Str {
+  finished       | "finished"
+  quit           | "quit"
+  cut_off        | "cut off"
+}
+
+pub type Outcome = died | restarted | finished | quit | cut_off
+
+pub type Path = List<Sample> where it.size > 0
+
+pub data Attempt {
+  // The place of the path's first sample among the log's events.
+  first_event: Size,
+  path: Path,
+  outcome: Outcome,
+}
+
+// The first finish or quit decides, since a game that's closed after the finish logs both.
+pub fn ending_of(events: [Event]) -> Ending {
+  claim (result == :finished) == comes_first(events, :finish, :quit)
+  claim (result == :quit) == comes_first(events, :quit, :finish)
+  claim (result == :cut_off) == (not events.has(:finish) and not events.has(:quit))
+
+  at = find_ending(events) else return :cut_off
+  if events[at] is :finish { :finished } else { :quit }
+}
+
+spec fn comes_first(events: [Event], wanted: Event, other: Event) -> Bool {
+  any at in 0..events.size {
+    events[at] == wanted and every before in 0..at { events[before] != other }
+  }
+}
+
+pub fn find_ending(events: [Event]) -> Size? {
+  events.find_where(event => event is :finish | :quit)
+}
+
+pub fn split(events: [Event]) -> List<Attempt> {
+  // No path has a restart or a death inside it, and each has the outcome that the log gives.
+  claim every attempt in result { is_logged(attempt, events) }
+
+  // Each attempt is there once, in order, and none is missing.
+  claim every i in 1..result.size { result[i - 1].first_event < result[i].first_event }
+  claim every at in 0..events.size {
+    if is_spawn(events, at) {
+      any attempt in result { attempt.first_event == at }
+    }
+  }
+
+  var attempts = List<Attempt>()
+  for at, event in events {
+    if event is :position(_) and (at == 0 or events[at - 1] is :restart) {
+      attempts.push(attempt_from(events, at))
+    }
+  }
+
+  attempts
+}
+
+// Whether that event is the first position since the log began or the level restarted.
+spec fn is_spawn(events: [Event], at: Int) -> Bool {
+  0 <= at < events.size
+    and events[at] is :position(_)
+    and not (at > 0 and events[at - 1] != :restart)
+}
+
+// Whether the path is a run of the log's own positions from a spawn, with nothing between them, and
+// the event after it is the attempt's outcome.
+pub spec fn is_logged(attempt: Attempt, events: [Event]) -> Bool {
+  end = attempt.first_event + attempt.path.size
+  is_spawn(events, attempt.first_event)
+    and end <= events.size
+    and every i in 0..attempt.path.size {
+      events[attempt.first_event + i] == :position(attempt.path[i])
+    }
+    and match attempt.outcome {
+      :died => end < events.size and events[end] == :death
+      :restarted => end < events.size and events[end] == :restart
+      :finished => end < events.size and events[end] == :finish
+      :quit => end < events.size and events[end] == :quit
+      :cut_off => end == events.size
+    }
+}
+
+fn attempt_from(events: [Event], first_event: Size) -> Attempt {
+  proved require is_spawn(events, first_event)
+  claim result.first_event == first_event and is_logged(result, events)
+
+  var path = List<Sample>(), outcome = Outcome.cut_off
+  for at in first_event..events.size {
+    match events[at] {
+      :position(sample) => {
+        path.push(sample)
+        continue
+      }
+      :death => outcome = :died
+      :restart => outcome = :restarted
+      :finish => outcome = :finished
+      :quit => outcome = :quit
+    }
+
+    break
+  }
+
+  Attempt { first_event, path, outcome }
+}
+
+pub fn Attempt.first_point(self) -> Point { @path[0].point }
+
+pub fn Attempt.last_point(self) -> Point { @path[@path.size - 1].point }
+
+pub fn Attempt.duration(self) -> Duration {
+  Duration.from_ms(@path[@path.size - 1].time - @path[0].time)
+}

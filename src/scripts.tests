@@ -1,0 +1,24 @@
+// Short ways to write a playtest in a test.
+import ./geometry { Point, tile }
+import ./log { Event, Sample }
+
+// Turns a script such as "1 5 death restart 1 9 finish" into events, a second apart. A number is a
+// position, in tiles from the left.
+pub fn events_of(script: Str) -> List<Event> {
+  var events = List<Event>()
+  for word in script.words() {
+    events.push(match word {
+      "death" => :death
+      "restart" => :restart
+      "finish" => :finish
+      "quit" => :quit
+      else => position(events.size, word.to_int() else panic("{word} isn't a step"))
+    })
+  }
+
+  events
+}
+
+fn position(second: Size, column: Int) -> Event {
+  :position(Sample { time: second * 1000, point: Point { x: column * tile, y: 1500 } })
+}
