@@ -2,7 +2,7 @@
 //
 // An attempt is one unbroken run of positions, from the top of the log or from a restart. Positions
 // that come after a death, such as a falling body's, belong to no attempt.
-import ./geometry { Coordinate, Point, tile }
+import ./geometry { Point, Span }
 import ./log { Event, Sample }
 
 pub table Ending | title: Str {
@@ -15,12 +15,17 @@ pub type Outcome = died | restarted | finished | quit | cut_off
 
 pub type Path = List<Sample> where it.size > 0
 
-pub data Attempt {
+pub type Attempt {
   // The place of the path's first sample among the log's events.
-  first_event: Size,
-  path: Path,
-  outcome: Outcome,
+  pub readonly first_event: Size,
+  pub readonly path: Path,
+  pub readonly outcome: Outcome,
+  pub readonly extent: Span,
 }
+  // The extent runs from the path's leftmost position to its rightmost.
+  claim every sample in @path { @extent.left <= sample.point.x <= @extent.right }
+  claim any sample in @path { sample.point.x == @extent.left }
+  claim any sample in @path { sample.point.x == @extent.right }
 
 // The first finish or quit decides, since a game that's closed after the finish logs both.
 pub fn ending_of(events: [Event]) -> Ending {
@@ -109,7 +114,13 @@ fn attempt_from(events: [Event], first_event: Size) -> Attempt {
     break
   }
 
-  Attempt { first_event, path, outcome }
+  Attempt { first_event, outcome, extent: extent_of(path), path }
+}
+
+fn extent_of(path: Path) -> Span {
+  leftmost = path.min_by(sample => sample.point.x) else panic("a path isn't empty")
+  rightmost = path.max_by(sample => sample.point.x) else panic("a path isn't empty")
+  Span { left: leftmost.point.x, right: rightmost.point.x }
 }
 
 pub fn Attempt.first_point(self) -> Point { @path[0].point }

@@ -1,3 +1,4 @@
+import ./geometry { tile }
 import ./scripts { events_of }
 
 fn summary(script: Str) -> List<Text> {

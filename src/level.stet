@@ -73,3 +73,7 @@ pub fn Level.row_count(self) -> Size { @rows.size }
 pub fn Level.tile_at(self, column: Int, row: Int) -> Tile {
   if 0 <= row < @rows.size and 0 <= column < @rows[row].size { @rows[row][column] } else { :air }
 }
+
+pub fn Level.has(self, point: Point) -> Bool {
+  0 <= point.x < @columns * tile and 0 <= point.y < @rows.size * tile
+}

@@ -1,6 +1,18 @@
 // Short ways to write a playtest in a test.
 import ./geometry { Point, tile }
-import ./log { Event, Sample }
+import ./level { Level }
+import ./log { Event, Log, Sample }
+import ./session { Session }
+
+// A flat level that starts at 1, has checkpoints at 20 and 40, and finishes at 60.
+pub fn flat_level() -> Level {
+  gap = ".".repeat(18)
+  Level.read("\n.S{gap}C.{gap}C.{gap}F...\n{"#".repeat(64)}") catch _ { panic("it's a valid map") }
+}
+
+pub fn session_of(script: Str, name: Str = "ann") -> Session {
+  Session.new(name, Log { events: events_of(script) }, flat_level())
+}
 
 // Turns a script such as "1 5 death restart 1 9 finish" into events, a second apart. A number is a
 // position, in tiles from the left.

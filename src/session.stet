@@ -1,0 +1,98 @@
+// One tester's time with the level.
+import ./attempts { Attempt, Ending }
+import ./geometry { Point, tile }
+import ./level { Level }
+import ./log { Event, Log }
+
+// How far a tester can shuffle sideways after a respawn without having set out.
+const idle_distance = 1 * tile
+
+pub data Session {
+  name: Text,
+  attempts: List<Attempt>,
+  ending: Ending,
+  // Where the tester was last seen playing. If they quit just after a death, it's where they died.
+  last_point: Point,
+  warnings: List<Warning>,
+}
+
+// Something about the log that its owner should know before trusting the numbers.
+pub table Warning   | message: Str {
+  torn_line         | "its last line is incomplete, and was left out"
+  play_after_ending | "play goes on after its finish or quit, and was left out"
+  missing_restart   | "play after a death was left out, as no restart was logged"
+  off_the_map       | "most positions are off the map: x and y are in tiles, and y runs down"
+}
+
+pub fn Session.new(name: Str, log: Log, level: Level) -> Session {
+  claim result.ending == attempts.ending_of(log.events)
+
+  played = log.events[..played_size(log.events)]
+  var found = attempts.split(played)
+  found.retain(attempt => not is_idle(attempt))
+  Session {
+    name,
+    ending: attempts.ending_of(log.events),
+    last_point: if found.last() is some(last) { last.last_point() } else { level.start },
+    warnings: Warning.all.filter(warning => applies(warning, log, level)),
+    attempts: found,
+  }
+}
+
+// Returns how many events there are up to and including the session's ending.
+fn played_size(events: [Event]) -> Size {
+  if attempts.find_ending(events) is some(at) { at + 1 } else { events.size }
+}
+
+// Pressing restart twice, or quitting from the respawn point, isn't another try at the level.
+fn is_idle(attempt: Attempt) -> Bool {
+  attempt.extent.width() <= idle_distance and attempt.outcome is :restarted | :quit | :cut_off
+}
+
+fn applies(warning: Warning, log: Log, level: Level) -> Bool {
+  size = played_size(log.events)
+  match warning {
+    :torn_line => log.is_torn
+    :play_after_ending => log.events[size..].any(event => event is :position(_))
+    :missing_restart => misses_a_restart(log.events[..size])
+    :off_the_map => is_mostly_off_the_map(log.events[..size], level)
+  }
+}
+
+// A tester who's dead can't finish, or die again.
+fn misses_a_restart(events: [Event]) -> Bool {
+  var is_dead = false
+  for event in events {
+    if is_dead and event is :death | :finish { return true }
+    if event is :death { is_dead = true }
+    if event is :restart { is_dead = false }
+  }
+
+  false
+}
+
+fn is_mostly_off_the_map(events: [Event], level: Level) -> Bool {
+  on_map = events.count(event => event is :position(sample) and level.has(sample.point))
+  events.count(event => event is :position(_)) > 2 * on_map
+}
+
+pub fn Session.death_count(self) -> Size { @attempts.count(attempt => attempt.outcome is :died) }
+
+pub fn Session.play_time(self) -> Duration {
+  var total = 0s
+  for attempt in @attempts { total += attempt.duration() }
+  total
+}
+
+pub data EndingCounts { finished: Size, quit: Size, cut_off: Size }
+
+pub fn count_endings(sessions: [Session]) -> EndingCounts {
+  // Every session is counted once.
+  claim result.finished + result.quit + result.cut_off == sessions.size
+
+  EndingCounts {
+    finished: sessions.count(session => session.ending is :finished),
+    quit: sessions.count(session => session.ending is :quit),
+    cut_off: sessions.count(session => session.ending is :cut_off),
+  }
+}
