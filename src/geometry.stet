@@ -23,3 +23,7 @@ pub fn Span.overlaps(self, other: Span) -> Bool { @left <= other.right and other
 pub fn Span.widened(self, margin: Size) -> Span {
   Span { left: @left - margin, right: @right + margin }
 }
+
+pub fn Span.union(self, other: Span) -> Span {
+  Span { left: min(@left, other.left), right: max(@right, other.right) }
+}
