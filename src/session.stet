@@ -3,6 +3,7 @@ import ./attempts { Attempt, Ending }
 import ./geometry { Point, tile }
 import ./level { Level }
 import ./log { Event, Log }
+import ./wandering { Wander }
 
 // How far a tester can shuffle sideways after a respawn without having set out.
 const idle_distance = 1 * tile
@@ -10,6 +11,7 @@ const idle_distance = 1 * tile
 pub data Session {
   name: Text,
   attempts: List<Attempt>,
+  wanders: List<Wander>,
   ending: Ending,
   // Where the tester was last seen playing. If they quit just after a death, it's where they died.
   last_point: Point,
@@ -35,6 +37,7 @@ pub fn Session.new(name: Str, log: Log, level: Level) -> Session {
     ending: attempts.ending_of(log.events),
     last_point: if found.last() is some(last) { last.last_point() } else { level.start },
     warnings: Warning.all.filter(warning => applies(warning, log, level)),
+    wanders: found.flat_map(attempt => wandering.wanders(attempt)),
     attempts: found,
   }
 }
@@ -77,6 +80,10 @@ fn is_mostly_off_the_map(events: [Event], level: Level) -> Bool {
 }
 
 pub fn Session.death_count(self) -> Size { @attempts.count(attempt => attempt.outcome is :died) }
+
+pub fn Session.furthest(self) -> Int {
+  @attempts.map(attempt => attempt.extent.right).max() else @last_point.x
+}
 
 pub fn Session.play_time(self) -> Duration {
   var total = 0s

@@ -2,9 +2,7 @@ import ./scripts { session_of }
 
 // Returns the first and last column of each wander.
 fn wandered(script: Str) -> List<(Int, Int)> {
-  session_of(script).attempts
-    .flat_map(attempt => wanders(attempt))
-    .map(wander => (wander.span.left / tile, wander.span.right / tile))
+  session_of(script).wanders.map(wander => (wander.span.left / tile, wander.span.right / tile))
 }
 
 test "going back over the same ground twice is wandering" {
