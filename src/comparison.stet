@@ -1,0 +1,63 @@
+// Pairs each tester's first attempt at a place with the one that finally got past it.
+import ./attempts { Attempt }
+import ./geometry { Span, tile }
+import ./sections { Section, Verdict }
+import ./session { Session }
+
+// How far past a spot an attempt has to get, so that a slightly longer fall isn't a success.
+const clearance = 2 * tile
+
+pub type Place = section(Section) | spot(Span)
+
+pub fn Place.judge(self, attempt: Attempt) -> Verdict {
+  match self {
+    :section(section) => section.judge(attempt)
+    :spot(span) => judge_at_spot(span, attempt)
+  }
+}
+
+fn judge_at_spot(span: Span, attempt: Attempt) -> Verdict {
+  if not attempt.extent.overlaps(span) { return :missed }
+  if attempt.outcome is :finished { return :passed }
+  is_past = attempt.extent.right - clearance > span.right and not span.has(attempt.last_point().x)
+  if is_past { :passed } else { sections.stopped(attempt) }
+}
+
+// One tester's history at a place. `first` and `success` are among the session's attempts, and
+// `tries` counts those that came here, up to the success if there is one.
+pub data History { first: Size, success: Size?, tries: Size }
+
+// Returns none if the tester never came here.
+pub fn Place.history(self, session: Session) -> History? {
+  claim (result is none) == session.attempts.all(attempt => @judge(attempt) == :missed)
+  claim if result is some(history) {
+    history.first < session.attempts.size
+      and @judge(session.attempts[history.first]) != :missed
+      and every i in 0..history.first { @judge(session.attempts[i]) == :missed }
+  }
+
+  claim if result is some(history) {
+    if history.success is some(success) {
+      history.first <= success < session.attempts.size
+        and @judge(session.attempts[success]) == :passed
+        and every i in 0..success { @judge(session.attempts[i]) != :passed }
+    } else {
+      every attempt in session.attempts { @judge(attempt) != :passed }
+    }
+  }
+
+  first = try session.attempts.find_where(attempt => @judge(attempt) is not :missed)
+  success = session.attempts.find_where(attempt => @judge(attempt) is :passed)
+  end = if success is some(last) { last + 1 } else { session.attempts.size }
+  tries = session.attempts[..end].count(attempt => @judge(attempt) is not :missed)
+  History { first, success, tries }
+}
+
+// Returns how long an attempt spent inside a span, from when it first came in to when it last left.
+pub fn time_within(attempt: Attempt, span: Span) -> Duration {
+  path = attempt.path
+  entered = path.find_where(sample => sample.point.x >= span.left) else return 0s
+  last_inside = path.find_last_where(sample => sample.point.x <= span.right) else return 0s
+  left = min(last_inside + 1, path.size - 1)
+  Duration.from_ms(path[left].time - path[entered].time)
+}

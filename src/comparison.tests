@@ -1,0 +1,39 @@
+import ./scripts { session_of }
+
+const pit = Place.spot(Span { left: 10 * tile, right: 12 * tile })
+
+test "attempts that didn't come to a spot aren't tries at it" {
+  session = session_of(
+    "1 5 death restart 1 11 death restart 1 5 death restart 1 30 death restart 1 60 finish"
+  )
+  expect pit.history(session) == History { first: 1, success: 3, tries: 2 }
+}
+
+test "a first attempt can be the success" {
+  expect pit.history(session_of("1 30")) == History { first: 0, success: 0, tries: 1 }
+}
+
+test "a tester may never get past, or never get there" {
+  expect pit.history(session_of("1 11 death restart 1 12 quit"))
+    == History { first: 0, success: none, tries: 2 }
+  expect pit.history(session_of("1 9 quit")) is none
+}
+
+test "dying just past a spot, or coming back to die in it, isn't a success" {
+  expect pit.judge(session_of(each("1 14 death", "1 30 11 death")).attempts[0]) == :failed
+  expect pit.judge(session_of("1 15 death").attempts[0]) == :passed
+  expect pit.judge(session_of("1 11").attempts[0]) == :unknown
+}
+
+test "a section's success is the attempt that reached the next checkpoint" {
+  middle = Place.section(Section { entry: 20 * tile, exit: 40 * tile })
+  session = session_of("1 5 death restart 1 25 death restart 20 39 death restart 20 41 death")
+  expect middle.history(session) == History { first: 1, success: 3, tries: 3 }
+}
+
+test "the time at a place includes trips out of it and back" {
+  span = Span { left: 10 * tile, right: 20 * tile }
+  expect time_within(session_of("1 10 5 15 25 30").attempts[0], span) == 3s
+  expect time_within(session_of("1 10 15 death").attempts[0], span) == 1s
+  expect time_within(session_of(each("1 5", "1 30", "25 30")).attempts[0], span) == 0s
+}
