@@ -2,6 +2,7 @@
 import ./geometry { Point, tile }
 import ./level { Level }
 import ./log { Event, Log, Sample }
+import ./playtest { Playtest }
 import ./session { Session }
 
 // A flat level that starts at 1, has checkpoints at 20 and 40, and finishes at 60.
@@ -33,4 +34,10 @@ pub fn events_of(script: Str) -> List<Event> {
 
 fn position(second: Size, column: Int) -> Event {
   :position(Sample { time: second * 1000, point: Point { x: column * tile, y: 1500 } })
+}
+
+// The testers are named t1, t2 and so on.
+pub fn playtest_of(scripts: [Str]) -> Playtest {
+  sessions = List.filled_by(scripts.size, i => session_of(scripts[i], "t{i + 1}"))
+  Playtest.new("flat", flat_level(), sessions)
 }
