@@ -69,11 +69,15 @@ fn left_edges_of(rows: [List<Tile>], wanted: Tile) -> List<Coordinate> {
 
 pub fn Level.row_count(self) -> Size { @rows.size }
 
+pub fn Level.width(self) -> Int { @columns * tile }
+
+pub fn Level.height(self) -> Int { @rows.size * tile }
+
 // There's air outside the map, and past the end of a short row.
 pub fn Level.tile_at(self, column: Int, row: Int) -> Tile {
   if 0 <= row < @rows.size and 0 <= column < @rows[row].size { @rows[row][column] } else { :air }
 }
 
 pub fn Level.has(self, point: Point) -> Bool {
-  0 <= point.x < @columns * tile and 0 <= point.y < @rows.size * tile
+  0 <= point.x < @width() and 0 <= point.y < @height()
 }
