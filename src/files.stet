@@ -1,0 +1,38 @@
+// Loads a playtest from the files that the command line names.
+import cli
+import io
+import system { unquoted_line }
+import ./level { Level }
+import ./log
+import ./playtest { Playtest }
+import ./session { Session }
+
+pub data LoadError { message: LogLine }
+
+pub fn load(map: cli.File, logs: [cli.File]) -> Playtest {
+  text = io.read_text(map.path()) catch e { fail LoadError { message: "{e}" } }
+  level = Level.read(text) catch problem {
+    fail LoadError { message: unquoted_line("{map.setting()}: {problem.message}") }
+  }
+
+  var sessions = List<Session>()
+  for file in logs { sessions.push(load_session(file, level)) }
+  Playtest.new(name_of(map), level, sessions)
+}
+
+fn load_session(file: cli.File, level: Level) -> Session {
+  bytes = io.read(file.path()) catch e { fail LoadError { message: "{e}" } }
+  found = log.read(bytes) catch bad {
+    fail LoadError { message: unquoted_line("{file.setting()}:{bad.line}: {bad.reason}") }
+  }
+
+  Session.new(name_of(file), found, level)
+}
+
+// Returns the file's name, without its folder or extension.
+fn name_of(file: cli.File) -> Text {
+  path: Text = "{file.setting()}"
+  name = path.cut_last('/').1 else path[..]
+  stem = name.cut_last('.').0
+  if stem.is_empty() { name } else { stem }
+}
