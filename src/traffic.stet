@@ -1,0 +1,88 @@
+// Traces attempts onto a grid of dots, two across and four down in each cell of the screen, and
+// counts the attempts that pass through each half of a cell.
+//
+// A line only ever joins two samples of one attempt, which is why a restart is never drawn.
+import ./attempts { Attempt }
+import ./camera { Viewport }
+import ./geometry { Point }
+
+const dots_across = 2
+const dots_down = 4
+
+// Each dot's bit in a braille character, by row and then column.
+const braille_bits: [[u8; 2]; 4] = [[0x01, 0x08], [0x02, 0x10], [0x04, 0x20], [0x40, 0x80]]
+
+// `latest` is the number of the last attempt that was counted here.
+data Pixel { count: Size = 0, latest: Size = 0 }
+
+pub type Traffic { view: Viewport, dots: List<u8>, pixels: List<Pixel>, attempt_count: Size = 0 }
+
+data Dot { x: Int, y: Int }
+
+pub fn Traffic.new(view: Viewport) -> Traffic {
+  cells = view.pane.columns * view.pane.rows
+  Traffic { view, dots: List.filled(cells, u8(0)), pixels: List.filled(2 * cells, Pixel {}) }
+}
+
+pub fn Traffic.add(edit self, attempt: Attempt) {
+  if not attempt.extent.overlaps(@view.span()) { return }
+  @attempt_count += 1
+  var previous = @dot_at(attempt.first_point())
+  @visit(previous.x, previous.y)
+  for sample in attempt.path {
+    dot = @dot_at(sample.point)
+    if dot != previous { @add_line(previous, dot) }
+    previous = dot
+  }
+}
+
+fn Traffic.dot_at(self, point: Point) -> Dot {
+  Dot {
+    x: ((point.x - @view.left) * dots_across).floor_div(@view.column_width),
+    y: ((point.y - @view.top) * dots_down).floor_div(@view.row_height),
+  }
+}
+
+// Steps along the line's longer axis, and only inside the view, since its ends may be far outside.
+fn Traffic.add_line(edit self, from: Dot, to: Dot) {
+  (run, rise) = (to.x - from.x, to.y - from.y)
+  if run.abs() >= rise.abs() {
+    for x in max(min(from.x, to.x), 0)..min(max(from.x, to.x) + 1, @width()) {
+      @visit(x, from.y + share(rise, x - from.x, run))
+    }
+  } else {
+    for y in max(min(from.y, to.y), 0)..min(max(from.y, to.y) + 1, @height()) {
+      @visit(from.x + share(run, y - from.y, rise), y)
+    }
+  }
+}
+
+fn share(total: Int, part: Int, whole: Int) -> Int {
+  total.mul_div(part, whole, :half_even) else panic("a part is no more than its whole")
+}
+
+fn Traffic.width(self) -> Int { @view.pane.columns * dots_across }
+
+fn Traffic.height(self) -> Int { @view.pane.rows * dots_down }
+
+fn Traffic.visit(edit self, x: Int, y: Int) {
+  if not (0 <= x < @width() and 0 <= y < @height()) { return }
+  (columns, column) = (@view.pane.columns, x / dots_across)
+  @dots[y / dots_down * columns + column] |= braille_bits[y % dots_down][x % dots_across]
+
+  // An attempt counts once, however long it lingers and however often its game logs.
+  edit pixel = @pixels[y / 2 * columns + column]
+  if pixel.latest != @attempt_count {
+    pixel = Pixel { count: pixel.count + 1, latest: @attempt_count }
+  }
+}
+
+pub fn Traffic.count_at(self, column: Int, pixel_row: Int) -> Size {
+  @pixels[pixel_row * @view.pane.columns + column].count
+}
+
+// Returns the cell's dots as a braille character, or none if nobody came through it.
+pub fn Traffic.dots_at(self, column: Int, row: Int) -> Char? {
+  bits = @dots[row * @view.pane.columns + column]
+  if bits == 0 { none } else { Char.of(0x2800 + u32(bits)) }
+}
