@@ -19,3 +19,26 @@ pub table tile_color(tile: Tile) -> Color {
   :start or :checkpoint or :finish => :numbered(252)
   :scenery                         => :numbered(236)
 }
+
+// From little traffic to a lot. They get lighter too, for those who can't tell the hues apart.
+pub const heat: [Color; 6] = [
+  :numbered(26),
+  :numbered(32),
+  :numbered(37),
+  :numbered(77),
+  :numbered(184),
+  :numbered(229),
+]
+
+pub const hard = Color.numbered(203)
+pub const confusing = Color.numbered(213)
+pub const quitting = Color.numbered(214)
+
+// What happened at a place on the map.
+pub table Symbol | glyph: Str | color: Color   | title: Str {
+  death          | "×"        | hard           | "death"
+  restart        | "r"        | hard           | "restart"
+  turn           | "?"        | confusing      | "wander"
+  quit           | "Q"        | quitting       | "quit"
+  cut_off        | "~"        | :numbered(231) | "cut off"
+}

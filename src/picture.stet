@@ -1,9 +1,11 @@
 // Draws the level. Each cell of the screen has two pixels, one above the other.
 import extra/tui { Color, Frame, Style }
 import ./camera { Viewport }
-import ./geometry { Span, tile }
+import ./geometry { Point, Span, tile }
+import ./heat { Scale }
 import ./level { Level, Tile }
-import ./palette
+import ./palette { Symbol }
+import ./traffic { Traffic }
 
 pub type Picture { view: Viewport, pixels: List<Color>, pub readonly frame: Frame }
 
@@ -60,4 +62,39 @@ fn Picture.paint_pixels(edit self) {
       }
     }
   }
+}
+
+// Colors each pixel that anyone came through.
+pub fn Picture.add_heat(edit self, traffic: Traffic, scale: Scale) {
+  columns = @view.pane.columns
+  for at in 0..@pixels.size {
+    count = traffic.count_at(at % columns, at / columns)
+    if count > 0 { @pixels[at] = scale.color(count) }
+  }
+
+  @paint_pixels()
+}
+
+// Draws thin lines. `color_for` is given the number of attempts in a cell.
+pub fn Picture.add_lines(edit self, traffic: Traffic, color_for: fn(Size) -> Color) {
+  for row in 0..@view.pane.rows {
+    for column in 0..@view.pane.columns {
+      dots = traffic.dots_at(column, row) else continue
+      count = max(traffic.count_at(column, 2 * row), traffic.count_at(column, 2 * row + 1))
+      (upper, lower) = @halves(column, row)
+      background = if upper == lower { upper } else { palette.sky }
+      @frame.put(column, row, "{dots}", Style { color: color_for(count), background })
+    }
+  }
+}
+
+// A tester who fell out of the map is marked at its edge.
+pub fn Picture.add_symbol(edit self, symbol: Symbol, point: Point, level: Level) {
+  column = @view.column_of(Int(point.x).clamp(0, level.width() - 1))
+  row = @view.row_of(Int(point.y).clamp(0, level.height() - 1))
+  @frame.put(column, row, symbol.glyph, Style {
+    color: symbol.color,
+    background: palette.sky,
+    bold: true,
+  })
 }

@@ -105,6 +105,8 @@ pub fn Section.tally(self, sessions: [Session]) -> Tally {
   tally
 }
 
+pub fn Tally.reached(self) -> Int { @judged() + @unknown }
+
 // How many attempts the failure rate is out of.
 pub fn Tally.judged(self) -> Int { @passed + @failed }
 

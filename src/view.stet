@@ -3,8 +3,8 @@ import extra/term_ui as ui
 import extra/tui { Key, Run }
 import ./app { Action, App }
 import ./layout { Screen }
+import ./level_map
 import ./palette
-import ./picture { Picture }
 import ./playtest { Playtest }
 import ./session
 
@@ -34,7 +34,7 @@ pub fn show(edit app: App, playtest: Playtest) {
 
     ui.column(height: :fill, style: palette.plain, () => {
       title_bar(playtest)
-      level_map(app, playtest, screen)
+      map(app, playtest, screen)
       ui.label(" +/- zoom  arrows move  0 whole level  q quit", style: palette.muted)
     })
   })
@@ -54,9 +54,12 @@ fn title_bar(playtest: Playtest) {
   ui.styled_text(runs, wraps: false)
 }
 
-fn level_map(app: App, playtest: Playtest, screen: Screen) {
+fn map(app: App, playtest: Playtest, screen: Screen) {
   view = app.camera.viewport(playtest.level, layout.map_pane(screen))
   ui.canvas(height: :fixed(view.pane.rows), (edit frame) => {
-    frame.put_frame(0, 0, Picture.new(playtest.level, view).frame)
+    frame.put_frame(0, 0, level_map.draw(playtest.level, playtest.sessions, view))
   })
+
+  scale = level_map.scale_for(playtest.level, playtest.sessions)
+  ui.styled_text(level_map.legend(scale), wraps: false)
 }

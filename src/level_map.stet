@@ -1,0 +1,88 @@
+// The main map: the level, everyone's paths, and a symbol wherever something happened.
+import extra/tui { Frame, Run, Style }
+import ./attempts { Attempt }
+import ./camera { Viewport }
+import ./heat { Scale }
+import ./level { Level }
+import ./palette { Symbol }
+import ./picture { Picture }
+import ./sections
+import ./session { Session }
+import ./traffic { Traffic }
+
+// The scale doesn't depend on the view, so that colors keep their meaning as it moves.
+pub fn scale_for(level: Level, sessions: [Session]) -> Scale {
+  reached = sections.sections_of(level).map(section => section.tally(sessions).reached())
+  Scale.up_to(reached.max() else panic("a level has a section"))
+}
+
+pub fn draw(level: Level, sessions: [Session], view: Viewport) -> Frame {
+  var traffic = Traffic.new(view), picture = Picture.new(level, view)
+  for session in sessions {
+    for attempt in session.attempts { traffic.add(attempt) }
+  }
+
+  scale = scale_for(level, sessions)
+  if view.is_close() {
+    picture.add_lines(traffic, count => scale.color(count))
+  } else {
+    picture.add_heat(traffic, scale)
+  }
+
+  add_symbols(edit picture, level, sessions)
+  picture.frame
+}
+
+// Where symbols share a cell, a quit covers a death, and either covers the end of a cut-off log.
+fn add_symbols(edit picture: Picture, level: Level, sessions: [Session]) {
+  for session in sessions {
+    if session.ending is :cut_off { picture.add_symbol(:cut_off, session.last_point, level) }
+  }
+
+  for session in sessions {
+    for wander in session.wanders {
+      for turn in wander.turns { picture.add_symbol(:turn, turn, level) }
+    }
+
+    for attempt in session.attempts {
+      if attempt.outcome is :died | :restarted { add_outcome(edit picture, attempt, level) }
+    }
+  }
+
+  for session in sessions {
+    if session.ending is :quit { picture.add_symbol(:quit, session.last_point, level) }
+  }
+}
+
+pub fn add_outcome(edit picture: Picture, attempt: Attempt, level: Level) {
+  symbol: Symbol = match attempt.outcome {
+    :died => :death
+    :restarted => :restart
+    :quit => :quit
+    :cut_off => :cut_off
+    :finished => return
+  }
+
+  picture.add_symbol(symbol, attempt.last_point(), level)
+}
+
+pub fn legend(scale: Scale) -> List<Run> {
+  var runs: List<Run> = [Run { text: " attempts ", style: palette.muted }]
+  for band in scale.bands {
+    runs.push(Run {
+      text: "{band.least} ",
+      style: Style { color: palette.sky, background: band.color },
+    })
+  }
+
+  for symbol in Symbol.all {
+    runs.push(Run {
+      text: "  {symbol.glyph}",
+      style: Style { ..palette.strong, color: symbol.color },
+    })
+
+    runs.push(Run { text: " {symbol.title}", style: palette.muted })
+  }
+
+  runs
+}

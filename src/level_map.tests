@@ -1,0 +1,30 @@
+import ./camera { Camera, Pane }
+import ./scripts { flat_level, session_of }
+
+// Returns the row that testers walk along, with one column for each tile.
+fn walkway(scripts: [Str]) -> List<Run> {
+  view = Camera {}.viewport(flat_level(), Pane { columns: 64, rows: 3 })
+  draw(flat_level(), scripts.map(script => session_of(script)), view).runs()[1]
+}
+
+fn text_of(runs: [Run]) -> Text { runs.map(run => run.text).join("") }
+
+test "each event has its symbol, and no path leads back from a restart" {
+  row = walkway(["8 10 death 6 restart 1 3 restart 12 15 quit", "22 30 24 29 25 33"])
+  expect text_of(row).starts_with(" ▀▄r    ▄▄× ▄▄▄Q    █ ▄▄??▄▄▄??▄▄~ ")
+}
+
+test "busier ground has a lighter color" {
+  row = walkway(["3 15 quit", "3 9 quit"]).filter(run => run.text.starts_with("▄"))
+  expect row.map(run => run.style.color) == [palette.heat[5], palette.heat[2]]
+}
+
+test "a death outside the map is marked at its edge" {
+  expect text_of(walkway(["5 -9 death"])).starts_with("×")
+}
+
+test "from close up, a path is a thin line" {
+  view = Camera { zoom: 500 }.viewport(flat_level(), Pane { columns: 16, rows: 3 })
+  frame = draw(flat_level(), [session_of("3 6 death")], view)
+  expect frame.text().lines()[1].starts_with("  ██  ⠤⠤⠤⠤⠤⠤×")
+}
