@@ -1,5 +1,5 @@
 // What the user is looking at, and what they can do to change it.
-import ./camera { Camera }
+import ./camera { Camera, Pane }
 import ./layout { Screen }
 import ./playtest { Playtest }
 
@@ -7,8 +7,10 @@ pub data App { camera: Camera = Camera {} }
 
 pub type Action = zoom_in | zoom_out | whole_level | left | right | up | down
 
+pub fn App.pane(self, screen: Screen) -> Pane { layout.map_pane(screen, @camera.zoom is not none) }
+
 pub fn App.apply(edit self, action: Action, playtest: Playtest, screen: Screen) {
-  (level, pane) = (playtest.level, layout.map_pane(screen))
+  (level, pane) = (playtest.level, @pane(screen))
   match action {
     :zoom_in => @camera.zoom_in(level, pane)
     :zoom_out => @camera.zoom_out(level, pane)

@@ -2,6 +2,7 @@
 // looks the same on a light terminal as on a dark one.
 import extra/tui { Color, Style }
 import ./level { Tile }
+import ./spots { Trouble }
 
 pub const sky = Color.numbered(233)
 pub const panel = Color.numbered(235)
@@ -9,6 +10,7 @@ pub const panel = Color.numbered(235)
 pub const plain = Style { color: :numbered(252), background: panel }
 pub const muted = Style { color: :numbered(246), background: panel }
 pub const strong = Style { color: :numbered(231), background: panel, bold: true }
+pub const selected = Style { color: :numbered(231), background: :numbered(239), bold: true }
 
 // The level is dull, so that the traffic stands out.
 pub table tile_color(tile: Tile) -> Color {
@@ -41,4 +43,26 @@ pub table Symbol | glyph: Str | color: Color   | title: Str {
   turn           | "?"        | confusing      | "wander"
   quit           | "Q"        | quitting       | "quit"
   cut_off        | "~"        | :numbered(231) | "cut off"
+}
+
+pub table Look | title: Str  | symbol: Symbol {
+  hard         | "hard"      | :death
+  confusing    | "confusing" | :turn
+  quitting     | "quit"      | :quit
+}
+
+pub table look_of(trouble: Trouble) -> Look {
+  :hard(_, _)   => :hard
+  :confusing(_) => :confusing
+  :quitting(_)  => :quitting
+}
+
+// The background for a section with that failure rate.
+pub fn rate_color(percent: Int?) -> Color {
+  known = percent else return panel
+  match known {
+    0..=19 => :numbered(22)
+    20..=49 => :numbered(94)
+    else => :numbered(124)
+  }
 }

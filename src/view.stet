@@ -1,11 +1,12 @@
 // What the screen shows, and what each key does.
 import extra/term_ui as ui
-import extra/tui { Key, Run }
+import extra/tui { Frame, Key, Run }
 import ./app { Action, App }
 import ./layout { Screen }
 import ./level_map
 import ./palette
 import ./playtest { Playtest }
+import ./rulers
 import ./session
 
 table action_for(key: Key) -> Action? {
@@ -55,11 +56,18 @@ fn title_bar(playtest: Playtest) {
 }
 
 fn map(app: App, playtest: Playtest, screen: Screen) {
-  view = app.camera.viewport(playtest.level, layout.map_pane(screen))
+  view = app.camera.viewport(playtest.level, app.pane(screen))
+  if app.camera.zoom is not none { strip(rulers.locator(playtest, view.span(), screen.columns)) }
   ui.canvas(height: :fixed(view.pane.rows), (edit frame) => {
     frame.put_frame(0, 0, level_map.draw(playtest.level, playtest.sessions, view))
   })
 
+  strip(rulers.section_strip(playtest, view))
+  strip(rulers.spot_strip(playtest.spots, none, view))
   scale = level_map.scale_for(playtest.level, playtest.sessions)
   ui.styled_text(level_map.legend(scale), wraps: false)
+}
+
+fn strip(content: Frame) {
+  ui.canvas(height: :fixed(content.rows), (edit frame) => frame.put_frame(0, 0, content))
 }
