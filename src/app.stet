@@ -1,23 +1,155 @@
 // What the user is looking at, and what they can do to change it.
-import ./camera { Camera, Pane }
-import ./layout { Screen }
+import ./camera { Camera }
+import ./comparison { Place }
+import ./geometry { Span, tile }
+import ./layout { Layout, Screen }
 import ./playtest { Playtest }
+import ./session { Session }
 
-pub data App { camera: Camera = Camera {} }
+// How much of the level to show on each side of a place.
+const surroundings = 5 * tile
 
-pub type Action = zoom_in | zoom_out | whole_level | left | right | up | down
+pub table Listing | title: Str {
+  spots           | "Trouble spots"
+  sections        | "Sections"
+  testers         | "Testers"
+}
 
-pub fn App.pane(self, screen: Screen) -> Pane { layout.map_pane(screen, @camera.zoom is not none) }
+pub data App {
+  camera: Camera = Camera {},
+  listing: Listing = :spots,
+  spot: Size = 0,
+  section: Size = 0,
+  // The one tester whose paths are shown, or none for everyone's.
+  tester: Size? = none,
+}
+
+pub type Action =
+  | zoom_in
+  | zoom_out
+  | whole_level
+  | left
+  | right
+  | up
+  | down
+  | next
+  | previous
+  | open
+  | next_list
+  | next_tester
+  | previous_tester
+  | everyone
+
+pub fn App.new(playtest: Playtest) -> App {
+  var app = App {}
+  app.aim(playtest)
+  app
+}
+
+pub fn App.is_zoomed(self) -> Bool { @camera.zoom is not none }
+
+pub fn App.layout(self, screen: Screen) -> Layout { Layout.new(screen, @is_zoomed()) }
+
+pub fn App.shown(self, playtest: Playtest) -> [Session] {
+  if @tester is some(index) { playtest.sessions[index..=index] } else { playtest.sessions[..] }
+}
+
+// Returns none if the selected place is a section.
+pub fn App.selected_spot(self, playtest: Playtest) -> Size? {
+  if @listing is :sections or playtest.spots.is_empty() { none } else { @spot }
+}
+
+pub fn App.place(self, playtest: Playtest) -> Place {
+  if @selected_spot(playtest) is some(index) {
+    :spot(playtest.spots[index].span)
+  } else {
+    :section(playtest.sections[@section].section)
+  }
+}
+
+// The list of testers begins with a row for everyone.
+pub fn App.selected_row(self) -> Size {
+  match @listing {
+    :spots => @spot
+    :sections => @section
+    :testers => @tester_row()
+  }
+}
+
+fn App.tester_row(self) -> Size {
+  if @tester is some(index) { index + 1 } else { 0 }
+}
 
 pub fn App.apply(edit self, action: Action, playtest: Playtest, screen: Screen) {
-  (level, pane) = (playtest.level, @pane(screen))
+  (level, pane) = (playtest.level, @layout(screen).map)
   match action {
     :zoom_in => @camera.zoom_in(level, pane)
     :zoom_out => @camera.zoom_out(level, pane)
     :whole_level => @camera.zoom = none
-    :left => @camera.pan(-1, 0, level, pane)
-    :right => @camera.pan(1, 0, level, pane)
-    :up => @camera.pan(0, -1, level, pane)
-    :down => @camera.pan(0, 1, level, pane)
+    :left => @move(-1, 0, playtest, screen)
+    :right => @move(1, 0, playtest, screen)
+    :up => @move(0, -1, playtest, screen)
+    :down => @move(0, 1, playtest, screen)
+    :next => @jump(1, playtest, screen)
+    :previous => @jump(-1, playtest, screen)
+    :open => @open(playtest, screen)
+    :next_list => @listing = Listing.all[(Int(@listing) + 1) % Listing.all.size]
+    :next_tester => @step_tester(1, playtest)
+    :previous_tester => @step_tester(-1, playtest)
+    :everyone => @tester = none
   }
+}
+
+// The whole level has nowhere to pan to, so there the arrows move through the list.
+fn App.move(edit self, right: Int, down: Int, playtest: Playtest, screen: Screen) {
+  if @is_zoomed() {
+    return @camera.pan(right, down, playtest.level, @layout(screen).map)
+  }
+
+  @step(right + down, playtest)
+  @aim(playtest)
+}
+
+fn App.step(edit self, by: Int, playtest: Playtest) {
+  match @listing {
+    :spots => if not playtest.spots.is_empty() {
+      @spot = (@spot + by).floor_mod(playtest.spots.size)
+    }
+    :sections => @section = (@section + by).floor_mod(playtest.sections.size)
+    :testers => @step_tester(by, playtest)
+  }
+}
+
+fn App.step_tester(edit self, by: Int, playtest: Playtest) {
+  row = (@tester_row() + by).floor_mod(playtest.sessions.size + 1)
+  @tester = if row == 0 { none } else { row - 1 }
+}
+
+// From the whole level, the first jump is to the place that's already selected.
+fn App.jump(edit self, by: Int, playtest: Playtest, screen: Screen) {
+  if @is_zoomed() or @listing is :testers { @step(by, playtest) }
+  @open(playtest, screen)
+}
+
+fn App.open(edit self, playtest: Playtest, screen: Screen) {
+  across = @target(playtest)
+  (top, bottom) = playtest.heights_within(across)
+  @camera = Camera.framing(across, top, bottom, Layout.new(screen, is_zoomed: true).map)
+}
+
+// Shows the whole level, and has the next zoom head for the selection.
+fn App.aim(edit self, playtest: Playtest) {
+  across = @target(playtest)
+  (top, bottom) = playtest.heights_within(across)
+  @camera = Camera { x: across.middle(), y: (top + bottom) / 2 }
+}
+
+// Returns the surroundings of the selected place, or of where the selected tester stopped.
+fn App.target(self, playtest: Playtest) -> Span {
+  if @listing is :testers and @tester is some(index) {
+    x = playtest.sessions[index].last_point.x
+    return Span { left: x, right: x }.widened(surroundings)
+  }
+
+  @place(playtest).span(playtest.level).widened(surroundings)
 }

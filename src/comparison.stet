@@ -1,6 +1,7 @@
 // Pairs each tester's first attempt at a place with the one that finally got past it.
 import ./attempts { Attempt }
 import ./geometry { Span, tile }
+import ./level { Level }
 import ./sections { Section, Verdict }
 import ./session { Session }
 
@@ -8,6 +9,13 @@ import ./session { Session }
 const clearance = 2 * tile
 
 pub type Place = section(Section) | spot(Span)
+
+pub fn Place.span(self, level: Level) -> Span {
+  match self {
+    :section(section) => section.span(level)
+    :spot(span) => span
+  }
+}
 
 pub fn Place.judge(self, attempt: Attempt) -> Verdict {
   match self {

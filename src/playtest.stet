@@ -1,4 +1,5 @@
 // A level, its sessions, and all that's worked out from them.
+import ./geometry { Span }
 import ./level { Level }
 import ./sections { Section, Tally }
 import ./session { Session }
@@ -28,4 +29,22 @@ fn report_on(section: Section, sessions: [Session]) -> SectionReport {
     ),
     quits: sessions.count(session => session.ending is :quit and section.has(session.last_point.x)),
   }
+}
+
+// Returns the highest and lowest points of the map that testers came through in a span, or the
+// map's top and bottom if there are none.
+pub fn Playtest.heights_within(self, span: Span) -> (Int, Int) {
+  var top = @level.height(), bottom = 0
+  for session in @sessions {
+    for attempt in session.attempts {
+      if not attempt.extent.overlaps(span) { continue }
+      for sample in attempt.path {
+        if span.has(sample.point.x) {
+          (top, bottom) = (min(top, sample.point.y), max(bottom, sample.point.y))
+        }
+      }
+    }
+  }
+
+  if top > bottom { (0, @level.height()) } else { (max(top, 0), min(bottom, @level.height())) }
 }

@@ -17,6 +17,13 @@ table action_for(key: Key) -> Action? {
   :right or :char('l')     => :right
   :up or :char('k')        => :up
   :down or :char('j')      => :down
+  :char('n')               => :next
+  :char('p')               => :previous
+  :enter                   => :open
+  :tab                     => :next_list
+  :char('t')               => :next_tester
+  :char('T')               => :previous_tester
+  :char('a')               => :everyone
   else                     => none
 }
 
@@ -36,7 +43,7 @@ pub fn show(edit app: App, playtest: Playtest) {
     ui.column(height: :fill, style: palette.plain, () => {
       title_bar(playtest)
       map(app, playtest, screen)
-      ui.label(" +/- zoom  arrows move  0 whole level  q quit", style: palette.muted)
+      ui.label(" n/p jump  +/- zoom  0 whole level  t tester  q quit", style: palette.muted)
     })
   })
 
@@ -56,15 +63,15 @@ fn title_bar(playtest: Playtest) {
 }
 
 fn map(app: App, playtest: Playtest, screen: Screen) {
-  view = app.camera.viewport(playtest.level, app.pane(screen))
-  if app.camera.zoom is not none { strip(rulers.locator(playtest, view.span(), screen.columns)) }
+  view = app.camera.viewport(playtest.level, app.layout(screen).map)
+  if app.is_zoomed() { strip(rulers.locator(playtest, view.span(), screen.columns)) }
   ui.canvas(height: :fixed(view.pane.rows), (edit frame) => {
-    frame.put_frame(0, 0, level_map.draw(playtest.level, playtest.sessions, view))
+    frame.put_frame(0, 0, level_map.draw(playtest.level, app.shown(playtest), view))
   })
 
   strip(rulers.section_strip(playtest, view))
-  strip(rulers.spot_strip(playtest.spots, none, view))
-  scale = level_map.scale_for(playtest.level, playtest.sessions)
+  strip(rulers.spot_strip(playtest.spots, app.selected_spot(playtest), view))
+  scale = level_map.scale_for(playtest.level, app.shown(playtest))
   ui.styled_text(level_map.legend(scale), wraps: false)
 }
 

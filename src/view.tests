@@ -3,7 +3,7 @@ import extra/tui { Frame }
 import ./scripts { playtest_of }
 
 fn frame_after(playtest: Playtest, keys: Str, size: (Int, Int) = (80, 24)) -> Frame {
-  var app = App {}, terminal = ui.Session.new(size)
+  var app = App.new(playtest), terminal = ui.Session.new(size)
   _ = terminal.render((edit provider) => with ui.View = edit provider { show(edit app, playtest) })
   terminal.send_keys(keys, uses_alt: false)
   terminal.render((edit provider) => with ui.View = edit provider { show(edit app, playtest) })

@@ -1,0 +1,48 @@
+import ./scripts { playtest_of }
+
+const screen = Screen { columns: 80, rows: 24 }
+
+fn three_quits() -> Playtest { playtest_of(["1 10 quit", "1 30 quit", "1 50 quit"]) }
+
+fn after(playtest: Playtest, actions: [Action]) -> App {
+  var app = App.new(playtest)
+  for action in actions { app.apply(action, playtest, screen) }
+  app
+}
+
+// Returns the tile in the middle of a zoomed view.
+fn looking_at(actions: [Action]) -> Int? {
+  app = after(three_quits(), actions)
+  if app.is_zoomed() { app.camera.x / tile } else { none }
+}
+
+test "jumping starts at the selected spot, and goes round in both directions" {
+  expect looking_at([:next]) == 10
+  expect looking_at([:next, :next]) == 30
+  expect looking_at([:next, :next, :next, :next]) == 10
+  expect looking_at([:next, :previous]) == 50
+}
+
+test "on the whole level the arrows select, and zooming heads for the selection" {
+  expect looking_at([:down, :right]) is none
+  expect looking_at([:down, :right, each(Action.open, Action.zoom_in)]) == 50
+  expect looking_at([:zoom_in]) == 10
+}
+
+test "sections and testers can be jumped to as well" {
+  expect looking_at([:next_list, :down, :open]) == 30
+  expect looking_at([:next_list, :next_list, :previous]) == 50
+}
+
+test "testers are shown one at a time, and then all together" {
+  playtest = three_quits()
+  expect after(playtest, [:next_tester, :next_tester]).shown(playtest).map(each => each.name)
+    == ["t2"]
+  expect after(playtest, [:previous_tester, :next_tester]).shown(playtest).size == 3
+  expect after(playtest, [:next_tester, :everyone]).shown(playtest).size == 3
+}
+
+test "with no trouble spots, the place is a section" {
+  playtest = playtest_of(["1 60 finish"])
+  expect after(playtest, [:down, :next, :next]).place(playtest) is :section(_)
+}
