@@ -93,11 +93,16 @@ pub fn App.apply(edit self, action: Action, playtest: Playtest, screen: Screen) 
     :next => @jump(1, playtest, screen)
     :previous => @jump(-1, playtest, screen)
     :open => @open(playtest, screen)
-    :next_list => @listing = Listing.all[(Int(@listing) + 1) % Listing.all.size]
+    :next_list => @next_list(playtest)
     :next_tester => @step_tester(1, playtest)
     :previous_tester => @step_tester(-1, playtest)
     :everyone => @tester = none
   }
+}
+
+fn App.next_list(edit self, playtest: Playtest) {
+  @listing = Listing.all[(Int(@listing) + 1) % Listing.all.size]
+  if not @is_zoomed() { @aim(playtest) }
 }
 
 // The whole level has nowhere to pan to, so there the arrows move through the list.

@@ -4,6 +4,7 @@ import extra/tui { Frame, Key, Run }
 import ./app { Action, App }
 import ./layout { Screen }
 import ./level_map
+import ./lists
 import ./palette
 import ./playtest { Playtest }
 import ./rulers
@@ -41,24 +42,33 @@ pub fn show(edit app: App, playtest: Playtest) {
     })
 
     ui.column(height: :fill, style: palette.plain, () => {
-      title_bar(playtest)
+      title_bar(app, playtest)
       map(app, playtest, screen)
-      ui.label(" n/p jump  +/- zoom  0 whole level  t tester  q quit", style: palette.muted)
+      list(app, playtest, screen)
+      ui.label(
+        " n/p jump  +/- zoom  0 whole level  Tab list  t tester  q quit",
+        style: palette.muted,
+      )
     })
   })
 
   if ui.is_pressed(:char('q')) { ui.quit() }
 }
 
-fn title_bar(playtest: Playtest) {
+fn title_bar(app: App, playtest: Playtest) {
   endings = session.count_endings(playtest.sessions)
   totals =
     "{playtest.sessions.size.with_noun("session", "sessions")}: {endings.finished} finished, "
       + "{endings.quit} quit, {endings.cut_off} cut off"
-  runs: List<Run> = [
+  var runs: List<Run> = [
     Run { text: " {tui.truncate(playtest.title, 16)}  ", style: palette.strong },
     Run { text: totals, style: palette.plain },
   ]
+  if app.tester is some(index) {
+    runs.push(Run { text: "  ", style: palette.plain })
+    runs.push(Run { text: " only {playtest.sessions[index].name} ", style: palette.selected })
+  }
+
   ui.styled_text(runs, wraps: false)
 }
 
@@ -73,6 +83,15 @@ fn map(app: App, playtest: Playtest, screen: Screen) {
   strip(rulers.spot_strip(playtest.spots, app.selected_spot(playtest), view))
   scale = level_map.scale_for(playtest.level, app.shown(playtest))
   ui.styled_text(level_map.legend(scale), wraps: false)
+}
+
+fn list(app: App, playtest: Playtest, screen: Screen) {
+  ui.styled_text(lists.tabs(app, playtest), wraps: false)
+  ui.canvas(
+    height: :fixed(app.layout(screen).list_rows),
+    (edit frame) => lists.draw(edit frame, app, playtest),
+  )
+  ui.styled_text([lists.details(app, playtest)], wraps: false)
 }
 
 fn strip(content: Frame) {

@@ -1,0 +1,200 @@
+// The lists below the map, and the line that says more about the selected row.
+import extra/tui { Color, Frame, Run, Style }
+import ./app { App, Listing }
+import ./comparison { Place }
+import ./geometry { Span, tile }
+import ./palette
+import ./playtest { Playtest, SectionReport }
+import ./session { Session }
+import ./spots { Spot }
+
+const bar_width = 8
+
+pub fn tabs(app: App, playtest: Playtest) -> List<Run> {
+  var runs = List<Run>()
+  for listing in Listing.all {
+    style = if listing == app.listing { palette.selected } else { palette.muted }
+    runs.push(Run { text: " {listing.title} ({count_of(listing, playtest)}) ", style })
+  }
+
+  doubtful = playtest.sessions.count(session => not session.warnings.is_empty())
+  if doubtful > 0 {
+    runs.push(tinted(" ! {doubtful.with_noun("log", "logs")} to check", palette.quitting))
+  }
+
+  runs
+}
+
+fn count_of(listing: Listing, playtest: Playtest) -> Size {
+  match listing {
+    :spots => playtest.spots.size
+    :sections => playtest.sections.size
+    :testers => playtest.sessions.size
+  }
+}
+
+// Draws as many rows as fit, with the selected one as near the middle as it can be.
+pub fn draw(edit frame: Frame, app: App, playtest: Playtest) {
+  count = count_of(app.listing, playtest) + if app.listing is :testers { 1 } else { 0 }
+  first = (app.selected_row() - frame.rows / 2).clamp(0, max(count - frame.rows, 0))
+  for line in 0..frame.rows {
+    index = first + line
+    is_selected = index < count and index == app.selected_row()
+    style = if is_selected { palette.selected } else { palette.plain }
+    frame.put(0, line, " ".repeat(frame.columns), style)
+    if is_selected { frame.put(0, line, "▸", style) }
+    if index >= count { continue }
+
+    runs = row(app.listing, index, playtest)
+    frame.put_row(1, line, runs.map(run => Run {
+      ..run,
+      style: Style { ..run.style, background: style.background },
+    }))
+  }
+
+  if count == 0 {
+    frame.put(1, 0, "No trouble spots were found.", palette.plain)
+  }
+}
+
+fn row(listing: Listing, index: Size, playtest: Playtest) -> List<Run> {
+  match listing {
+    :spots => spot_row(index + 1, playtest.spots[index])
+    :sections => section_row(index + 1, playtest.sections[index], playtest)
+    :testers if index == 0 => [plain(" Everyone")]
+    :testers => tester_row(playtest.sessions[index - 1])
+  }
+}
+
+fn spot_row(number: Int, spot: Spot) -> List<Run> {
+  look = palette.look_of(spot.trouble)
+  (part, whole) = if spot.trouble is :hard(failures, attempts) {
+    (failures, attempts)
+  } else {
+    (spot.testers, spot.visitors)
+  }
+
+  story: Text = match spot.trouble {
+    :hard(_, _) => "attempts fail, by {spot.testers.with_noun("tester", "testers")}"
+    :confusing(time) => "testers wander, for about {seconds(time)}"
+    :quitting(0) => "testers quit"
+    :quitting(after_dying) => "testers quit, {after_dying} after a death"
+  }
+
+  [
+    plain("{number} ".pad_start(3)),
+    tinted("{look.symbol.glyph} {look.title}".pad_end(12), look.symbol.color),
+    muted(tiles(spot.span).pad_end(11)),
+    tinted(bar(part, whole), look.symbol.color),
+    plain(" {part} of {whole} {story}"),
+  ]
+}
+
+fn section_row(number: Int, report: SectionReport, playtest: Playtest) -> List<Run> {
+  tally = report.tally
+  rate: Text = if tally.failure_percent() is some(percent) {
+    "{"{percent}%".pad_start(4)}  {tally.failed} of {tally.judged()} attempts fail"
+  } else {
+    "   -  no attempts to go by"
+  }
+
+  var runs: List<Run> = [
+    plain("{number} ".pad_start(3)),
+    muted(tiles(report.section.span(playtest.level)).pad_end(11)),
+    tinted(bar(tally.failed, tally.judged()), palette.hard),
+    plain(" {rate}"),
+  ]
+
+  if report.wanders > 0 {
+    runs.push(tinted("  {report.wanders.with_noun("wander", "wanders")}", palette.confusing))
+  }
+
+  if report.quits > 0 { runs.push(tinted("  {report.quits} quit", palette.quitting)) }
+  if tally.unknown > 0 { runs.push(muted("  {tally.unknown} cut off")) }
+  runs
+}
+
+fn tester_row(session: Session) -> List<Run> {
+  name = tui.truncate(session.name, 18)
+  ending = session.ending.title.pad_end(9)
+  [
+    tinted(if session.warnings.is_empty() { " " } else { "!" }, palette.quitting),
+    plain("{name}{" ".repeat(19 - tui.display_width(name))}"),
+    if session.ending is :quit { tinted(ending, palette.quitting) } else { plain(ending) },
+    muted("{seconds(session.play_time()).pad_start(7)}  "),
+    plain(session.attempts.size.with_noun("attempt", "attempts").pad_end(14)),
+    plain(session.death_count().with_noun("death", "deaths").pad_end(12)),
+    plain(session.wanders.size.with_noun("wander", "wanders")),
+  ]
+}
+
+pub fn details(app: App, playtest: Playtest) -> Run {
+  if app.tester is some(index) {
+    session = playtest.sessions[index]
+    if app.listing is :testers { return tester_details(session) }
+    return muted(" {session.name} {own_progress(app.place(playtest), session)}.")
+  }
+
+  if app.listing is :testers { return muted(" Pick a tester to see their paths alone.") }
+  muted(" {progress(app.place(playtest), playtest.sessions)}")
+}
+
+fn tester_details(session: Session) -> Run {
+  if not session.warnings.is_empty() {
+    return tinted(
+      " Check this log: {session.warnings.map(each => each.message).join("; ")}.",
+      palette.quitting,
+    )
+  }
+
+  x = session.last_point.x.floor_div(tile)
+  match session.ending {
+    :finished => muted(" {session.name} finished the level.")
+    :quit => muted(" {session.name} quit at x {x}.")
+    :cut_off => muted(" The log stops at x {x}, with no finish or quit.")
+  }
+}
+
+fn own_progress(place: Place, session: Session) -> Text {
+  history = place.history(session) else return "never got here"
+  if history.success is none {
+    return "didn't get past in {history.tries.with_noun("try", "tries")}"
+  }
+
+  "got past on try {history.tries}"
+}
+
+fn progress(place: Place, sessions: [Session]) -> Text {
+  histories = sessions.filter_map(session => place.history(session))
+  if histories.is_empty() { return "Nobody got here." }
+  at_once = histories.count(history => history.success == some(history.first))
+  never_past = histories.count(history => history.success is none)
+  later = histories.size - at_once - never_past
+  "{histories.size} got here: {at_once} got past first time, {later} after retrying, and {never_past} didn't."
+}
+
+// Anything above nothing gets a block, and anything short of all leaves a gap.
+fn bar(part: Int, whole: Int) -> Text {
+  filled = if part == 0 { 0 } else { max(part * bar_width / whole, 1) }
+  "■".repeat(filled) + "·".repeat(bar_width - filled)
+}
+
+fn tiles(span: Span) -> Text {
+  (first, last) = (span.left.floor_div(tile), span.right.floor_div(tile))
+  if first == last { "x {first}" } else { "x {first}–{last}" }
+}
+
+pub fn seconds(time: Duration) -> Text {
+  whole = time.ms() / 1000
+  if whole < 60 {
+    "{whole}.{time.ms() / 100 % 10}s"
+  } else {
+    "{whole / 60}m{(whole % 60).zero_pad(2)}s"
+  }
+}
+
+fn plain(text: Str) -> Run { Run { text, style: palette.plain } }
+
+fn muted(text: Str) -> Run { Run { text, style: palette.muted } }
+
+fn tinted(text: Str, color: Color) -> Run { Run { text, style: Style { ..palette.plain, color } } }

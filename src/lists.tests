@@ -1,0 +1,72 @@
+import ./scripts { playtest_of }
+
+fn troubled() -> Playtest {
+  playtest_of([
+    "1 10 death restart 1 11 death restart 1 35 25 35 25 50 quit",
+    "1 12 restart 1 34 26 34 26 60 finish restart 1",
+    "1 5",
+  ])
+}
+
+// Returns the rows with one space between their words.
+fn rows_of(app: App, playtest: Playtest, rows: Int = 4) -> List<Text> {
+  var frame = Frame.new((80, rows))
+  draw(edit frame, app, playtest)
+  frame.text()
+    .lines()
+    .filter(line => not line.is_blank())
+    .map(line => line.words().list().join(" "))
+}
+
+test "each spot says what kind it is, and how many it affected" {
+  expect rows_of(App { spot: 1 }, troubled()) == [
+    "1 × hard x 10–12 ■■■■···· 3 of 5 attempts fail, by 2 testers",
+    "▸ 2 ? confusing x 26–35 ■■■■■■■■ 2 of 2 testers wander, for about 3.0s",
+    "3 Q quit x 50 ■■■■···· 1 of 2 testers quit",
+  ]
+}
+
+test "each section has its rate, and the attempts that it's out of" {
+  expect rows_of(App { listing: :sections }, troubled()) == [
+    "▸ 1 x 1–20 ■■■■···· 60% 3 of 5 attempts fail 1 cut off",
+    "2 x 20–40 ········ 0% 0 of 2 attempts fail 2 wanders",
+    "3 x 40–60 ■■■■···· 50% 1 of 2 attempts fail 1 quit",
+  ]
+  expect rows_of(App { listing: :sections }, playtest_of(["1 5 death"]))[1]
+    == "2 x 20–40 ········ - no attempts to go by"
+}
+
+test "each tester has one ending" {
+  expect rows_of(App { listing: :testers }, troubled()) == [
+    "▸ Everyone",
+    "t1 quit 7.0s 3 attempts 2 deaths 1 wander",
+    "!t2 finished 6.0s 2 attempts 0 deaths 1 wander",
+    "t3 cut off 1.0s 1 attempt 0 deaths 0 wanders",
+  ]
+}
+
+test "a short list scrolls to the selected row" {
+  expect rows_of(App { spot: 2 }, troubled(), 1)[0].starts_with("▸ 3")
+}
+
+test "it says so if there are no spots" {
+  expect rows_of(App {}, playtest_of(["1 60 finish"])) == ["No trouble spots were found."]
+}
+
+test "the details follow the selected place and tester" {
+  playtest = troubled()
+  expect details(App {}, playtest).text
+    == " 2 got here: 0 got past first time, 2 after retrying, and 0 didn't."
+  expect details(App { tester: 0 }, playtest).text == " t1 got past on try 3."
+  expect details(App { tester: 0, spot: 2 }, playtest).text == " t1 didn't get past in 1 try."
+  expect details(App { tester: 2 }, playtest).text == " t3 never got here."
+  expect details(App { tester: 0, listing: :testers }, playtest).text == " t1 quit at x 50."
+}
+
+test "a doubtful log is pointed out" {
+  expect tabs(App {}, troubled()).any(run => run.text == " ! 1 log to check")
+  expect details(App { tester: 1, listing: :testers }, troubled()).text
+    .contains("play goes on after")
+}
+
+test "long times are in minutes" { expect seconds(125500ms) == "2m05s" }
