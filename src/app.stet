@@ -2,7 +2,7 @@
 import ./camera { Camera }
 import ./comparison { Place }
 import ./geometry { Span, tile }
-import ./layout { Layout, Screen }
+import ./layout { Layout, Mode, Screen }
 import ./playtest { Playtest }
 import ./session { Session }
 
@@ -22,6 +22,7 @@ pub data App {
   section: Size = 0,
   // The one tester whose paths are shown, or none for everyone's.
   tester: Size? = none,
+  is_comparing: Bool = false,
 }
 
 pub type Action =
@@ -39,6 +40,8 @@ pub type Action =
   | next_tester
   | previous_tester
   | everyone
+  | compare
+  | back
 
 pub fn App.new(playtest: Playtest) -> App {
   var app = App {}
@@ -46,9 +49,13 @@ pub fn App.new(playtest: Playtest) -> App {
   app
 }
 
-pub fn App.is_zoomed(self) -> Bool { @camera.zoom is not none }
+pub fn App.mode(self) -> Mode {
+  if @is_comparing { :comparing } else if @camera.zoom is none { :whole } else { :zoomed }
+}
 
-pub fn App.layout(self, screen: Screen) -> Layout { Layout.new(screen, @is_zoomed()) }
+pub fn App.is_zoomed(self) -> Bool { @mode() is not :whole }
+
+pub fn App.layout(self, screen: Screen) -> Layout { Layout.new(screen, @mode()) }
 
 pub fn App.shown(self, playtest: Playtest) -> [Session] {
   if @tester is some(index) { playtest.sessions[index..=index] } else { playtest.sessions[..] }
@@ -85,7 +92,7 @@ pub fn App.apply(edit self, action: Action, playtest: Playtest, screen: Screen) 
   match action {
     :zoom_in => @camera.zoom_in(level, pane)
     :zoom_out => @camera.zoom_out(level, pane)
-    :whole_level => @camera.zoom = none
+    :whole_level => (@camera.zoom, @is_comparing) = (none, false)
     :left => @move(-1, 0, playtest, screen)
     :right => @move(1, 0, playtest, screen)
     :up => @move(0, -1, playtest, screen)
@@ -93,16 +100,25 @@ pub fn App.apply(edit self, action: Action, playtest: Playtest, screen: Screen) 
     :next => @jump(1, playtest, screen)
     :previous => @jump(-1, playtest, screen)
     :open => @open(playtest, screen)
-    :next_list => @next_list(playtest)
+    :next_list => @next_list(playtest, screen)
     :next_tester => @step_tester(1, playtest)
     :previous_tester => @step_tester(-1, playtest)
     :everyone => @tester = none
+    :compare => {
+      @is_comparing = not @is_comparing
+      @open(playtest, screen)
+    }
+    :back => @apply(if @is_comparing { :compare } else { :whole_level }, playtest, screen)
   }
 }
 
-fn App.next_list(edit self, playtest: Playtest) {
+fn App.next_list(edit self, playtest: Playtest, screen: Screen) {
   @listing = Listing.all[(Int(@listing) + 1) % Listing.all.size]
-  if not @is_zoomed() { @aim(playtest) }
+  match @mode() {
+    :whole => @aim(playtest)
+    :zoomed => {}
+    :comparing => @open(playtest, screen)
+  }
 }
 
 // The whole level has nowhere to pan to, so there the arrows move through the list.
@@ -139,7 +155,8 @@ fn App.jump(edit self, by: Int, playtest: Playtest, screen: Screen) {
 fn App.open(edit self, playtest: Playtest, screen: Screen) {
   across = @target(playtest)
   (top, bottom) = playtest.heights_within(across)
-  @camera = Camera.framing(across, top, bottom, Layout.new(screen, is_zoomed: true).map)
+  pane = Layout.new(screen, if @is_comparing { :comparing } else { :zoomed }).map
+  @camera = Camera.framing(across, top, bottom, pane)
 }
 
 // Shows the whole level, and has the next zoom head for the selection.
@@ -151,7 +168,7 @@ fn App.aim(edit self, playtest: Playtest) {
 
 // Returns the surroundings of the selected place, or of where the selected tester stopped.
 fn App.target(self, playtest: Playtest) -> Span {
-  if @listing is :testers and @tester is some(index) {
+  if @listing is :testers and not @is_comparing and @tester is some(index) {
     x = playtest.sessions[index].last_point.x
     return Span { left: x, right: x }.widened(surroundings)
   }

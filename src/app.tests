@@ -46,3 +46,13 @@ test "with no trouble spots, the place is a section" {
   playtest = playtest_of(["1 60 finish"])
   expect after(playtest, [:down, :next, :next]).place(playtest) is :section(_)
 }
+
+test "a comparison follows the selected place, and Esc leaves it a step at a time" {
+  playtest = three_quits()
+  expect looking_at([:compare, :next]) == 30
+  expect looking_at([:compare, :next_list, :next_list, :next, :next]) == 10
+  expect after(playtest, [:compare, :next]).mode() == :comparing
+  expect after(playtest, [:compare, :back]).mode() == :zoomed
+  expect after(playtest, [:compare, :back, :back]).mode() == :whole
+  expect after(playtest, [:compare, :whole_level]).mode() == :whole
+}

@@ -11,9 +11,13 @@ const fixed_rows = 7
 
 pub data Layout { map: Pane, list_rows: Int }
 
-// A zoomed view has a row for the locator, and gives most of the list's rows to the map.
-pub fn Layout.new(screen: Screen, is_zoomed: Bool) -> Layout {
-  list_rows = if is_zoomed { max(screen.rows / 6 - 3, 1) } else { screen.rows / 3 - 3 }
-  map_rows = screen.rows - fixed_rows - list_rows - if is_zoomed { 1 } else { 0 }
-  Layout { map: Pane { columns: screen.columns, rows: map_rows }, list_rows }
+pub type Mode = whole | zoomed | comparing
+
+// Only the whole level does without the locator, and has much room for the list. A comparison has
+// two maps, whose titles and summaries take the rows of the sections and spots.
+pub fn Layout.new(screen: Screen, mode: Mode) -> Layout {
+  list_rows = if mode is :whole { screen.rows / 3 - 3 } else { max(screen.rows / 6 - 3, 1) }
+  rows = screen.rows - fixed_rows - list_rows - if mode is :whole { 0 } else { 1 }
+  columns = if mode is :comparing { (screen.columns - 1) / 2 } else { screen.columns }
+  Layout { map: Pane { columns, rows }, list_rows }
 }

@@ -3,6 +3,7 @@ import ./attempts { Outcome }
 import ./clusters { Cluster, Mark }
 import ./geometry { Point, Span, tile }
 import ./session { Session }
+import ./statistics { median }
 import ./wandering { Wander }
 
 const hard_width = 6 * tile
@@ -105,10 +106,4 @@ fn spot_of<T>(cluster: Cluster<T>, trouble: Trouble, span: Span, sessions: [Sess
     testers: cluster.tester_count(),
     visitors: sessions.count(session => session.furthest() >= span.left),
   }
-}
-
-fn median(numbers: [Int]) -> Int {
-  require numbers.size > 0
-
-  numbers.sorted()[numbers.size / 2]
 }

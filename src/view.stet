@@ -2,6 +2,7 @@
 import extra/term_ui as ui
 import extra/tui { Frame, Key, Run }
 import ./app { Action, App }
+import ./camera { Viewport }
 import ./layout { Screen }
 import ./level_map
 import ./lists
@@ -9,11 +10,14 @@ import ./palette
 import ./playtest { Playtest }
 import ./rulers
 import ./session
+import ./side_by_side
 
 table action_for(key: Key) -> Action? {
   :char('+') or :char('=') => :zoom_in
   :char('-')               => :zoom_out
-  :char('0') or :escape    => :whole_level
+  :char('0')               => :whole_level
+  :escape                  => :back
+  :char('c')               => :compare
   :left or :char('h')      => :left
   :right or :char('l')     => :right
   :up or :char('k')        => :up
@@ -43,10 +47,12 @@ pub fn show(edit app: App, playtest: Playtest) {
 
     ui.column(height: :fill, style: palette.plain, () => {
       title_bar(app, playtest)
-      map(app, playtest, screen)
+      view = app.camera.viewport(playtest.level, app.layout(screen).map)
+      if app.is_zoomed() { strip(rulers.locator(playtest, view.span(), columns)) }
+      if app.is_comparing { two_maps(app, playtest, view) } else { map(app, playtest, view) }
       list(app, playtest, screen)
       ui.label(
-        " n/p jump  +/- zoom  0 whole level  Tab list  t tester  q quit",
+        " n/p jump  c compare  +/- zoom  0 whole level  Tab list  t tester  q quit",
         style: palette.muted,
       )
     })
@@ -72,9 +78,7 @@ fn title_bar(app: App, playtest: Playtest) {
   ui.styled_text(runs, wraps: false)
 }
 
-fn map(app: App, playtest: Playtest, screen: Screen) {
-  view = app.camera.viewport(playtest.level, app.layout(screen).map)
-  if app.is_zoomed() { strip(rulers.locator(playtest, view.span(), screen.columns)) }
+fn map(app: App, playtest: Playtest, view: Viewport) {
   ui.canvas(height: :fixed(view.pane.rows), (edit frame) => {
     frame.put_frame(0, 0, level_map.draw(playtest.level, app.shown(playtest), view))
   })
@@ -83,6 +87,14 @@ fn map(app: App, playtest: Playtest, screen: Screen) {
   strip(rulers.spot_strip(playtest.spots, app.selected_spot(playtest), view))
   scale = level_map.scale_for(playtest.level, app.shown(playtest))
   ui.styled_text(level_map.legend(scale), wraps: false)
+}
+
+fn two_maps(app: App, playtest: Playtest, view: Viewport) {
+  ui.canvas(height: :fixed(view.pane.rows + 2), (edit frame) => {
+    side_by_side.draw(edit frame, playtest.level, app.place(playtest), app.shown(playtest), view)
+  })
+
+  ui.styled_text(side_by_side.legend(), wraps: false)
 }
 
 fn list(app: App, playtest: Playtest, screen: Screen) {

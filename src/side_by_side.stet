@@ -1,0 +1,108 @@
+// Draws the first attempts at a place next to the attempts that finally got past it.
+import extra/tui { Color, Frame, Run, Style }
+import ./attempts { Attempt }
+import ./camera { Viewport }
+import ./comparison { Place }
+import ./level { Level }
+import ./level_map
+import ./lists
+import ./palette
+import ./picture { Picture }
+import ./sections { Tally, Verdict }
+import ./session { Session }
+import ./statistics { median }
+import ./traffic { Traffic }
+
+table Side | title: Str {
+  first    | "First attempts"
+  success  | "Attempts that got past"
+}
+
+// One tester's attempt on one side, and which of their tries at the place it was.
+data Pick { attempt: read Attempt, try_number: Size }
+
+fn picks(side: Side, place: Place, sessions: [Session]) -> List<Pick> {
+  var found = List<Pick>()
+  for session in sessions {
+    history = place.history(session) else continue
+    match side {
+      :first => found.push(Pick { attempt: session.attempts[history.first], try_number: 1 })
+      :success => if history.success is some(index) {
+        found.push(Pick { attempt: session.attempts[index], try_number: history.tries })
+      }
+    }
+  }
+
+  found
+}
+
+// Both sides have the same view, with a title above it and a summary below.
+pub fn draw(edit frame: Frame, level: Level, place: Place, sessions: [Session], view: Viewport) {
+  for row in 0..frame.rows { frame.put(0, row, " ".repeat(frame.columns), palette.plain) }
+  for side in Side.all {
+    left = if side is :first { 0 } else { frame.columns - view.pane.columns }
+    chosen = picks(side, place, sessions)
+    room = view.pane.columns - 1
+    frame.put(left + 1, 0, "{side.title} ({chosen.size})", palette.strong)
+    frame.put_frame(left, 1, picture_of(chosen, level, place, view))
+    frame.put(
+      left + 1,
+      view.pane.rows + 1,
+      tui.truncate(summary(side, chosen, level, place), room),
+      palette.plain,
+    )
+  }
+}
+
+fn picture_of(chosen: [Pick], level: Level, place: Place, view: Viewport) -> Frame {
+  var picture = Picture.new(level, view)
+
+  // Failures go on top, since they're what there is to learn from.
+  for verdict in [Verdict.unknown, Verdict.passed, Verdict.failed] {
+    var traffic = Traffic.new(view)
+    for pick in chosen {
+      if place.judge(pick.attempt) == verdict { traffic.add(pick.attempt) }
+    }
+
+    picture.add_lines(traffic, _ => color_of(verdict))
+  }
+
+  for pick in chosen { level_map.add_outcome(edit picture, pick.attempt, level) }
+  picture.frame
+}
+
+table color_of(verdict: Verdict) -> Color {
+  :passed             => :numbered(80)
+  :failed             => palette.hard
+  :unknown or :missed => :numbered(246)
+}
+
+fn summary(side: Side, chosen: [Pick], level: Level, place: Place) -> Text {
+  if chosen.is_empty() {
+    return if side is :first { "Nobody got here" } else { "Nobody got past" }
+  }
+
+  match side {
+    :first => {
+      var tally = Tally {}
+      for pick in chosen { tally.add(place.judge(pick.attempt)) }
+      cut_off: Text = if tally.unknown > 0 { ", {tally.unknown} cut off" } else { "" }
+      "{tally.failed} failed, {tally.passed} got past{cut_off}"
+    }
+    :success => {
+      tries = median(chosen.map(pick => Int(pick.try_number)))
+      times = chosen.map(pick => comparison.time_within(pick.attempt, place.span(level)).ms())
+      lead = if chosen.size == 1 { "Try" } else { "Median: try" }
+      "{lead} {tries}, {lists.seconds(Duration.from_ms(median(times)))} to cross"
+    }
+  }
+}
+
+pub fn legend() -> List<Run> {
+  [(Verdict.failed, "failed here"), (Verdict.passed, "got past"), (Verdict.unknown, "cut off")].map(
+    ((verdict, title)) => Run {
+      text: " ⠤⠤ {title} ",
+      style: Style { ..palette.plain, color: color_of(verdict) },
+    }
+  )
+}
