@@ -23,6 +23,7 @@ pub data App {
   // The one tester whose paths are shown, or none for everyone's.
   tester: Size? = none,
   is_comparing: Bool = false,
+  is_showing_help: Bool = false,
 }
 
 pub type Action =
@@ -42,6 +43,7 @@ pub type Action =
   | everyone
   | compare
   | back
+  | help
 
 pub fn App.new(playtest: Playtest) -> App {
   var app = App {}
@@ -104,6 +106,7 @@ pub fn App.apply(edit self, action: Action, playtest: Playtest, screen: Screen) 
     :next_tester => @step_tester(1, playtest)
     :previous_tester => @step_tester(-1, playtest)
     :everyone => @tester = none
+    :help => @is_showing_help = true
     :compare => {
       @is_comparing = not @is_comparing
       @open(playtest, screen)
@@ -166,12 +169,16 @@ fn App.aim(edit self, playtest: Playtest) {
   @camera = Camera { x: across.middle(), y: (top + bottom) / 2 }
 }
 
-// Returns the surroundings of the selected place, or of where the selected tester stopped.
+// Returns the surroundings of the selected place, or of where the selected tester stopped. That may
+// be far off the map, where there's nothing to see, and then it's the nearest edge.
 fn App.target(self, playtest: Playtest) -> Span {
-  if @listing is :testers and not @is_comparing and @tester is some(index) {
+  span = if @listing is :testers and not @is_comparing and @tester is some(index) {
     x = playtest.sessions[index].last_point.x
-    return Span { left: x, right: x }.widened(surroundings)
+    Span { left: x, right: x }
+  } else {
+    @place(playtest).span(playtest.level)
   }
 
-  @place(playtest).span(playtest.level).widened(surroundings)
+  width = playtest.level.width()
+  Span { left: span.left.clamp(0, width), right: span.right.clamp(0, width) }.widened(surroundings)
 }

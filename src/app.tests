@@ -56,3 +56,8 @@ test "a comparison follows the selected place, and Esc leaves it a step at a tim
   expect after(playtest, [:compare, :back, :back]).mode() == :whole
   expect after(playtest, [:compare, :whole_level]).mode() == :whole
 }
+
+test "a spot that reaches far off the map doesn't zoom out past the level" {
+  playtest = playtest_of(["1 1000000000 1 1000000000 1"])
+  expect playtest.spots.size == 1 and after(playtest, [:open]).camera.zoom == tile
+}

@@ -1,9 +1,9 @@
 // What the screen shows, and what each key does.
 import extra/term_ui as ui
-import extra/tui { Frame, Key, Run }
+import extra/tui { Frame, Key, Run, Style }
 import ./app { Action, App }
 import ./camera { Viewport }
-import ./layout { Screen }
+import ./layout { Mode, Screen }
 import ./level_map
 import ./lists
 import ./palette
@@ -17,6 +17,7 @@ table action_for(key: Key) -> Action? {
   :char('-')               => :zoom_out
   :char('0')               => :whole_level
   :escape                  => :back
+  :char('?')               => :help
   :char('c')               => :compare
   :left or :char('h')      => :left
   :right or :char('l')     => :right
@@ -32,6 +33,29 @@ table action_for(key: Key) -> Action? {
   else                     => none
 }
 
+// The keys that matter most come first, since a narrow window cuts the line short.
+table key_hints(mode: Mode) -> Str {
+  :whole     => " ? help  q quit  ↑↓ select  Enter zoom to it  c compare  Tab list  t tester"
+  :zoomed    => " ? help  Esc back  n/p jump  c compare  +/- zoom  arrows move  t tester"
+  :comparing => " ? help  Esc back  t/T tester  a everyone  n/p jump  +/- zoom  arrows move"
+}
+
+const help_lines: List<(Text, Text)> = [
+  ("n  p", "jump to the next or previous in the list"),
+  ("Enter", "zoom to the selected row"),
+  ("Tab", "list trouble spots, sections or testers"),
+  ("c", "compare first attempts with successes"),
+  ("t  T  a", "show the next tester, the previous, or all"),
+  ("+  -  0", "zoom in, zoom out, or see the whole level"),
+  ("arrows", "select, or move when zoomed (also h j k l)"),
+  ("Esc  q", "go back, or quit"),
+  ("", ""),
+  ("hard", "attempts often end in a death or restart"),
+  ("confusing", "testers go back and forth in one attempt"),
+  ("quit", "testers stop playing, short of the finish"),
+  ("% fail", "out of the attempts that reached a section"),
+]
+
 pub fn show(edit app: App, playtest: Playtest) {
   ui.with_size((columns, rows) => {
     if columns < layout.min_columns or rows < layout.min_rows {
@@ -39,26 +63,43 @@ pub fn show(edit app: App, playtest: Playtest) {
     }
 
     screen = Screen { columns, rows }
-    ui.intercept_keys(event => {
-      :key(key, :plain) = event else return false
-      app.apply(action_for(key) else return false, playtest, screen)
-      true
-    })
-
+    ui.intercept_keys(event => handle(event, edit app, playtest, screen))
     ui.column(height: :fill, style: palette.plain, () => {
       title_bar(app, playtest)
       view = app.camera.viewport(playtest.level, app.layout(screen).map)
       if app.is_zoomed() { strip(rulers.locator(playtest, view.span(), columns)) }
       if app.is_comparing { two_maps(app, playtest, view) } else { map(app, playtest, view) }
       list(app, playtest, screen)
-      ui.label(
-        " n/p jump  c compare  +/- zoom  0 whole level  Tab list  t tester  q quit",
-        style: palette.muted,
-      )
+      ui.label(key_hints(app.mode()), style: palette.muted)
     })
+
+    if app.is_showing_help { help_dialog() }
   })
 
   if ui.is_pressed(:char('q')) { ui.quit() }
+}
+
+// Returns whether the event was used. Any key closes the help, and does nothing else.
+fn handle(event: tui.Event, edit app: App, playtest: Playtest, screen: Screen) -> Bool {
+  :key(key, :plain) = event else return false
+  if app.is_showing_help {
+    app.is_showing_help = false
+  } else {
+    app.apply(action_for(key) else return false, playtest, screen)
+  }
+
+  true
+}
+
+fn help_dialog() {
+  ui.dialog("help", "Help (any key closes it)", width: :fixed(58), () => {
+    for (term, meaning) in help_lines {
+      ui.styled_text(
+        [Run { text: term.pad_end(11), style: Style { bold: true } }, Run { text: meaning }],
+        wraps: false,
+      )
+    }
+  })
 }
 
 fn title_bar(app: App, playtest: Playtest) {

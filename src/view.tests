@@ -27,3 +27,53 @@ test "zooming and panning change the picture, and 0 brings back the whole level"
 test "a small window asks for more room" {
   expect frame_after(playtest_of([""]), "+", (50, 10)).text().contains("at least 60 by 18")
 }
+
+test "the keys lead to a spot, to its comparison, and to one tester's" {
+  playtest = playtest_of([
+    "1 9 death restart 1 10 death restart 1 60 finish",
+    "1 9 death restart 1 60 finish",
+  ])
+  expect screen_after(playtest, "n").contains("▸ 1 × hard")
+  expect screen_after(playtest, "nc").contains("2 failed, 0 got past")
+  one = screen_after(playtest, "nct")
+  expect one.contains("only t1") and one.contains("1 failed, 0 got past") and one.contains("Try 3")
+  expect screen_after(playtest, "ncta\x1b\x1b") == screen_after(playtest, "")
+}
+
+test "the help fits the smallest window, and any key just closes it" {
+  playtest = playtest_of(["1 9 quit"])
+  help = frame_after(playtest, "?", (layout.min_columns, layout.min_rows)).text()
+  expect help_lines.all(((_, meaning)) => help.contains(meaning))
+  expect screen_after(playtest, "?{each("n", "q", " ")}") == screen_after(playtest, "")
+}
+
+// These are in, at the edges of, and as far as can be from the level.
+const places = [-1_000_000_000, -3, 1, 9, 15, 20, 39, 60, 64, 1_000_000_000]
+
+fn script_from(choices: [u8]) -> Text {
+  words: List<Text> =
+    places.map(x => "{x}") + ["death restart", "death", "restart", "finish", "quit"]
+  choices.map(choice => words[choice % words.size]).join(" ")
+}
+
+type Spare = Int where 0 <= it <= 40
+
+test "no logs, actions or window size break the screen" (
+  logs: List<List<u8>>,
+  actions: List<Action>,
+  spare_columns: Spare,
+  spare_rows: Spare,
+) {
+  texts: List<Text> = logs.map(choices => script_from(choices))
+  playtest = playtest_of(texts.map(text => text[..]))
+  screen = Screen {
+    columns: layout.min_columns + spare_columns,
+    rows: layout.min_rows + spare_rows,
+  }
+
+  var app = App.new(playtest), terminal = ui.Session.new((screen.columns, screen.rows))
+  for action in actions { app.apply(action, playtest, screen) }
+  frame =
+    terminal.render((edit provider) => with ui.View = edit provider { show(edit app, playtest) })
+  expect frame.text().lines()[screen.rows - 1].contains("? help")
+}
