@@ -1,6 +1,6 @@
 // Reads one session's log, which is CSV with the columns time, event, x and y.
 import csv
-import ./geometry { Coordinate, Point, max_coordinate }
+import ./geometry { Coordinate, Point, max_coordinate, tile }
 
 // Wide enough for a clock that counts from 1970.
 const max_milliseconds = 1_000_000_000_000_000
@@ -24,7 +24,12 @@ pub data BadLine { line: Size, reason: Text }
 // Where each column is in a row.
 data Header { time: Size, event: Size, x: Size, y: Size, size: Size }
 
-type Parser { header: Header? = none, events: List<Event> = [], time: Milliseconds = 0 }
+type Parser {
+  header: Header? = none,
+  events: List<Event> = [],
+  time: Milliseconds = 0,
+  latest: Point? = none,
+}
 
 pub fn read(bytes: [u8]) -> Log {
   // A crash can stop a file anywhere, even inside a number that still reads as a smaller one.
@@ -102,12 +107,16 @@ fn Parser.add_row(edit self, header: Header, row: [Text], line: Size) {
     fail BadLine { line, reason: "the time goes back, and there's no restart here" }
   }
 
+  follows_restart_at_once = @events.last() == some(:restart) and time == @time
   @time = time
   (x, y) = (cell(row, header.x), cell(row, header.y))
   match name {
-    "pos" => @add_position(x, y, line)
+    "pos" => {
+      point = read_point(x, y, line)
+      if not (follows_restart_at_once and @has_not_moved(point)) { @add_position(point) }
+    }
     "death" => {
-      if not x.is_empty() or not y.is_empty() { @add_position(x, y, line) }
+      if not x.is_empty() or not y.is_empty() { @add_position(read_point(x, y, line)) }
       @events.push(:death)
     }
     "restart" => @add_restart()
@@ -117,17 +126,28 @@ fn Parser.add_row(edit self, header: Header, row: [Text], line: Size) {
   }
 }
 
-fn Parser.add_position(edit self, x: Str, y: Str, line: Size) {
-  point = Point { x: coordinate(x, "x", line), y: coordinate(y, "y", line) }
+fn Parser.add_position(edit self, point: Point) {
   @events.push(:position(Sample { time: @time, point }))
+  @latest = point
 }
 
-// Within one frame, a game may move the tester and log their position before it logs the restart.
+// A game may log a restart, and then the old position once more before it moves the tester.
+fn Parser.has_not_moved(self, point: Point) -> Bool {
+  @latest is some(before)
+    and (point.x - before.x).abs() <= tile
+    and (point.y - before.y).abs() <= tile
+}
+
+// Or, within one frame, it may move the tester and log their position before it logs the restart.
 // So the last position is dropped if it's from that instant, or the move back would look like
 // travel.
 fn Parser.add_restart(edit self) {
   if @events.last() is some(:position(sample)) and sample.time == @time { _ = @events.pop() }
   @events.push(:restart)
+}
+
+fn read_point(x: Str, y: Str, line: Size) -> Point {
+  Point { x: coordinate(x, "x", line), y: coordinate(y, "y", line) }
 }
 
 fn coordinate(text: Str, name: Str, line: Size) -> Coordinate {

@@ -42,6 +42,13 @@ test "a position from the instant of a restart is dropped, since it may be the r
   expect events_of("2,death,30,0\n2,restart\n") == [at(2000, 30_000, 0), :death, :restart]
 }
 
+test "the old position is dropped if it's logged again in the instant of a restart" {
+  before = "1,pos,30,0\n2,restart\n"
+  expect events_of("{before}2,pos,30.1,0\n3,pos,1,0\n")[1..] == [Event.restart, at(3000, 1000, 0)]
+  expect events_of("{before}2,pos,1,0\n")[1..] == [Event.restart, at(2000, 1000, 0)]
+  expect events_of("{before}3,pos,30,0\n")[1..] == [Event.restart, at(3000, 30_000, 0)]
+}
+
 test "a log that's cut off at any byte gives just its whole lines" {
   text = "time,event,x,y\n1,pos,12.5,34.5\n2,death,56.5,78.5\n3,restart\n4,pos,1,2\n"
   size = each(0..=text.size)
