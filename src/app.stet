@@ -24,6 +24,7 @@ pub data App {
   tester: Size? = none,
   is_comparing: Bool = false,
   is_showing_help: Bool = false,
+  has_color: Bool = true,
 }
 
 pub type Action =

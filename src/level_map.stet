@@ -16,14 +16,15 @@ pub fn scale_for(level: Level, sessions: [Session]) -> Scale {
   Scale.up_to(reached.max() else panic("a level has a section"))
 }
 
-pub fn draw(level: Level, sessions: [Session], view: Viewport) -> Frame {
+// Without color, blocks of traffic would look like ground, so paths are lines at every zoom.
+pub fn draw(level: Level, sessions: [Session], view: Viewport, has_color: Bool = true) -> Frame {
   var traffic = Traffic.new(view), picture = Picture.new(level, view)
   for session in sessions {
     for attempt in session.attempts { traffic.add(attempt) }
   }
 
   scale = scale_for(level, sessions)
-  if view.is_close() {
+  if view.is_close() or not has_color {
     picture.add_lines(traffic, count => scale.color(count))
   } else {
     picture.add_heat(traffic, scale)

@@ -28,3 +28,9 @@ test "from close up, a path is a thin line" {
   frame = draw(flat_level(), [session_of("3 6 death")], view)
   expect frame.text().lines()[1].starts_with("  ██  ⠤⠤⠤⠤⠤⠤×")
 }
+
+test "without color, a path is a thin line from far away too" {
+  view = Camera {}.viewport(flat_level(), Pane { columns: 64, rows: 3 })
+  frame = draw(flat_level(), [session_of("3 6 death")], view, has_color: false)
+  expect frame.text().lines()[1].starts_with(" █ ⠤⠤⠤×")
+}

@@ -121,7 +121,7 @@ fn title_bar(app: App, playtest: Playtest) {
 
 fn map(app: App, playtest: Playtest, view: Viewport) {
   ui.canvas(height: :fixed(view.pane.rows), (edit frame) => {
-    frame.put_frame(0, 0, level_map.draw(playtest.level, app.shown(playtest), view))
+    frame.put_frame(0, 0, level_map.draw(playtest.level, app.shown(playtest), view, app.has_color))
   })
 
   strip(rulers.section_strip(playtest, view))
