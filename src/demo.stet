@@ -1,5 +1,6 @@
 // A made-up playtest, to try the viewer on. Simulated testers play a level that has a jump that's
-// too long, a wall with a hidden door and a dull corridor. They write logs as a real game would.
+// too long, a wall with a hidden door, a dull corridor and an uphill leap. They write logs as a
+// real game would.
 import random { Rng }
 import ./level { Level, Tile }
 import ./log
@@ -134,7 +135,7 @@ fn Tester.choose_direction(edit self) -> F64 {
 
 // A tester who's lost hops about in search of a ledge.
 fn Tester.wants_to_jump(edit self, level: Level, direction: F64) -> Bool {
-  if direction < 0.0 { return @rng.chance(0.05) }
+  if direction < 0.0 { return @rng.chance(0.012) }
   [0.2, @lead / 2.0, @lead].any(distance => {
     ahead = @x + distance
     is_solid(level, ahead + 1.0, @y)

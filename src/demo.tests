@@ -1,11 +1,12 @@
 import ./geometry { tile }
 
 test "the demo's planted troubles are found where they are, and no others" {
-  [jump, rage, door, boredom] = playtest().spots else panic("there should be four spots")
+  [jump, rage, door, boredom, climb] = playtest().spots else panic("there should be five spots")
   expect jump.trouble is :hard(_, _) and 54 <= jump.middle.x / tile <= 58
   expect rage.trouble == :quitting(rage.testers) and 54 <= rage.middle.x / tile <= 58
   expect door.trouble is :confusing(_) and door.span.right / tile == 103
   expect boredom.trouble == :quitting(0) and 134 <= boredom.middle.x / tile <= 142
+  expect climb.trouble is :hard(_, _) and 156 <= climb.middle.x / tile <= 159
 }
 
 test "the demo has all three endings" {
