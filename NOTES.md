@@ -6,6 +6,9 @@
 - **Is it a failure when an attempt stops without a death?** A restart by hand or a quit counts as
   one, since the tester didn't get through. A cut-off log says nothing about how the attempt went,
   so it's left out of both sides of that section's rate.
+- **What about levels that double back?** Progress is measured from left to right, and a checkpoint
+  is reached by coming to its column at any height. A route that really goes left twice over the same
+  ground, or a fall that makes testers walk back and retry, shows up as confusing.
 
 ## Rules that must always hold
 1. A section's failure rate counts only the attempts that reached it. That leaves out attempts that
@@ -15,3 +18,36 @@
 4. Every session ends in exactly one of finishing, quitting or a cut-off log.
 5. A crash isn't blamed on the level: a cut-off log is never a failure or a quit.
 6. A comparison shows each tester's real first attempt at a place, and the first that got past it.
+
+## Other rules
+Reading
+- A bad line stops the program, with its file and number. Time may only go back at a restart.
+- A last line with no line break is left out as torn, unless it's a `finish` or a `quit`.
+- A position from the same instant as a restart is dropped if it comes just before it, or comes just
+  after it and is within a tile of the one before. Either may be on the wrong side of the move.
+- Positions between a death and the next restart are left out, and so is all that follows the first
+  `finish` or `quit`.
+- A log is marked `!` in the list of testers if it's torn, has positions after its ending, has a death
+  or finish while the tester is dead, or is mostly off the map. It still counts.
+
+Attempts and sections
+- An attempt that stays within one tile's width, and neither dies nor finishes, is idle and left out.
+  So a tester who dies, respawns and quits has quit where they died, and has failed once.
+- An attempt that begins up to 2 tiles short of a checkpoint began at that checkpoint.
+- A failure belongs to the furthest section that the attempt reached, even if it then turned back.
+- Only a `finish` clears the last section. A section with no attempts to go by has no rate.
+
+Trouble spots
+- Hard: 3 or more deaths or restarts by hand within 6 tiles, which are at least a fifth of the attempts
+  that came there.
+- A backtrack is a move of 4 tiles or more to the left. A wander is two or more in a row, in one
+  attempt, each over some of the same ground as the one before.
+- Confusing: wanders whose middles are within 12 tiles, by at least a tenth of the testers who got that
+  far, and by at least two unless only one did.
+- Quit: every quit, grouped with others within 10 tiles.
+- An attempt gets past a spot if it finishes, or goes more than 2 tiles beyond it and doesn't end in it.
+
+The screen
+- Traffic is the number of attempts through a place, each counted once however long it stayed.
+- Showing one tester changes the paths and the comparison. Rates and spots are always everyone's.
+- A death or quit outside the map is marked at its edge.

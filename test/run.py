@@ -1,5 +1,6 @@
 #!/usr/bin/env python3
 """Types into the built program, $PROGRAM, on a pseudo-terminal, and checks what it draws."""
+import math
 import os
 import pty
 import select
@@ -32,4 +33,37 @@ def visit(arguments, steps):
         program.kill()
 
 
-visit(["--demo"], [("", "11 finished, 4 quit, 1 cut off")])
+def write_large_playtest(testers, samples):
+    """Writes a level of 5,000 tiles, and logs at 60 samples a second. Returns their names.
+
+    Each tester dies once at tile 250, goes back to the checkpoint at 200, and runs on to the finish.
+    """
+    flags = ".S" + "." * 98 + ("C" + "." * 99) * 48 + "C" + "." * 98 + "F"
+    with open("large.txt", "w") as file:
+        file.write("\n" * 27 + flags + "\n" + "#" * 5000 + "\n")
+
+    stride = 5050 / samples
+    lines, x, has_died = ["time,event,x,y"], 1.5, False
+    while x < 4999:
+        time = f"{len(lines) / 60:.3f}"
+        lines.append(f"{time},pos,{x:.2f},{27.5 - 3 * abs(math.sin(x / 2)):.2f}")
+        x += stride
+        if x > 250 and not has_died:
+            lines += [f"{time},death", f"{time},restart"]
+            x, has_died = 200.5, True
+
+    text = "\n".join(lines) + f"\n{time},finish\n"
+    names = [f"tester{number}.csv" for number in range(testers)]
+    for name in names:
+        with open(name, "w") as file:
+            file.write(text)
+    return ["large.txt", *names]
+
+
+visit(["--demo"], [("", "11 finished, 4 quit, 1 cut off"), ("c", "13 failed, 3 got past")])
+
+# A whole class plays for twenty minutes each.
+visit(
+    write_large_playtest(testers=50, samples=72_000),
+    [("", "50 of 100 attempts fail"), ("n", "section 3: 50% fail"), ("c", "50 failed, 0 got past")],
+)
