@@ -16,7 +16,8 @@ def visit(arguments, steps):
     os.close(terminal)
     try:
         for keys, text in steps:
-            os.write(keyboard, keys.encode())
+            # Only cells that change are sent, which can break up the text. Ctrl-L has them all sent.
+            os.write(keyboard, keys.encode() + b"\x0c" if keys else b"")
             output = b""
             while text.encode() not in output:
                 assert select.select([keyboard], [], [], 60)[0], f"no {text!r} after {keys!r}"
