@@ -50,4 +50,5 @@ Trouble spots
 The screen
 - Traffic is the number of attempts through a place, each counted once however long it stayed.
 - Showing one tester changes the paths and the comparison. Rates and spots are always everyone's.
+- A comparison's time to cross a spot includes 2 tiles on each side of it.
 - A death or quit outside the map is marked at its edge.

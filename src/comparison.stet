@@ -61,8 +61,14 @@ pub fn Place.history(self, session: Session) -> History? {
   History { first, success, tries }
 }
 
+// A spot can be a single point, so its time includes a little on each side.
+pub fn Place.time_to_cross(self, attempt: Attempt, level: Level) -> Duration {
+  margin = if self is :spot(_) { clearance } else { 0 }
+  time_within(attempt, @span(level).widened(margin))
+}
+
 // Returns how long an attempt spent inside a span, from when it first came in to when it last left.
-pub fn time_within(attempt: Attempt, span: Span) -> Duration {
+fn time_within(attempt: Attempt, span: Span) -> Duration {
   path = attempt.path
   entered = path.find_where(sample => sample.point.x >= span.left) else return 0s
   last_inside = path.find_last_where(sample => sample.point.x <= span.right) else return 0s

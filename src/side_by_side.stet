@@ -91,7 +91,7 @@ fn summary(side: Side, chosen: [Pick], level: Level, place: Place) -> Text {
     }
     :success => {
       tries = median(chosen.map(pick => Int(pick.try_number)))
-      times = chosen.map(pick => comparison.time_within(pick.attempt, place.span(level)).ms())
+      times = chosen.map(pick => place.time_to_cross(pick.attempt, level).ms())
       lead = if chosen.size == 1 { "Try" } else { "Median: try" }
       "{lead} {tries}, {lists.seconds(Duration.from_ms(median(times)))} to cross"
     }

@@ -17,7 +17,7 @@ test "the first attempt is on the left, the success is on the right, and the res
   ])
   expect lines[0] == " First attempts (1)             Attempts that got past (1)"
   expect lines[2] == " █    ---×          █           █     -------×     █"
-  expect lines[4] == " 1 failed, 0 got past           Try 3, 1.0s to cross"
+  expect lines[4] == " 1 failed, 0 got past           Try 3, 2.0s to cross"
 }
 
 test "several testers are summed up" {
