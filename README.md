@@ -5,9 +5,9 @@ path over the tile map, with traffic as color, and tells apart places that are *
 **confuse** and places where people **quit**. You can zoom from the whole level to one jump, see the
 failure rate between checkpoints, and compare first attempts with the ones that finally got past.
 
-    stet build
-    tmp/main --demo                   # a made-up playtest with 16 testers
-    tmp/main level.txt logs/*.csv     # yours, with one log for each session
+    stet release
+    out/main --demo                   # a made-up playtest with 16 testers
+    out/main level.txt logs/*.csv     # yours, with one log for each session
 
 It needs a window of 60 by 18, and looks best at 80 by 24 or more with 256 colors.
 
