@@ -55,17 +55,17 @@ tiles from the map's top left corner, so y runs down. Other columns are ignored.
 ## What's proved
 - An attempt's path is an unbroken run of the log's positions, with no restart or death inside it,
   and a backtrack lies within one path. So a restart is never counted as backtracking.
-- A section's failure rate counts the attempts that reached it and no others. An attempt fails at
-  most one section, and one that was cut off fails none.
+- A section's failure rate is out of the attempts that reached it, less any whose log was cut off
+  there. An attempt fails at most one section, and one that was cut off fails none.
 - A session's ending is its first `finish` or `quit`, or else it was cut off. The three totals add up
   to the number of sessions.
 - The attempts that are picked for a comparison are a tester's first to reach the place, and their
   first to get past it.
 
 These start from the events that were read. The rest is only tested: reading the files, leaving out
-idle attempts and play after an ending, grouping backtracks and failures into trouble spots, deciding
-what counts as getting past a spot, and all that's on the screen. That includes never drawing a
-restart as travel, which is checked against a plain model on generated logs. The largest test has 50
-sessions of twenty minutes at 60 positions a second.
+idle attempts and play after an ending, grouping backtracks and failures into trouble spots,
+deciding what counts as reaching a spot or getting past it, and all that's on the screen. That
+includes never drawing a restart as travel, which is checked against a plain model on generated
+logs. The largest test has 50 sessions of twenty minutes at 60 positions a second.
 
 NOTES.md has the exact rules for attempts and trouble spots.
