@@ -41,3 +41,19 @@ pub fn playtest_of(scripts: [Str]) -> Playtest {
   sessions = List.filled_by(scripts.size, i => session_of(scripts[i], "t{i + 1}"))
   Playtest.new("flat", flat_level(), sessions)
 }
+
+// A level 80 tiles wide and 10 high, that starts at 1, has checkpoints at 20 and 50, and finishes
+// at 78.
+pub fn wide_level() -> Level {
+  flags = ".S{".".repeat(18)}C{".".repeat(29)}C{".".repeat(27)}F."
+  Level.read("{"\n".repeat(8)}{flags}\n{"#".repeat(80)}") catch _ { panic("it's a valid map") }
+}
+
+// Reads a log that's written without its header, and with " / " between its lines.
+pub fn session_from_log(lines: Str) -> Session {
+  found = log.read("time,event,x,y\n{lines.replace(" / ", "\n")}\n") catch bad {
+    panic("line {bad.line}: {bad.reason}")
+  }
+
+  Session.new("ann", found, wide_level())
+}
