@@ -1,4 +1,5 @@
 import ./camera { Pane, Viewport }
+import ./attempts { Outcome }
 import ./geometry { tile }
 import ./level_map
 import ./playtest { Playtest }
@@ -109,4 +110,68 @@ test "a run to the left in short steps isn't a move" {
   )
   expect paths(session) == ["[1.5, 40] died", "[20.5, 18, 15.5, 13] died"]
   expect rates(session)[1] == "2 of 2"
+}
+
+// A game that logs ten frames a second, and may be up to two seconds out with each restart's line.
+type Game { lines: List<Text> = [], frame: Int = 0 }
+
+type Frames = Int where 0 <= it <= 19
+type Timing = line_first(Frames) | move_first(Frames)
+type ClockReset = not_reset | at_line | after_line
+type Stride = Int where -3 <= it <= 9
+
+// What a tester really did in one attempt, and how the game logged the restart after it.
+data Play {
+  strides: List<Stride>,
+  dies: Bool,
+  timing: Timing,
+  clock: ClockReset,
+  respawns_at_checkpoint: Bool,
+}
+
+fn Game.log(edit self, line: Str) {
+  @frame += 1
+  @lines.push("{@frame / 10}.{@frame % 10},{line}")
+}
+
+fn Game.stand(edit self, x: Int, frames: Int) {
+  for _ in 0..frames { @log("pos,{x},8.5") }
+}
+
+fn Game.put_back(edit self, play: Play, from: Int, to: Int) {
+  if play.timing is :move_first(frames) { @stand(to, frames) }
+  if play.dies {
+    @log("death")
+    @frame -= 1
+  }
+
+  if play.clock is :at_line { @frame = 0 }
+  @log("restart")
+  if play.clock is :after_line { @frame = 0 }
+  if play.timing is :line_first(frames) { @stand(from, frames) }
+}
+
+test "the attempts are what the tester played, however the game times its restarts" (
+  plays: List<Play>,
+) {
+  var game = Game {}, played = List<(List<Int>, Outcome)>(), spawn = 1
+  for play in plays {
+    // The tester gets their bearings, moves about, and ends up well past either respawn point.
+    var route = List.filled(21, spawn)
+    for stride in play.strides { route.push(route[route.size - 1] + stride) }
+    end = max(route[route.size - 1], 30)
+    route.push(end)
+
+    for x in route { game.stand(x, 1) }
+    played.push((route, if play.dies { :died } else { :restarted }))
+    spawn = if play.respawns_at_checkpoint { 20 } else { 1 }
+    game.put_back(play, end, spawn)
+  }
+
+  game.stand(spawn, 1)
+  game.log("quit")
+  found = session_from_log(game.lines.join(" / ")).attempts
+  expect found.map(attempt => (attempt.path.map(sample => sample.point.x / tile), attempt.outcome))
+    == played
+  expect found.all(attempt => attempt.duration() == 100ms * (attempt.path.size - 1))
 }
