@@ -61,7 +61,7 @@ pub fn split(events: [Event]) -> List<Attempt> {
 
   var attempts = List<Attempt>()
   for at, event in events {
-    if event is :position(_) and (at == 0 or events[at - 1] is :restart) {
+    if event is :position(_) and (at == 0 or events[at - 1] is :restart(_)) {
       attempts.push(attempt_from(events, at))
     }
   }
@@ -73,7 +73,7 @@ pub fn split(events: [Event]) -> List<Attempt> {
 spec fn is_spawn(events: [Event], at: Int) -> Bool {
   0 <= at < events.size
     and events[at] is :position(_)
-    and not (at > 0 and events[at - 1] != :restart)
+    and not (at > 0 and events[at - 1] is not :restart(_))
 }
 
 // Whether the path is a run of the log's own positions from a spawn, with nothing between them, and
@@ -87,7 +87,7 @@ pub spec fn is_logged(attempt: Attempt, events: [Event]) -> Bool {
     }
     and match attempt.outcome {
       :died => end < events.size and events[end] == :death
-      :restarted => end < events.size and events[end] == :restart
+      :restarted => end < events.size and events[end] is :restart(_)
       :finished => end < events.size and events[end] == :finish
       :quit => end < events.size and events[end] == :quit
       :cut_off => end == events.size
@@ -106,7 +106,7 @@ fn attempt_from(events: [Event], first_event: Size) -> Attempt {
         continue
       }
       :death => outcome = :died
-      :restart => outcome = :restarted
+      :restart(_) => outcome = :restarted
       :finish => outcome = :finished
       :quit => outcome = :quit
     }

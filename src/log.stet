@@ -9,9 +9,13 @@ pub type Milliseconds = Int where 0 <= it <= max_milliseconds
 
 pub data Sample { time: Milliseconds, point: Point }
 
+// When a restart was logged, by the clock of the lines before it and of the lines after it. They
+// differ if the game set its clock back there, which counts as no time passing.
+pub data Restart { old_time: Milliseconds, new_time: Milliseconds }
+
 // Only a position has a place. Games differ on whether a restart's line has the place that the
 // tester left or the one that they came back to, so neither is used.
-pub type Event = position(Sample) | death | restart | finish | quit
+pub type Event = position(Sample) | death | restart(Restart) | finish | quit
 
 pub data Log {
   events: List<Event>,
@@ -102,13 +106,17 @@ fn Parser.add_row(edit self, header: Header, row: [Text], line: Size) {
   name = cell(row, header.event)
 
   // Many games set their clock back when the level restarts.
-  is_at_restart = name == "restart" or @events.last() == some(:restart)
+  is_at_restart = name == "restart" or @events.last() is some(:restart(_))
   if time < @time and not is_at_restart {
     fail BadLine { line, reason: "the time goes back, and there's no restart here" }
   }
 
-  follows_restart_at_once = @events.last() == some(:restart) and time == @time
-  @time = time
+  if edit @events.last() is some(:restart(restart)) {
+    restart.new_time = min(restart.new_time, time)
+  }
+
+  follows_restart_at_once = @events.last() is some(:restart(_)) and time == @time
+  previous_time = replace(edit @time, time)
   (x, y) = (cell(row, header.x), cell(row, header.y))
   match name {
     "pos" => {
@@ -119,7 +127,7 @@ fn Parser.add_row(edit self, header: Header, row: [Text], line: Size) {
       if not x.is_empty() or not y.is_empty() { @add_position(read_point(x, y, line)) }
       @events.push(:death)
     }
-    "restart" => @add_restart()
+    "restart" => @add_restart(previous_time)
     "finish" => @events.push(:finish)
     "quit" => @events.push(:quit)
     else => fail BadLine { line, reason: "the event should be pos, death, restart, finish or quit" }
@@ -141,9 +149,9 @@ fn Parser.has_not_moved(self, point: Point) -> Bool {
 // Or, within one frame, it may move the tester and log their position before it logs the restart.
 // So the last position is dropped if it's from that instant, or the move back would look like
 // travel.
-fn Parser.add_restart(edit self) {
+fn Parser.add_restart(edit self, previous_time: Milliseconds) {
   if @events.last() is some(:position(sample)) and sample.time == @time { _ = @events.pop() }
-  @events.push(:restart)
+  @events.push(:restart(Restart { old_time: max(previous_time, @time), new_time: @time }))
 }
 
 fn read_point(x: Str, y: Str, line: Size) -> Point {

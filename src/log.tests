@@ -4,10 +4,12 @@ fn at(time: Milliseconds, x: Coordinate, y: Coordinate) -> Event {
   :position(Sample { time, point: Point { x, y } })
 }
 
+fn restart(time: Milliseconds) -> Event { :restart(Restart { old_time: time, new_time: time }) }
+
 test "each kind of line is read" {
   events = events_of("0,pos,1.5,-2\n0.5,death,3,4\n1,restart,9,9\n2,death\n3,finish,,\n4,quit\n")
   expect events
-    == [at(0, 1500, -2000), at(500, 3000, 4000), :death, :restart, :death, :finish, :quit]
+    == [at(0, 1500, -2000), at(500, 3000, 4000), :death, restart(1000), :death, :finish, :quit]
 }
 
 test "columns are found by name, and others are ignored" {
@@ -33,20 +35,26 @@ test "a bad line is refused with its number" {
 }
 
 test "the clock may go back at a restart" {
-  expected: List<Event> = [at(9000, 0, 0), :restart, at(1000, 0, 0)]
-  expect events_of("9,pos,0,0\n{each(0, 10)},restart\n1,pos,0,0\n") == expected
+  (time, old_time, new_time) = each((0, 9000, 0), (5, 9000, 1000), (10, 10_000, 1000))
+  expected: List<Event> = [at(9000, 0, 0), :restart(Restart { old_time, new_time }), at(1000, 0, 0)]
+  expect events_of("9,pos,0,0\n{time},restart\n1,pos,0,0\n") == expected
+}
+
+test "the time up to a death counts, though the clock is then set back" {
+  expect events_of("1,pos,0,0\n9,death\n0,restart\n")[2]
+    == :restart(Restart { old_time: 9000, new_time: 0 })
 }
 
 test "a position from the instant of a restart is dropped, since it may be the respawn" {
-  expect events_of("1,pos,30,0\n2,pos,1,0\n2,restart\n") == [at(1000, 30_000, 0), :restart]
-  expect events_of("2,death,30,0\n2,restart\n") == [at(2000, 30_000, 0), :death, :restart]
+  expect events_of("1,pos,30,0\n2,pos,1,0\n2,restart\n") == [at(1000, 30_000, 0), restart(2000)]
+  expect events_of("2,death,30,0\n2,restart\n") == [at(2000, 30_000, 0), :death, restart(2000)]
 }
 
 test "the old position is dropped if it's logged again in the instant of a restart" {
   before = "1,pos,30,0\n2,restart\n"
-  expect events_of("{before}2,pos,30.1,0\n3,pos,1,0\n")[1..] == [Event.restart, at(3000, 1000, 0)]
-  expect events_of("{before}2,pos,1,0\n")[1..] == [Event.restart, at(2000, 1000, 0)]
-  expect events_of("{before}3,pos,30,0\n")[1..] == [Event.restart, at(3000, 30_000, 0)]
+  expect events_of("{before}2,pos,30.1,0\n3,pos,1,0\n")[1..] == [restart(2000), at(3000, 1000, 0)]
+  expect events_of("{before}2,pos,1,0\n")[1..] == [restart(2000), at(2000, 1000, 0)]
+  expect events_of("{before}3,pos,30,0\n")[1..] == [restart(2000), at(3000, 30_000, 0)]
 }
 
 test "a log that's cut off at any byte gives just its whole lines" {

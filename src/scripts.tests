@@ -1,7 +1,7 @@
 // Short ways to write a playtest in a test.
 import ./geometry { Point, tile }
 import ./level { Level }
-import ./log { Event, Log, Sample }
+import ./log { Event, Log, Restart, Sample }
 import ./playtest { Playtest }
 import ./session { Session }
 
@@ -22,7 +22,7 @@ pub fn events_of(script: Str) -> List<Event> {
   for word in script.words() {
     events.push(match word {
       "death" => :death
-      "restart" => :restart
+      "restart" => restart(events.size)
       "finish" => :finish
       "quit" => :quit
       else => position(events.size, word.to_int() else panic("{word} isn't a step"))
@@ -34,6 +34,10 @@ pub fn events_of(script: Str) -> List<Event> {
 
 fn position(second: Size, column: Int) -> Event {
   :position(Sample { time: second * 1000, point: Point { x: column * tile, y: 1500 } })
+}
+
+fn restart(second: Size) -> Event {
+  :restart(Restart { old_time: second * 1000, new_time: second * 1000 })
 }
 
 // The testers are named t1, t2 and so on.

@@ -68,7 +68,7 @@ fn misses_a_restart(events: [Event]) -> Bool {
   for event in events {
     if is_dead and event is :death | :finish { return true }
     if event is :death { is_dead = true }
-    if event is :restart { is_dead = false }
+    if event is :restart(_) { is_dead = false }
   }
 
   false
