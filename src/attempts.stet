@@ -4,6 +4,7 @@
 // that come after a death, such as a falling body's, belong to no attempt.
 import ./geometry { Point, Span }
 import ./log { Event, Sample }
+import ./restarts
 
 pub table Ending | title: Str {
   finished       | "finished"
@@ -48,6 +49,10 @@ pub fn find_ending(events: [Event]) -> Size? {
 }
 
 pub fn split(events: [Event]) -> List<Attempt> {
+  // Every line that's drawn, backtrack and rate comes from these paths, so none may have a
+  // restart's move in it, whichever side of the move its line was logged on.
+  proved require restarts.has_no_move(events)
+
   // No path has a restart or a death inside it, and each has the outcome that the log gives.
   claim every attempt in result { is_logged(attempt, events) }
 
