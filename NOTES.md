@@ -1,6 +1,9 @@
 # Notes
 
 ## Open questions about the spec
+- **Can a `restart` line after the first `finish` or `quit` have a move?** It's taken not to, since all
+  that follows the ending is left out. So a step to the left just before the ending is travel, unless
+  it's near the restart that began the attempt.
 - **What do the map and the logs look like?** The spec gives no formats, so README.md defines them.
   Only a `quit` or `finish` line can tell those endings from a cut-off log, so games have to log both.
 - **Is it a failure when an attempt stops without a death?** A restart by hand or a quit counts as
@@ -13,8 +16,8 @@
 ## Rules that must always hold
 1. A section's failure rate counts only the attempts that reached it. That leaves out attempts that
    ended before it, and attempts that began at a later checkpoint.
-2. A restart is never drawn as travel.
-3. A restart is never counted as backtracking.
+2. A restart is never drawn as travel, whether its line is just before or just after its move.
+3. Nor is it ever counted as backtracking.
 4. Every session ends in exactly one of finishing, quitting or a cut-off log.
 5. A crash isn't blamed on the level: a cut-off log is never a failure or a quit.
 6. A comparison shows each tester's real first attempt at a place, and the first that got past it.
@@ -29,6 +32,14 @@ Reading
   `finish` or `quit`.
 - A log is marked `!` in the list of testers if it's torn, has positions after its ending, has a death
   or finish while the tester is dead, or is mostly off the map. It still counts.
+
+A restart's move, which README.md defines
+- Moves are looked for once the positions from the instant of a restart have been dropped.
+- A death's x and y count as a position. If that's left out, the death is at the last one that's kept.
+- A step that's near two restarts belongs to the nearer, measured to the step's far end, and to the
+  earlier on a tie. If several steps belong to one restart, the rule applies to each.
+- A clock that's set back at a restart, on that line or the next, counts as no time passing.
+- Positions that a move leaves out don't count toward a log being mostly off the map.
 
 Attempts and sections
 - An attempt that stays within one tile's width, and neither dies nor finishes, is idle and left out.

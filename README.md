@@ -52,9 +52,18 @@ tiles from the map's top left corner, so y runs down. Other columns are ignored.
 | `finish` | When they complete the level |
 | `quit` | When they leave. A log with neither this nor `finish` was cut off |
 
+A game may log `restart` a little before or after it moves the tester. A step of 4 tiles or more to
+the left, between two positions in a row of one attempt, is the restart's **move** if both are within
+2 seconds of the `restart` line that begins or follows that attempt. The positions between the move
+and that line are left out of everything, and the old attempt keeps its outcome. A move that's
+shorter, in another direction, further from its line, or has no `restart` line at all, is taken for
+travel.
+
 ## What's proved
-- An attempt's path is an unbroken run of the log's positions, with no restart or death inside it,
-  and a backtrack lies within one path. So a restart is never counted as backtracking.
+- An attempt's path is an unbroken run of the positions that are kept, with no restart's line,
+  restart's move or death inside it, and a backtrack lies within one path. So neither the line nor
+  the move is ever counted as backtracking.
+- Looking for moves changes nothing in a log that has none.
 - A section's failure rate is out of the attempts that reached it, less any whose log was cut off
   there. An attempt fails at most one section, and one that was cut off fails none.
 - A session's ending is its first `finish` or `quit`, or else it was cut off. The three totals add up
@@ -62,10 +71,11 @@ tiles from the map's top left corner, so y runs down. Other columns are ignored.
 - The attempts that are picked for a comparison are a tester's first to reach the place, and their
   first to get past it.
 
-These start from the events that were read. The rest is only tested: reading the files, leaving out
-idle attempts and play after an ending, grouping backtracks and failures into trouble spots,
-deciding what counts as reaching a spot or getting past it, and all that's on the screen. That
-includes never drawing a restart as travel, which is checked against a plain model on generated
-logs. The largest test has 50 sessions of twenty minutes at 60 positions a second.
+These start from the events that were read. The rest is only tested: reading the files and timing
+their restarts, just which positions are left out around a move, leaving out idle attempts and play
+after an ending, grouping backtracks and failures into trouble spots, deciding what counts as
+reaching a spot or getting past it, and all that's on the screen. That includes never drawing a
+restart as travel, which is checked against a plain model on generated logs. The largest test has 50
+sessions of twenty minutes at 60 positions a second.
 
 NOTES.md has the exact rules for attempts and trouble spots.

@@ -1,6 +1,71 @@
 // A game may log a restart a little before or after it moves the tester back. That move is then a
 // step between two positions of one attempt, and would pass for travel.
-import ./log { Event }
+import ./geometry { tile }
+import ./log { Event, Restart, Sample }
+
+const least_move = 4 * tile
+const max_lag_milliseconds = 2000
+
+// Returns the events without the positions that lie between a restart's move and its line.
+pub fn leave_out_moves(events: [Event]) -> List<Event> {
+  claim has_no_move(result)
+  claim if has_no_move(events) { result == events }
+
+  var kept = List<Event>(), start: Size = 0, before: Restart? = none
+  for at, event in events {
+    invariant has_no_move(kept) and is_boundary(kept, kept.size, before)
+    invariant start <= at
+      and is_boundary(events, start, before)
+      and has_no_restart(events[start..at])
+    invariant if has_no_move(events) { kept == events[..start] }
+
+    if event is :restart(after) {
+      proof stretch_has_no_move(events, start, at, before, after)
+      proof joins_without_a_move(kept, trimmed(events[start..at], before, after), before, after)
+      kept.append(trimmed(events[start..at], before, after))
+      kept.push(event)
+      (start, before) = (at + 1, after)
+    }
+  }
+
+  proof stretch_has_no_move(events, start, events.size, before, none)
+  proof joins_without_a_move(kept, trimmed(events[start..], before, none), before, none)
+  kept.append(trimmed(events[start..], before, none))
+  kept
+}
+
+// Takes the events between two restarts, and keeps the positions from the last move of the earlier
+// restart up to the first move of the later one. A death is kept, so the outcome doesn't change.
+fn trimmed(stretch: [Event], before: Restart?, after: Restart?) -> List<Event> {
+  claim is_settled(result, before, after)
+  claim if is_settled(stretch, before, after) { result == stretch }
+  claim if has_no_restart(stretch) { has_no_restart(result) }
+
+  var first: Size = 0
+  for at in 1..stretch.size {
+    (:position(from), :position(to)) = (stretch[at - 1], stretch[at]) else break
+    match owner_of(from, to, before, after) {
+      :neither => {}
+      :earlier => first = at
+      :later => return stretch[first..at] + stretch[at..].filter(event => event is not :position(_))
+    }
+  }
+
+  stretch[first..]
+}
+
+// Which of the restarts around an attempt a step is the move of.
+type Owner = neither | earlier | later
+
+fn owner_of(from: Sample, to: Sample, before: Restart?, after: Restart?) -> Owner {
+  if from.point.x - to.point.x < least_move { return :neither }
+
+  // Each is measured to the step's far end, so that both its ends are that near.
+  since = before.map(restart => to.time - restart.new_time) else Int.max_value()
+  until = after.map(restart => restart.old_time - from.time) else Int.max_value()
+  if min(since, until) > max_lag_milliseconds { return :neither }
+  if since <= until { :earlier } else { :later }
+}
 
 // Whether no attempt in these events has a restart's move inside it.
 pub spec fn has_no_move(events: [Event]) -> Bool {
@@ -24,4 +89,72 @@ spec fn is_move(events: [Event], spawn: Int, at: Int) -> Bool {
           and after.old_time - from.time <= 2000
           and every i in at..line { events[i] is not :restart(_) }
       })
+}
+
+spec fn has_no_restart(events: [Event]) -> Bool {
+  every event in events { event is not :restart(_) }
+}
+
+// Whether `at` is just after that restart, or the top of the log if there's none.
+spec fn is_boundary(events: [Event], at: Int, before: Restart?) -> Bool {
+  if before is some(restart) {
+    0 < at <= events.size and events[at - 1] == :restart(restart)
+  } else {
+    at == 0
+  }
+}
+
+// Whether the attempt at the top of a stretch has no move of the restarts around it.
+spec fn is_settled(stretch: [Event], before: Restart?, after: Restart?) -> Bool {
+  every at in 1..stretch.size { not is_owned(stretch, at, before, after) }
+}
+
+spec fn is_owned(stretch: [Event], at: Int, before: Restart?, after: Restart?) -> Bool {
+  0 < at < stretch.size
+    and every i in 0..at { stretch[i] is :position(_) }
+    and stretch[at - 1] is :position(from)
+    and stretch[at] is :position(to)
+    and owner_of(from, to, before, after) != :neither
+}
+
+proof fn stretch_has_no_move(
+  events: [Event],
+  start: Int,
+  end: Int,
+  before: Restart?,
+  after: Restart?,
+) {
+  require 0 <= start <= end <= events.size and is_boundary(events, start, before)
+  require has_no_restart(events[start..end])
+  require if after is some(restart) { end < events.size and events[end] == :restart(restart) }
+  claim if has_no_move(events) { is_settled(events[start..end], before, after) }
+
+  prove every at in 1..end - start {
+    if is_owned(events[start..end], at, before, after) { is_move(events, start, start + at) }
+  }
+}
+
+proof fn joins_without_a_move(kept: [Event], stretch: [Event], before: Restart?, after: Restart?) {
+  require has_no_move(kept) and is_boundary(kept, kept.size, before)
+  require has_no_restart(stretch) and is_settled(stretch, before, after)
+
+  spec joined = if after is some(restart) {
+    kept + stretch + [:restart(restart)]
+  } else {
+    kept + stretch
+  }
+
+  claim has_no_move(joined)
+
+  prove every spawn in 0..kept.size {
+    every at in spawn + 1..joined.size {
+      if is_move(joined, spawn, at) { is_move(kept, spawn, at) }
+    }
+  }
+
+  prove every spawn in kept.size..joined.size {
+    every at in spawn + 1..joined.size {
+      if is_move(joined, spawn, at) { is_owned(stretch, at - kept.size, before, after) }
+    }
+  }
 }

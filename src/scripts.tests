@@ -40,6 +40,15 @@ fn restart(second: Size) -> Event {
   :restart(Restart { old_time: second * 1000, new_time: second * 1000 })
 }
 
+// A plain model of what's left of one attempt in a script. Its events are a second apart, so only
+// a step that's right next to a restart is within two seconds of it.
+pub fn without_moves(columns: [Int], follows_restart: Bool, ends_in_restart: Bool) -> List<Int> {
+  var kept = copy columns
+  if follows_restart and kept is [from, to, ..] and from - to >= 4 { kept.remove(0) }
+  if ends_in_restart and kept.last_items(2) is [from, to] and from - to >= 4 { _ = kept.pop() }
+  kept
+}
+
 // The testers are named t1, t2 and so on.
 pub fn playtest_of(scripts: [Str]) -> Playtest {
   sessions = List.filled_by(scripts.size, i => session_of(scripts[i], "t{i + 1}"))

@@ -1,4 +1,4 @@
-import ./scripts { flat_level, session_of }
+import ./scripts { flat_level, session_of, without_moves }
 
 fn tallies(scripts: [Str]) -> List<Tally> {
   sessions = scripts.map(script => session_of(script))
@@ -49,19 +49,20 @@ type Step = move(Column) | death | restart | finish | quit
 // passes and failures.
 fn model(steps: [Step]) -> List<(Int, Int)> {
   var counts = List.filled(3, (0, 0)), columns = List<Int>(), is_dead = false
+  var has_restarted = false
   for step in steps {
     if step is :move(column) {
       if not is_dead { columns.push(column) }
       continue
     }
 
-    score(edit counts, columns, step)
+    score(edit counts, without_moves(columns, has_restarted, step is :restart), step)
     columns.clear()
     if step is :finish | :quit { return counts }
-    is_dead = step is :death
+    (is_dead, has_restarted) = (step is :death, step is :restart)
   }
 
-  score(edit counts, columns, none)
+  score(edit counts, without_moves(columns, has_restarted, false), none)
   counts
 }
 

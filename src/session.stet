@@ -3,6 +3,7 @@ import ./attempts { Attempt, Ending }
 import ./geometry { Point, tile }
 import ./level { Level }
 import ./log { Event, Log }
+import ./restarts
 import ./wandering { Wander }
 
 // How far a tester can shuffle sideways after a respawn without having set out.
@@ -29,14 +30,14 @@ pub table Warning   | message: Str {
 pub fn Session.new(name: Str, log: Log, level: Level) -> Session {
   claim result.ending == attempts.ending_of(log.events)
 
-  played = log.events[..played_size(log.events)]
+  played = restarts.leave_out_moves(log.events[..played_size(log.events)])
   var found = attempts.split(played)
   found.retain(attempt => not is_idle(attempt))
   Session {
     name,
     ending: attempts.ending_of(log.events),
     last_point: if found.last() is some(last) { last.last_point() } else { level.start },
-    warnings: Warning.all.filter(warning => applies(warning, log, level)),
+    warnings: Warning.all.filter(warning => applies(warning, log, played, level)),
     wanders: found.flat_map(attempt => wandering.wanders(attempt)),
     attempts: found,
   }
@@ -52,13 +53,12 @@ fn is_idle(attempt: Attempt) -> Bool {
   attempt.extent.width() <= idle_distance and attempt.outcome is :restarted | :quit | :cut_off
 }
 
-fn applies(warning: Warning, log: Log, level: Level) -> Bool {
-  size = played_size(log.events)
+fn applies(warning: Warning, log: Log, played: [Event], level: Level) -> Bool {
   match warning {
     :torn_line => log.is_torn
-    :play_after_ending => log.events[size..].any(event => event is :position(_))
-    :missing_restart => misses_a_restart(log.events[..size])
-    :off_the_map => is_mostly_off_the_map(log.events[..size], level)
+    :play_after_ending => log.events[played_size(log.events)..].any(event => event is :position(_))
+    :missing_restart => misses_a_restart(played)
+    :off_the_map => is_mostly_off_the_map(played, level)
   }
 }
 

@@ -1,7 +1,8 @@
 // Traces attempts onto a grid of dots, two across and four down in each cell of the screen, and
 // counts the attempts that pass through each half of a cell.
 //
-// A line only ever joins two samples of one attempt, which is why a restart is never drawn.
+// A line only ever joins two samples of one attempt, and no attempt has a restart's move in it,
+// which is why a restart is never drawn.
 import ./attempts { Attempt }
 import ./camera { Viewport }
 import ./geometry { Point }

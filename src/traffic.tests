@@ -1,7 +1,8 @@
 import ./camera { Pane }
 import ./geometry { max_coordinate, tile }
 import ./log { Event, Sample }
-import ./scripts { events_of }
+import ./restarts
+import ./scripts { events_of, without_moves }
 
 // One column for each tile, and one row for every two.
 const near_start = Viewport {
@@ -14,7 +15,7 @@ const near_start = Viewport {
 
 fn traced(events: [Event]) -> Traffic {
   var traffic = Traffic.new(near_start)
-  for attempt in attempts.split(events) { traffic.add(attempt) }
+  for attempt in attempts.split(restarts.leave_out_moves(events)) { traffic.add(attempt) }
   traffic
 }
 
@@ -32,7 +33,7 @@ test "samples are joined, and an attempt counts once wherever it goes" {
 }
 
 test "a restart isn't drawn as travel" {
-  back = each("restart", "death restart", "death 7 5 restart")
+  back = each("restart", "death restart", "death 7 5 restart", "2 restart", "restart 10")
   expect counts(events_of("8 10 {back} 1 2")) == [0, 1, 1, 0, 0, 0, 0, 0, 1, 1, 1, 0]
 }
 
@@ -51,29 +52,29 @@ test "a line between two far-off points is drawn where it crosses the view" {
 type Column = Int where -2 <= it <= 14
 type Step = move(Column) | death | restart
 
+fn cover(edit expected: List<Size>, columns: [Int]) {
+  (some(least), some(most)) = (columns.min(), columns.max()) else return
+  for column in max(least, 0)..=min(most, 11) { expected[column] += 1 }
+}
+
 test "the traffic is just the ground that living testers covered" (steps: List<Step>) {
   var script = "", expected = List.filled(12, Size(0))
-  var covered = Set<Int>(), previous: Int? = none, is_dead = false
+  var columns = List<Int>(), is_dead = false, has_restarted = false
   for step in steps {
     match step {
       :move(to) => {
         script.add(" {to}")
-        if is_dead { continue }
-        from = previous else to
-        for column in max(min(from, to), 0)..=min(max(from, to), 11) {
-          if not covered.has(column) { expected[column] += 1 }
-          covered.add(column)
-        }
-
-        previous = to
+        if not is_dead { columns.push(to) }
       }
       :death | :restart => {
-        is_dead = step is :death
+        cover(edit expected, without_moves(columns, has_restarted, step is :restart))
+        columns.clear()
+        (is_dead, has_restarted) = (step is :death, step is :restart)
         script.add(if is_dead { " death" } else { " restart" })
-        (covered, previous) = (Set(), none)
       }
     }
   }
 
+  cover(edit expected, without_moves(columns, has_restarted, false))
   expect counts(events_of(script)) == expected
 }
