@@ -112,6 +112,49 @@ test "a run to the left in short steps isn't a move" {
   expect rates(session)[1] == "2 of 2"
 }
 
+test "a move is at least four tiles, and to the left" {
+  before = "0,pos,1,0 / 3,pos,30,0 / 4,pos"
+  expect paths(session_from_log("{before},26,0 / 5,restart")) == ["[1, 30] restarted"]
+  x = each("26.001", "30", "60")
+  expect paths(session_from_log("{before},{x},9 / 5,restart")) == ["[1, 30, {x}] restarted"]
+}
+
+test "a step halfway between two restarts belongs to the earlier" {
+  before = "0,restart / 0.5,pos,30,0 / 1,pos,20,0 / 1.2,death,22,0"
+  expect paths(session_from_log("{before} / 1.5,restart")) == ["[20, 22] died"]
+  expect paths(session_from_log("{before} / 1.499,restart")) == ["[30] died"]
+}
+
+test "a camera that slides back in several steps is left out on both sides of the line" {
+  session = session_from_log(
+    "0,pos,1,0 / 6,pos,60,0 / 6.1,pos,50,0 / 6.2,pos,40,0 / 6.3,restart / 6.4,pos,30,0 / "
+      + "6.5,pos,28,0 / 6.6,pos,20,0 / 9,pos,25,0"
+  )
+  expect paths(session) == ["[1, 60] restarted", "[20, 25] cut_off"]
+}
+
+test "a move is found beside positions from the instant of its restart" {
+  session = session_from_log(
+    "0,pos,1,0 / 6,pos,60,0 / 7,restart / 7,pos,60,0 / 7.1,pos,60,0 / 7.2,pos,1,0 / "
+      + "12,pos,30,0 / 12.1,pos,20,0 / 12.2,pos,20,0 / 12.2,restart"
+  )
+  expect paths(session) == ["[1, 60] restarted", "[1, 30] restarted"]
+}
+
+test "a step has no restart if the line is missing, or comes after the session's ending" {
+  rest = each("", " / 4.2,restart")
+  expect paths(session_from_log("0,pos,1,0 / 4,pos,40,0 / 4.1,pos,20,0 / 4.1,quit{rest}"))
+    == ["[1, 40, 20] quit"]
+}
+
+test "a fall that's left out doesn't put the log off the map" {
+  session = session_from_log(
+    "0,pos,1,8 / 4,death,40,9 / 4,restart / 4.1,pos,40,11 / 4.2,pos,40,12 / 4.3,pos,40,13 / "
+      + "4.4,pos,40,14 / 4.5,pos,20,8"
+  )
+  expect session.warnings.is_empty()
+}
+
 // A game that logs ten frames a second, and may be up to two seconds out with each restart's line.
 type Game { lines: List<Text> = [], frame: Int = 0 }
 
@@ -174,4 +217,82 @@ test "the attempts are what the tester played, however the game times its restar
   expect found.map(attempt => (attempt.path.map(sample => sample.point.x / tile), attempt.outcome))
     == played
   expect found.all(attempt => attempt.duration() == 100ms * (attempt.path.size - 1))
+}
+
+type Place = Int where 0 <= it <= 5
+type Kind = pos(Place) | death_at(Place) | death | restart
+type Pause = Int where 0 <= it <= 4
+
+// A line comes an eighth of a second times two to the `pause` after the one before, unless it sets
+// the clock back and is at a restart.
+data Line { kind: Kind, pause: Pause, sets_clock_back: Bool }
+
+// The model's events, each with the time that has passed since the log began.
+data Entry { elapsed: Int, kind: Kind }
+
+fn x_of(entry: Entry) -> Int? {
+  if entry.kind is :pos(place) { 2 * place } else { none }
+}
+
+// Returns the restart line that the step from `at` to the next entry is the move of.
+fn line_for(entries: [Entry], at: Size) -> Size? {
+  (from, to) = (entries[at], try entries.get(at + 1))
+  if (try x_of(from)) - (try x_of(to)) < 4 { return none }
+  begins = entries[..at].find_last_where(entry => entry.kind is :restart)
+  if entries[(begins else 0)..at].any(entry => entry.kind is :death) { return none }
+  follows = entries[at..].find_where(entry => entry.kind is :restart).map(offset => at + offset)
+
+  var best: Size? = none, best_distance = 2001
+  for candidate in [begins, follows] {
+    line = candidate else continue
+    time = entries[line].elapsed
+    distance = max((from.elapsed - time).abs(), (to.elapsed - time).abs())
+    if distance < best_distance { (best, best_distance) = (line, distance) }
+  }
+
+  best
+}
+
+// Applies the rule to each step by itself, and returns what's left.
+fn model(entries: [Entry]) -> List<Kind> {
+  var between = Set<Int>()
+  for at in 0..entries.size {
+    line = line_for(entries, at) else continue
+    for i in (min(at, line) + 1)..=max(at, line) { between.add(i) }
+  }
+
+  var kinds = List<Kind>()
+  for at, entry in entries {
+    if not (between.has(at) and entry.kind is :pos(_)) { kinds.push(entry.kind) }
+  }
+
+  kinds
+}
+
+test "what's left out agrees with a plain model" (lines: List<Line>) {
+  var text = "time,event,x,y\n", entries = List<Entry>(), clock = 1_000_000_000, elapsed = 0
+  for line in lines {
+    is_at_restart = line.kind is :restart or entries.last()?.kind == some(:restart)
+    change = if line.sets_clock_back and is_at_restart { -3000 } else { 125 << line.pause }
+    clock += change
+    elapsed += max(change, 0)
+    (cells, kinds): (Text, List<Kind>) = match line.kind {
+      :pos(place) => ("pos,{2 * place},0", [:pos(place)])
+      :death_at(place) => ("death,{2 * place},0", [:pos(place), :death])
+      :death => ("death", [:death])
+      :restart => ("restart", [:restart])
+    }
+
+    text.add("{F64(clock) / 1000.0},{cells}\n")
+    for kind in kinds { entries.push(Entry { elapsed, kind }) }
+  }
+
+  kept: List<Kind> = leave_out_moves(log.read(text).events).map(event => match event {
+    :position(sample) => Kind.pos(sample.point.x / (2 * tile))
+    :death => Kind.death
+    :restart(_) => Kind.restart
+    :finish | :quit => panic("the log has no ending")
+  })
+
+  expect kept == model(entries)
 }
