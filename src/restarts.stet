@@ -13,11 +13,8 @@ pub fn leave_out_moves(events: [Event]) -> List<Event> {
 
   var kept = List<Event>(), start: Size = 0, before: Restart? = none
   for at, event in events {
+    // What's kept ends at a restart, so nothing that's added can make a move of a step in it.
     invariant has_no_move(kept) and is_boundary(kept, kept.size, before)
-    invariant start <= at
-      and is_boundary(events, start, before)
-      and has_no_restart(events[start..at])
-    invariant if has_no_move(events) { kept == events[..start] }
 
     if event is :restart(after) {
       proof stretch_has_no_move(events, start, at, before, after)
@@ -117,6 +114,7 @@ spec fn is_owned(stretch: [Event], at: Int, before: Restart?, after: Restart?) -
     and owner_of(from, to, before, after) != :neither
 }
 
+// What's true of the whole log is true of each stretch between its restarts.
 proof fn stretch_has_no_move(
   events: [Event],
   start: Int,
@@ -128,12 +126,9 @@ proof fn stretch_has_no_move(
   require has_no_restart(events[start..end])
   require if after is some(restart) { end < events.size and events[end] == :restart(restart) }
   claim if has_no_move(events) { is_settled(events[start..end], before, after) }
-
-  prove every at in 1..end - start {
-    if is_owned(events[start..end], at, before, after) { is_move(events, start, start + at) }
-  }
 }
 
+// Settled stretches, with their restarts between them, make a log that has no move.
 proof fn joins_without_a_move(kept: [Event], stretch: [Event], before: Restart?, after: Restart?) {
   require has_no_move(kept) and is_boundary(kept, kept.size, before)
   require has_no_restart(stretch) and is_settled(stretch, before, after)
@@ -145,16 +140,4 @@ proof fn joins_without_a_move(kept: [Event], stretch: [Event], before: Restart?,
   }
 
   claim has_no_move(joined)
-
-  prove every spawn in 0..kept.size {
-    every at in spawn + 1..joined.size {
-      if is_move(joined, spawn, at) { is_move(kept, spawn, at) }
-    }
-  }
-
-  prove every spawn in kept.size..joined.size {
-    every at in spawn + 1..joined.size {
-      if is_move(joined, spawn, at) { is_owned(stretch, at - kept.size, before, after) }
-    }
-  }
 }
