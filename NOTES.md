@@ -4,14 +4,6 @@
 - **Can a `restart` line after the first `finish` or `quit` have a move?** It's taken not to, since all
   that follows the ending is left out. So a step to the left just before the ending is travel, unless
   it's near the restart that began the attempt.
-- **What do the map and the logs look like?** The spec gives no formats, so README.md defines them.
-  Only a `quit` or `finish` line can tell those endings from a cut-off log, so games have to log both.
-- **Is it a failure when an attempt stops without a death?** A restart by hand or a quit counts as
-  one, since the tester didn't get through. A cut-off log says nothing about how the attempt went,
-  so it's left out of both sides of that section's rate.
-- **What about levels that double back?** Progress is measured from left to right, and a checkpoint
-  is reached by coming to its column at any height. A route that really goes left twice over the same
-  ground, or a fall that makes testers walk back and retry, shows up as confusing.
 
 ## Rules that must always hold
 1. A section's failure rate counts only the attempts that reached it. That leaves out attempts that
@@ -23,6 +15,15 @@
 6. A comparison shows each tester's real first attempt at a place, and the first that got past it.
 
 ## Other rules
+Settled by the owner
+- The map and log formats are as README.md gives them. Only a `quit` or `finish` line can tell those
+  endings from a cut-off log, so games have to log both.
+- A quit or a restart by hand is a failure. A cut-off attempt is left out of both sides of that
+  section's rate.
+- Levels run from left to right, and a checkpoint is reached by coming to its column at any height. A
+  route that really goes left twice over the same ground, or a fall that makes testers walk back and
+  retry, shows up as confusing.
+
 Reading
 - A bad line stops the program, with its file and number. Time may only go back at a restart.
 - A last line with no line break is left out as torn, unless it's a `finish` or a `quit`.
