@@ -52,7 +52,7 @@ Attempts and sections
 Trouble spots
 - Hard: 3 or more deaths or restarts by hand within 6 tiles, which are at least a fifth of the attempts
   that came there.
-- A backtrack is a move of 4 tiles or more to the left. A wander is two or more in a row, in one
+- A backtrack is a trip of 4 tiles or more to the left. A wander is two or more in a row, in one
   attempt, each over some of the same ground as the one before.
 - Confusing: wanders whose middles are within 12 tiles, by at least a tenth of the testers who got that
   far, and by at least two unless only one did.
