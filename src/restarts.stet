@@ -11,10 +11,14 @@ pub fn leave_out_moves(events: [Event]) -> List<Event> {
   claim has_no_move(result)
   claim if has_no_move(events) { result == events }
 
+  // No death, restart or ending is ever lost.
+  claim without_positions(result) == without_positions(events)
+
   var kept = List<Event>(), start: Size = 0, before: Restart? = none
   for at, event in events {
     // What's kept ends at a restart, so nothing that's added can make a move of a step in it.
     invariant has_no_move(kept) and is_boundary(kept, kept.size, before)
+    invariant start <= at and without_positions(kept) == without_positions(events[..start])
 
     if event is :restart(after) {
       proof stretch_has_no_move(events, start, at, before, after)
@@ -37,6 +41,7 @@ fn trimmed(stretch: [Event], before: Restart?, after: Restart?) -> List<Event> {
   claim is_settled(result, before, after)
   claim if is_settled(stretch, before, after) { result == stretch }
   claim if has_no_restart(stretch) { has_no_restart(result) }
+  claim without_positions(result) == without_positions(stretch)
 
   var first: Size = 0
   for at in 1..stretch.size {
@@ -44,10 +49,14 @@ fn trimmed(stretch: [Event], before: Restart?, after: Restart?) -> List<Event> {
     match owner_of(from, to, before, after) {
       :neither => {}
       :earlier => first = at
-      :later => return stretch[first..at] + stretch[at..].filter(event => event is not :position(_))
+      :later => {
+        proof keeps_the_rest(stretch, first, at)
+        return stretch[first..at] + stretch[at..].filter(event => event is not :position(_))
+      }
     }
   }
 
+  proof skips_positions(stretch, first)
   stretch[first..]
 }
 
@@ -55,6 +64,18 @@ fn trimmed(stretch: [Event], before: Restart?, after: Restart?) -> List<Event> {
 type Owner = neither | earlier | later
 
 fn owner_of(from: Sample, to: Sample, before: Restart?, after: Restart?) -> Owner {
+  claim (result != :neither)
+    == (from.point.x - to.point.x >= 4000
+      and ((before is some(restart) and to.time - restart.new_time <= 2000)
+        or (after is some(restart) and restart.old_time - from.time <= 2000)))
+
+  // It goes to the nearer restart, and to the earlier on a tie.
+  claim if result == :earlier { before is not none }
+  claim if result == :later { after is not none }
+  claim if result != :neither and before is some(earlier) and after is some(later) {
+    (result == :earlier) == (to.time - earlier.new_time <= later.old_time - from.time)
+  }
+
   if from.point.x - to.point.x < least_move { return :neither }
 
   // Each is measured to the step's far end, so that both its ends are that near.
@@ -86,6 +107,10 @@ spec fn is_move(events: [Event], spawn: Int, at: Int) -> Bool {
           and after.old_time - from.time <= 2000
           and every i in at..line { events[i] is not :restart(_) }
       })
+}
+
+pub spec fn without_positions(events: [Event]) -> [Event] {
+  events.filter(event => event is not :position(_))
 }
 
 spec fn has_no_restart(events: [Event]) -> Bool {
@@ -140,4 +165,22 @@ proof fn joins_without_a_move(kept: [Event], stretch: [Event], before: Restart?,
   }
 
   claim has_no_move(joined)
+}
+
+proof fn skips_positions(events: [Event], count: Int) {
+  require 0 <= count <= events.size and every i in 0..count { events[i] is :position(_) }
+  claim without_positions(events[count..]) == without_positions(events)
+}
+
+proof fn keeps_the_rest(events: [Event], first: Int, end: Int) {
+  require 0 <= first <= end <= events.size and every i in 0..first { events[i] is :position(_) }
+
+  spec rest = events[end..].filter(event => event is not :position(_))
+  claim without_positions(events[first..end] + rest) == without_positions(events)
+
+  skips_positions(events, first)
+  prove events[first..] == events[first..end] + events[end..]
+  filter_all(rest, event => event is not :position(_))
+  filter_join(events[first..end], rest, event => event is not :position(_))
+  filter_join(events[first..end], events[end..], event => event is not :position(_))
 }
