@@ -13,6 +13,9 @@ pub fn leave_out_moves(events: [Event]) -> List<Event> {
   claim has_no_move(result)
   claim if has_no_move(events) { result == events }
 
+  // Just the positions between a move and its line are left out, and the rest stays in order.
+  claim result == kept_of(events, none)
+
   // No death, restart or ending is ever lost.
   claim without_positions(result) == without_positions(events)
 
@@ -21,8 +24,14 @@ pub fn leave_out_moves(events: [Event]) -> List<Event> {
     // What's kept ends at a restart, so nothing that's added can make a move of a step in it.
     invariant has_no_move(kept) and is_boundary(kept, kept.size, before)
     invariant start <= at and without_positions(kept) == without_positions(events[..start])
+    invariant has_no_restart(events[start..at])
+    invariant if has_no_move(events) { kept == events[..start] }
+    invariant kept + kept_of(events[start..], before) == kept_of(events, none)
 
     if event is :restart(after) {
+      proof kept_up_to_restart(events[start..], at - start, before, after)
+      prove events[start..][..at - start] == events[start..at]
+      prove events[start..][at - start + 1..] == events[at + 1..]
       proof stretch_has_no_move(events, start, at, before, after)
       proof joins_without_a_move(kept, trimmed(events[start..at], before, after), before, after)
       kept.append(trimmed(events[start..at], before, after))
@@ -44,21 +53,29 @@ fn trimmed(stretch: [Event], before: Restart?, after: Restart?) -> List<Event> {
   claim if is_settled(stretch, before, after) { result == stretch }
   claim if has_no_restart(stretch) { has_no_restart(result) }
   claim without_positions(result) == without_positions(stretch)
+  claim result == sifted(stretch, before, after)
 
   var first: Size = 0
   for at in 1..stretch.size {
+    invariant first < at and (first == 0 or owner_at(stretch, first, before, after) == :earlier)
+    invariant every i in 1..at { owner_at(stretch, i, before, after) != :later }
+    invariant every i in first + 1..at { owner_at(stretch, i, before, after) == :neither }
+
     (:position(from), :position(to)) = (stretch[at - 1], stretch[at]) else break
     match owner_of(from, to, before, after) {
       :neither => {}
       :earlier => first = at
       :later => {
         proof keeps_the_rest(stretch, first, at)
+        prove owner_at(stretch, at, before, after) == :later
+        proof sifts_to_a_run(stretch, first, at, before, after)
         return stretch[first..at] + stretch[at..].filter(event => event is not :position(_))
       }
     }
   }
 
   proof skips_positions(stretch, first)
+  proof sifts_to_a_run(stretch, first, stretch.size, before, after)
   stretch[first..]
 }
 
@@ -111,6 +128,52 @@ spec fn is_move(events: [Event], spawn: Int, at: Int) -> Bool {
       })
 }
 
+// What's kept of the events that follow the restart `before`, or of a whole log if that's none.
+spec fn kept_of(events: [Event], before: Restart?) -> [Event] {
+  if events.find_where(event => event is :restart(_)) is some(at) and events[at] is :restart(line) {
+    sifted(events[..at], before, line) + [events[at]] + kept_of(events[at + 1..], line)
+  } else {
+    sifted(events, before, none)
+  }
+}
+
+// The events between two restarts, less the positions that are left out.
+spec fn sifted(stretch: [Event], before: Restart?, after: Restart?) -> [Event] {
+  range_list(0, stretch.size).flat_map(at => sifted_at(stretch, at, before, after))
+}
+
+spec fn sifted_at(stretch: [Event], at: Int, before: Restart?, after: Restart?) -> [Event] {
+  if 0 <= at < stretch.size and not is_left_out(stretch, at, before, after) {
+    [stretch[at]]
+  } else {
+    []
+  }
+}
+
+// Whether that's a position between a move and its line. While the clock runs forward, no move of
+// the earlier restart can follow one of the later, so the last `every` then rules nothing out.
+spec fn is_left_out(stretch: [Event], at: Int, before: Restart?, after: Restart?) -> Bool {
+  0 <= at < stretch.size
+    and stretch[at] is :position(_)
+    and (any step in 1..=at { owner_at(stretch, step, before, after) == :later }
+      or any step in at + 1..stretch.size {
+        owner_at(stretch, step, before, after) == :earlier
+          and every i in 1..step { owner_at(stretch, i, before, after) != :later }
+      })
+}
+
+// Whose move the step to `at` is, in the attempt at the top of a stretch.
+spec fn owner_at(stretch: [Event], at: Int, before: Restart?, after: Restart?) -> Owner {
+  if 0 < at < stretch.size
+      and every i in 0..at { stretch[i] is :position(_) }
+      and stretch[at - 1] is :position(from)
+      and stretch[at] is :position(to) {
+    owner_of(from, to, before, after)
+  } else {
+    :neither
+  }
+}
+
 pub spec fn without_positions(events: [Event]) -> [Event] {
   events.filter(event => event is not :position(_))
 }
@@ -130,13 +193,5 @@ spec fn is_boundary(events: [Event], at: Int, before: Restart?) -> Bool {
 
 // Whether the attempt at the top of a stretch has no move of the restarts around it.
 spec fn is_settled(stretch: [Event], before: Restart?, after: Restart?) -> Bool {
-  every at in 1..stretch.size { not is_owned(stretch, at, before, after) }
-}
-
-spec fn is_owned(stretch: [Event], at: Int, before: Restart?, after: Restart?) -> Bool {
-  0 < at < stretch.size
-    and every i in 0..at { stretch[i] is :position(_) }
-    and stretch[at - 1] is :position(from)
-    and stretch[at] is :position(to)
-    and owner_of(from, to, before, after) != :neither
+  every at in 1..stretch.size { owner_at(stretch, at, before, after) == :neither }
 }

@@ -46,3 +46,61 @@ proof fn keeps_the_rest(events: [Event], first: Int, end: Int) {
   filter_join(events[first..end], rest, event => event is not :position(_))
   filter_join(events[first..end], events[end..], event => event is not :position(_))
 }
+
+proof fn kept_up_to_restart(events: [Event], at: Int, before: Restart?, line: Restart) {
+  require 0 <= at < events.size and events[at] == :restart(line) and has_no_restart(events[..at])
+  claim kept_of(events, before)
+    == sifted(events[..at], before, line) + [events[at]] + kept_of(events[at + 1..], line)
+}
+
+// If `first` is the earlier restart's last move and `end` is the later one's first, the positions
+// from one to the other are just those that are kept.
+proof fn sifts_to_a_run(stretch: [Event], first: Int, end: Int, before: Restart?, after: Restart?) {
+  require 0 <= first <= end <= stretch.size
+  require first == 0 or (first < end and owner_at(stretch, first, before, after) == :earlier)
+  require end == stretch.size or owner_at(stretch, end, before, after) == :later
+  require every i in 1..end { owner_at(stretch, i, before, after) != :later }
+  require every i in first + 1..end { owner_at(stretch, i, before, after) == :neither }
+  claim sifted(stretch, before, after) == stretch[first..end] + without_positions(stretch[end..])
+
+  prove every i in 0..first { is_left_out(stretch, i, before, after) }
+  prove every i in first..end { not is_left_out(stretch, i, before, after) }
+  prove every i in end..stretch.size {
+    is_left_out(stretch, i, before, after) == (stretch[i] is :position(_))
+  }
+
+  sifts_prefix(stretch, first, end, stretch.size, before, after)
+}
+
+proof fn sifts_prefix(
+  stretch: [Event],
+  first: Int,
+  end: Int,
+  count: Int,
+  before: Restart?,
+  after: Restart?,
+) {
+  require 0 <= first <= end <= stretch.size and 0 <= count <= stretch.size
+  require every i in 0..first { is_left_out(stretch, i, before, after) }
+  require every i in first..end { not is_left_out(stretch, i, before, after) }
+  require every i in end..stretch.size {
+    is_left_out(stretch, i, before, after) == (stretch[i] is :position(_))
+  }
+
+  claim range_list(0, count).flat_map(at => sifted_at(stretch, at, before, after))
+    == stretch[min(first, count)..min(end, count)]
+      + without_positions(stretch[end..max(end, count)])
+
+  if count > 0 {
+    sifts_prefix(stretch, first, end, count - 1, before, after)
+    prove range_list(0, count) == range_list(0, count - 1) + [count - 1]
+    flat_map_join(
+      range_list(0, count - 1),
+      [count - 1],
+      at => sifted_at(stretch, at, before, after),
+    )
+    if count > end {
+      prove stretch[end..count] == stretch[end..count - 1] + [stretch[count - 1]]
+    }
+  }
+}
