@@ -19,12 +19,15 @@ pub fn leave_out_moves(events: [Event]) -> List<Event> {
   // No death, restart or ending is ever lost.
   claim without_positions(result) == without_positions(events)
 
+  // No attempt is lost or made up, and each keeps its outcome.
+  claim outcomes(result) == outcomes(events)
+
+  proof only_positions_are_lost(events, none)
   var kept = List<Event>(), start: Size = 0, before: Restart? = none
   for at, event in events {
     // What's kept ends at a restart, so nothing that's added can make a move of a step in it.
     invariant has_no_move(kept) and is_boundary(kept, kept.size, before)
-    invariant start <= at and without_positions(kept) == without_positions(events[..start])
-    invariant has_no_restart(events[start..at])
+    invariant start <= at and has_no_restart(events[start..at])
     invariant if has_no_move(events) { kept == events[..start] }
     invariant kept + kept_of(events[start..], before) == kept_of(events, none)
 
@@ -52,7 +55,6 @@ fn trimmed(stretch: [Event], before: Restart?, after: Restart?) -> List<Event> {
   claim is_settled(result, before, after)
   claim if is_settled(stretch, before, after) { result == stretch }
   claim if has_no_restart(stretch) { has_no_restart(result) }
-  claim without_positions(result) == without_positions(stretch)
   claim result == sifted(stretch, before, after)
 
   var first: Size = 0
@@ -66,7 +68,6 @@ fn trimmed(stretch: [Event], before: Restart?, after: Restart?) -> List<Event> {
       :neither => {}
       :earlier => first = at
       :later => {
-        proof keeps_the_rest(stretch, first, at)
         prove owner_at(stretch, at, before, after) == :later
         proof sifts_to_a_run(stretch, first, at, before, after)
         return stretch[first..at] + stretch[at..].filter(event => event is not :position(_))
@@ -74,7 +75,6 @@ fn trimmed(stretch: [Event], before: Restart?, after: Restart?) -> List<Event> {
     }
   }
 
-  proof skips_positions(stretch, first)
   proof sifts_to_a_run(stretch, first, stretch.size, before, after)
   stretch[first..]
 }
@@ -177,6 +177,15 @@ spec fn owner_at(stretch: [Event], at: Int, before: Restart?, after: Restart?) -
 pub spec fn without_positions(events: [Event]) -> [Event] {
   events.filter(event => event is not :position(_))
 }
+
+// For each attempt, the event that stops it, or none if the log stops first.
+pub spec fn outcomes(events: [Event]) -> [Event?] {
+  own: [Event?] = if begins_an_attempt(events) { [without_positions(events).first()] } else { [] }
+  at = events.find_where(event => event is :restart(_)) else return own
+  own + outcomes(events[at + 1..])
+}
+
+spec fn begins_an_attempt(events: [Event]) -> Bool { events.size > 0 and events[0] is :position(_) }
 
 spec fn has_no_restart(events: [Event]) -> Bool {
   every event in events { event is not :restart(_) }

@@ -104,3 +104,55 @@ proof fn sifts_prefix(
     }
   }
 }
+
+proof fn outcomes_of_stretch(stretch: [Event], line: Restart, rest: [Event]) {
+  require has_no_restart(stretch)
+
+  spec stop = without_positions(stretch).first() else Event.restart(line)
+  claim outcomes(stretch + [:restart(line)] + rest)
+    == (if begins_an_attempt(stretch) { [some(stop)] } else { [] }) + outcomes(rest)
+
+  spec all = stretch + [:restart(line)] + rest
+  prove all.find_where(event => event is :restart(_)) == stretch.size
+  prove all[stretch.size + 1..] == rest
+  prove without_positions(all)
+    == without_positions(stretch) + [:restart(line)] + without_positions(rest)
+}
+
+proof fn only_positions_are_lost(events: [Event], before: Restart?) {
+  claim without_positions(kept_of(events, before)) == without_positions(events)
+  claim outcomes(kept_of(events, before)) == outcomes(events)
+
+  if events.find_where(event => event is :restart(_)) is some(at) and events[at] is :restart(line) {
+    spec rest = events[at + 1..]
+    only_positions_are_lost(rest, line)
+    sifting_keeps_the_attempt(events[..at], before, line)
+    kept_up_to_restart(events, at, before, line)
+    prove events == events[..at] + [:restart(line)] + rest
+    outcomes_of_stretch(events[..at], line, rest)
+    outcomes_of_stretch(sifted(events[..at], before, line), line, kept_of(rest, line))
+  } else {
+    sifting_keeps_the_attempt(events, before, none)
+  }
+}
+
+proof fn sifting_keeps_the_attempt(stretch: [Event], before: Restart?, after: Restart?) {
+  require has_no_restart(stretch)
+
+  spec kept = sifted(stretch, before, after)
+  claim has_no_restart(kept) and begins_an_attempt(kept) == begins_an_attempt(stretch)
+  claim without_positions(kept) == without_positions(stretch)
+
+  spec end = range_list(0, stretch.size)
+      .find_where(at => owner_at(stretch, at, before, after) == :later)
+    else stretch.size
+  spec first = range_list(0, end)
+      .find_last_where(at => owner_at(stretch, at, before, after) == :earlier)
+    else 0
+  prove every i in 1..end {
+    range_list(0, stretch.size)[i] == i and range_list(0, end)[i] == i
+  }
+
+  sifts_to_a_run(stretch, first, end, before, after)
+  keeps_the_rest(stretch, first, end)
+}
