@@ -16,13 +16,15 @@ pub fn leave_out_moves(events: [Event]) -> List<Event> {
   // Just the positions between a move and its line are left out, and the rest stays in order.
   claim result == kept_of(events, none)
 
-  // No death, restart or ending is ever lost.
+  // No death, restart or ending is ever lost, and an ending stays at the end.
   claim without_positions(result) == without_positions(events)
+  claim if events.last() is some(:finish | :quit) { result.last() == events.last() }
 
   // No attempt is lost or made up, and each keeps its outcome.
   claim outcomes(result) == outcomes(events)
 
   proof only_positions_are_lost(events, none)
+  proof ending_stays_last(events, none)
   var kept = List<Event>(), start: Size = 0, before: Restart? = none
   for at, event in events {
     // What's kept ends at a restart, so nothing that's added can make a move of a step in it.

@@ -1,5 +1,7 @@
 // One tester's time with the level.
-import ./attempts { Attempt, Ending }
+part proofs/session
+
+import ./attempts { Attempt, Ending, Outcome }
 import ./geometry { Point, tile }
 import ./level { Level }
 import ./log { Event, Log }
@@ -9,14 +11,29 @@ import ./wandering { Wander }
 // How far a tester can shuffle sideways after a respawn without having set out.
 const idle_distance = 1 * tile
 
-pub data Session {
-  name: Text,
-  attempts: List<Attempt>,
-  wanders: List<Wander>,
-  ending: Ending,
+// Only Session.new can make one, so its claims are true of every session that's shown.
+pub type Session {
+  pub readonly name: Text,
+  pub readonly attempts: List<Attempt>,
+  pub readonly wanders: List<Wander>,
+  pub readonly ending: Ending,
   // Where the tester was last seen playing. If they quit just after a death, it's where they died.
-  last_point: Point,
-  warnings: List<Warning>,
+  pub readonly last_point: Point,
+  pub readonly warnings: List<Warning>,
+}
+  claim @wanders == @attempts.flat_map(attempt => wandering.wanders(attempt))
+  claim if @attempts.last() is some(last) { @last_point == last.path[last.path.size - 1].point }
+
+  // No attempt tells of another ending than its session's. So a crash is never drawn as a quit.
+  claim every attempt in @attempts { agrees(attempt.outcome, @ending) }
+
+spec fn agrees(outcome: Outcome, ending: Ending) -> Bool {
+  match outcome {
+    :died | :restarted => true
+    :finished => ending == :finished
+    :quit => ending == :quit
+    :cut_off => ending == :cut_off
+  }
 }
 
 // Something about the log that its owner should know before trusting the numbers.
@@ -30,8 +47,19 @@ pub table Warning   | message: Str {
 pub fn Session.new(name: Str, log: Log, level: Level) -> Session {
   claim result.ending == attempts.ending_of(log.events)
 
+  // The attempts are all that are in the played part of the log, less its moves and the idle ones.
+  claim result.attempts
+    == attempts.split(restarts.leave_out_moves(log.events[..played_size(log.events)]))
+      .filter(attempt => sets_out(attempt))
+  claim if result.attempts.is_empty() { result.last_point == level.start }
+
   played = restarts.leave_out_moves(log.events[..played_size(log.events)])
   var found = attempts.split(played)
+  prove every attempt in found { agrees(attempt.outcome, attempts.ending_of(log.events)) } by {
+    ends_as_logged(attempt, log.events, played_size(log.events), played)
+  }
+
+  proof filter_same(found, attempt => not is_idle(attempt), attempt => sets_out(attempt))
   found.retain(attempt => not is_idle(attempt))
   Session {
     name,
@@ -45,12 +73,25 @@ pub fn Session.new(name: Str, log: Log, level: Level) -> Session {
 
 // Returns how many events there are up to and including the session's ending.
 fn played_size(events: [Event]) -> Size {
+  claim result <= events.size
+  claim every at in 0..result - 1 { events[at] is not :finish | :quit }
+  claim result == events.size or (result > 0 and events[result - 1] is :finish | :quit)
+
   if attempts.find_ending(events) is some(at) { at + 1 } else { events.size }
 }
 
 // Pressing restart twice, or quitting from the respawn point, isn't another try at the level.
 fn is_idle(attempt: Attempt) -> Bool {
+  claim result == not sets_out(attempt)
+
   attempt.extent.width() <= idle_distance and attempt.outcome is :restarted | :quit | :cut_off
+}
+
+// Whether an attempt dies, finishes, or has two positions that are more than a tile apart across.
+spec fn sets_out(attempt: Attempt) -> Bool {
+  attempt.outcome is :died | :finished or any left in attempt.path {
+    any right in attempt.path { right.point.x - left.point.x > 1000 }
+  }
 }
 
 fn applies(warning: Warning, log: Log, played: [Event], level: Level) -> Bool {
@@ -96,6 +137,8 @@ pub data EndingCounts { finished: Size, quit: Size, cut_off: Size }
 pub fn count_endings(sessions: [Session]) -> EndingCounts {
   // Every session is counted once.
   claim result.finished + result.quit + result.cut_off == sessions.size
+  claim result.finished == sessions.count(session => session.ending == :finished)
+  claim result.quit == sessions.count(session => session.ending == :quit)
 
   EndingCounts {
     finished: sessions.count(session => session.ending is :finished),

@@ -156,3 +156,18 @@ proof fn sifting_keeps_the_attempt(stretch: [Event], before: Restart?, after: Re
   sifts_to_a_run(stretch, first, end, before, after)
   keeps_the_rest(stretch, first, end)
 }
+
+proof fn ending_stays_last(events: [Event], before: Restart?) {
+  claim if events.last() is some(:finish | :quit) {
+    kept_of(events, before).last() == events.last()
+  }
+
+  if events.find_where(event => event is :restart(_)) is some(at) and events[at] is :restart(line) {
+    ending_stays_last(events[at + 1..], line)
+    kept_up_to_restart(events, at, before, line)
+  } else if events.size > 0 {
+    spec last = events.size - 1
+    prove range_list(0, events.size) == range_list(0, last) + [last]
+    flat_map_join(range_list(0, last), [last], at => sifted_at(events, at, before, none))
+  }
+}
