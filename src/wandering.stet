@@ -18,14 +18,25 @@ fn backtracks(path: Path) -> List<Backtrack> {
     }
   }
 
+  // Each trip is whole: none could be cut in two or joined to the next, and none is missed.
+  claim are_trips(path, result) and never_goes_back(path, end_of(result), path.size)
+
   // `peak` is the rightmost sample since the last trip, and `trough` is the leftmost of this trip.
   var trips = List<Backtrack>(), peak: Size = 0, trough: Size? = none
   for at, sample in path {
-    invariant if trips.is_empty() and trough is none {
-      every to in 0..at {
-        path[to].point.x <= path[peak].point.x
-          and every from in 0..to { not goes_back(path, from, to) }
-      }
+    invariant are_trips(path, trips) and end_of(trips) <= peak and (peak < at or peak == 0)
+    invariant trips.is_empty() or path[peak].point.x - path[end_of(trips)].point.x >= 4000
+    invariant if trough is some(low) {
+      low < at
+        and goes_back(path, peak, low)
+        and never_goes_back(path, end_of(trips), peak + 1)
+        and never_goes_forward(path, peak, at)
+        and every i in peak..at { path[low].point.x <= path[i].point.x <= path[peak].point.x }
+        and every i in end_of(trips)..peak { path[i].point.x <= path[peak].point.x }
+    } else {
+      never_goes_back(path, end_of(trips), at)
+        and every i in end_of(trips)..at { path[i].point.x <= path[peak].point.x }
+        and every i in peak..at { path[peak].point.x - path[i].point.x < 4000 }
     }
 
     x = sample.point.x
@@ -49,6 +60,45 @@ fn backtracks(path: Path) -> List<Backtrack> {
 
 spec fn goes_back(path: [Sample], from: Int, to: Int) -> Bool {
   0 <= from < to < path.size and path[from].point.x - path[to].point.x >= 4000
+}
+
+spec fn never_goes_back(path: [Sample], start: Int, end: Int) -> Bool {
+  every to in start..end {
+    every from in start..to { not goes_back(path, from, to) }
+  }
+}
+
+spec fn never_goes_forward(path: [Sample], start: Int, end: Int) -> Bool {
+  0 <= start and end <= path.size and every to in start..end {
+    every from in start..to { path[to].point.x - path[from].point.x < 4000 }
+  }
+}
+
+spec fn end_of(trips: [Backtrack]) -> Int {
+  if trips.size > 0 { trips[trips.size - 1].to } else { 0 }
+}
+
+// Whether these are the path's first trips. Each runs from its rightmost position to its leftmost,
+// and the tester comes 4 tiles or more to the right between two trips, but never during one.
+spec fn are_trips(path: [Sample], trips: [Backtrack]) -> Bool {
+  every i in 0..trips.size {
+    is_next_trip(path, if i > 0 { some(trips[i - 1]) } else { none }, trips[i])
+  }
+}
+
+spec fn is_next_trip(path: [Sample], previous: Backtrack?, trip: Backtrack) -> Bool {
+  goes_back(path, trip.from, trip.to)
+    and never_goes_forward(path, trip.from, trip.to + 1)
+    and every i in trip.from..trip.to {
+      path[trip.to].point.x <= path[i].point.x <= path[trip.from].point.x
+    }
+    and if previous is some(before) {
+      before.to < trip.from
+        and path[trip.from].point.x - path[before.to].point.x >= 4000
+        and never_goes_back(path, before.to, trip.from + 1)
+    } else {
+      never_goes_back(path, 0, trip.from + 1)
+    }
 }
 
 // Everything that the log has between the two ends of a backtrack is a position.
