@@ -1,5 +1,7 @@
 // Finds where a tester went back and forth. It looks inside one attempt at a time, so the move back
 // to a checkpoint is never seen.
+part proofs/wandering
+
 import ./attempts { Attempt, Path }
 import ./geometry { Point, Span, tile }
 import ./log { Event, Sample }
@@ -114,17 +116,114 @@ pub proof fn a_restart_is_never_backtracking(events: [Event], attempt: Attempt) 
 pub data Wander { span: Span, turns: List<Point>, duration: Duration }
 
 pub fn wanders(attempt: Attempt) -> List<Wander> {
-  path = attempt.path
-  var groups = List<List<Backtrack>>()
-  for trip in backtracks(path) {
-    if edit groups.last() is some(group) and retreads(path, trip, group[group.size - 1]) {
-      group.push(trip)
-    } else {
-      groups.push([trip])
+  spec all = backtracks(attempt.path)
+
+  // There's one wander for each run of backtracks over the same ground, and there are no others.
+  claim result.size == range_list(0, all.size).count(i => ends_run(attempt.path, all, i + 1))
+  claim every wander in result {
+    any end in 0..=all.size {
+      any first in 0..end {
+        is_run(attempt.path, all, first, end) and sums_up(wander, attempt.path, all[first..end])
+      }
     }
   }
 
-  groups.filter(group => group.size >= 2).map(group => wander_of(path, group))
+  claim every end in 0..=all.size {
+    every first in 0..end {
+      if is_run(attempt.path, all, first, end) {
+        any wander in result { sums_up(wander, attempt.path, all[first..end]) }
+      }
+    }
+  }
+
+  // Nobody is shown as lost where they never were, or without going back, forward and back again.
+  claim every wander in result { is_real(wander, attempt) }
+
+  path = attempt.path
+  trips = backtracks(path)
+  var found = List<Wander>(), first: Size = 0
+  for last, trip in trips {
+    invariant first <= last and not follows_on(path, trips, first)
+    invariant every i in first + 1..=last { follows_on(path, trips, i) }
+    invariant every wander in found { is_real(wander, attempt) }
+    invariant found.size == range_list(0, last).count(i => ends_run(path, trips, i + 1))
+    invariant every wander in found {
+      any end in 0..=trips.size {
+        any start in 0..end {
+          is_run(path, trips, start, end) and sums_up(wander, path, trips[start..end])
+        }
+      }
+    }
+
+    invariant every end in 0..=last {
+      every start in 0..end {
+        if is_run(path, trips, start, end) {
+          any wander in found { sums_up(wander, path, trips[start..end]) }
+        }
+      }
+    }
+
+    if last + 1 < trips.size and retreads(path, trips[last + 1], trip) { continue }
+    if last > first {
+      wander = wander_of(path, trips[first..last + 1])
+      proof run_is_real(attempt, trips, first, last + 1, wander)
+      found.push(wander)
+    }
+
+    first = last + 1
+  }
+
+  found
+}
+
+// Whether that trip covers some of the same ground as the one before it.
+spec fn follows_on(path: [Sample], trips: [Backtrack], at: Int) -> Bool {
+  0 < at < trips.size
+    and goes_back(path, trips[at - 1].from, trips[at - 1].to)
+    and goes_back(path, trips[at].from, trips[at].to)
+    and max(path[trips[at - 1].to].point.x, path[trips[at].to].point.x)
+      <= min(path[trips[at - 1].from].point.x, path[trips[at].from].point.x)
+}
+
+spec fn ends_run(path: [Sample], trips: [Backtrack], end: Int) -> Bool {
+  follows_on(path, trips, end - 1) and not follows_on(path, trips, end)
+}
+
+// Whether `first..end` is two trips or more that follow on, and can't be made longer.
+spec fn is_run(path: [Sample], trips: [Backtrack], first: Int, end: Int) -> Bool {
+  first + 2 <= end
+    and not follows_on(path, trips, first)
+    and every i in first + 1..end { follows_on(path, trips, i) }
+    and not follows_on(path, trips, end)
+}
+
+// Whether the wander turns where those trips do, and covers just their ground and their time.
+spec fn sums_up(wander: Wander, path: [Sample], trips: [Backtrack]) -> Bool {
+  trips.size > 0
+    and wander.turns.size == 2 * trips.size
+    and every i, trip in trips {
+      trip.from < path.size
+        and trip.to < path.size
+        and wander.turns[2 * i] == path[trip.from].point
+        and wander.turns[2 * i + 1] == path[trip.to].point
+    }
+    and every turn in wander.turns { wander.span.left <= turn.x <= wander.span.right }
+    and any turn in wander.turns { turn.x == wander.span.left }
+    and any turn in wander.turns { turn.x == wander.span.right }
+    and wander.duration.ms() == path[trips[trips.size - 1].to].time - path[trips[0].from].time
+}
+
+pub spec fn is_real(wander: Wander, attempt: Attempt) -> Bool {
+  turns = wander.turns
+  attempt.extent.left <= wander.span.left
+    and wander.span.right <= attempt.extent.right
+    and every turn in turns {
+      any sample in attempt.path { sample.point == turn }
+    }
+    and turns.size >= 4
+    and turns[0].x - turns[1].x >= 4000
+    and turns[2].x - turns[1].x >= 4000
+    and turns[2].x - turns[3].x >= 4000
 }
 
 fn retreads(path: Path, trip: Backtrack, previous: Backtrack) -> Bool {
@@ -136,8 +235,16 @@ fn ground_of(path: Path, trip: Backtrack) -> Span {
 }
 
 fn wander_of(path: Path, trips: [Backtrack]) -> Wander {
+  claim sums_up(result, path, trips)
+
   var span = ground_of(path, trips[0]), turns = List<Point>()
-  for trip in trips {
+  for at, trip in trips {
+    invariant if at == 0 {
+      span == ground_of(path, trips[0])
+    } else {
+      any turn in turns { turn.x == span.left } and any turn in turns { turn.x == span.right }
+    }
+
     span = span.union(ground_of(path, trip))
     turns.extend([path[trip.from].point, path[trip.to].point])
   }
