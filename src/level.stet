@@ -22,6 +22,8 @@ pub type Level {
   pub readonly checkpoints: List<Coordinate>,
   pub readonly finish: Coordinate,
 }
+  // Sections would overlap otherwise, and an attempt could fail two.
+  claim every i in 1..@checkpoints.size { @checkpoints[i - 1] < @checkpoints[i] }
 
 pub table MapProblem | message: Str {
   not_one_start      | "the map needs exactly one S, for the start"

@@ -1,9 +1,12 @@
 // A level, its sessions, and all that's worked out from them.
+part proofs/playtest
+
 import ./geometry { Span }
 import ./level { Level }
 import ./sections { Section, Tally }
 import ./session { Session }
 import ./spots { Spot }
+import ./wandering { Wander }
 
 pub data SectionReport { section: Section, tally: Tally, wanders: Size, quits: Size }
 
@@ -14,13 +17,39 @@ pub type Playtest {
   pub readonly sections: List<SectionReport>,
   pub readonly spots: List<Spot>,
 }
+  claim sections.are_sections_of(@sections.map(report => report.section), @level)
+  claim every report in @sections { is_true(report, @sessions) }
+  claim @spots == spots.find(@sessions)
+
+// Whether the report's numbers are those of its section, over all of these sessions.
+spec fn is_true(report: SectionReport, sessions: [Session]) -> Bool {
+  sections.is_tally_of(report.tally, report.section, sessions)
+    and report.wanders == sessions.sum(session => wanders_in(session, report.section))
+    and report.quits == sessions.count(session => quits_in(session, report.section))
+}
+
+spec fn wanders_in(session: Session, section: Section) -> Int {
+  session.wanders.count(wander => section.has(middle_of(wander)))
+}
+
+spec fn middle_of(wander: Wander) -> Int {
+  wander.span.left + (wander.span.right - wander.span.left) / 2
+}
+
+spec fn quits_in(session: Session, section: Section) -> Bool {
+  session.ending == :quit and section.has(session.last_point.x)
+}
 
 pub fn Playtest.new(title: Str, take level: Level, take sessions: List<Session>) -> Playtest {
+  claim result.level == old level and result.sessions == old sessions
+
   reports = sections.sections_of(level).map(section => report_on(section, sessions))
   Playtest { title, sections: reports, spots: spots.find(sessions), level, sessions }
 }
 
 fn report_on(section: Section, sessions: [Session]) -> SectionReport {
+  claim result.section == section and is_true(result, sessions)
+
   SectionReport {
     section,
     tally: section.tally(sessions),
@@ -47,4 +76,21 @@ pub fn Playtest.heights_within(self, span: Span) -> (Int, Int) {
   }
 
   if top > bottom { (0, @level.height()) } else { (max(top, 0), min(bottom, @level.height())) }
+}
+
+// The sections' rows add up: no failure, quit or wander is lost or counted twice.
+pub proof fn sections_add_up(playtest: Playtest) {
+  spec sessions = playtest.sessions
+  claim playtest.sections.sum(report => report.tally.failed) == sessions.sum(
+    session => session.attempts.count(each => each.outcome is :died | :restarted | :quit)
+  )
+  claim playtest.sections.sum(report => report.quits)
+    == sessions.count(session => session.ending == :quit)
+  claim playtest.sections.sum(report => report.wanders)
+    == sessions.sum(session => session.wanders.size)
+
+  spec all = playtest.sections.map(report => report.section)
+  failures_add_up(all, playtest.level, sessions)
+  quits_add_up(all, playtest.level, sessions)
+  wanders_add_up(all, playtest.level, sessions)
 }

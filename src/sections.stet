@@ -1,4 +1,6 @@
 // The stretches between checkpoints, and how often attempts fail in each.
+part proofs/sections
+
 import ./attempts { Attempt }
 import ./geometry { Coordinate, Span, tile }
 import ./level { Level }
@@ -12,16 +14,19 @@ const respawn_margin = 2 * tile
 pub data Section { entry: Coordinate?, exit: Coordinate? }
 
 pub fn sections_of(level: Level) -> List<Section> {
-  claim result.size == level.checkpoints.size + 1
-  claim result[0].entry is none and result[result.size - 1].exit is none
-  claim every i, x in level.checkpoints {
-    result[i].exit == some(x) and result[i + 1].entry == some(x)
-  }
+  claim are_sections_of(result, level)
 
   List.filled_by(level.checkpoints.size + 1, i => Section {
     entry: level.checkpoints.get(i - 1),
     exit: level.checkpoints.get(i),
   })
+}
+
+pub spec fn are_sections_of(all: [Section], level: Level) -> Bool {
+  all.size == level.checkpoints.size + 1
+    and all[0].entry is none
+    and all[all.size - 1].exit is none
+    and every i, x in level.checkpoints { all[i].exit == some(x) and all[i + 1].entry == some(x) }
 }
 
 pub fn Section.has(self, x: Int) -> Bool {
@@ -72,7 +77,7 @@ spec fn clears(attempt: Attempt, section: Section) -> Bool {
   if section.exit is some(exit) { gets_to(attempt, exit) } else { attempt.outcome == :finished }
 }
 
-spec fn fails_in(attempt: Attempt, section: Section) -> Bool {
+pub spec fn fails_in(attempt: Attempt, section: Section) -> Bool {
   reaches(attempt, section) and not clears(attempt, section) and attempt.outcome != :cut_off
 }
 
@@ -89,20 +94,39 @@ pub fn Tally.add(edit self, verdict: Verdict) {
 }
 
 pub fn Section.tally(self, sessions: [Session]) -> Tally {
-  claim result.passed + result.failed + result.unknown
-    == sessions.sum(session => session.attempts.count(attempt => reaches(attempt, self)))
-  claim result.failed
-    == sessions.sum(session => session.attempts.count(attempt => fails_in(attempt, self)))
-  claim result.passed == sessions.sum(session => {
-    session.attempts.count(attempt => reaches(attempt, self) and clears(attempt, self))
-  })
+  claim is_tally_of(result, self, sessions)
 
   var tally = Tally {}
-  for session in sessions {
-    for attempt in session.attempts { tally.add(@judge(attempt)) }
+  for done, session in sessions {
+    // The prover can find these two invariants, but takes most of a minute.
+    invariant is_tally_of(tally, self, sessions[..done])
+
+    spec before = tally
+    for at, attempt in session.attempts {
+      // Each count has grown by this session's attempts so far.
+      invariant tally.failed
+          == before.failed + session.attempts[..at].count(each => fails_in(each, self))
+        and tally.passed
+          == before.passed
+            + session.attempts[..at].count(each => reaches(each, self) and clears(each, self))
+        and tally.reached()
+          == before.reached() + session.attempts[..at].count(each => reaches(each, self))
+
+      tally.add(@judge(attempt))
+    }
   }
 
   tally
+}
+
+pub spec fn is_tally_of(tally: Tally, section: Section, sessions: [Session]) -> Bool {
+  tally.passed + tally.failed + tally.unknown
+      == sessions.sum(session => session.attempts.count(attempt => reaches(attempt, section)))
+    and tally.failed
+      == sessions.sum(session => session.attempts.count(attempt => fails_in(attempt, section)))
+    and tally.passed == sessions.sum(session => {
+      session.attempts.count(attempt => reaches(attempt, section) and clears(attempt, section))
+    })
 }
 
 pub fn Tally.reached(self) -> Int { @judged() + @unknown }
@@ -131,4 +155,26 @@ pub proof fn blame_is_fair(attempt: Attempt, earlier: Section, later: Section) {
 // A crash isn't the level's fault.
 pub proof fn cut_off_never_fails(attempt: Attempt, section: Section) {
   claim if attempt.outcome == :cut_off { section.judge(attempt) != :failed }
+}
+
+// Wherever something happens, even off the map, it's in just one section.
+pub proof fn a_place_is_in_one_section(all: [Section], level: Level, x: Int) {
+  require are_sections_of(all, level)
+  claim all.count(section => section.has(x)) == 1
+
+  sections_before(all, level, x, all.size - 1)
+  prove all == all[..all.size - 1] + [all[all.size - 1]]
+}
+
+// Every death, restart by hand or quit fails just one section, and no other attempt fails any.
+pub proof fn a_failure_is_in_one_section(all: [Section], level: Level, attempt: Attempt) {
+  require are_sections_of(all, level)
+  claim all.count(section => fails_in(attempt, section))
+    == if attempt.outcome is :died | :restarted | :quit { 1 } else { 0 }
+
+  if attempt.outcome is :died | :restarted | :quit {
+    spec furthest = max(attempt.extent.right, attempt.path[0].point.x + 2000)
+    a_place_is_in_one_section(all, level, furthest)
+    count_same(all, section => fails_in(attempt, section), section => section.has(furthest))
+  }
 }
