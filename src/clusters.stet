@@ -61,13 +61,42 @@ pub fn find<T: Copy>(take marks: List<Mark<T>>, width: Size) -> List<Cluster<T>>
   found
 }
 
+// The `max` never applies to a cluster that was found, but gives every cluster a span.
+pub spec fn span_of<T>(cluster: Cluster<T>) -> Span {
+  left = cluster.marks[0].point.x
+  Span { left, right: max(left, cluster.marks[cluster.marks.size - 1].point.x) }
+}
+
 pub spec fn covers<T>(cluster: Cluster<T>, x: Int) -> Bool {
   cluster.marks[0].point.x <= x <= cluster.marks[cluster.marks.size - 1].point.x
 }
 
 pub spec fn is_cluster_of<T>(cluster: Cluster<T>, marks: [Mark<T>], width: Int) -> Bool {
   cluster.marks[cluster.marks.size - 1].point.x - cluster.marks[0].point.x <= width
+    and cluster.marks[0].point.x <= cluster.marks[cluster.marks.size - 1].point.x
     and is_permutation(cluster.marks, marks.filter(mark => covers(cluster, mark.point.x)))
+}
+
+pub proof fn has_its_marks<T>(cluster: Cluster<T>, marks: [Mark<T>], width: Int) {
+  require is_cluster_of(cluster, marks, width)
+  claim cluster.marks.size == marks.count(mark => span_of(cluster).has(mark.point.x))
+
+  count_same(
+    marks,
+    mark => covers(cluster, mark.point.x),
+    mark => span_of(cluster).has(mark.point.x),
+  )
+}
+
+pub proof fn has_each_tester_once<T>(cluster: Cluster<T>, marks: [Mark<T>], width: Int) {
+  require is_cluster_of(cluster, marks, width) and marks.all_distinct(mark => mark.tester)
+  claim cluster.marks.all_distinct(mark => mark.tester)
+
+  permutation_distinct(
+    cluster.marks,
+    marks.filter(mark => covers(cluster, mark.point.x)),
+    mark => mark.tester,
+  )
 }
 
 // Returns where the longest run of marks that fits in that width begins, and its length.
@@ -105,9 +134,15 @@ spec fn fits<T>(marks: [Mark<T>], start: Int, end: Int, width: Int) -> Bool {
 }
 
 pub fn Cluster.span(self) -> Span {
+  claim result == span_of(self)
+
   Span { left: @marks[0].point.x, right: @marks[@marks.size - 1].point.x }
 }
 
 pub fn Cluster.middle(self) -> Point { @marks[@marks.size / 2].point }
 
-pub fn Cluster.tester_count(self) -> Size { Set.of(@marks.map(mark => mark.tester)).size }
+pub fn Cluster.tester_count(self) -> Size {
+  claim (result == @marks.size) == @marks.all_distinct(mark => mark.tester)
+
+  Set.of(@marks.map(mark => mark.tester)).size
+}

@@ -19,7 +19,8 @@ pub type Playtest {
 }
   claim sections.are_sections_of(@sections.map(report => report.section), @level)
   claim every report in @sections { is_true(report, @sessions) }
-  claim @spots == spots.find(@sessions)
+  claim every spot in @spots { spots.is_true(spot, @sessions) }
+  claim spots.has_every_quit(@spots, @sessions)
 
 // Whether the report's numbers are those of its section, over all of these sessions.
 spec fn is_true(report: SectionReport, sessions: [Session]) -> Bool {
@@ -42,6 +43,7 @@ spec fn quits_in(session: Session, section: Section) -> Bool {
 
 pub fn Playtest.new(title: Str, take level: Level, take sessions: List<Session>) -> Playtest {
   claim result.level == old level and result.sessions == old sessions
+  claim result.spots == spots.find(old sessions)
 
   reports = sections.sections_of(level).map(section => report_on(section, sessions))
   Playtest { title, sections: reports, spots: spots.find(sessions), level, sessions }

@@ -1,5 +1,7 @@
 // Finds the trouble spots: places that are hard, places that confuse and places where people quit.
-import ./attempts { Outcome }
+part proofs/spots
+
+import ./attempts { Attempt, Outcome }
 import ./clusters { Cluster, Mark }
 import ./geometry { Point, Span, tile }
 import ./session { Session }
@@ -26,6 +28,9 @@ pub data Spot {
 
 // Returns the spots from left to right.
 pub fn find(sessions: [Session]) -> List<Spot> {
+  claim every spot in result { is_true(spot, sessions) }
+  claim has_every_quit(result, sessions)
+
   (hard_spots(sessions) + confusing_spots(sessions) + quitting_spots(sessions)).sorted_by(
     spot => spot.middle.x
   )
@@ -39,24 +44,78 @@ fn is_confusing(testers: Size, visitors: Size) -> Bool {
 }
 
 fn hard_spots(sessions: [Session]) -> List<Spot> {
+  claim every spot in result { spot.trouble is :hard(_, _) and is_true(spot, sessions) }
+
+  marks = failure_marks(sessions)
+  spec all = marks
+  found = clusters.find(marks, hard_width)
+  prove every cluster in found {
+    cluster.marks.size == failures_in(clusters.span_of(cluster), sessions)
+  } by {
+    clusters.has_its_marks(cluster, all, hard_width)
+  }
+
+  found.filter_map(cluster => hard_spot(cluster, sessions))
+}
+
+fn failure_marks(sessions: [Session]) -> List<Mark<Outcome>> {
+  claim every span: Span {
+    result.count(mark => span.has(mark.point.x)) == failures_in(span, sessions)
+  }
+
   var marks = List<Mark<Outcome>>()
   for tester, session in sessions {
-    for attempt in session.attempts {
+    invariant every span: Span {
+      marks.count(mark => span.has(mark.point.x)) == failures_in(span, sessions[..tester])
+    }
+
+    for at, attempt in session.attempts {
+      invariant every span: Span {
+        marks.count(mark => span.has(mark.point.x))
+          == failures_in(span, sessions[..tester])
+            + session.attempts[..at].count(each => fails_at(each, span))
+      }
+
       if attempt.outcome is :died | :restarted {
         marks.push(Mark { point: attempt.last_point(), tester, detail: attempt.outcome })
       }
     }
   }
 
-  clusters.find(marks, hard_width).filter_map(cluster => {
-    span = cluster.span()
-    tries = sessions.sum(session => session.attempts.count(each => each.extent.overlaps(span)))
-    if not is_hard(cluster.marks.size, tries) { return none }
-    spot_of(cluster, :hard(cluster.marks.size, tries), span, sessions)
-  })
+  marks
+}
+
+fn hard_spot(cluster: Cluster<Outcome>, sessions: [Session]) -> Spot? {
+  proved require cluster.marks.size == failures_in(clusters.span_of(cluster), sessions)
+  proved require clusters.span_of(cluster).width() <= 6000
+  claim (result is not none)
+    == (cluster.marks.size >= 3
+      and 5 * cluster.marks.size >= attempts_in(clusters.span_of(cluster), sessions))
+  claim if result is some(spot) { spot.trouble is :hard(_, _) and is_true(spot, sessions) }
+
+  span = cluster.span()
+  tries = sessions.sum(session => session.attempts.count(each => each.extent.overlaps(span)))
+  proof failures_came_there(span, sessions)
+  if not is_hard(cluster.marks.size, tries) { return none }
+  spot_of(cluster, :hard(cluster.marks.size, tries), span, sessions)
 }
 
 fn confusing_spots(sessions: [Session]) -> List<Spot> {
+  claim every spot in result { spot.trouble is :confusing(_) and is_true(spot, sessions) }
+
+  marks = wander_marks(sessions)
+  spec all = marks
+  found = clusters.find(marks, confusing_width)
+  prove every cluster in found { is_wandering(cluster, sessions) } by {
+    wanders_cluster(cluster, all, sessions)
+  }
+
+  found.filter_map(cluster => confusing_spot(cluster, sessions))
+}
+
+fn wander_marks(sessions: [Session]) -> List<Mark<Wander>> {
+  claim every mark in result { is_wandered_at(mark.point.x, sessions) }
+
   var marks = List<Mark<Wander>>()
   for tester, session in sessions {
     for wander in session.wanders {
@@ -65,24 +124,57 @@ fn confusing_spots(sessions: [Session]) -> List<Spot> {
     }
   }
 
-  clusters.find(marks, confusing_width).filter_map(cluster => {
-    // Medians keep one tester who roamed the whole level from stretching the spot.
-    wanders = cluster.marks.map(mark => mark.detail)
-    ground = Span {
-      left: median(wanders.map(wander => wander.span.left)),
-      right: median(wanders.map(wander => wander.span.right)),
-    }
+  marks
+}
 
-    time = Duration.from_ms(median(wanders.map(wander => wander.duration.ms())))
-    spot = spot_of(cluster, :confusing(time), ground.union(cluster.span()), sessions)
-    if is_confusing(spot.testers, spot.visitors) { spot } else { none }
-  })
+fn confusing_spot(cluster: Cluster<Wander>, sessions: [Session]) -> Spot? {
+  proved require is_wandering(cluster, sessions)
+  claim if result is some(spot) { spot.trouble is :confusing(_) and is_true(spot, sessions) }
+
+  // Medians keep one tester who roamed the whole level from stretching the spot.
+  wanders = cluster.marks.map(mark => mark.detail)
+  ground = Span {
+    left: median(wanders.map(wander => wander.span.left)),
+    right: median(wanders.map(wander => wander.span.right)),
+  }
+
+  time = Duration.from_ms(median(wanders.map(wander => wander.duration.ms())))
+  spot = spot_of(cluster, :confusing(time), ground.union(cluster.span()), sessions)
+  if is_confusing(spot.testers, spot.visitors) { spot } else { none }
 }
 
 // Losing even one tester is worth a look, so every quit is in a spot.
 fn quitting_spots(sessions: [Session]) -> List<Spot> {
+  claim every spot in result { spot.trouble is :quitting(_) and is_true(spot, sessions) }
+  claim has_every_quit(result, sessions)
+
+  marks = quit_marks(sessions)
+  spec all = marks
+  found = clusters.find(marks, quitting_width)
+  prove every cluster in found { is_quitting(cluster, sessions) } by {
+    quits_cluster(cluster, all, sessions)
+  }
+
+  prove every session in sessions {
+    if session.ending == :quit {
+      any cluster in found { clusters.covers(cluster, session.last_point.x) }
+    }
+  }
+
+  found.map(cluster => quitting_spot(cluster, sessions))
+}
+
+fn quit_marks(sessions: [Session]) -> List<Mark<Outcome?>> {
+  claim are_quit_marks(result, sessions)
+
   var marks = List<Mark<Outcome?>>()
   for tester, session in sessions {
+    invariant every mark in marks { mark.tester < tester }
+    invariant every span: Span {
+      marks.count(mark => span.has(mark.point.x))
+        == sessions[..tester].count(each => quits_at(each, span))
+    }
+
     if session.ending is :quit {
       marks.push(Mark {
         point: session.last_point,
@@ -92,10 +184,17 @@ fn quitting_spots(sessions: [Session]) -> List<Spot> {
     }
   }
 
-  clusters.find(marks, quitting_width).map(cluster => {
-    after_dying = cluster.marks.count(mark => mark.detail is some(:died))
-    spot_of(cluster, :quitting(after_dying), cluster.span(), sessions)
-  })
+  marks
+}
+
+fn quitting_spot(cluster: Cluster<Outcome?>, sessions: [Session]) -> Spot {
+  proved require is_quitting(cluster, sessions)
+  claim result.trouble is :quitting(_)
+    and result.span == clusters.span_of(cluster)
+    and is_true(result, sessions)
+
+  after_dying = cluster.marks.count(mark => mark.detail is some(:died))
+  spot_of(cluster, :quitting(after_dying), cluster.span(), sessions)
 }
 
 fn spot_of<T>(cluster: Cluster<T>, trouble: Trouble, span: Span, sessions: [Session]) -> Spot {
@@ -105,5 +204,70 @@ fn spot_of<T>(cluster: Cluster<T>, trouble: Trouble, span: Span, sessions: [Sess
     middle: cluster.middle(),
     testers: cluster.tester_count(),
     visitors: sessions.count(session => session.furthest() >= span.left),
+  }
+}
+
+// Whether the sessions bear out what the spot says of them.
+pub spec fn is_true(spot: Spot, sessions: [Session]) -> Bool {
+  match spot.trouble {
+    :hard(failures, attempts) => failures == failures_in(spot.span, sessions)
+      and attempts == attempts_in(spot.span, sessions)
+      and 3 <= failures <= attempts <= 5 * failures
+      and spot.span.right - spot.span.left <= 6000
+    :confusing(_) => is_wandered_at(spot.middle.x, sessions)
+      and spot.span.has(spot.middle.x)
+      and min(2, spot.visitors) <= spot.testers
+      and spot.visitors <= 10 * spot.testers
+    :quitting(_) => spot.testers == sessions.count(session => quits_at(session, spot.span))
+      and spot.testers > 0
+      and spot.span.right - spot.span.left <= 10_000
+  }
+}
+
+spec fn failures_in(span: Span, sessions: [Session]) -> Int {
+  sessions.sum(session => session.attempts.count(attempt => fails_at(attempt, span)))
+}
+
+spec fn fails_at(attempt: Attempt, span: Span) -> Bool {
+  attempt.outcome is :died | :restarted
+    and span.left <= attempt.path[attempt.path.size - 1].point.x <= span.right
+}
+
+spec fn attempts_in(span: Span, sessions: [Session]) -> Int {
+  sessions.sum(session => session.attempts.count(attempt => comes_to(attempt, span)))
+}
+
+// An attempt may pass over a narrow span between two of its positions.
+pub spec fn comes_to(attempt: Attempt, span: Span) -> Bool {
+  any sample in attempt.path { sample.point.x >= span.left }
+    and any sample in attempt.path { sample.point.x <= span.right }
+}
+
+spec fn is_wandered_at(x: Int, sessions: [Session]) -> Bool {
+  any session in sessions {
+    any wander in session.wanders { wander.span.left <= x <= wander.span.right }
+  }
+}
+
+pub spec fn quits_at(session: Session, span: Span) -> Bool {
+  session.ending == :quit and span.left <= session.last_point.x <= span.right
+}
+
+pub spec fn has_every_quit(found: [Spot], sessions: [Session]) -> Bool {
+  every session in sessions {
+    if session.ending == :quit {
+      any spot in found {
+        spot.trouble is :quitting(_) and quits_at(session, spot.span)
+      }
+    }
+  }
+}
+
+// A log that's cut off isn't a quit, and the attempt that it cuts off isn't a failure.
+pub proof fn a_crash_makes_no_spot(spot: Spot, sessions: [Session]) {
+  require is_true(spot, sessions) and every session in sessions { session.ending == :cut_off }
+  claim spot.trouble is not :quitting(_)
+  claim if sessions.all(session => session.attempts.all(each => each.outcome == :cut_off)) {
+    spot.trouble is not :hard(_, _)
   }
 }
