@@ -4,6 +4,7 @@ import ./geometry { Span, tile }
 import ./level { Level }
 import ./sections { Section, Verdict }
 import ./session { Session }
+import ./spots
 
 // How far past a spot an attempt has to get, so that a slightly longer fall isn't a success.
 const clearance = 2 * tile
@@ -18,6 +19,15 @@ pub fn Place.span(self, level: Level) -> Span {
 }
 
 pub fn Place.judge(self, attempt: Attempt) -> Verdict {
+  claim if self is :section(section) { result == section.judge(attempt) }
+  claim if self is :spot(span) {
+    (result != :missed) == spots.comes_to(attempt, span)
+      and (result == :passed) == (spots.comes_to(attempt, span) and gets_past(attempt, span))
+  }
+
+  // A crash is never shown as a failure, and nothing else is shown as a crash.
+  claim result != if attempt.outcome == :cut_off { Verdict.failed } else { Verdict.unknown }
+
   match self {
     :section(section) => section.judge(attempt)
     :spot(span) => judge_at_spot(span, attempt)
@@ -29,6 +39,13 @@ fn judge_at_spot(span: Span, attempt: Attempt) -> Verdict {
   if attempt.outcome is :finished { return :passed }
   is_past = attempt.extent.right - clearance > span.right and not span.has(attempt.last_point().x)
   if is_past { :passed } else { sections.stopped(attempt) }
+}
+
+spec fn gets_past(attempt: Attempt, span: Span) -> Bool {
+  end = attempt.path[attempt.path.size - 1].point.x
+  attempt.outcome == :finished
+    or (any sample in attempt.path { sample.point.x > span.right + 2000 }
+      and not (span.left <= end <= span.right))
 }
 
 // One tester's history at a place. `first` and `success` are among the session's attempts, and
@@ -52,6 +69,12 @@ pub fn Place.history(self, session: Session) -> History? {
     } else {
       every attempt in session.attempts { @judge(attempt) != :passed }
     }
+  }
+
+  claim if result is some(history) {
+    history.tries == session.attempts[..(history.success else session.attempts.size - 1) + 1].count(
+      attempt => @judge(attempt) != :missed
+    )
   }
 
   first = try session.attempts.find_where(attempt => @judge(attempt) is not :missed)

@@ -22,6 +22,10 @@ table Side | title: Str {
 data Pick { attempt: read Attempt, try_number: Size }
 
 fn picks(side: Side, place: Place, sessions: [Session]) -> List<Pick> {
+  // A side has each tester's first attempt that belongs on it, and no other.
+  claim result.map(pick => pick.attempt)
+    == sessions.flat_map(session => first_for(side, place, session.attempts))
+
   var found = List<Pick>()
   for session in sessions {
     history = place.history(session) else continue
@@ -34,6 +38,15 @@ fn picks(side: Side, place: Place, sessions: [Session]) -> List<Pick> {
   }
 
   found
+}
+
+spec fn first_for(side: Side, place: Place, attempts: [Attempt]) -> [Attempt] {
+  at = attempts.find_where(attempt => match side {
+    :first => place.judge(attempt) != :missed
+    :success => place.judge(attempt) == :passed
+  }) else return []
+
+  [attempts[at]]
 }
 
 // Both sides have the same view, with a title above it and a summary below.
