@@ -1,0 +1,151 @@
+// Makes up playtests whose truth is known, and logs them as a careless game would.
+import random { Rng }
+import ./attempts { Ending, Outcome }
+import ./geometry { Point, tile }
+import ./log
+import ./playtest { Playtest }
+import ./scripts { wide_level }
+import ./session { Session }
+
+// What a tester really did in one attempt.
+pub data Play { points: List<Point>, outcome: Outcome }
+
+// Idle plays are in the log, but not among the plays.
+pub data Tester { plays: List<Play>, ending: Ending, log: Text }
+
+pub fn Play.xs(self) -> List<Int> { @points.map(point => Int(point.x)) }
+
+pub fn Play.leftmost(self) -> Int { @xs().min() else panic("a play has a point") }
+
+pub fn Play.rightmost(self) -> Int { @xs().max() else panic("a play has a point") }
+
+pub fn Play.end(self) -> Point { @points[@points.size - 1] }
+
+pub fn Tester.last_seen(self) -> Point { @plays.last()?.end() else wide_level().start }
+
+pub fn made_up_testers(seed: u64, count: Size) -> List<Tester> {
+  List.filled_by(count, i => made_up_tester(random.stream(seed, i)))
+}
+
+// Goes through the reader and Session.new, as main does.
+pub fn session_from(text: Str) -> Session {
+  found = log.read(text) catch bad { panic("line {bad.line}: {bad.reason}") }
+  Session.new("ann", found, wide_level())
+}
+
+pub fn playtest_from(testers: [Tester]) -> Playtest {
+  Playtest.new("wide", wide_level(), testers.map(tester => session_from(tester.log)))
+}
+
+// It logs ten frames a second.
+type Game { rng: Rng, log: Text = "time,event,x,y\n", frame: Int = 0 }
+
+fn made_up_tester(take rng: Rng) -> Tester {
+  var game = Game { rng }, plays = List<Play>(), spawn = wide_level().start
+  for _ in 0..game.rng.below(5) {
+    play = Play {
+      points: game.move_from(spawn),
+      outcome: if game.rng.chance(0.7) { :died } else { :restarted },
+    }
+
+    spawn = Point {
+      x: [1500, 1500, 20_500, 48_500][game.rng.below(4)],
+      y: [8500, 2500][game.rng.below(2)],
+    }
+
+    game.put_back(play, spawn)
+    plays.push(play)
+  }
+
+  ending = Ending.all[game.rng.below(3)]
+  plays.push(Play { points: game.move_from(spawn), outcome: outcome_of(ending) })
+  if ending is :finished { game.write("finish") }
+  if ending is :quit { game.write("quit") }
+
+  plays.retain(
+    play => play.outcome is :died | :finished or play.rightmost() - play.leftmost() > tile
+  )
+  Tester { plays, ending, log: game.log }
+}
+
+table outcome_of(ending: Ending) -> Outcome {
+  :finished => :finished
+  :quit     => :quit
+  :cut_off  => :cut_off
+}
+
+// The tester gets their bearings for two seconds, so that no move is near two restarts. Then they
+// may run, turn back, jump and fall, in the map or out of it. No step to the left is 4 tiles.
+fn Game.move_from(edit self, spawn: Point) -> List<Point> {
+  var points: List<Point> = [spawn], is_turned = false
+  for _ in 0..[0, 3, 6, 14, 30][@rng.below(5)] {
+    if @rng.chance(if is_turned { 0.4 } else { 0.2 }) { is_turned = not is_turned }
+    from = points[points.size - 1]
+    across = if @rng.chance(0.2) { @rng.below(300) } else { 1500 + @rng.below(2500) }
+    y = if @rng.chance(0.3) { from.y } else { @rng.below(12 * tile) - tile }
+    points.push(Point { x: if is_turned { from.x - across } else { from.x + across }, y })
+  }
+
+  @stand(spawn, 20)
+  for point in points { @stand(point, 1) }
+  points
+}
+
+// If the move is one that README.md says can be found, its line is up to two seconds early or late.
+fn Game.put_back(edit self, play: Play, spawn: Point) {
+  lag = if play.end().x - spawn.x >= 4 * tile { [0, 1, 5, 17][@rng.below(4)] } else { 0 }
+  moves_first = @rng.chance(0.5)
+  if moves_first { @stand(spawn, lag) }
+  if play.outcome is :died {
+    @write("death")
+    @stand(Point { x: play.end().x - 6 * tile, y: 5 * tile }, @rng.below(2))  // The body flies off.
+  }
+
+  if @rng.chance(0.2) { @frame = 0 }
+  @write("restart")
+  if not moves_first { @stand(play.end(), lag) }
+}
+
+fn Game.stand(edit self, point: Point, frames: Int) {
+  for _ in 0..frames {
+    @write("pos,{F64(point.x) / 1000.0},{F64(point.y) / 1000.0}")
+  }
+}
+
+fn Game.write(edit self, cells: Str) {
+  @frame += 1
+  @log.add("{@frame / 10}.{@frame % 10},{cells}\n")
+}
+
+test "a session is what its tester really played" (seed: u64) {
+  [tester] = made_up_testers(seed, 1) else panic("there's one")
+  session = session_from(tester.log)
+  expect session.attempts.map(attempt => Play {
+    points: attempt.path[20..].map(sample => sample.point),
+    outcome: attempt.outcome,
+  }) == tester.plays
+
+  expect session.ending == tester.ending and session.last_point == tester.last_seen()
+}
+
+test "a crash at any byte makes up no failure, finish or quit" (seed: u64) {
+  [tester] = made_up_testers(seed, 1) else panic("there's one")
+  text = tester.log
+  played = tester.plays.map(play => play.outcome)
+
+  // Every byte of every line but a position's is tried, and so is some of each position's.
+  var start: Size = 0
+  for line in text.lines() {
+    for size in start..=start + line.size {
+      if line.contains("pos") and size % 97 != 0 { continue }
+      session = session_from(text[..size])
+      has_ending = text[..size].ends_with("finish") or text[..size].ends_with("quit")
+      expect session.ending == if has_ending { tester.ending } else { :cut_off }
+      outcomes =
+        session.attempts.map(attempt => attempt.outcome).filter(outcome => outcome is not :cut_off)
+      expect outcomes == played.first_items(outcomes.size)
+    }
+
+    start += line.size + 1
+  }
+}
