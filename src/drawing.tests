@@ -4,6 +4,7 @@ import extra/term_ui as ui
 import extra/tui { Color, Frame, Style }
 import ./app { Action, App }
 import ./camera { Viewport }
+import ./comparison { Place }
 import ./games { Play, Tester, made_up_testers, playtest_from }
 import ./geometry { Point, tile }
 import ./layout { Screen }
@@ -12,6 +13,8 @@ import ./palette { Symbol }
 import ./picture { Picture }
 import ./playtest { Playtest }
 import ./scripts { wide_level }
+import ./sections { Verdict }
+import ./side_by_side
 import ./view
 
 // A column and a row, of cells or of smaller things.
@@ -171,6 +174,52 @@ fn main_map(testers: [Tester], app: App, playtest: Playtest, viewport: Viewport)
   canvas
 }
 
+fn verdict_on(play: Play, place: Place) -> Verdict {
+  (came, got_past) = match place {
+    :spot(span) => (
+      play.leftmost() <= span.right and play.rightmost() >= span.left,
+      play.rightmost() > span.right + 2 * tile and not (span.left <= play.end().x <= span.right),
+    )
+    :section(section) => {
+      begins = play.points[0].x + 2 * tile
+      gets_to = if play.outcome is :finished {
+        Int.max_value() - 1
+      } else {
+        max(play.rightmost(), begins)
+      }
+
+      exit = if section.exit is some(x) { Int(x) } else { Int.max_value() }
+      (begins < exit and not (section.entry is some(entry) and gets_to < entry), gets_to >= exit)
+    }
+  }
+
+  if not came { return :missed }
+  if got_past or play.outcome is :finished { return :passed }
+  if play.outcome is :cut_off { :unknown } else { :failed }
+}
+
+// Failures are drawn last, in the colors that the legend gives.
+fn side_map(plays: [Play], place: Place, viewport: Viewport) -> Canvas {
+  var canvas = bare_level(viewport)
+  for (verdict, title) in [
+    (Verdict.unknown, "cut off"),
+    (Verdict.passed, "got past"),
+    (Verdict.failed, "failed"),
+  ] {
+    key = side_by_side.legend().first_where(run => run.text.contains(title))?.style.color
+      else panic("it's in the legend")
+    add_lines(
+      edit canvas,
+      plays.filter(play => verdict_on(play, place) == verdict),
+      viewport,
+      _ => key,
+    )
+  }
+
+  for play in plays { add_outcome(edit canvas, play, viewport) }
+  canvas
+}
+
 fn rendered(take app: App, playtest: Playtest, screen: Screen) -> Frame {
   var terminal = ui.Session.new((screen.columns, screen.rows))
   terminal.render((edit provider) => with ui.View = edit provider { view.show(edit app, playtest) })
@@ -189,8 +238,31 @@ fn check_screen(testers: [Tester], app: App, playtest: Playtest, screen: Screen)
   frame = rendered(app, playtest, screen)
   viewport = app.camera.viewport(wide_level(), app.layout(screen).map)
   shown = if app.tester is some(index) { testers[index..=index] } else { testers[..] }
-  found = canvas_at(frame, 0, if app.is_zoomed() { 2 } else { 1 }, viewport)
-  expect differences(found, main_map(shown, app, playtest, viewport)) == []
+  if not app.is_comparing {
+    found = canvas_at(frame, 0, if app.is_zoomed() { 2 } else { 1 }, viewport)
+    expect differences(found, main_map(shown, app, playtest, viewport)) == []
+    return
+  }
+
+  place = app.place(playtest)
+  tries = firsts(shown, place, [:passed, :failed, :unknown])
+  successes = firsts(shown, place, [:passed])
+  left = canvas_at(frame, 0, 3, viewport)
+  right = canvas_at(frame, screen.columns - viewport.pane.columns, 3, viewport)
+  expect differences(left, side_map(tries, place, viewport)) == []
+  expect differences(right, side_map(successes, place, viewport)) == []
+}
+
+// Each tester's first play that had one of those verdicts there.
+fn firsts(testers: [Tester], place: Place, verdicts: [Verdict]) -> List<Play> {
+  var found = List<Play>()
+  for tester in testers {
+    found.push(
+      tester.plays.first_where(play => verdicts.has(verdict_on(play, place))) else continue
+    )
+  }
+
+  found
 }
 
 const moves: List<Action> = [
@@ -208,15 +280,23 @@ const moves: List<Action> = [
   :everyone,
 ]
 
-test "the map shows just what was played, at every zoom" (seed: u64) {
+// Checks the screen after the first actions, and then after each few random ones.
+fn look_around(seed: u64, first_actions: [Action]) {
   var rng = random.new(seed)
   testers = made_up_testers(seed, 3)
   playtest = playtest_from(testers)
   screen = Screen { columns: 60 + rng.below(30), rows: 18 + rng.below(10) }
   var app = App.new(playtest)
   app.has_color = rng.chance(0.8)
+  for action in first_actions { app.apply(action, playtest, screen) }
   for _ in 0..6 {
     check_screen(testers, app, playtest, screen)
     for _ in 0..3 { app.apply(moves[rng.below(moves.size)], playtest, screen) }
   }
+}
+
+test "the map shows just what was played, at every zoom" (seed: u64) { look_around(seed, []) }
+
+test "a comparison shows just each tester's first attempt and first success" (seed: u64) {
+  look_around(seed, [:compare])
 }
