@@ -26,11 +26,21 @@ pub fn Traffic.new(view: Viewport) -> Traffic {
 }
 
 pub fn Traffic.add(edit self, attempt: Attempt) {
+  // A line only joins two positions in a row of this attempt, so none leads to another attempt.
+  claim before Traffic.add_line(traffic, from, to) {
+    any i in 1..attempt.path.size {
+      from == traffic.dot_at(attempt.path[i - 1].point)
+        and to == traffic.dot_at(attempt.path[i].point)
+    }
+  }
+
   if not attempt.extent.overlaps(@view.span()) { return }
   @attempt_count += 1
   var previous = @dot_at(attempt.first_point())
   @visit(previous.x, previous.y)
-  for sample in attempt.path {
+  for at, sample in attempt.path {
+    invariant previous == @dot_at(attempt.path[max(at - 1, 0)].point)
+
     dot = @dot_at(sample.point)
     if dot != previous { @add_line(previous, dot) }
     previous = dot
@@ -46,19 +56,26 @@ fn Traffic.dot_at(self, point: Point) -> Dot {
 
 // Steps along the line's longer axis, and only inside the view, since its ends may be far outside.
 fn Traffic.add_line(edit self, from: Dot, to: Dot) {
+  // It stays in the box that its ends make.
+  claim before Traffic.visit(_, x, y) {
+    min(from.x, to.x) <= x <= max(from.x, to.x) and min(from.y, to.y) <= y <= max(from.y, to.y)
+  }
+
   (run, rise) = (to.x - from.x, to.y - from.y)
   if run.abs() >= rise.abs() {
     for x in max(min(from.x, to.x), 0)..min(max(from.x, to.x) + 1, @width()) {
-      @visit(x, from.y + share(rise, x - from.x, run))
+      @visit(x, from.y + share(rise, (x - from.x).abs(), run.abs()))
     }
   } else {
     for y in max(min(from.y, to.y), 0)..min(max(from.y, to.y) + 1, @height()) {
-      @visit(from.x + share(run, y - from.y, rise), y)
+      @visit(from.x + share(run, (y - from.y).abs(), rise.abs()), y)
     }
   }
 }
 
 fn share(total: Int, part: Int, whole: Int) -> Int {
+  claim if 0 <= part <= whole { min(total, 0) <= result <= max(total, 0) }
+
   total.mul_div(part, whole, :half_even) else panic("a part is no more than its whole")
 }
 
