@@ -65,7 +65,10 @@ fn Parser.add_lines(edit self, bytes: [u8]) {
 // of it. Returns false for any other line.
 fn Parser.add_ending(edit self, line: [u8]) -> Bool {
   header = @header else return false
-  rows = csv.rows(line.utf8_lossy(), ',') catch _ { return false }
+
+  // The line may stop inside a quoted cell, such as the tester's reason for quitting.
+  closing = if line.count(byte => byte == '"') % 2 == 1 { "\"" } else { "" }
+  rows = csv.rows("{line.utf8_lossy()}{closing}", ',') catch _ { return false }
   [row] = rows else return false
   match cell(row, header.event) {
     "finish" => @events.push(:finish)

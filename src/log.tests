@@ -70,6 +70,16 @@ test "an ending needs no line break, but has to be whole" {
   expect read("time,event,x,y\n1,fini") == Log { events: [], is_torn: true }
 }
 
+test "an ending counts however much of a note after it is lost" {
+  note = `,,,"too ""hard"", sorry"`
+  expect read("time,event,x,y,note\n1,quit{note[..each(0..=note.size)]}") == Log { events: [:quit] }
+}
+
+test "a stray quote doesn't make an ending of a torn line" {
+  tail = each("1,po\"s", "1,pos,1,1,\"quit", "\"1,quit")
+  expect read("time,event,x,y,note\n{tail}") == Log { events: [], is_torn: true }
+}
+
 test "no bytes make the reader panic" (bytes: List<u8>) {
   _ = read(concat(["time,event,x,y\n", bytes])) catch _ {}
 }
