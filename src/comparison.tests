@@ -1,4 +1,4 @@
-import ./scripts { session_of }
+import ./scripts { flat_level, session_of }
 
 const pit = Place.spot(Span { left: 10 * tile, right: 12 * tile })
 
@@ -36,4 +36,11 @@ test "the time at a place includes trips out of it and back" {
   expect time_within(session_of("1 10 5 15 25 30").attempts[0], span) == 3s
   expect time_within(session_of("1 10 15 death").attempts[0], span) == 1s
   expect time_within(session_of(each("1 5", "1 30", "25 30")).attempts[0], span) == 0s
+}
+
+test "only a spot's time includes two tiles on each side" {
+  attempt = session_of("1 17 18 20 40 42 43 45").attempts[0]
+  section = Place.section(Section { entry: 20 * tile, exit: 40 * tile })
+  expect section.time_to_cross(attempt, flat_level()) == 2s
+  expect Place.spot(section.span(flat_level())).time_to_cross(attempt, flat_level()) == 4s
 }

@@ -70,3 +70,35 @@ test "a doubtful log is pointed out" {
 }
 
 test "long times are in minutes" { expect seconds(125500ms) == "2m05s" }
+
+test "each ending has its own words, so that a crash isn't told as a quit" {
+  playtest = playtest_of(["1 60 finish", "1 9 quit", "1 12"])
+  said = List.filled_by(3, tester => details(App { tester, listing: :testers }, playtest).text)
+  expect said == [
+    " t1 finished the level.",
+    " t2 quit at x 9.",
+    " The log stops at x 12, with no finish or quit.",
+  ]
+}
+
+test "cut-off attempts don't shorten a section's bar" {
+  expect rows_of(App { listing: :sections }, playtest_of(["1 9 death", "1 9", "1 9"]))[0]
+    == "▸ 1 x 1–20 ■■■■■■■■ 100% 1 of 1 attempts fail 2 cut off"
+}
+
+test "a quitting spot says how many of its quits came after a death" {
+  expect rows_of(App {}, playtest_of(["1 15 death quit", "1 14 quit", "1 60 finish"]))
+    == ["▸ 1 Q quit x 14–15 ■■■■■··· 2 of 3 testers quit, 1 after a death"]
+}
+
+test "a tester's first time at a place needn't be their first attempt" {
+  playtest = playtest_of([
+    "1 5 death restart 1 60 finish",
+    "1 60 finish",
+    "1 30 death restart 20 60 finish",
+    "1 30 quit",
+    "1 5",
+  ])
+  expect details(App { listing: :sections, section: 1 }, playtest).text
+    == " 4 got here: 2 got past first time, 1 after retrying, and 1 didn't."
+}

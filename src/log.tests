@@ -57,6 +57,12 @@ test "the old position is dropped if it's logged again in the instant of a resta
   expect events_of("{before}3,pos,30,0\n")[1..] == [restart(2000), at(3000, 30_000, 0)]
 }
 
+test "the old position is one within a tile, both across and down" {
+  before = "1,pos,30,5\n2,restart\n2,pos"
+  expect events_of("{before},{each("29,4", "31,6")}\n").size == 2
+  expect events_of("{before},{each("28.999,5", "31.001,5", "30,3.999", "30,6.001")}\n").size == 3
+}
+
 test "a log that's cut off at any byte gives just its whole lines" {
   text = "time,event,x,y\n1,pos,12.5,34.5\n2,death,56.5,78.5\n3,restart\n4,pos,1,2\n"
   size = each(0..=text.size)

@@ -77,3 +77,9 @@ test "no logs, actions or window size break the screen" (
     terminal.render((edit provider) => with ui.View = edit provider { show(edit app, playtest) })
   expect frame.text().lines()[screen.rows - 1].contains("? help")
 }
+
+test "the legend's colors are for the attempts that are shown, cut off or not" {
+  playtest = playtest_of(["1 9 death restart 1 9", "1 9"])
+  expect screen_after(playtest, "").contains(" attempts 1 2 3   ×")
+  expect screen_after(playtest, "t").contains(" attempts 1 2   ×")
+}
