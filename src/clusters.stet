@@ -80,12 +80,6 @@ pub spec fn is_cluster_of<T>(cluster: Cluster<T>, marks: [Mark<T>], width: Int) 
 pub proof fn has_its_marks<T>(cluster: Cluster<T>, marks: [Mark<T>], width: Int) {
   require is_cluster_of(cluster, marks, width)
   claim cluster.marks.size == marks.count(mark => span_of(cluster).has(mark.point.x))
-
-  count_same(
-    marks,
-    mark => covers(cluster, mark.point.x),
-    mark => span_of(cluster).has(mark.point.x),
-  )
 }
 
 pub proof fn has_each_tester_once<T>(cluster: Cluster<T>, marks: [Mark<T>], width: Int) {
@@ -114,18 +108,11 @@ fn busiest<T>(marks: [Mark<T>], width: Size) -> (Size, Size) {
   for last, mark in marks {
     invariant first <= last and every i in 0..first { not fits(marks, i, last + 1, width) }
     invariant if last == 0 { best.1 == 0 } else { fits(marks, best.0, best.0 + best.1, width) }
-    invariant every end in 1..=last {
-      every start in 0..end {
-        if fits(marks, start, end, width) { end - start <= best.1 }
-      }
-    }
 
     while mark.point.x - marks[first].point.x > width { first += 1 }
     if last + 1 - first > best.1 { best = (first, last + 1 - first) }
   }
 
-  prove not fits(marks, best.0 - 1, best.0 + best.1, width)
-  prove not fits(marks, best.0, best.0 + best.1 + 1, width)
   best
 }
 

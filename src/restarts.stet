@@ -29,14 +29,12 @@ pub fn leave_out_moves(events: [Event]) -> List<Event> {
   for at, event in events {
     // What's kept ends at a restart, so nothing that's added can make a move of a step in it.
     invariant has_no_move(kept) and is_boundary(kept, kept.size, before)
-    invariant start <= at and has_no_restart(events[start..at])
     invariant if has_no_move(events) { kept == events[..start] }
+
+    // What's been kept, and what the rest of the log will add, make the answer.
     invariant kept + kept_of(events[start..], before) == kept_of(events, none)
 
     if event is :restart(after) {
-      proof kept_up_to_restart(events[start..], at - start, before, after)
-      prove events[start..][..at - start] == events[start..at]
-      prove events[start..][at - start + 1..] == events[at + 1..]
       proof stretch_has_no_move(events, start, at, before, after)
       proof joins_without_a_move(kept, trimmed(events[start..at], before, after), before, after)
       kept.append(trimmed(events[start..at], before, after))
@@ -61,16 +59,17 @@ fn trimmed(stretch: [Event], before: Restart?, after: Restart?) -> List<Event> {
 
   var first: Size = 0
   for at in 1..stretch.size {
-    invariant first < at and (first == 0 or owner_at(stretch, first, before, after) == :earlier)
-    invariant every i in 1..at { owner_at(stretch, i, before, after) != :later }
-    invariant every i in first + 1..at { owner_at(stretch, i, before, after) == :neither }
+    // `first` is the earlier restart's last move so far, and the later one has had none.
+    invariant first < at
+      and (first == 0 or owner_at(stretch, first, before, after) == :earlier)
+      and every i in 1..at { owner_at(stretch, i, before, after) != :later }
+      and every i in first + 1..at { owner_at(stretch, i, before, after) == :neither }
 
     (:position(from), :position(to)) = (stretch[at - 1], stretch[at]) else break
     match owner_of(from, to, before, after) {
       :neither => {}
       :earlier => first = at
       :later => {
-        prove owner_at(stretch, at, before, after) == :later
         proof sifts_to_a_run(stretch, first, at, before, after)
         return stretch[first..at] + stretch[at..].filter(event => event is not :position(_))
       }

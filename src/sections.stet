@@ -163,7 +163,6 @@ pub proof fn a_place_is_in_one_section(all: [Section], level: Level, x: Int) {
   claim all.count(section => section.has(x)) == 1
 
   sections_before(all, level, x, all.size - 1)
-  prove all == all[..all.size - 1] + [all[all.size - 1]]
 }
 
 // Every death, restart by hand or quit fails just one section, and no other attempt fails any.

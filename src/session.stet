@@ -59,7 +59,6 @@ pub fn Session.new(name: Str, log: Log, level: Level) -> Session {
     ends_as_logged(attempt, log.events, played_size(log.events), played)
   }
 
-  proof filter_same(found, attempt => not is_idle(attempt), attempt => sets_out(attempt))
   found.retain(attempt => not is_idle(attempt))
   Session {
     name,

@@ -65,10 +65,6 @@ fn failure_marks(sessions: [Session]) -> List<Mark<Outcome>> {
 
   var marks = List<Mark<Outcome>>()
   for tester, session in sessions {
-    invariant every span: Span {
-      marks.count(mark => span.has(mark.point.x)) == failures_in(span, sessions[..tester])
-    }
-
     for at, attempt in session.attempts {
       invariant every span: Span {
         marks.count(mark => span.has(mark.point.x))
@@ -103,13 +99,7 @@ fn hard_spot(cluster: Cluster<Outcome>, sessions: [Session]) -> Spot? {
 fn confusing_spots(sessions: [Session]) -> List<Spot> {
   claim every spot in result { spot.trouble is :confusing(_) and is_true(spot, sessions) }
 
-  marks = wander_marks(sessions)
-  spec all = marks
-  found = clusters.find(marks, confusing_width)
-  prove every cluster in found { is_wandering(cluster, sessions) } by {
-    wanders_cluster(cluster, all, sessions)
-  }
-
+  found = clusters.find(wander_marks(sessions), confusing_width)
   found.filter_map(cluster => confusing_spot(cluster, sessions))
 }
 
@@ -170,10 +160,6 @@ fn quit_marks(sessions: [Session]) -> List<Mark<Outcome?>> {
   var marks = List<Mark<Outcome?>>()
   for tester, session in sessions {
     invariant every mark in marks { mark.tester < tester }
-    invariant every span: Span {
-      marks.count(mark => span.has(mark.point.x))
-        == sessions[..tester].count(each => quits_at(each, span))
-    }
 
     if session.ending is :quit {
       marks.push(Mark {

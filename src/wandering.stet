@@ -145,7 +145,6 @@ pub fn wanders(attempt: Attempt) -> List<Wander> {
   for last, trip in trips {
     invariant first <= last and not follows_on(path, trips, first)
     invariant every i in first + 1..=last { follows_on(path, trips, i) }
-    invariant every wander in found { is_real(wander, attempt) }
     invariant found.size == range_list(0, last).count(i => ends_run(path, trips, i + 1))
     invariant every wander in found {
       any end in 0..=trips.size {

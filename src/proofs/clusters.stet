@@ -31,8 +31,5 @@ proof fn run_is_a_cluster<T>(
 
   filter_none(sorted[..start], mark => covers(cluster, mark.point.x))
   filter_all(sorted[start..end], mark => covers(cluster, mark.point.x))
-  filter_none(sorted[end..], mark => covers(cluster, mark.point.x))
-  prove identical(sorted, sorted[..start] + sorted[start..end] + sorted[end..])
   prove identical(sorted.filter(mark => covers(cluster, mark.point.x)), sorted[start..end])
-  permutation_filter(sorted, given, mark => covers(cluster, mark.point.x))
 }

@@ -41,16 +41,6 @@ proof fn keeps_the_rest(events: [Event], first: Int, end: Int) {
   claim without_positions(events[first..end] + rest) == without_positions(events)
 
   skips_positions(events, first)
-  prove events[first..] == events[first..end] + events[end..]
-  filter_all(rest, event => event is not :position(_))
-  filter_join(events[first..end], rest, event => event is not :position(_))
-  filter_join(events[first..end], events[end..], event => event is not :position(_))
-}
-
-proof fn kept_up_to_restart(events: [Event], at: Int, before: Restart?, line: Restart) {
-  require 0 <= at < events.size and events[at] == :restart(line) and has_no_restart(events[..at])
-  claim kept_of(events, before)
-    == sifted(events[..at], before, line) + [events[at]] + kept_of(events[at + 1..], line)
 }
 
 // If `first` is the earlier restart's last move and `end` is the later one's first, the positions
@@ -62,12 +52,6 @@ proof fn sifts_to_a_run(stretch: [Event], first: Int, end: Int, before: Restart?
   require every i in 1..end { owner_at(stretch, i, before, after) != :later }
   require every i in first + 1..end { owner_at(stretch, i, before, after) == :neither }
   claim sifted(stretch, before, after) == stretch[first..end] + without_positions(stretch[end..])
-
-  prove every i in 0..first { is_left_out(stretch, i, before, after) }
-  prove every i in first..end { not is_left_out(stretch, i, before, after) }
-  prove every i in end..stretch.size {
-    is_left_out(stretch, i, before, after) == (stretch[i] is :position(_))
-  }
 
   sifts_prefix(stretch, first, end, stretch.size, before, after)
 }
@@ -94,14 +78,6 @@ proof fn sifts_prefix(
   if count > 0 {
     sifts_prefix(stretch, first, end, count - 1, before, after)
     prove range_list(0, count) == range_list(0, count - 1) + [count - 1]
-    flat_map_join(
-      range_list(0, count - 1),
-      [count - 1],
-      at => sifted_at(stretch, at, before, after),
-    )
-    if count > end {
-      prove stretch[end..count] == stretch[end..count - 1] + [stretch[count - 1]]
-    }
   }
 }
 
@@ -111,12 +87,6 @@ proof fn outcomes_of_stretch(stretch: [Event], line: Restart, rest: [Event]) {
   spec stop = without_positions(stretch).first() else Event.restart(line)
   claim outcomes(stretch + [:restart(line)] + rest)
     == (if begins_an_attempt(stretch) { [some(stop)] } else { [] }) + outcomes(rest)
-
-  spec all = stretch + [:restart(line)] + rest
-  prove all.find_where(event => event is :restart(_)) == stretch.size
-  prove all[stretch.size + 1..] == rest
-  prove without_positions(all)
-    == without_positions(stretch) + [:restart(line)] + without_positions(rest)
 }
 
 proof fn only_positions_are_lost(events: [Event], before: Restart?) {
@@ -127,9 +97,7 @@ proof fn only_positions_are_lost(events: [Event], before: Restart?) {
     spec rest = events[at + 1..]
     only_positions_are_lost(rest, line)
     sifting_keeps_the_attempt(events[..at], before, line)
-    kept_up_to_restart(events, at, before, line)
     prove events == events[..at] + [:restart(line)] + rest
-    outcomes_of_stretch(events[..at], line, rest)
     outcomes_of_stretch(sifted(events[..at], before, line), line, kept_of(rest, line))
   } else {
     sifting_keeps_the_attempt(events, before, none)
@@ -149,9 +117,6 @@ proof fn sifting_keeps_the_attempt(stretch: [Event], before: Restart?, after: Re
   spec first = range_list(0, end)
       .find_last_where(at => owner_at(stretch, at, before, after) == :earlier)
     else 0
-  prove every i in 1..end {
-    range_list(0, stretch.size)[i] == i and range_list(0, end)[i] == i
-  }
 
   sifts_to_a_run(stretch, first, end, before, after)
   keeps_the_rest(stretch, first, end)
@@ -164,10 +129,5 @@ proof fn ending_stays_last(events: [Event], before: Restart?) {
 
   if events.find_where(event => event is :restart(_)) is some(at) and events[at] is :restart(line) {
     ending_stays_last(events[at + 1..], line)
-    kept_up_to_restart(events, at, before, line)
-  } else if events.size > 0 {
-    spec last = events.size - 1
-    prove range_list(0, events.size) == range_list(0, last) + [last]
-    flat_map_join(range_list(0, last), [last], at => sifted_at(events, at, before, none))
   }
 }

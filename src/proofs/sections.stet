@@ -6,8 +6,5 @@ proof fn sections_before(all: [Section], level: Level, x: Int, count: Int) {
   claim all[..count].count(section => section.has(x))
     == if count > 0 and x < level.checkpoints[count - 1] { 1 } else { 0 }
 
-  if count > 0 {
-    sections_before(all, level, x, count - 1)
-    prove all[..count] == all[..count - 1] + [all[count - 1]]
-  }
+  if count > 0 { sections_before(all, level, x, count - 1) }
 }

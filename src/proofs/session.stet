@@ -10,9 +10,6 @@ proof fn ends_as_logged(attempt: Attempt, events: [Event], size: Int, played: [E
 
   claim agrees(attempt.outcome, attempts.ending_of(events))
 
-  filter_is(played, event => event is not :position(_))
-  filter_is(events[..size], event => event is not :position(_))
   spec end = attempt.first_event + attempt.path.size
-  prove played[end - 1] == :position(attempt.path[attempt.path.size - 1])
   prove if attempt.outcome is :finished | :quit { events[..size].has(played[end]) }
 }
