@@ -30,6 +30,11 @@ pub spec fn are_sections_of(all: [Section], level: Level) -> Bool {
 }
 
 pub fn Section.has(self, x: Int) -> Bool {
+  // A checkpoint's column belongs to the section that it begins.
+  claim result
+    == ((@entry is none or (@entry is some(entry) and entry <= x))
+      and (@exit is none or (@exit is some(exit) and x < exit)))
+
   not (@entry is some(entry) and x < entry) and not (@exit is some(exit) and x >= exit)
 }
 

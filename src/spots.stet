@@ -201,7 +201,7 @@ pub spec fn is_true(spot: Spot, sessions: [Session]) -> Bool {
       and 3 <= failures <= attempts <= 5 * failures
       and spot.span.right - spot.span.left <= 6000
     :confusing(_) => is_wandered_at(spot.middle.x, sessions)
-      and spot.span.has(spot.middle.x)
+      and spot.span.left <= spot.middle.x <= spot.span.right
       and min(2, spot.visitors) <= spot.testers
       and spot.visitors <= 10 * spot.testers
     :quitting(_) => spot.testers == sessions.count(session => quits_at(session, spot.span))
