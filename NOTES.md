@@ -4,6 +4,11 @@
 - **Can a `restart` line after the first `finish` or `quit` have a move?** It's taken not to, since all
   that follows the ending is left out. So a step to the left just before the ending is travel, unless
   it's near the restart that began the attempt.
+- **Is a log that stops inside a quoted cell of several lines cut off, or bad?** It's taken as bad, and
+  stops the program with that line's number. It looks just like a stray quote, which would otherwise
+  hide all the play after it.
+- **Should a hard spot's "N of M" leave out an attempt whose log was cut off there,** as a section's
+  rate does? It's taken not to, so that attempt is one of the M that came there.
 
 ## Rules that must always hold
 1. A section's failure rate counts only the attempts that reached it. That leaves out attempts that
@@ -52,11 +57,13 @@ Attempts and sections
 Trouble spots
 - Hard: 3 or more deaths or restarts by hand within 6 tiles, which are at least a fifth of the attempts
   that came there.
-- A backtrack is a trip of 4 tiles or more to the left. A wander is two or more in a row, in one
-  attempt, each over some of the same ground as the one before.
+- A backtrack is a trip of 4 tiles or more to the left, and lasts until the tester comes 4 tiles back
+  to the right. A wander is two or more in a row, in one attempt, each over some of the same ground as
+  the one before.
 - Confusing: wanders whose middles are within 12 tiles, by at least a tenth of the testers who got that
   far, and by at least two unless only one did.
 - Quit: every quit, grouped with others within 10 tiles.
+- For each kind, the busiest stretch is grouped first, and the leftmost on a tie.
 - An attempt gets past a spot if it finishes, or goes more than 2 tiles beyond it and doesn't end in it.
 
 The screen

@@ -60,22 +60,50 @@ shorter, in another direction, further from its line, or has no `restart` line a
 travel.
 
 ## What's proved
-- An attempt's path is an unbroken run of the positions that are kept, with no restart's line,
-  restart's move or death inside it, and a backtrack lies within one path. So neither the line nor
-  the move is ever counted as backtracking.
-- Looking for moves changes nothing in a log that has none.
-- A section's failure rate is out of the attempts that reached it, less any whose log was cut off
-  there. An attempt fails at most one section, and one that was cut off fails none.
-- A session's ending is its first `finish` or `quit`, or else it was cut off. The three totals add up
-  to the number of sessions.
-- The attempts that are picked for a comparison are a tester's first to reach the place, and their
-  first to get past it.
+The proofs start from the events that were read from a log. They end at the findings that the screen
+is drawn from, and cover calls that return, so they don't rule out a panic.
 
-These start from the events that were read. The rest is only tested: reading the files and timing
-their restarts, just which positions are left out around a move, leaving out idle attempts and play
-after an ending, grouping backtracks and failures into trouble spots, deciding what counts as
-reaching a spot or getting past it, and all that's on the screen. That includes never drawing a
-restart as travel, which is checked against a plain model on generated logs. The largest test has 50
-sessions of twenty minutes at 60 positions a second.
+- **Restarts.** Just the positions between a restart's move and its line are left out. That loses no
+  attempt, death, restart or ending, changes no attempt's outcome, and changes nothing in a log that
+  has no move.
+- **Attempts.** A session has all the attempts in its log up to its ending, in order, less the idle
+  ones. A path is an unbroken run of the positions that are kept, with no restart's line, restart's
+  move or death inside it.
+- **Endings.** Each log makes one session, whose ending is its first `finish` or `quit`, or else it
+  was cut off. Each session is counted once, under that ending, and none of its attempts has another.
+- **Wandering.** A session's wanders are just the runs of two or more backtracks over the same ground
+  in its attempts. A backtrack lies within one path, so neither a restart's line nor its move is ever
+  counted as backtracking.
+- **Sections.** A failure rate is out of the attempts that reached the section, less any whose log was
+  cut off there. An attempt that ends in a death, a restart by hand or a quit fails exactly one
+  section, and no other fails any. Each quit and each wander is counted in the one section where it was.
+- **Hard spots.** In "N of M attempts fail", N is all the deaths and restarts by hand in the spot, and
+  M is all the attempts that came there. N is at least 3 and a fifth of M, and the spot is at most 6
+  tiles wide.
+- **Other spots.** Every quit is in a quitting spot, which counts just the testers who quit in it.
+  Someone really wandered at the middle of a confusing spot. The end of a cut-off log is never counted
+  as a failure or a quit, though the deaths and wanders before it still count.
+- **Comparisons.** The attempts that are picked for the two sides are each tester's first to reach the
+  place, and their first to get past it, by the rules in NOTES.md.
+- **Lines.** A line is only traced between two positions in a row of one attempt, and stays in the box
+  that they make. Putting those lines on the screen is only tested.
+
+## What's only tested
+Against plain models, on made-up games that jump, fall, and log their restarts early or late. These
+tests start from a log's bytes.
+- Reading a log and timing its restarts, whether it's whole or cut off partway through a line.
+- Where each spot begins and ends, that no hard or confusing spot is missed, and a spot's other
+  numbers: the testers at a hard or confusing one, those who got that far, the time spent wandering and
+  the quits after a death.
+- Every cell of the map and of the comparison's two pictures, after random zooms and moves. That
+  includes never drawing a restart as travel. The model takes the view, the bare level, the scale of
+  colors and the wanders from the program.
+
+By examples: reading the map, refusing bad lines, the warnings about a log, the keys and the camera,
+the scale of colors, a comparison's times, and the text of the lists and rulers. The largest test has
+50 sessions of twenty minutes at 60 positions a second.
+
+The ranges of times and coordinates are checked as a log is read. None of the rules above rests on a
+check at run time.
 
 NOTES.md has the exact rules for attempts and trouble spots.
