@@ -78,8 +78,8 @@ is drawn from, and cover calls that return, so they don't rule out a panic.
   cut off there. An attempt that ends in a death, a restart by hand or a quit fails exactly one
   section, and no other fails any. Each quit and each wander is counted in the one section where it was.
 - **Hard spots.** In "N of M attempts fail", N is all the deaths and restarts by hand in the spot, and
-  M is all the attempts that came there. N is at least 3 and a fifth of M, and the spot is at most 6
-  tiles wide.
+  M is all the attempts that came there. N is at least 3, and at least a fifth of M. The spot is at
+  most 6 tiles wide.
 - **Other spots.** Every quit is in a quitting spot, which counts just the testers who quit in it.
   Someone really wandered at the middle of a confusing spot. The end of a cut-off log is never counted
   as a failure or a quit, though the deaths and wanders before it still count.

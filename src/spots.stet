@@ -99,7 +99,15 @@ fn hard_spot(cluster: Cluster<Outcome>, sessions: [Session]) -> Spot? {
 fn confusing_spots(sessions: [Session]) -> List<Spot> {
   claim every spot in result { spot.trouble is :confusing(_) and is_true(spot, sessions) }
 
-  found = clusters.find(wander_marks(sessions), confusing_width)
+  marks = wander_marks(sessions)
+  spec all = marks
+  found = clusters.find(marks, confusing_width)
+
+  // A cluster's marks are among those that it was made from. Without this the search is long.
+  prove every cluster in found { is_wandering(cluster, sessions) } by {
+    wanders_cluster(cluster, all, sessions)
+  }
+
   found.filter_map(cluster => confusing_spot(cluster, sessions))
 }
 
