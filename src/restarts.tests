@@ -141,10 +141,19 @@ test "a move is found beside positions from the instant of its restart" {
   expect paths(session) == ["[1, 60] restarted", "[1, 30] restarted"]
 }
 
-test "a step has no restart if the line is missing, or comes after the session's ending" {
-  rest = each("", " / 4.2,restart")
+test "a step has no restart if the line is missing, or comes too long after the session's ending" {
+  rest = each("", " / 6.001,restart")
   expect paths(session_from_log("0,pos,1,0 / 4,pos,40,0 / 4.1,pos,20,0 / 4.1,quit{rest}"))
     == ["[1, 40, 20] quit"]
+}
+
+test "a move is found though the session's ending comes between it and its line" {
+  (ending, outcome) = each(("quit", "quit"), ("finish", "finished"))
+  session = session_from_log(
+    "0,pos,1.5,8.5 / 4,pos,40,8.5 / 4.1,pos,1.5,2.5 / 4.1,{ending} / {each("4.2", "6")},restart"
+  )
+  expect paths(session) == ["[1.5, 40] {outcome}"] and session.last_point.x == 40 * tile
+  expect is_blank(drawn(session)[..8])
 }
 
 test "a fall that's left out doesn't put the log off the map" {
