@@ -58,14 +58,22 @@ fn made_up_tester(take rng: Rng) -> Tester {
   }
 
   ending = Ending.all[game.rng.below(3)]
-  plays.push(Play { points: game.move_from(spawn), outcome: outcome_of(ending) })
-  if ending is :finished { game.write("finish") }
-  if ending is :quit { game.write("quit") }
+  last = Play { points: game.move_from(spawn), outcome: outcome_of(ending) }
 
-  plays.retain(
-    play => play.outcome is :died | :finished or play.rightmost() - play.leftmost() > tile
-  )
+  // Some games reset the level when a tester who has set out finishes or leaves.
+  if ending is not :cut_off and not last.is_idle() and game.rng.chance(0.5) {
+    game.put_back(last, wide_level().start)
+  } else {
+    game.write_outcome(last.outcome)
+  }
+
+  plays.push(last)
+  plays.retain(play => not play.is_idle())
   Tester { plays, ending, log: game.log }
+}
+
+fn Play.is_idle(self) -> Bool {
+  @outcome is not :died | :finished and @rightmost() - @leftmost() <= tile
 }
 
 table outcome_of(ending: Ending) -> Outcome {
@@ -96,14 +104,23 @@ fn Game.put_back(edit self, play: Play, spawn: Point) {
   lag = if play.end().x - spawn.x >= 4 * tile { [0, 1, 5, 17][@rng.below(4)] } else { 0 }
   moves_first = @rng.chance(0.5)
   if moves_first { @stand(spawn, lag) }
+  @write_outcome(play.outcome)
   if play.outcome is :died {
-    @write("death")
     @stand(Point { x: play.end().x - 6 * tile, y: 5 * tile }, @rng.below(2))  // The body flies off.
   }
 
   if @rng.chance(0.2) { @frame = 0 }
   @write("restart")
   if not moves_first { @stand(play.end(), lag) }
+}
+
+fn Game.write_outcome(edit self, outcome: Outcome) {
+  match outcome {
+    :died => @write("death")
+    :finished => @write("finish")
+    :quit => @write("quit")
+    :restarted | :cut_off => {}
+  }
 }
 
 fn Game.stand(edit self, point: Point, frames: Int) {
@@ -139,7 +156,7 @@ test "a crash at any byte makes up no failure, finish or quit" (seed: u64) {
     for size in start..=start + line.size {
       if line.contains("pos") and size % 97 != 0 { continue }
       session = session_from(text[..size])
-      has_ending = text[..size].ends_with("finish") or text[..size].ends_with("quit")
+      has_ending = text[..size].contains("finish") or text[..size].contains("quit")
       expect session.ending == if has_ending { tester.ending } else { :cut_off }
       outcomes =
         session.attempts.map(attempt => attempt.outcome).filter(outcome => outcome is not :cut_off)
