@@ -1,9 +1,6 @@
 # Notes
 
 ## Open questions about the spec
-- **Can a `restart` line after the first `finish` or `quit` have a move?** It's taken not to, since all
-  that follows the ending is left out. So a step to the left just before the ending is travel, unless
-  it's near the restart that began the attempt.
 - **Is a log that stops inside a quoted cell of several lines cut off, or bad?** It's taken as bad, and
   stops the program with that line's number. It looks just like a stray quote, which would otherwise
   hide all the play after it.
@@ -41,6 +38,7 @@ Reading
 
 A restart's move, which README.md defines
 - Moves are looked for once the positions from the instant of a restart have been dropped.
+- A `restart` line after the session's `finish` or `quit` can have a move too, like one after a death.
 - A death's x and y count as a position. If that's left out, the death is at the last one that's kept.
 - A step that's near two restarts belongs to the nearer, measured to the step's far end, and to the
   earlier on a tie. If several steps belong to one restart, the rule applies to each.

@@ -47,16 +47,18 @@ pub table Warning   | message: Str {
 pub fn Session.new(name: Str, log: Log, level: Level) -> Session {
   claim result.ending == attempts.ending_of(log.events)
 
-  // The attempts are all that are in the played part of the log, less its moves and the idle ones.
+  // The attempts are all that are in the log up to its ending, less its moves and the idle ones.
   claim result.attempts
-    == attempts.split(restarts.leave_out_moves(log.events[..played_size(log.events)]))
+    == attempts.split(up_to_ending(restarts.leave_out_moves(log.events)))
       .filter(attempt => sets_out(attempt))
   claim if result.attempts.is_empty() { result.last_point == level.start }
 
-  played = restarts.leave_out_moves(log.events[..played_size(log.events)])
+  // Moves are looked for in the whole log, since a restart's line may come after the ending.
+  kept = restarts.leave_out_moves(log.events)
+  played = up_to_ending(kept)
   var found = attempts.split(played)
   prove every attempt in found { agrees(attempt.outcome, attempts.ending_of(log.events)) } by {
-    ends_as_logged(attempt, log.events, played_size(log.events), played)
+    ends_as_logged(attempt, log.events, kept)
   }
 
   found.retain(attempt => not is_idle(attempt))
@@ -69,6 +71,8 @@ pub fn Session.new(name: Str, log: Log, level: Level) -> Session {
     attempts: found,
   }
 }
+
+fn up_to_ending(events: [Event]) -> [Event] { events[..played_size(events)] }
 
 // Returns how many events there are up to and including the session's ending.
 fn played_size(events: [Event]) -> Size {
