@@ -1,3 +1,6 @@
+import ./level { Level }
+import ./level_map
+import ./log
 import ./scripts { playtest_of }
 
 const screen = Screen { columns: 80, rows: 24 }
@@ -60,4 +63,32 @@ test "a comparison follows the selected place, and Esc leaves it a step at a tim
 test "a spot that reaches far off the map doesn't zoom out past the level" {
   playtest = playtest_of(["1 1000000000 1 1000000000 1"])
   expect playtest.spots.size == 1 and after(playtest, [:open]).camera.zoom == tile
+}
+
+// A level 80 tiles wide and 40 high, so that a close view has to choose its height.
+fn tall_level() -> Level {
+  Level.read("{"\n".repeat(10)}.S{".".repeat(76)}F.{"\n#".repeat(29)}")
+}
+
+fn tall_playtest(lines: Str) -> Playtest {
+  Playtest.new("tall", tall_level(), [
+    Session.new("ann", log.read("time,event,x,y\n{lines}"), tall_level()),
+  ])
+}
+
+fn map_text(app: App, playtest: Playtest) -> Text {
+  view = app.camera.viewport(playtest.level, app.layout(screen).map)
+  level_map.draw(playtest.level, playtest.sessions, view).text()
+}
+
+test "jumping to a hard spot shows its deaths, at the bottom of the pit" {
+  fall = "0,pos,1.5,10.5\n4,pos,28,10.5\n4.4,pos,30,7.7\n5,death,32,15.05\n6,restart\n"
+  playtest = tall_playtest(fall.repeat(3))
+  expect map_text(after(playtest, [:open]), playtest).contains("×")
+}
+
+test "jumping to a hard spot beside the map shows its deaths, at the edge" {
+  fall = "0,pos,1.5,10.5\n1,pos,-4,11\n3,death,-8,35\n6,restart\n"
+  playtest = tall_playtest(fall.repeat(3))
+  expect map_text(after(playtest, [:open]), playtest).contains("×")
 }
