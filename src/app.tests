@@ -1,3 +1,5 @@
+import random { Rng }
+import ./geometry { Point }
 import ./level { Level }
 import ./level_map
 import ./log
@@ -91,4 +93,52 @@ test "jumping to a hard spot beside the map shows its deaths, at the edge" {
   fall = "0,pos,1.5,10.5\n1,pos,-4,11\n3,death,-8,35\n6,restart\n"
   playtest = tall_playtest(fall.repeat(3))
   expect map_text(after(playtest, [:open]), playtest).contains("×")
+}
+
+// Makes up a level of any shape, and testers who die and quit in it and all around it.
+fn scattered_playtest(edit rng: Rng) -> Playtest {
+  (columns, rows) = (3 + rng.below([30, 900][rng.below(2)]), 1 + rng.below(60))
+  level = Level.read("S{".".repeat(columns - 2)}F{"\n#".repeat(rows - 1)}")
+  var sessions = List<Session>()
+  for _ in 0..3 {
+    var text = "time,event,x,y\n"
+    for event in ["pos", "pos", "death", "restart", "pos", "death", "quit"] {
+      (x, y) = (F64(columns + 20) * rng.float() - 10.0, F64(rows + 4) * rng.float() - 2.0)
+      text.add("{text.size},{event},{x},{y}\n")
+    }
+
+    sessions.push(Session.new("ann", log.read(text), level))
+  }
+
+  Playtest.new("scattered", level, sessions)
+}
+
+// Returns the positions at the selected place, or where the selected tester stopped.
+fn points_to_show(app: App, playtest: Playtest) -> List<Point> {
+  if app.tester is some(index) and not app.is_comparing {
+    return [playtest.sessions[index].last_point]
+  }
+
+  span = app.place(playtest).span(playtest.level)
+  playtest.sessions
+    .flat_map(session => session.attempts)
+    .flat_map(attempt => attempt.path.map(sample => sample.point))
+    .filter(point => span.has(point.x))
+}
+
+test "a jump shows all that happened at the place, in any level and window" (seed: u64) {
+  var rng = random.new(seed)
+  playtest = scattered_playtest(edit rng)
+  window = Screen { columns: 60 + rng.below(60), rows: 18 + rng.below(30) }
+  var app = App { listing: each(Listing.all), is_comparing: each(false, true) }
+  for _ in 0..4 {
+    app.apply(:next, playtest, window)
+    view = app.camera.viewport(playtest.level, app.layout(window).map)
+    for point in points_to_show(app, playtest) {
+      // What's outside the map is marked at its edge.
+      column = view.column_of(Int(point.x).clamp(0, playtest.level.width() - 1))
+      row = view.row_of(Int(point.y).clamp(0, playtest.level.height() - 1))
+      expect 0 <= column < view.pane.columns and 0 <= row < view.pane.rows
+    }
+  }
 }
