@@ -160,7 +160,7 @@ fn App.open(edit self, playtest: Playtest, screen: Screen) {
   across = @target(playtest)
   (top, bottom) = playtest.heights_within(across)
   pane = Layout.new(screen, if @is_comparing { :comparing } else { :zoomed }).map
-  @camera = Camera.framing(across, top, bottom, pane)
+  @camera = Camera.framing(across, top, bottom, playtest.level, pane)
 }
 
 // Shows the whole level, and has the next zoom head for the selection.

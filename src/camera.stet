@@ -1,5 +1,5 @@
 // Chooses the part of the level that's on the screen.
-import ./geometry { Span, tile }
+import ./geometry { Point, Span, tile }
 import ./level { Level }
 
 // A zoom is the distance that one column of the screen covers.
@@ -22,6 +22,10 @@ pub fn Viewport.row_of(self, y: Int) -> Int { (y - @top).floor_div(@row_height) 
 
 pub fn Viewport.span(self) -> Span {
   Span { left: @left, right: @left + @pane.columns * @column_width - 1 }
+}
+
+fn Viewport.has(self, point: Point) -> Bool {
+  0 <= @column_of(point.x) < @pane.columns and 0 <= @row_of(point.y) < @pane.rows
 }
 
 // Whether there's room to draw the shape of a jump.
@@ -78,9 +82,21 @@ pub fn Camera.pan(edit self, right: Int, down: Int, level: Level, pane: Pane) {
   @y = view.top + pane.rows * view.row_height / 2 + down * pane.rows.ceil_div(4) * view.row_height
 }
 
-// Returns the closest camera that shows all of a rectangle.
-pub fn Camera.framing(across: Span, top: Int, bottom: Int, pane: Pane) -> Camera {
+// Returns the closest camera that shows all of a rectangle, as far as it's on the map.
+pub fn Camera.framing(across: Span, top: Int, bottom: Int, level: Level, pane: Pane) -> Camera {
+  claim every point: Point {
+    if level.has(point) and across.has(point.x) and top <= point.y <= bottom {
+      result.viewport(level, pane).has(point)
+    }
+  }
+
+  corners = [level.nearest(across.left, top), level.nearest(across.right, bottom)]
   var zoom = closest_framing
-  while zoom * pane.columns < across.width() or 2 * zoom * pane.rows < bottom - top { zoom *= 2 }
-  Camera { zoom, x: across.middle(), y: (top + bottom) / 2 }
+  loop {
+    // A view that's large enough may still miss a corner, since its edges stay on whole cells.
+    camera = Camera { zoom, x: across.middle(), y: (top + bottom) / 2 }
+    view = camera.viewport(level, pane)
+    if corners.all(corner => view.has(corner)) { return camera }
+    zoom *= 2
+  }
 }

@@ -47,7 +47,8 @@ test "panning reaches each corner, stops there, and comes straight back" {
 
 test "framing takes the closest zoom that fits both ways" {
   jump = Span { left: 50 * tile, right: 62 * tile }
-  expect Camera.framing(jump, 0, 6 * tile, screen) == Camera { zoom: 250, x: 56_000, y: 3000 }
-  expect Camera.framing(jump, 0, 7 * tile, screen).zoom == 500
-  expect Camera.framing(jump.widened(30 * tile), 0, 0, screen).zoom == 1000
+  level = level_of(400, 14)
+  expect Camera.framing(jump, 0, 5999, level, screen) == Camera { zoom: 250, x: 56_000, y: 2999 }
+  expect Camera.framing(jump, 0, each(6, 7) * tile, level, screen).zoom == 500
+  expect Camera.framing(jump.widened(30 * tile), 0, 0, level, screen).zoom == 1000
 }

@@ -83,3 +83,8 @@ pub fn Level.tile_at(self, column: Int, row: Int) -> Tile {
 pub fn Level.has(self, point: Point) -> Bool {
   0 <= point.x < @width() and 0 <= point.y < @height()
 }
+
+// A tester who fell out of the map is shown at its edge.
+pub fn Level.nearest(self, x: Int, y: Int) -> Point {
+  Point { x: x.clamp(0, @width() - 1), y: y.clamp(0, @height() - 1) }
+}

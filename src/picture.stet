@@ -88,11 +88,9 @@ pub fn Picture.add_lines(edit self, traffic: Traffic, color_for: fn(Size) -> Col
   }
 }
 
-// A tester who fell out of the map is marked at its edge.
 pub fn Picture.add_symbol(edit self, symbol: Symbol, point: Point, level: Level) {
-  column = @view.column_of(Int(point.x).clamp(0, level.width() - 1))
-  row = @view.row_of(Int(point.y).clamp(0, level.height() - 1))
-  @frame.put(column, row, symbol.glyph, Style {
+  shown = level.nearest(point.x, point.y)
+  @frame.put(@view.column_of(shown.x), @view.row_of(shown.y), symbol.glyph, Style {
     color: symbol.color,
     background: palette.sky,
     bold: true,

@@ -68,16 +68,14 @@ pub fn Playtest.heights_within(self, span: Span) -> (Int, Int) {
   var top = @level.height(), bottom = 0
   for session in @sessions {
     for attempt in session.attempts {
-      if not attempt.extent.overlaps(span) { continue }
       for sample in attempt.path {
-        if span.has(sample.point.x) {
-          (top, bottom) = (min(top, sample.point.y), max(bottom, sample.point.y))
-        }
+        shown = @level.nearest(sample.point.x, sample.point.y)
+        if span.has(shown.x) { (top, bottom) = (min(top, shown.y), max(bottom, shown.y)) }
       }
     }
   }
 
-  if top > bottom { (0, @level.height()) } else { (max(top, 0), min(bottom, @level.height())) }
+  if top > bottom { (0, @level.height()) } else { (top, bottom) }
 }
 
 // The sections' rows add up: no failure, quit or wander is lost or counted twice.
