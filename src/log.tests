@@ -89,3 +89,8 @@ test "a stray quote doesn't make an ending of a torn line" {
 test "no bytes make the reader panic" (bytes: List<u8>) {
   _ = read(concat(["time,event,x,y\n", bytes])) catch _ {}
 }
+
+test "a last line needs no line break after a note of several lines" {
+  expect read("time,event,x,y,note\n1,pos,2,3\n5,quit,,,\"too hard\nsorry\"")
+    == Log { events: [at(1000, 2000, 3000), :quit] }
+}
