@@ -94,3 +94,37 @@ test "a last line needs no line break after a note of several lines" {
   expect read("time,event,x,y,note\n1,pos,2,3\n5,quit,,,\"too hard\nsorry\"")
     == Log { events: [at(1000, 2000, 3000), :quit] }
 }
+
+type Piece = Int where 0 <= it <= 5
+
+fn note_from(pieces: [Piece]) -> Text {
+  pieces.first_items(4).map(piece => ["hard", "\"", ",", "\n", "\r\n", "9,finish"][piece]).join("")
+}
+
+fn quoted(note: Str) -> Text { "\"{note.replace("\"", "\"\"")}\"" }
+
+test "notes change nothing, wherever the log stops" (notes: [List<Piece>; 3]) {
+  line_break = each("\n", "\r\n")
+  var noted = "time,event,x,y,note,level{line_break}", bare = copy noted
+  for i, cells in ["1,pos,2,3", "2,death,4,5", "3,quit,,"] {
+    rest = ",{quoted(note_from(notes[i]))},cave{line_break}"
+    for size in 0..rest.size {
+      // This is the open question in NOTES.md: it can't be told from a stray quote.
+      if rest[..size].has('\n') and rest[..size].count("\"") % 2 == 1 {
+        expect read("{noted}{cells}{rest[..size]}") fails BadLine { .. }
+      } else {
+        expect read("{noted}{cells}{rest[..size]}") == read("{bare}{cells}")
+      }
+    }
+
+    noted.add("{cells}{rest}")
+    bare.add("{cells}{line_break}")
+    expect read(noted) == read(bare)
+  }
+}
+
+test "a quote that's never closed doesn't hide the lines after it" {
+  last = each("3,quit", "3,quit\n", "3,quit,,,\"too hard\"")
+  text = "time,event,x,y,note\n1,pos,1,1,\"oops\n2,death\n{last}"
+  expect read(text) fails BadLine { line: 2, .. }
+}
