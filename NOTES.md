@@ -1,9 +1,9 @@
 # Notes
 
 ## Open questions about the spec
-- **Is a log that stops inside a quoted cell of several lines cut off, or bad?** It's taken as bad, and
-  stops the program with that line's number. It looks just like a stray quote, which would otherwise
-  hide all the play after it.
+- **Is a log that stops inside quotes, in a row of several lines, cut off or bad?** It's taken as bad,
+  and stops the program with that line's number. It looks just like a stray quote, which would
+  otherwise hide all the play after it.
 - **Should a hard spot's "N of M" leave out an attempt whose log was cut off there,** as a section's
   rate does? It's taken not to, so that attempt is one of the M that came there.
 

@@ -37,12 +37,32 @@ type Parser {
 
 pub fn read(bytes: [u8]) -> Log {
   // A crash can stop a file anywhere, even inside a number that still reads as a smaller one.
-  whole_size = if bytes.find_last('\n') is some(at) { at + 1 } else { 0 }
+  whole_size = tail_start(bytes)
   var parser = Parser {}
   parser.add_lines(bytes[..whole_size])
   tail = bytes[whole_size..].trim()
   is_torn = not tail.is_empty() and not parser.add_ending(tail)
   Log { events: take parser.events, is_torn }
+}
+
+// Returns where the last row begins if no line break ends it, and otherwise the log's size.
+fn tail_start(bytes: [u8]) -> Size {
+  var start: Size = 0, is_quoted = false
+  for at, byte in bytes {
+    if byte == '"' { is_quoted = not is_quoted }
+    if byte == '\n' and not is_quoted { start = at + 1 }
+  }
+
+  // Several lines that don't make one row may be a stray quote's doing, and have play in them. So
+  // they're left for the CSV reader to refuse.
+  tail = bytes[start..]
+  last_break = tail.find_last('\n') else return start
+  if only_row(tail.trim().utf8_lossy()) is none { start + last_break + 1 } else { start }
+}
+
+fn only_row(text: Str) -> List<Text>? {
+  rows = csv.rows(text, ',') catch _ { return none }
+  if rows is [row] { row } else { none }
 }
 
 fn Parser.add_lines(edit self, bytes: [u8]) {
@@ -68,8 +88,7 @@ fn Parser.add_ending(edit self, line: [u8]) -> Bool {
 
   // The line may stop inside a quoted cell, such as the tester's reason for quitting.
   closing = if line.count(byte => byte == '"') % 2 == 1 { "\"" } else { "" }
-  rows = csv.rows("{line.utf8_lossy()}{closing}", ',') catch _ { return false }
-  [row] = rows else return false
+  row = only_row("{line.utf8_lossy()}{closing}") else return false
   match cell(row, header.event) {
     "finish" => @events.push(:finish)
     "quit" => @events.push(:quit)
