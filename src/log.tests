@@ -128,3 +128,11 @@ test "a quote that's never closed doesn't hide the lines after it" {
   text = "time,event,x,y,note\n1,pos,1,1,\"oops\n2,death\n{last}"
   expect read(text) fails BadLine { line: 2, .. }
 }
+
+test "a log whose lines end in a bare CR is refused, and isn't taken for a crash" {
+  expect read("time,event,x,y\r0,pos,1,1\r5,finish\r") fails BadLine { line: 1, .. }
+}
+
+test "an ending with no line break counts, though its note has quotes that aren't escaped" {
+  expect read("time,event,x,y,note\n5,quit,,,said \"too hard\"") == Log { events: [:quit] }
+}
