@@ -136,3 +136,19 @@ test "a log whose lines end in a bare CR is refused, and isn't taken for a crash
 test "an ending with no line break counts, though its note has quotes that aren't escaped" {
   expect read("time,event,x,y,note\n5,quit,,,said \"too hard\"") == Log { events: [:quit] }
 }
+
+test "a log that has its ending is never taken for cut off" (pieces: List<Piece>) {
+  (word, ending) = each(("finish", Event.finish), ("quit", Event.quit))
+  note: Text = if each(true, false) { quoted(note_from(pieces)) } else { note_from(pieces) }
+  line_break = each("\n", "\r\n", "\r")
+  lines: List<Text> = ["time,event,x,y,note", "1,pos,2,3", "3,{word},,,{note}"]
+  text = "{lines.join(line_break)}{if each(true, false) { line_break } else { "" }}"
+
+  // A careless log may be refused, but not for the rest of an ending's last line.
+  log = read(text) catch BadLine { .. } {
+    expect line_break == "\r" or text.ends_with("\n") or note.has('\n')
+    return
+  }
+
+  expect log.events.first_items(2) == [at(1000, 2000, 3000), ending]
+}
