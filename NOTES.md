@@ -27,7 +27,8 @@ Settled by the owner
   retry, shows up as confusing.
 
 Reading
-- A bad line stops the program, with its file and number. Time may only go back at a restart.
+- A bad line stops the program, with its file and number. Time may only go back at a restart, and lines
+  end in LF or CR LF.
 - A last line with no line break is left out as torn, unless it's a `finish` or a `quit`.
 - A position from the same instant as a restart is dropped if it comes just before it, or comes just
   after it and is within a tile of the one before. Either may be on the wrong side of the move.

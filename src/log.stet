@@ -47,17 +47,24 @@ pub fn read(bytes: [u8]) -> Log {
 
 // Returns where the last row begins if no line break ends it, and otherwise the log's size.
 fn tail_start(bytes: [u8]) -> Size {
-  var start: Size = 0, is_quoted = false
+  start = if find_unquoted(bytes, '\n').last() is some(at) { at + 1 } else { 0 }
+
+  // Several lines that don't make one row may have play in them, behind a stray quote or a bare CR.
+  // So they're left for the CSV reader to refuse.
+  tail = bytes[start..]
+  last_break = tail.find_last('\n') else tail.trim_end().find_last('\r') else return start
+  if only_row(tail.trim().utf8_lossy()) is none { start + last_break + 1 } else { start }
+}
+
+// Returns each place where that byte is outside quotes.
+fn find_unquoted(bytes: [u8], wanted: u8) -> List<Size> {
+  var places = List<Size>(), is_quoted = false
   for at, byte in bytes {
     if byte == '"' { is_quoted = not is_quoted }
-    if byte == '\n' and not is_quoted { start = at + 1 }
+    if byte == wanted and not is_quoted { places.push(at) }
   }
 
-  // Several lines that don't make one row may be a stray quote's doing, and have play in them. So
-  // they're left for the CSV reader to refuse.
-  tail = bytes[start..]
-  last_break = tail.find_last('\n') else return start
-  if only_row(tail.trim().utf8_lossy()) is none { start + last_break + 1 } else { start }
+  places
 }
 
 fn only_row(text: Str) -> List<Text>? {
@@ -86,9 +93,10 @@ fn Parser.add_lines(edit self, bytes: [u8]) {
 fn Parser.add_ending(edit self, line: [u8]) -> Bool {
   header = @header else return false
 
-  // The line may stop inside a quoted cell, such as the tester's reason for quitting.
-  closing = if line.count(byte => byte == '"') % 2 == 1 { "\"" } else { "" }
-  row = only_row("{line.utf8_lossy()}{closing}") else return false
+  // The cells after the event may be torn anywhere, and the event may have lost its closing quote.
+  cells = line[..find_unquoted(line, ',').get(header.event) else line.size]
+  closing = if cells.count(byte => byte == '"') % 2 == 1 { "\"" } else { "" }
+  row = only_row("{cells.utf8_lossy()}{closing}") else return false
   match cell(row, header.event) {
     "finish" => @events.push(:finish)
     "quit" => @events.push(:quit)
