@@ -83,3 +83,8 @@ test "the legend's colors are for the attempts that are shown, cut off or not" {
   expect screen_after(playtest, "").contains(" attempts 1 2 3   ×")
   expect screen_after(playtest, "t").contains(" attempts 1 2   ×")
 }
+
+test "a narrow window doesn't turn 12 quits after a death into 1" {
+  playtest = playtest_of(List.filled(12, "1 40 death quit"))
+  expect frame_after(playtest, "", (60, 18)).text().contains("12 of 12 testers quit,…")
+}
