@@ -45,7 +45,7 @@ pub fn draw(edit frame: Frame, app: App, playtest: Playtest) {
     if is_selected { frame.put(0, line, "▸", style) }
     if index >= count { continue }
 
-    runs = row(app.listing, index, playtest)
+    runs = fitted(row(app.listing, index, playtest), frame.columns - 1)
     frame.put_row(1, line, runs.map(run => Run {
       ..run,
       style: Style { ..run.style, background: style.background },
@@ -55,6 +55,15 @@ pub fn draw(edit frame: Frame, app: App, playtest: Playtest) {
   if count == 0 {
     frame.put(1, 0, "No trouble spots were found.", palette.plain)
   }
+}
+
+// A row that's too long stops between two words, so that part of a number can't pass for all of it.
+fn fitted(take runs: List<Run>, columns: Int) -> List<Run> {
+  if tui.row_width(runs) <= columns { return runs }
+  var kept = tui.wrap(runs, columns - 1)[0]
+  tui.trim_row_end(edit kept)
+  kept.push(muted("…"))
+  kept
 }
 
 fn row(listing: Listing, index: Size, playtest: Playtest) -> List<Run> {
