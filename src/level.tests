@@ -17,3 +17,7 @@ test "a map that doesn't run from one start to one finish is refused" {
   expect Level.read(each("S..", "S.FF")) fails :not_one_finish
   expect Level.read(each("F.S", "C.S.F", "S.F.C", "S\nF", "S.F\nC")) fails :out_of_order
 }
+
+test "rows of spaces at the bottom of a map are air" {
+  expect Level.read("S F\n# #\n   \n   \n").row_count() == 4
+}
