@@ -21,3 +21,16 @@ test "a map that doesn't run from one start to one finish is refused" {
 test "rows of spaces at the bottom of a map are air" {
   expect Level.read("S F\n# #\n   \n   \n").row_count() == 4
 }
+
+type Filler = Int where 0 <= it <= 3
+
+test "each character is one tile, whatever the file's line breaks" (rows: List<List<Filler>>) {
+  tiles: List<(Text, Tile)> = [(" ", :air), (".", :air), ("#", :solid), ("é", :scenery)]
+  filled = rows.map(row => [0] + row)
+  lines: List<Text> = ["SF"] + filled.map(row => row.map(i => tiles[i].0).join(""))
+  line_break = each("\n", "\r\n")
+  text = "{each("", "\u{feff}")}{lines.join(line_break)}{line_break.repeat(each(0..3))}"
+
+  expected: List<List<Tile>> = [[:start, :finish]] + filled.map(row => row.map(i => tiles[i].1))
+  expect Level.read(text).rows == expected
+}
