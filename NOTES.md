@@ -27,6 +27,7 @@ Settled by the owner
   retry, shows up as confusing.
 
 Reading
+- Empty lines at the bottom of a map are left out, but a line of spaces is a row of air.
 - A bad line stops the program, with its file and number. Time may only go back at a restart, and lines
   end in LF or CR LF.
 - A last line with no line break is left out as torn, unless it's a `finish` or a `quit`.

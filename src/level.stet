@@ -32,7 +32,8 @@ pub table MapProblem | message: Str {
 }
 
 pub fn Level.read(text: Str) -> Level {
-  rows = text.trim_end().lines().map(line => line.char_list().map(char => tile_for(char)))
+  var rows = text.lines().map(line => line.char_list().map(char => tile_for(char)))
+  while rows.last() is some([]) { _ = rows.pop() }
   starts = corners_of(rows, :start)
   [corner] = starts else fail MapProblem.not_one_start
   finishes = left_edges_of(rows, :finish)
