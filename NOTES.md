@@ -1,11 +1,25 @@
 # Notes
 
 ## Open questions about the spec
+- **Should a log be marked `!` if play goes on after a death with no `restart`, and it then quits or is
+  cut off?** It isn't, since that looks like a falling body. So a tester who dies at x 9, plays on to
+  x 70 and quits is shown as quitting at x 9, with no warning. It could be marked when such positions
+  go on for more than a few seconds.
+- **Has a tester got past a spot if they reach the checkpoint beyond it, go back, and die in it?** It's
+  taken not to be so, as the attempt ends in the spot. They respawn beyond it, so they're shown as
+  never getting past even if they finish the level. Reaching that checkpoint could count instead.
+- **Are two logs with one name two testers?** They're taken to be, even if they're the same file given
+  twice. So a tester's second session has its own first attempts, and one person can make a confusing
+  spot. They could be joined, or refused.
+- **Where is a death that has no x and y, and no position since the restart before it?** It's taken to
+  have no place, and is left out of every count, with no warning. It could go at the last respawn.
 - **Is a log that stops inside quotes, in a row of several lines, cut off or bad?** It's taken as bad,
   and stops the program with that line's number. It looks just like a stray quote, which would
   otherwise hide all the play after it.
 - **Should a hard spot's "N of M" leave out an attempt whose log was cut off there,** as a section's
-  rate does? It's taken not to, so that attempt is one of the M that came there.
+  rate does? It's taken not to, so that attempt is one of the M that came there. A place with 3 deaths
+  and 13 crashes is then no hard spot, though its section fails 100%. The line under the list also
+  counts those testers among the ones who didn't get past.
 
 ## Rules that must always hold
 1. A section's failure rate counts only the attempts that reached it. That leaves out attempts that
@@ -50,6 +64,7 @@ A restart's move, which README.md defines
 Attempts and sections
 - An attempt that stays within one tile's width, and neither dies nor finishes, is idle and left out.
   So a tester who dies, respawns and quits has quit where they died, and has failed once.
+- A quit or a cut-off log is placed at the end of the last attempt that isn't idle, or else at `S`.
 - An attempt that begins up to 2 tiles short of a checkpoint began at that checkpoint.
 - A failure belongs to the furthest section that the attempt reached, even if it then turned back.
 - Only a `finish` clears the last section. A section with no attempts to go by has no rate.
@@ -69,5 +84,7 @@ Trouble spots
 The screen
 - Traffic is the number of attempts through a place, each counted once however long it stayed.
 - Showing one tester changes the paths and the comparison. Rates and spots are always everyone's.
-- A comparison's time to cross a spot includes 2 tiles on each side of it.
+- A comparison's time to cross a spot includes 2 tiles on each side of it. It runs until the attempt
+  last leaves, so it includes any trip away and back.
+- The median of an even count is the larger of the two in the middle.
 - A death or quit outside the map is marked at its edge.

@@ -87,6 +87,8 @@ is drawn from, and cover calls that return, so they don't rule out a panic.
   place, and their first to get past it, by the rules in NOTES.md.
 - **Lines.** A line is only traced between two positions in a row of one attempt, and stays in the box
   that they make. Putting those lines on the screen is only tested.
+- **Zooming to a place.** The view holds all of the rectangle that it's asked for, as far as that's on
+  the map. Choosing the rectangle is only tested.
 
 ## What's only tested
 Against plain models, on made-up games that jump, fall, and log their restarts early or late. These
@@ -99,11 +101,14 @@ tests start from a log's bytes.
   includes never drawing a restart as travel. The model takes the view, the bare level, the scale of
   colors and the wanders from the program.
 
-By examples: reading the map, refusing bad lines, the warnings about a log, the keys and the camera,
-the scale of colors, a comparison's times, and the text of the lists and rulers. The largest test has
-50 sessions of twenty minutes at 60 positions a second.
+On other generated cases: a map's tiles, a log's notes and line breaks, that a jump shows all that
+happened at its place, and that a list's row is never cut inside a number.
 
-The ranges of times and coordinates are checked as a log is read. None of the rules above rests on a
-check at run time.
+By examples: a map's start, checkpoints and finish, refusing bad lines, the warnings about a log, the
+keys, the scale of colors, a comparison's times, and the text of the lists and rulers. The largest test
+has 50 sessions of twenty minutes at 60 positions a second.
+
+The ranges of times and coordinates are checked as a log is read, and the camera backs off until it
+finds that its rectangle is in view. No other rule above rests on a check at run time.
 
 NOTES.md has the exact rules for attempts and trouble spots.
