@@ -1,4 +1,4 @@
-import ./scripts { flat_level, session_of }
+import ./scripts { flat_level, session_from_log, session_of }
 
 test "a session adds up its attempts" {
   session = session_of("1 5 9 death restart 1 7 restart 1 30 60 finish")
@@ -38,4 +38,26 @@ test "sessions are counted by their endings" {
   sessions =
     ["finish", "quit", "1 death quit", "", "1", "1 death"].map(script => session_of(script))
   expect count_endings(sessions) == EndingCounts { finished: 1, quit: 2, cut_off: 3 }
+}
+
+const death_at_9 = "0,pos,1.5,8.5 / 1,death,9,8.5"
+
+test "play after a death with no restart is left out, with a warning" {
+  session =
+    session_from_log("{death_at_9} / 2,pos,1.5,8.5 / 10,pos,40,8.5 / 20,pos,70,8.5 / 20,quit")
+  expect session.warnings.map(warning => warning.message)
+    == ["play after a death was left out, as no restart was logged"]
+  expect session.attempts.size == 1 and session.death_count() == 1
+  expect session.ending == :quit and session.last_point.x == 9 * tile
+}
+
+test "play is told from a falling body by its time, its distance and the next restart" {
+  play = each("6.1,pos,13,8.5 / 7,quit", "6.1,pos,13,8.5 / 8.2,restart / 9,quit")
+  expect session_from_log("{death_at_9} / {play}").warnings == [:missing_restart]
+  fall = each(
+    "6,pos,13,8.5 / 7,quit",
+    "30,pos,12.9,60 / 31,quit",
+    "6.1,pos,13,8.5 / 8.1,restart / 9,quit",
+  )
+  expect session_from_log("{death_at_9} / {fall}").warnings.is_empty()
 }
