@@ -1,0 +1,93 @@
+// Checks the warnings about deaths against a plain reading of a log's lines.
+import random { Rng }
+import ./games
+import ./session { Session }
+
+type Kind = pos | death | restart | finish | quit
+
+// `elapsed` is the time since the log began, and `clock` is the time that the line gives.
+data Line { elapsed: Int, clock: Int, kind: Kind, x: Int? }
+
+const kinds: List<Kind> = [
+  :pos,
+  :pos,
+  :pos,
+  :pos,
+  :death,
+  :death,
+  :restart,
+  :restart,
+  :finish,
+  :quit,
+]
+
+// These fall on both sides of each limit.
+const pauses = [1, 2000, 2001, 5000, 5001]
+const places = [5000, 5001, 9000, 12_999, 13_000]
+
+fn made_up_lines(edit rng: Rng) -> List<Line> {
+  var lines = List<Line>(), elapsed = 0, clock = 1_000_000
+  for _ in 0..rng.below(12) {
+    kind = kinds[rng.below(kinds.size)]
+    change = if kind is :restart and rng.chance(0.2) {
+      -60_000
+    } else {
+      pauses[rng.below(pauses.size)]
+    }
+
+    elapsed += max(change, 0)
+    clock += change
+    has_place = kind is :pos or (kind is :death and rng.chance(0.5))
+    x: Int? = if has_place { places[rng.below(places.size)] } else { none }
+    lines.push(Line { elapsed, clock, kind, x })
+  }
+
+  lines
+}
+
+fn made_up_logs(seed: u64) -> List<List<Line>> {
+  var rng = random.new(seed)
+  List.filled_by(100, _ => made_up_lines(edit rng))
+}
+
+fn session_from(lines: [Line]) -> Session {
+  var text = "time,event,x,y\n"
+  for line in lines {
+    place: Text = if line.x is some(x) { ",{F64(x) / 1000.0},8.5" } else { "" }
+    text.add("{F64(line.clock) / 1000.0},{line.kind.name}{place}\n")
+  }
+
+  games.session_from(text)
+}
+
+// Returns the places in the log of the lines before its ending.
+fn before_ending(lines: [Line]) -> List<Size> {
+  List.filled_by(lines.find_where(line => line.kind is :finish | :quit) else lines.size, at => at)
+}
+
+// Returns the lines before `at`, back to a restart or the top of the log.
+fn since_restart(lines: [Line], at: Size) -> [Line] {
+  start = lines[..at].find_last_where(line => line.kind is :restart).map(found => found + 1) else 0
+  lines[start..at]
+}
+
+// Whether what follows the death at `at` can't be a falling body.
+fn has_play_after(lines: [Line], at: Size) -> Bool {
+  place = since_restart(lines, at + 1).filter_map(line => line.x).last()
+  restart = lines[at..].first_where(line => line.kind is :restart)
+  for line in lines[at + 1..] {
+    if line.kind is not :pos { return line.kind is :death | :finish }
+    (some(x), some(death_x)) = (line.x, place) else continue
+    if restart is some(next) and next.elapsed - line.elapsed <= 2000 { continue }
+    if line.elapsed - lines[at].elapsed > 5000 and (x - death_x).abs() >= 4000 { return true }
+  }
+
+  false
+}
+
+test "a log is said to miss a restart just when play goes on after a death" (seed: u64) {
+  for lines in made_up_logs(seed) {
+    expect session_from(lines).warnings.has(:missing_restart)
+      == before_ending(lines).any(at => lines[at].kind is :death and has_play_after(lines, at))
+  }
+}
