@@ -1,10 +1,6 @@
 # Notes
 
 ## Open questions about the spec
-- **Should a log be marked `!` if play goes on after a death with no `restart`, and it then quits or is
-  cut off?** It isn't, since that looks like a falling body. So a tester who dies at x 9, plays on to
-  x 70 and quits is shown as quitting at x 9, with no warning. It could be marked when such positions
-  go on for more than a few seconds.
 - **Has a tester got past a spot if they reach the checkpoint beyond it, go back, and die in it?** It's
   taken not to be so, as the attempt ends in the spot. They respawn beyond it, so they're shown as
   never getting past even if they finish the level. Reaching that checkpoint could count instead.
@@ -29,6 +25,7 @@
 4. Every session ends in exactly one of finishing, quitting or a cut-off log.
 5. A crash isn't blamed on the level: a cut-off log is never a failure or a quit.
 6. A comparison shows each tester's real first attempt at a place, and the first that got past it.
+7. A warning never changes a number.
 
 ## Other rules
 Settled by the owner
@@ -50,7 +47,9 @@ Reading
 - Positions between a death and the next restart are left out, and so is all that follows the first
   `finish` or `quit`.
 - A log is marked `!` in the list of testers if it's torn, has positions after its ending, has a death
-  or finish while the tester is dead, or is mostly off the map. It still counts.
+  or finish while the tester is dead, has play after a death, or is mostly off the map. It still counts.
+- Play after a death, which README.md defines, is measured from the last position if the death has no
+  x and y. The next `restart` line may be one after the session's ending.
 
 A restart's move, which README.md defines
 - Moves are looked for once the positions from the instant of a restart have been dropped.

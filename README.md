@@ -59,6 +59,16 @@ and that line are left out of everything, and the old attempt keeps its outcome.
 shorter, in another direction, further from its line, or has no `restart` line at all, is taken for
 travel.
 
+Positions between a death and the next restart are left out, since a log can't tell play from a
+falling body. The log is marked `!`, with a warning that no restart was logged, if one of them comes
+before the session's end and is all of these:
+- more than 5 seconds after the `death` line
+- 4 tiles or more to the left or right of that death
+- more than 2 seconds before the next `restart` line, if there is one
+
+So play that's briefer or nearer than that can be lost with no warning, and a body that drifts that
+far for that long gets one.
+
 ## What's proved
 The proofs start from the events that were read from a log. They end at the findings that the screen
 is drawn from, and cover calls that return, so they don't rule out a panic.
@@ -101,10 +111,10 @@ tests start from a log's bytes.
   includes never drawing a restart as travel. The model takes the view, the bare level, the scale of
   colors and the wanders from the program.
 
-On other generated cases: a map's tiles, a log's notes and line breaks, that a jump shows all that
-happened at its place, and that a list's row is never cut inside a number.
+On other generated cases: a map's tiles, a log's notes and line breaks, the warnings about deaths,
+that a jump shows all that happened at its place, and that a list's row is never cut inside a number.
 
-By examples: a map's start, checkpoints and finish, refusing bad lines, the warnings about a log, the
+By examples: a map's start, checkpoints and finish, refusing bad lines, a log's other warnings, the
 keys, the scale of colors, a comparison's times, and the text of the lists and rulers. The largest test
 has 50 sessions of twenty minutes at 60 positions a second.
 

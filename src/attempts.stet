@@ -91,7 +91,7 @@ pub spec fn is_logged(attempt: Attempt, events: [Event]) -> Bool {
       events[attempt.first_event + i] == :position(attempt.path[i])
     }
     and match attempt.outcome {
-      :died => end < events.size and events[end] == :death
+      :died => end < events.size and events[end] is :death(_)
       :restarted => end < events.size and events[end] is :restart(_)
       :finished => end < events.size and events[end] == :finish
       :quit => end < events.size and events[end] == :quit
@@ -110,7 +110,7 @@ fn attempt_from(events: [Event], first_event: Size) -> Attempt {
         path.push(sample)
         continue
       }
-      :death => outcome = :died
+      :death(_) => outcome = :died
       :restart(_) => outcome = :restarted
       :finish => outcome = :finished
       :quit => outcome = :quit

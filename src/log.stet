@@ -15,7 +15,7 @@ pub data Restart { old_time: Milliseconds, new_time: Milliseconds }
 
 // Only a position has a place. Games differ on whether a restart's line has the place that the
 // tester left or the one that they came back to, so neither is used.
-pub type Event = position(Sample) | death | restart(Restart) | finish | quit
+pub type Event = position(Sample) | death(Milliseconds) | restart(Restart) | finish | quit
 
 pub data Log {
   events: List<Event>,
@@ -155,7 +155,7 @@ fn Parser.add_row(edit self, header: Header, row: [Text], line: Size) {
     }
     "death" => {
       if not x.is_empty() or not y.is_empty() { @add_position(read_point(x, y, line)) }
-      @events.push(:death)
+      @events.push(:death(@time))
     }
     "restart" => @add_restart(previous_time)
     "finish" => @events.push(:finish)

@@ -8,8 +8,15 @@ fn restart(time: Milliseconds) -> Event { :restart(Restart { old_time: time, new
 
 test "each kind of line is read" {
   events = events_of("0,pos,1.5,-2\n0.5,death,3,4\n1,restart,9,9\n2,death\n3,finish,,\n4,quit\n")
-  expect events
-    == [at(0, 1500, -2000), at(500, 3000, 4000), :death, restart(1000), :death, :finish, :quit]
+  expect events == [
+    at(0, 1500, -2000),
+    at(500, 3000, 4000),
+    :death(500),
+    restart(1000),
+    :death(2000),
+    :finish,
+    :quit,
+  ]
 }
 
 test "columns are found by name, and others are ignored" {
@@ -47,7 +54,8 @@ test "the time up to a death counts, though the clock is then set back" {
 
 test "a position from the instant of a restart is dropped, since it may be the respawn" {
   expect events_of("1,pos,30,0\n2,pos,1,0\n2,restart\n") == [at(1000, 30_000, 0), restart(2000)]
-  expect events_of("2,death,30,0\n2,restart\n") == [at(2000, 30_000, 0), :death, restart(2000)]
+  expect events_of("2,death,30,0\n2,restart\n")
+    == [at(2000, 30_000, 0), :death(2000), restart(2000)]
 }
 
 test "the old position is dropped if it's logged again in the instant of a restart" {

@@ -6,7 +6,7 @@ import ./geometry { tile }
 import ./log { Event, Restart, Sample }
 
 const least_move = 4 * tile
-const max_lag_milliseconds = 2000
+pub const max_lag_milliseconds = 2000
 
 // Returns the events without the positions that lie between a restart's move and its line.
 pub fn leave_out_moves(events: [Event]) -> List<Event> {

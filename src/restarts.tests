@@ -298,7 +298,7 @@ test "what's left out agrees with a plain model" (lines: List<Line>) {
 
   kept: List<Kind> = leave_out_moves(log.read(text).events).map(event => match event {
     :position(sample) => Kind.pos(sample.point.x / (2 * tile))
-    :death => Kind.death
+    :death(_) => Kind.death
     :restart(_) => Kind.restart
     :finish | :quit => panic("the log has no ending")
   })

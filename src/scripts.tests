@@ -21,7 +21,7 @@ pub fn events_of(script: Str) -> List<Event> {
   var events = List<Event>()
   for word in script.words() {
     events.push(match word {
-      "death" => :death
+      "death" => :death(events.size * 1000)
       "restart" => restart(events.size)
       "finish" => :finish
       "quit" => :quit

@@ -11,6 +11,10 @@ import ./wandering { Wander }
 // How far a tester can shuffle sideways after a respawn without having set out.
 const idle_distance = 1 * tile
 
+// After a death, a position that's later than this and at least this far across isn't the body's.
+const max_fall_milliseconds = 5000
+const least_play_distance = 4 * tile
+
 // Only Session.new can make one, so its claims are true of every session that's shown.
 pub type Session {
   pub readonly name: Text,
@@ -55,8 +59,7 @@ pub fn Session.new(name: Str, log: Log, level: Level) -> Session {
 
   // Moves are looked for in the whole log, since a restart's line may come after the ending.
   kept = restarts.leave_out_moves(log.events)
-  played = up_to_ending(kept)
-  var found = attempts.split(played)
+  var found = attempts.split(up_to_ending(kept))
   prove every attempt in found { agrees(attempt.outcome, attempts.ending_of(log.events)) } by {
     ends_as_logged(attempt, log.events, kept)
   }
@@ -66,7 +69,7 @@ pub fn Session.new(name: Str, log: Log, level: Level) -> Session {
     name,
     ending: attempts.ending_of(log.events),
     last_point: if found.last() is some(last) { last.last_point() } else { level.start },
-    warnings: Warning.all.filter(warning => applies(warning, log, played, level)),
+    warnings: Warning.all.filter(warning => applies(warning, log, kept, found, level)),
     wanders: found.flat_map(attempt => wandering.wanders(attempt)),
     attempts: found,
   }
@@ -97,22 +100,44 @@ spec fn sets_out(attempt: Attempt) -> Bool {
   }
 }
 
-fn applies(warning: Warning, log: Log, played: [Event], level: Level) -> Bool {
+fn applies(warning: Warning, log: Log, kept: [Event], found: [Attempt], level: Level) -> Bool {
   match warning {
     :torn_line => log.is_torn
     :play_after_ending => log.events[played_size(log.events)..].any(event => event is :position(_))
-    :missing_restart => misses_a_restart(played)
-    :off_the_map => is_mostly_off_the_map(played, level)
+    :missing_restart => acts_while_dead(up_to_ending(kept))
+      or found.any(attempt => has_play_after_death(attempt, kept))
+    :off_the_map => is_mostly_off_the_map(up_to_ending(kept), level)
   }
 }
 
 // A tester who's dead can't finish, or die again.
-fn misses_a_restart(events: [Event]) -> Bool {
+fn acts_while_dead(events: [Event]) -> Bool {
   var is_dead = false
   for event in events {
-    if is_dead and event is :death | :finish { return true }
-    if event is :death { is_dead = true }
+    if is_dead and event is :death(_) | :finish { return true }
+    if event is :death(_) { is_dead = true }
     if event is :restart(_) { is_dead = false }
+  }
+
+  false
+}
+
+fn has_play_after_death(attempt: Attempt, events: [Event]) -> Bool {
+  rest = events[attempt.first_event + attempt.path.size..]
+  [:death(death_time), ..] = rest else return false
+
+  // A position just before a restart may be the respawn, even if the session ends between them.
+  next_restart = rest.first_where(event => event is :restart(_))
+  for event in rest[1..] {
+    :position(sample) = event else break
+    if next_restart is some(:restart(line))
+        and line.old_time - sample.time <= restarts.max_lag_milliseconds {
+      break
+    }
+
+    is_late = sample.time - death_time > max_fall_milliseconds
+    is_far = (sample.point.x - attempt.last_point().x).abs() >= least_play_distance
+    if is_late and is_far { return true }
   }
 
   false
