@@ -1,6 +1,6 @@
 import ./games
 import ./layout
-import ./scripts { playtest_of }
+import ./scripts { playtest_from_logs, playtest_of }
 
 fn troubled() -> Playtest {
   playtest_of([
@@ -132,4 +132,31 @@ test "a row that doesn't fit keeps its words and numbers whole, and says that th
       }
     }
   }
+}
+
+const dies_and_quits = "0,pos,1.5,8.5 / 2,death,30,8.5 / 3,quit"
+
+test "crashes don't hide a hard spot, and aren't blamed on it" {
+  crashes = List.filled(13, "0,pos,1.5,8.5 / 2,pos,30,8.5")
+  playtest = playtest_from_logs(List.filled(3, dies_and_quits) + crashes)
+  expect rows_of(App {}, playtest)[0]
+    == "▸ 1 × hard x 30 ■■■■■■■■ 3 of 3 attempts fail, by 3 testers"
+  expect details(each(App {}, App { listing: :sections, section: 1 }), playtest).text
+    == " 16 got here: 0 got past first time, 0 after retrying, 3 didn't, 13 cut off."
+  expect details(App { listing: :sections }, playtest).text
+    == " 16 got here: 16 got past first time, 0 after retrying, and 0 didn't."
+}
+
+test "a crash after getting past still counts, and one after a death is counted apart" {
+  playtest = playtest_from_logs([
+    dies_and_quits,
+    dies_and_quits,
+    "0,pos,1.5,8.5 / 2,death,30,8.5",
+    "0,pos,1.5,8.5 / 2,pos,32,8.5",
+    "0,pos,1.5,8.5 / 2,pos,32.1,8.5",
+  ])
+  expect rows_of(App {}, playtest)[0]
+    == "▸ 1 × hard x 30 ■■■■■■·· 3 of 4 attempts fail, by 3 testers"
+  expect details(App {}, playtest).text
+    == " 5 got here: 1 got past first time, 0 after retrying, 2 didn't, 2 cut off."
 }

@@ -70,3 +70,7 @@ pub fn session_from_log(lines: Str) -> Session {
 
   Session.new("ann", found, wide_level())
 }
+
+pub fn playtest_from_logs(logs: [Str]) -> Playtest {
+  Playtest.new("wide", wide_level(), logs.map(lines => session_from_log(lines)))
+}
