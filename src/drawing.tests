@@ -5,7 +5,7 @@ import extra/tui { Color, Frame, Style }
 import ./app { Action, App }
 import ./camera { Viewport }
 import ./comparison { Place }
-import ./games { Play, Tester, made_up_testers, playtest_from }
+import ./games { Play, Tester, made_up_testers, playtest_from, verdict_on }
 import ./geometry { Point, tile }
 import ./layout { Screen }
 import ./level_map
@@ -172,30 +172,6 @@ fn main_map(testers: [Tester], app: App, playtest: Playtest, viewport: Viewport)
   }
 
   canvas
-}
-
-fn verdict_on(play: Play, place: Place) -> Verdict {
-  (came, got_past) = match place {
-    :spot(span) => (
-      play.leftmost() <= span.right and play.rightmost() >= span.left,
-      play.rightmost() > span.right + 2 * tile and not (span.left <= play.end().x <= span.right),
-    )
-    :section(section) => {
-      begins = play.points[0].x + 2 * tile
-      gets_to = if play.outcome is :finished {
-        Int.max_value() - 1
-      } else {
-        max(play.rightmost(), begins)
-      }
-
-      exit = if section.exit is some(x) { Int(x) } else { Int.max_value() }
-      (begins < exit and not (section.entry is some(entry) and gets_to < entry), gets_to >= exit)
-    }
-  }
-
-  if not came { return :missed }
-  if got_past or play.outcome is :finished { return :passed }
-  if play.outcome is :cut_off { :unknown } else { :failed }
 }
 
 // Failures are drawn last, in the colors that the legend gives.

@@ -1,10 +1,12 @@
 // Makes up playtests whose truth is known, and logs them as a careless game would.
 import random { Rng }
 import ./attempts { Ending, Outcome }
+import ./comparison { Place }
 import ./geometry { Point, tile }
 import ./log
 import ./playtest { Playtest }
 import ./scripts { wide_level }
+import ./sections { Verdict }
 import ./session { Session }
 
 // What a tester really did in one attempt.
@@ -22,6 +24,31 @@ pub fn Play.rightmost(self) -> Int { @xs().max() else panic("a play has a point"
 pub fn Play.end(self) -> Point { @points[@points.size - 1] }
 
 pub fn Tester.last_seen(self) -> Point { @plays.last()?.end() else wide_level().start }
+
+// A plain model of how a play went at a place.
+pub fn verdict_on(play: Play, place: Place) -> Verdict {
+  (came, got_past) = match place {
+    :spot(span) => (
+      play.leftmost() <= span.right and play.rightmost() >= span.left,
+      play.rightmost() > span.right + 2 * tile and not (span.left <= play.end().x <= span.right),
+    )
+    :section(section) => {
+      begins = play.points[0].x + 2 * tile
+      gets_to = if play.outcome is :finished {
+        Int.max_value() - 1
+      } else {
+        max(play.rightmost(), begins)
+      }
+
+      exit = if section.exit is some(x) { Int(x) } else { Int.max_value() }
+      (begins < exit and not (section.entry is some(entry) and gets_to < entry), gets_to >= exit)
+    }
+  }
+
+  if not came { return :missed }
+  if got_past or play.outcome is :finished { return :passed }
+  if play.outcome is :cut_off { :unknown } else { :failed }
+}
 
 pub fn made_up_testers(seed: u64, count: Size) -> List<Tester> {
   List.filled_by(count, i => made_up_tester(random.stream(seed, i)))

@@ -1,4 +1,4 @@
-import ./games
+import ./games { Tester }
 import ./layout
 import ./scripts { playtest_from_logs, playtest_of }
 
@@ -159,4 +159,42 @@ test "a crash after getting past still counts, and one after a death is counted 
     == "▸ 1 × hard x 30 ■■■■■■·· 3 of 4 attempts fail, by 3 testers"
   expect details(App {}, playtest).text
     == " 5 got here: 1 got past first time, 0 after retrying, 2 didn't, 2 cut off."
+}
+
+// Which of the counts under the list a tester belongs in.
+type Count = first_time | after_retrying | did_not | cut_off
+
+fn count_for(tester: Tester, place: Place) -> Count? {
+  tries =
+    tester.plays.map(play => games.verdict_on(play, place)).filter(each => each is not :missed)
+  if (try tries.first()) is :passed { return :first_time }
+  if tries.has(:passed) { return :after_retrying }
+  if tester.ending is :cut_off { :cut_off } else { :did_not }
+}
+
+fn line_for(testers: [Tester], place: Place) -> Text {
+  counts = testers.filter_map(tester => count_for(tester, place))
+  if counts.is_empty() { return " Nobody got here." }
+  [first, later, did_not, cut_off] =
+    Count.all.map(kind => counts.count(each => each == kind)) else panic("there are four")
+  rest: Text = if cut_off == 0 {
+    "and {did_not} didn't"
+  } else {
+    "{did_not} didn't, {cut_off} cut off"
+  }
+
+  " {counts.size} got here: {first} got past first time, {later} after retrying, {rest}."
+}
+
+test "each tester who got to a place is counted once, by what they really did there" (
+  seed: u64,
+  count: ClassSize,
+) {
+  testers = games.made_up_testers(seed, count)
+  playtest = games.playtest_from(testers)
+  at_spots = List.filled_by(playtest.spots.size, spot => App { spot })
+  at_sections = List.filled_by(3, section => App { listing: :sections, section })
+  for app in at_spots + at_sections {
+    expect details(app, playtest).text == line_for(testers, app.place(playtest))
+  }
 }

@@ -1,4 +1,4 @@
-import ./games { Tester, made_up_testers, playtest_from }
+import ./games { Tester, made_up_testers, playtest_from, verdict_on }
 import ./scripts { session_of }
 
 fn spots_in(scripts: [Str]) -> List<Spot> { find(scripts.map(script => session_of(script))) }
@@ -98,9 +98,9 @@ fn hard_findings(testers: [Tester]) -> List<Finding> {
   plays = testers.flat_map(tester => tester.plays)
   groups_of(ends, 6000).filter_map(group => {
     span = span_of(group)
-    came = plays.count(play => play.leftmost() <= span.right and play.rightmost() >= span.left)
-    if group.size < 3 or group.size * 5 < came { return none }
-    finding_of(:hard(group.size, came), span, group, testers)
+    judged = plays.count(play => verdict_on(play, :spot(span)) is :passed | :failed)
+    if group.size < 3 or group.size * 5 < judged { return none }
+    finding_of(:hard(group.size, judged), span, group, testers)
   })
 }
 
@@ -174,6 +174,8 @@ test "each kind of spot is as wide as its limit, and no wider" {
   expect troubles_in(["1 10 quit", "1 21 quit"]).size == 2
 }
 
-test "a crash takes nothing from the deaths before it, and counts as an attempt that came there" {
-  expect troubles_in(["1 10 death restart ".repeat(3) + "1 10"]) == [:hard(3, 4)]
+test "a crash takes nothing from the deaths before it, and only counts if it got past" {
+  deaths = "1 10 death restart ".repeat(3)
+  expect troubles_in([deaths + each("1 10", "1 12", "1 15 10", "1 11 5")]) == [:hard(3, 3)]
+  expect troubles_in([deaths + each("1 13", "1 15 5")]) == [:hard(3, 4)]
 }
