@@ -12,10 +12,6 @@
 - **Is a log that stops inside quotes, in a row of several lines, cut off or bad?** It's taken as bad,
   and stops the program with that line's number. It looks just like a stray quote, which would
   otherwise hide all the play after it.
-- **Should a hard spot's "N of M" leave out an attempt whose log was cut off there,** as a section's
-  rate does? It's taken not to, so that attempt is one of the M that came there. A place with 3 deaths
-  and 13 crashes is then no hard spot, though its section fails 100%. The line under the list also
-  counts those testers among the ones who didn't get past.
 
 ## Rules that must always hold
 1. A section's failure rate counts only the attempts that reached it. That leaves out attempts that
@@ -26,6 +22,8 @@
 5. A crash isn't blamed on the level: a cut-off log is never a failure or a quit.
 6. A comparison shows each tester's real first attempt at a place, and the first that got past it.
 7. A warning never changes a number.
+8. A cut-off attempt never changes a hard spot's "N of M" unless it got past that spot.
+9. Each tester who got to a place is in exactly one of the four counts under the list.
 
 ## Other rules
 Settled by the owner
@@ -70,7 +68,7 @@ Attempts and sections
 
 Trouble spots
 - Hard: 3 or more deaths or restarts by hand within 6 tiles, which are at least a fifth of the attempts
-  that came there.
+  that came there, less any that were cut off without getting past.
 - A backtrack is a trip of 4 tiles or more to the left, and lasts until the tester comes 4 tiles back
   to the right. A wander is two or more in a row, in one attempt, each over some of the same ground as
   the one before.
@@ -82,6 +80,9 @@ Trouble spots
 
 The screen
 - Traffic is the number of attempts through a place, each counted once however long it stayed.
+- The line under the list of spots or sections counts the testers who got past first time, got past
+  after retrying, didn't, or were cut off. The last are those who never got past and whose session was
+  cut off, even if they had failed there before. It's left off the line if there are none.
 - Showing one tester changes the paths and the comparison. Rates and spots are always everyone's.
 - A comparison's time to cross a spot includes 2 tiles on each side of it. It runs until the attempt
   last leaves, so it includes any trip away and back.

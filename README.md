@@ -88,13 +88,16 @@ is drawn from, and cover calls that return, so they don't rule out a panic.
   cut off there. An attempt that ends in a death, a restart by hand or a quit fails exactly one
   section, and no other fails any. Each quit and each wander is counted in the one section where it was.
 - **Hard spots.** In "N of M attempts fail", N is all the deaths and restarts by hand in the spot, and
-  M is all the attempts that came there. N is at least 3, and at least a fifth of M. The spot is at
-  most 6 tiles wide.
+  M is all the attempts that came there, less any that were cut off without getting past. N is at
+  least 3, and at least a fifth of M. The spot is at most 6 tiles wide.
 - **Other spots.** Every quit is in a quitting spot, which counts just the testers who quit in it.
   Someone really wandered at the middle of a confusing spot. The end of a cut-off log is never counted
   as a failure or a quit, though the deaths and wanders before it still count.
 - **Comparisons.** The attempts that are picked for the two sides are each tester's first to reach the
   place, and their first to get past it, by the rules in NOTES.md.
+- **The counts under the list.** Each tester who got to a place is counted once: as getting past first
+  time, as getting past later, or else as cut off if their session was, and as "didn't" if it wasn't.
+  Putting those counts into words is only tested.
 - **Lines.** A line is only traced between two positions in a row of one attempt, and stays in the box
   that they make. Putting those lines on the screen is only tested.
 - **Zooming to a place.** The view holds all of the rectangle that it's asked for, as far as that's on
@@ -107,6 +110,7 @@ tests start from a log's bytes.
 - Where each spot begins and ends, that no hard or confusing spot is missed, and a spot's other
   numbers: the testers at a hard or confusing one, those who got that far, the time spent wandering and
   the quits after a death.
+- The line of counts under the list, at every spot and section.
 - Every cell of the map and of the comparison's two pictures, after random zooms and moves. That
   includes never drawing a restart as travel. The model takes the view, the bare level, the scale of
   colors and the wanders from the program.

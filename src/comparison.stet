@@ -1,13 +1,10 @@
 // Pairs each tester's first attempt at a place with the one that finally got past it.
 import ./attempts { Attempt }
-import ./geometry { Span, tile }
+import ./geometry { Span }
 import ./level { Level }
 import ./sections { Section, Verdict }
 import ./session { Session }
 import ./spots
-
-// How far past a spot an attempt has to get, so that a slightly longer fall isn't a success.
-const clearance = 2 * tile
 
 pub type Place = section(Section) | spot(Span)
 
@@ -20,32 +17,15 @@ pub fn Place.span(self, level: Level) -> Span {
 
 pub fn Place.judge(self, attempt: Attempt) -> Verdict {
   claim if self is :section(section) { result == section.judge(attempt) }
-  claim if self is :spot(span) {
-    (result != :missed) == spots.comes_to(attempt, span)
-      and (result == :passed) == (spots.comes_to(attempt, span) and gets_past(attempt, span))
-  }
+  claim if self is :spot(span) { result == spots.judge(span, attempt) }
 
   // A crash is never shown as a failure, and nothing else is shown as a crash.
   claim result != if attempt.outcome == :cut_off { Verdict.failed } else { Verdict.unknown }
 
   match self {
     :section(section) => section.judge(attempt)
-    :spot(span) => judge_at_spot(span, attempt)
+    :spot(span) => spots.judge(span, attempt)
   }
-}
-
-fn judge_at_spot(span: Span, attempt: Attempt) -> Verdict {
-  if not attempt.extent.overlaps(span) { return :missed }
-  if attempt.outcome is :finished { return :passed }
-  is_past = attempt.extent.right - clearance > span.right and not span.has(attempt.last_point().x)
-  if is_past { :passed } else { sections.stopped(attempt) }
-}
-
-spec fn gets_past(attempt: Attempt, span: Span) -> Bool {
-  end = attempt.path[attempt.path.size - 1].point.x
-  attempt.outcome == :finished
-    or (any sample in attempt.path { sample.point.x > span.right + 2000 }
-      and not (span.left <= end <= span.right))
 }
 
 // One tester's history at a place. `first` and `success` are among the session's attempts, and
@@ -84,9 +64,51 @@ pub fn Place.history(self, session: Session) -> History? {
   History { first, success, tries }
 }
 
+// The testers who got to a place, by how it went. Those who never got past are `cut_off` if their
+// session was, even if they had failed there before, and otherwise `stuck`.
+pub data Progress {
+  first_time: Size = 0,
+  after_retrying: Size = 0,
+  stuck: Size = 0,
+  cut_off: Size = 0,
+}
+
+pub fn Progress.got_here(self) -> Int { @first_time + @after_retrying + @stuck + @cut_off }
+
+pub fn Place.progress(self, sessions: [Session]) -> Progress {
+  // Each tester who got here is in exactly one count.
+  claim result.got_here() == sessions.count(session => @history(session) is not none)
+  claim result.first_time == sessions.count(session => {
+    @history(session) is some(history) and history.success == some(history.first)
+  })
+
+  // A crash is never blamed on the place, and nothing else is told as a crash.
+  claim result.stuck == sessions.count(session => @stops(session) and session.ending != :cut_off)
+  claim result.cut_off == sessions.count(session => @stops(session) and session.ending == :cut_off)
+
+  var progress = Progress {}
+  for session in sessions {
+    history = @history(session) else continue
+    match history.success {
+      some(success) if success == history.first => progress.first_time += 1
+      some(_) => progress.after_retrying += 1
+      none if session.ending is :cut_off => progress.cut_off += 1
+      none => progress.stuck += 1
+    }
+  }
+
+  progress
+}
+
+// Whether the tester got here and never got past.
+spec fn Place.stops(self, session: Session) -> Bool {
+  any attempt in session.attempts { @judge(attempt) != :missed }
+    and every attempt in session.attempts { @judge(attempt) != :passed }
+}
+
 // A spot can be a single point, so its time includes a little on each side.
 pub fn Place.time_to_cross(self, attempt: Attempt, level: Level) -> Duration {
-  margin = if self is :spot(_) { clearance } else { 0 }
+  margin = if self is :spot(_) { spots.clearance } else { 0 }
   time_within(attempt, @span(level).widened(margin))
 }
 

@@ -1,3 +1,4 @@
+import ./geometry { tile }
 import ./scripts { flat_level, session_of }
 
 const pit = Place.spot(Span { left: 10 * tile, right: 12 * tile })

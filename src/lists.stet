@@ -174,12 +174,16 @@ fn own_progress(place: Place, session: Session) -> Text {
 }
 
 fn progress(place: Place, sessions: [Session]) -> Text {
-  histories = sessions.filter_map(session => place.history(session))
-  if histories.is_empty() { return "Nobody got here." }
-  at_once = histories.count(history => history.success == some(history.first))
-  never_past = histories.count(history => history.success is none)
-  later = histories.size - at_once - never_past
-  "{histories.size} got here: {at_once} got past first time, {later} after retrying, and {never_past} didn't."
+  counts = place.progress(sessions)
+  if counts.got_here() == 0 { return "Nobody got here." }
+  past = "{counts.first_time} got past first time, {counts.after_retrying} after retrying"
+  never_past: Text = if counts.cut_off == 0 {
+    "and {counts.stuck} didn't"
+  } else {
+    "{counts.stuck} didn't, {counts.cut_off} cut off"
+  }
+
+  "{counts.got_here()} got here: {past}, {never_past}."
 }
 
 // Anything above nothing gets a block, and anything short of all leaves a gap.

@@ -4,6 +4,7 @@ part proofs/spots
 import ./attempts { Attempt, Outcome }
 import ./clusters { Cluster, Mark }
 import ./geometry { Point, Span, tile }
+import ./sections { Verdict }
 import ./session { Session }
 import ./statistics { median }
 import ./wandering { Wander }
@@ -11,6 +12,9 @@ import ./wandering { Wander }
 const hard_width = 6 * tile
 const confusing_width = 12 * tile
 const quitting_width = 10 * tile
+
+// How far past a spot an attempt has to get, so that a slightly longer fall isn't a success.
+pub const clearance = 2 * tile
 
 pub type Trouble =
   | hard(failures: Size, attempts: Size)
@@ -90,7 +94,8 @@ fn hard_spot(cluster: Cluster<Outcome>, sessions: [Session]) -> Spot? {
   claim if result is some(spot) { spot.trouble is :hard(_, _) and is_true(spot, sessions) }
 
   span = cluster.span()
-  tries = sessions.sum(session => session.attempts.count(each => each.extent.overlaps(span)))
+  tries =
+    sessions.sum(session => session.attempts.count(each => judge(span, each) is :passed | :failed))
   proof failures_came_there(span, sessions)
   if not is_hard(cluster.marks.size, tries) { return none }
   spot_of(cluster, :hard(cluster.marks.size, tries), span, sessions)
@@ -201,6 +206,17 @@ fn spot_of<T>(cluster: Cluster<T>, trouble: Trouble, span: Span, sessions: [Sess
   }
 }
 
+// How an attempt went at the spot that has this span.
+pub fn judge(span: Span, attempt: Attempt) -> Verdict {
+  claim (result != :missed) == comes_to(attempt, span)
+  claim (result == :passed) == (comes_to(attempt, span) and gets_past(attempt, span))
+
+  if not attempt.extent.overlaps(span) { return :missed }
+  if attempt.outcome is :finished { return :passed }
+  is_past = attempt.extent.right - clearance > span.right and not span.has(attempt.last_point().x)
+  if is_past { :passed } else { sections.stopped(attempt) }
+}
+
 // Whether the sessions bear out what the spot says of them.
 pub spec fn is_true(spot: Spot, sessions: [Session]) -> Bool {
   match spot.trouble {
@@ -228,13 +244,25 @@ spec fn fails_at(attempt: Attempt, span: Span) -> Bool {
 }
 
 spec fn attempts_in(span: Span, sessions: [Session]) -> Int {
-  sessions.sum(session => session.attempts.count(attempt => comes_to(attempt, span)))
+  sessions.sum(session => session.attempts.count(attempt => counts_at(attempt, span)))
+}
+
+// An attempt that was cut off without getting past says nothing of how hard the place is.
+spec fn counts_at(attempt: Attempt, span: Span) -> Bool {
+  comes_to(attempt, span) and (attempt.outcome != :cut_off or gets_past(attempt, span))
 }
 
 // An attempt may pass over a narrow span between two of its positions.
-pub spec fn comes_to(attempt: Attempt, span: Span) -> Bool {
+spec fn comes_to(attempt: Attempt, span: Span) -> Bool {
   any sample in attempt.path { sample.point.x >= span.left }
     and any sample in attempt.path { sample.point.x <= span.right }
+}
+
+spec fn gets_past(attempt: Attempt, span: Span) -> Bool {
+  end = attempt.path[attempt.path.size - 1].point.x
+  attempt.outcome == :finished
+    or (any sample in attempt.path { sample.point.x > span.right + 2000 }
+      and not (span.left <= end <= span.right))
 }
 
 spec fn is_wandered_at(x: Int, sessions: [Session]) -> Bool {

@@ -3,8 +3,9 @@ part of spots
 
 proof fn failures_came_there(span: Span, sessions: [Session]) {
   claim failures_in(span, sessions) <= attempts_in(span, sessions)
-  claim attempts_in(span, sessions)
-    == sessions.sum(session => session.attempts.count(each => each.extent.overlaps(span)))
+  claim attempts_in(span, sessions) == sessions.sum(
+    session => session.attempts.count(each => judge(span, each) is :passed | :failed)
+  )
 }
 
 spec fn is_wandering(cluster: Cluster<Wander>, sessions: [Session]) -> Bool {
