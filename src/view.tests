@@ -88,3 +88,9 @@ test "a narrow window doesn't turn 12 quits after a death into 1" {
   playtest = playtest_of(List.filled(12, "1 40 death quit"))
   expect frame_after(playtest, "", (60, 18)).text().contains("12 of 12 testers quit,…")
 }
+
+test "a narrow window doesn't turn 13 cut-off testers into 1" {
+  playtest = playtest_of(List.filled(3, "1 30 death quit") + List.filled(13, "1 30"))
+  expect frame_after(playtest, "", (67, 18)).text().lines()[16].trim_end()
+    == " 16 got here: 0 got past first time, 0 after retrying, 3 didn't,…"
+}
