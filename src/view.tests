@@ -1,5 +1,6 @@
 // A Session runs the view with no terminal.
 import extra/tui { Frame }
+import ./games
 import ./scripts { playtest_of }
 
 fn frame_after(playtest: Playtest, keys: Str, size: (Int, Int) = (80, 24)) -> Frame {
@@ -89,8 +90,33 @@ test "a narrow window doesn't turn 12 quits after a death into 1" {
   expect frame_after(playtest, "", (60, 18)).text().contains("12 of 12 testers quit,…")
 }
 
+fn line_under_list(playtest: Playtest, keys: Str, columns: Int) -> Text {
+  frame_after(playtest, keys, (columns, 18)).text().lines()[16].trim_end()
+}
+
 test "a narrow window doesn't turn 13 cut-off testers into 1" {
   playtest = playtest_of(List.filled(3, "1 30 death quit") + List.filled(13, "1 30"))
-  expect frame_after(playtest, "", (67, 18)).text().lines()[16].trim_end()
+  expect line_under_list(playtest, "", 67)
     == " 16 got here: 0 got past first time, 0 after retrying, 3 didn't,…"
+}
+
+type ClassSize = Int where 1 <= it <= 30
+type Narrow = Int where layout.min_columns <= it <= 80
+
+test "the line under a list keeps its words and numbers whole, and says if there's more" (
+  seed: u64,
+  count: ClassSize,
+  columns: Narrow,
+) {
+  playtest = games.playtest_from(games.made_up_testers(seed, count))
+  for keys in ["", "\t", "t", "\t\tt"] {
+    (whole, shown) =
+      (line_under_list(playtest, keys, 120), line_under_list(playtest, keys, columns))
+    if tui.display_width(whole) <= columns {
+      expect shown == whole
+    } else {
+      expect shown.ends_with("…") and whole.starts_with("{shown.trim_suffix("…")} ")
+      expect tui.display_width(shown) > columns - 15
+    }
+  }
 }
