@@ -116,7 +116,8 @@ tests start from a log's bytes.
   colors and the wanders from the program.
 
 On other generated cases: a map's tiles, a log's notes and line breaks, the warnings about deaths,
-that a jump shows all that happened at its place, and that a list's row is never cut inside a number.
+that a jump shows all that happened at its place, and that a list's row, or the line under it, is
+never cut inside a number.
 
 By examples: a map's start, checkpoints and finish, refusing bad lines, a log's other warnings, the
 keys, the scale of colors, a comparison's times, and the text of the lists and rulers. The largest test

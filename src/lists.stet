@@ -58,7 +58,7 @@ pub fn draw(edit frame: Frame, app: App, playtest: Playtest) {
 }
 
 // A row that's too long stops between two words, so that part of a number can't pass for all of it.
-fn fitted(take runs: List<Run>, columns: Int) -> List<Run> {
+pub fn fitted(take runs: List<Run>, columns: Int) -> List<Run> {
   if tui.row_width(runs) <= columns { return runs }
   var kept = tui.wrap(runs, columns - 1)[0]
   tui.trim_row_end(edit kept)

@@ -144,7 +144,7 @@ fn list(app: App, playtest: Playtest, screen: Screen) {
     height: :fixed(app.layout(screen).list_rows),
     (edit frame) => lists.draw(edit frame, app, playtest),
   )
-  ui.styled_text([lists.details(app, playtest)], wraps: false)
+  ui.styled_text(lists.fitted([lists.details(app, playtest)], screen.columns), wraps: false)
 }
 
 fn strip(content: Frame) {
