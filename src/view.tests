@@ -1,7 +1,7 @@
 // A Session runs the view with no terminal.
 import extra/tui { Frame }
 import ./games
-import ./scripts { playtest_of }
+import ./scripts { playtest_from_logs, playtest_of }
 
 fn frame_after(playtest: Playtest, keys: Str, size: (Int, Int) = (80, 24)) -> Frame {
   var app = App.new(playtest), terminal = ui.Session.new(size)
@@ -119,4 +119,29 @@ test "the line under a list keeps its words and numbers whole, and says if there
       expect tui.display_width(shown) > columns - 15
     }
   }
+}
+
+// The third attempt reaches the checkpoint at 20, and falls back into the pit at 17.
+const falls_back_in = "0,pos,1.5,8.5 / 2,death,17,8.5 / 3,restart / "
+  + "3.1,pos,1.5,8.5 / 6,death,17,8.5 / 7,restart / "
+  + "7.1,pos,1.5,8.5 / 10,pos,20.5,8.5 / 11,death,17,8.5 / 12,restart / "
+  + "12.1,pos,20.5,8.5 / 20,pos,78.5,8.5 / 20,finish"
+
+test "a tester who reached the checkpoint beyond a spot got past, though they fell back in" {
+  playtest = playtest_from_logs([falls_back_in])
+  screen = screen_after(playtest, "")
+  expect screen.contains("x 17       ■■■■■■■■ 3 of 3 attempts fail")
+  expect screen.contains(" 1 got here: 0 got past first time, 1 after retrying, and 0 didn't.")
+  expect screen_after(playtest, "t").contains("ann got past on try 3.")
+  compared = screen_after(playtest, "c")
+  expect compared.contains("Attempts that got past (1)") and compared.contains("Try 3,")
+  expect playtest.sections.map(report => "{report.tally.failed} of {report.tally.judged()}")
+    == ["2 of 3", "1 of 2", "0 of 1"]
+}
+
+test "a tester who began at that checkpoint and fell in didn't get past" {
+  playtest = playtest_from_logs([falls_back_in, "0,pos,20.5,8.5 / 1,death,17,8.5 / 2,quit"])
+  screen = screen_after(playtest, "")
+  expect screen.contains("4 of 4 attempts fail")
+  expect screen.contains(" 2 got here: 0 got past first time, 1 after retrying, and 1 didn't.")
 }
