@@ -1,3 +1,4 @@
+import ./games
 import ./geometry { tile }
 import ./scripts { flat_level, session_of }
 
@@ -44,4 +45,15 @@ test "only a spot's time includes two tiles on each side" {
   section = Place.section(Section { entry: 20 * tile, exit: 40 * tile })
   expect section.time_to_cross(attempt, flat_level()) == 2s
   expect Place.spot(section.span(flat_level())).time_to_cross(attempt, flat_level()) == 4s
+}
+
+test "an attempt is judged at any spot by what was really played" (seed: u64) {
+  [tester] = games.made_up_testers(seed, 1) else panic("there's one")
+  session = games.session_from(tester.log)
+  width = each(0, 6 * tile)
+  for column in 0..80 {
+    place = Place.spot(Span { left: column * tile - width, right: column * tile })
+    expect session.attempts.map(attempt => place.judge(attempt))
+      == tester.plays.map(play => games.verdict_on(play, place))
+  }
 }

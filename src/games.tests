@@ -30,7 +30,9 @@ pub fn verdict_on(play: Play, place: Place) -> Verdict {
   (came, got_past) = match place {
     :spot(span) => (
       play.leftmost() <= span.right and play.rightmost() >= span.left,
-      play.rightmost() > span.right + 2 * tile and not (span.left <= play.end().x <= span.right),
+      (play.rightmost() > span.right + 2 * tile and not (span.left <= play.end().x <= span.right))
+        or wide_level().checkpoints
+          .any(x => span.right < x and play.points[0].x + 2 * tile < x <= play.rightmost()),
     )
     :section(section) => {
       begins = play.points[0].x + 2 * tile
