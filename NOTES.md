@@ -1,9 +1,6 @@
 # Notes
 
 ## Open questions about the spec
-- **Has a tester got past a spot if they reach the checkpoint beyond it, go back, and die in it?** It's
-  taken not to be so, as the attempt ends in the spot. They respawn beyond it, so they're shown as
-  never getting past even if they finish the level. Reaching that checkpoint could count instead.
 - **Are two logs with one name two testers?** They're taken to be, even if they're the same file given
   twice. So a tester's second session has its own first attempts, and one person can make a confusing
   spot. They could be joined, or refused.
@@ -77,6 +74,8 @@ Trouble spots
 - Quit: every quit, grouped with others within 10 tiles.
 - For each kind, the busiest stretch is grouped first, and the leftmost on a tie.
 - An attempt gets past a spot if it finishes, or goes more than 2 tiles beyond it and doesn't end in it.
+  It also does if it clears a section whose closing checkpoint is to the right of the whole spot. A
+  death in the spot after that still counts in its N. Beginning at a checkpoint clears no section.
 
 The screen
 - Traffic is the number of attempts through a place, each counted once however long it stayed.
@@ -85,6 +84,6 @@ The screen
   cut off, even if they had failed there before. It's left off the line if there are none.
 - Showing one tester changes the paths and the comparison. Rates and spots are always everyone's.
 - A comparison's time to cross a spot includes 2 tiles on each side of it. It runs until the attempt
-  last leaves, so it includes any trip away and back.
+  last leaves or ends, so it includes any trip away and back.
 - The median of an even count is the larger of the two in the middle.
 - A death or quit outside the map is marked at its edge.

@@ -15,16 +15,16 @@ pub fn Place.span(self, level: Level) -> Span {
   }
 }
 
-pub fn Place.judge(self, attempt: Attempt) -> Verdict {
+pub fn Place.judge(self, attempt: Attempt, level: Level) -> Verdict {
   claim if self is :section(section) { result == section.judge(attempt) }
-  claim if self is :spot(span) { result == spots.judge(span, attempt) }
+  claim if self is :spot(span) { result == spots.judge(span, attempt, level) }
 
   // A crash is never shown as a failure, and nothing else is shown as a crash.
   claim result != if attempt.outcome == :cut_off { Verdict.failed } else { Verdict.unknown }
 
   match self {
     :section(section) => section.judge(attempt)
-    :spot(span) => spots.judge(span, attempt)
+    :spot(span) => spots.judge(span, attempt, level)
   }
 }
 
@@ -33,34 +33,34 @@ pub fn Place.judge(self, attempt: Attempt) -> Verdict {
 pub data History { first: Size, success: Size?, tries: Size }
 
 // Returns none if the tester never came here.
-pub fn Place.history(self, session: Session) -> History? {
-  claim (result is none) == session.attempts.all(attempt => @judge(attempt) == :missed)
+pub fn Place.history(self, session: Session, level: Level) -> History? {
+  claim (result is none) == session.attempts.all(attempt => @judge(attempt, level) == :missed)
   claim if result is some(history) {
     history.first < session.attempts.size
-      and @judge(session.attempts[history.first]) != :missed
-      and every i in 0..history.first { @judge(session.attempts[i]) == :missed }
+      and @judge(session.attempts[history.first], level) != :missed
+      and every i in 0..history.first { @judge(session.attempts[i], level) == :missed }
   }
 
   claim if result is some(history) {
     if history.success is some(success) {
       history.first <= success < session.attempts.size
-        and @judge(session.attempts[success]) == :passed
-        and every i in 0..success { @judge(session.attempts[i]) != :passed }
+        and @judge(session.attempts[success], level) == :passed
+        and every i in 0..success { @judge(session.attempts[i], level) != :passed }
     } else {
-      every attempt in session.attempts { @judge(attempt) != :passed }
+      every attempt in session.attempts { @judge(attempt, level) != :passed }
     }
   }
 
   claim if result is some(history) {
     history.tries == session.attempts[..(history.success else session.attempts.size - 1) + 1].count(
-      attempt => @judge(attempt) != :missed
+      attempt => @judge(attempt, level) != :missed
     )
   }
 
-  first = try session.attempts.find_where(attempt => @judge(attempt) is not :missed)
-  success = session.attempts.find_where(attempt => @judge(attempt) is :passed)
+  first = try session.attempts.find_where(attempt => @judge(attempt, level) is not :missed)
+  success = session.attempts.find_where(attempt => @judge(attempt, level) is :passed)
   end = if success is some(last) { last + 1 } else { session.attempts.size }
-  tries = session.attempts[..end].count(attempt => @judge(attempt) is not :missed)
+  tries = session.attempts[..end].count(attempt => @judge(attempt, level) is not :missed)
   History { first, success, tries }
 }
 
@@ -75,20 +75,22 @@ pub data Progress {
 
 pub fn Progress.got_here(self) -> Int { @first_time + @after_retrying + @stuck + @cut_off }
 
-pub fn Place.progress(self, sessions: [Session]) -> Progress {
+pub fn Place.progress(self, sessions: [Session], level: Level) -> Progress {
   // Each tester who got here is in exactly one count.
-  claim result.got_here() == sessions.count(session => @history(session) is not none)
+  claim result.got_here() == sessions.count(session => @history(session, level) is not none)
   claim result.first_time == sessions.count(session => {
-    @history(session) is some(history) and history.success == some(history.first)
+    @history(session, level) is some(history) and history.success == some(history.first)
   })
 
   // A crash is never blamed on the place, and nothing else is told as a crash.
-  claim result.stuck == sessions.count(session => @stops(session) and session.ending != :cut_off)
-  claim result.cut_off == sessions.count(session => @stops(session) and session.ending == :cut_off)
+  claim result.stuck
+    == sessions.count(session => @stops(session, level) and session.ending != :cut_off)
+  claim result.cut_off
+    == sessions.count(session => @stops(session, level) and session.ending == :cut_off)
 
   var progress = Progress {}
   for session in sessions {
-    history = @history(session) else continue
+    history = @history(session, level) else continue
     match history.success {
       some(success) if success == history.first => progress.first_time += 1
       some(_) => progress.after_retrying += 1
@@ -101,9 +103,9 @@ pub fn Place.progress(self, sessions: [Session]) -> Progress {
 }
 
 // Whether the tester got here and never got past.
-spec fn Place.stops(self, session: Session) -> Bool {
-  any attempt in session.attempts { @judge(attempt) != :missed }
-    and every attempt in session.attempts { @judge(attempt) != :passed }
+spec fn Place.stops(self, session: Session, level: Level) -> Bool {
+  any attempt in session.attempts { @judge(attempt, level) != :missed }
+    and every attempt in session.attempts { @judge(attempt, level) != :passed }
 }
 
 // A spot can be a single point, so its time includes a little on each side.

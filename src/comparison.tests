@@ -1,6 +1,6 @@
 import ./games
 import ./geometry { tile }
-import ./scripts { flat_level, session_of }
+import ./scripts { flat_level, session_of, wide_level }
 
 const pit = Place.spot(Span { left: 10 * tile, right: 12 * tile })
 
@@ -8,29 +8,43 @@ test "attempts that didn't come to a spot aren't tries at it" {
   session = session_of(
     "1 5 death restart 1 11 death restart 1 5 death restart 1 30 death restart 1 60 finish"
   )
-  expect pit.history(session) == History { first: 1, success: 3, tries: 2 }
+  expect pit.history(session, flat_level()) == History { first: 1, success: 3, tries: 2 }
 }
 
 test "a first attempt can be the success" {
-  expect pit.history(session_of("1 30")) == History { first: 0, success: 0, tries: 1 }
+  expect pit.history(session_of("1 30"), flat_level()) == History { first: 0, success: 0, tries: 1 }
 }
 
 test "a tester may never get past, or never get there" {
-  expect pit.history(session_of("1 11 death restart 1 12 quit"))
+  expect pit.history(session_of("1 11 death restart 1 12 quit"), flat_level())
     == History { first: 0, success: none, tries: 2 }
-  expect pit.history(session_of("1 9 quit")) is none
+  expect pit.history(session_of("1 9 quit"), flat_level()) is none
 }
 
-test "dying just past a spot, or coming back to die in it, isn't a success" {
-  expect pit.judge(session_of(each("1 14 death", "1 30 11 death")).attempts[0]) == :failed
-  expect pit.judge(session_of("1 15 death").attempts[0]) == :passed
-  expect pit.judge(session_of("1 11").attempts[0]) == :unknown
+test "dying just past a spot, or coming back from short of a checkpoint to die in it, isn't a success" {
+  expect pit.judge(session_of(each("1 14 death", "1 19 11 death")).attempts[0], flat_level())
+    == :failed
+  expect pit.judge(session_of("1 15 death").attempts[0], flat_level()) == :passed
+  expect pit.judge(session_of("1 11").attempts[0], flat_level()) == :unknown
+}
+
+test "clearing any section that closes beyond a spot gets past it, but beginning there doesn't" {
+  cleared = session_of(each("1 30 11 death", "1 20 11 quit", "1 20 11", "20 40 11 death"))
+  expect pit.judge(cleared.attempts[0], flat_level()) == :passed
+  began_there = session_of(each("20 11 death", "18 30 11 death"))
+  expect pit.judge(began_there.attempts[0], flat_level()) == :failed
+}
+
+test "a checkpoint that's in a spot isn't beyond it" {
+  (right, verdict) = each((20 * tile - 1, Verdict.passed), (20 * tile, Verdict.failed))
+  place = Place.spot(Span { left: 17 * tile, right })
+  expect place.judge(session_of("1 21 18 death").attempts[0], flat_level()) == verdict
 }
 
 test "a section's success is the attempt that reached the next checkpoint" {
   middle = Place.section(Section { entry: 20 * tile, exit: 40 * tile })
   session = session_of("1 5 death restart 1 25 death restart 20 39 death restart 20 41 death")
-  expect middle.history(session) == History { first: 1, success: 3, tries: 3 }
+  expect middle.history(session, flat_level()) == History { first: 1, success: 3, tries: 3 }
 }
 
 test "the time at a place includes trips out of it and back" {
@@ -50,10 +64,11 @@ test "only a spot's time includes two tiles on each side" {
 test "an attempt is judged at any spot by what was really played" (seed: u64) {
   [tester] = games.made_up_testers(seed, 1) else panic("there's one")
   session = games.session_from(tester.log)
+  level = wide_level()
   width = each(0, 6 * tile)
   for column in 0..80 {
     place = Place.spot(Span { left: column * tile - width, right: column * tile })
-    expect session.attempts.map(attempt => place.judge(attempt))
+    expect session.attempts.map(attempt => place.judge(attempt, level))
       == tester.plays.map(play => games.verdict_on(play, place))
   }
 }

@@ -3,6 +3,7 @@ import extra/tui { Color, Frame, Run, Style }
 import ./app { App, Listing }
 import ./comparison { Place }
 import ./geometry { Span, tile }
+import ./level { Level }
 import ./palette
 import ./playtest { Playtest, SectionReport }
 import ./session { Session }
@@ -141,11 +142,11 @@ pub fn details(app: App, playtest: Playtest) -> Run {
   if app.tester is some(index) {
     session = playtest.sessions[index]
     if app.listing is :testers { return tester_details(session) }
-    return muted(" {session.name} {own_progress(app.place(playtest), session)}.")
+    return muted(" {session.name} {own_progress(app.place(playtest), session, playtest.level)}.")
   }
 
   if app.listing is :testers { return muted(" Pick a tester to see their paths alone.") }
-  muted(" {progress(app.place(playtest), playtest.sessions)}")
+  muted(" {progress(app.place(playtest), playtest.sessions, playtest.level)}")
 }
 
 fn tester_details(session: Session) -> Run {
@@ -164,8 +165,8 @@ fn tester_details(session: Session) -> Run {
   }
 }
 
-fn own_progress(place: Place, session: Session) -> Text {
-  history = place.history(session) else return "never got here"
+fn own_progress(place: Place, session: Session, level: Level) -> Text {
+  history = place.history(session, level) else return "never got here"
   if history.success is none {
     return "didn't get past in {history.tries.with_noun("try", "tries")}"
   }
@@ -173,8 +174,8 @@ fn own_progress(place: Place, session: Session) -> Text {
   "got past on try {history.tries}"
 }
 
-fn progress(place: Place, sessions: [Session]) -> Text {
-  counts = place.progress(sessions)
+fn progress(place: Place, sessions: [Session], level: Level) -> Text {
+  counts = place.progress(sessions, level)
   if counts.got_here() == 0 { return "Nobody got here." }
   past = "{counts.first_time} got past first time, {counts.after_retrying} after retrying"
   never_past: Text = if counts.cut_off == 0 {

@@ -19,7 +19,7 @@ pub type Playtest {
 }
   claim sections.are_sections_of(@sections.map(report => report.section), @level)
   claim every report in @sections { is_true(report, @sessions) }
-  claim every spot in @spots { spots.is_true(spot, @sessions) }
+  claim every spot in @spots { spots.is_true(spot, @sessions, @level) }
   claim spots.has_every_quit(@spots, @sessions)
 
 // Whether the report's numbers are those of its section, over all of these sessions.
@@ -43,10 +43,10 @@ spec fn quits_in(session: Session, section: Section) -> Bool {
 
 pub fn Playtest.new(title: Str, take level: Level, take sessions: List<Session>) -> Playtest {
   claim result.level == old level and result.sessions == old sessions
-  claim result.spots == spots.find(old sessions)
+  claim result.spots == spots.find(old sessions, old level)
 
   reports = sections.sections_of(level).map(section => report_on(section, sessions))
-  Playtest { title, sections: reports, spots: spots.find(sessions), level, sessions }
+  Playtest { title, sections: reports, spots: spots.find(sessions, level), level, sessions }
 }
 
 fn report_on(section: Section, sessions: [Session]) -> SectionReport {

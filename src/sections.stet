@@ -65,6 +65,18 @@ pub fn Section.judge(self, attempt: Attempt) -> Verdict {
   if @exit is some(exit) and furthest >= exit { :passed } else { stopped(attempt) }
 }
 
+// Whether the attempt clears a section whose closing checkpoint is to the right of x.
+pub fn clears_one_beyond(attempt: Attempt, x: Int, level: Level) -> Bool {
+  claim result == any section in sections_of(level) {
+    section.exit is some(exit) and exit > x and section.judge(attempt) == :passed
+  }
+
+  // Where a section begins makes no difference to whether it's cleared.
+  level.checkpoints.any(
+    exit => exit > x and Section { entry: none, exit }.judge(attempt) is :passed
+  )
+}
+
 spec fn begins_at_or_after(attempt: Attempt, x: Int) -> Bool { attempt.path[0].point.x >= x - 2000 }
 
 spec fn gets_to(attempt: Attempt, x: Int) -> Bool {

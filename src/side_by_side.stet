@@ -21,14 +21,14 @@ table Side | title: Str {
 // One tester's attempt on one side, and which of their tries at the place it was.
 data Pick { attempt: read Attempt, try_number: Size }
 
-fn picks(side: Side, place: Place, sessions: [Session]) -> List<Pick> {
+fn picks(side: Side, place: Place, sessions: [Session], level: Level) -> List<Pick> {
   // A side has each tester's first attempt that belongs on it, and no other.
   claim result.map(pick => pick.attempt)
-    == sessions.flat_map(session => first_for(side, place, session.attempts))
+    == sessions.flat_map(session => first_for(side, place, session.attempts, level))
 
   var found = List<Pick>()
   for session in sessions {
-    history = place.history(session) else continue
+    history = place.history(session, level) else continue
     match side {
       :first => found.push(Pick { attempt: session.attempts[history.first], try_number: 1 })
       :success => if history.success is some(index) {
@@ -40,10 +40,10 @@ fn picks(side: Side, place: Place, sessions: [Session]) -> List<Pick> {
   found
 }
 
-spec fn first_for(side: Side, place: Place, attempts: [Attempt]) -> [Attempt] {
+spec fn first_for(side: Side, place: Place, attempts: [Attempt], level: Level) -> [Attempt] {
   at = attempts.find_where(attempt => match side {
-    :first => place.judge(attempt) != :missed
-    :success => place.judge(attempt) == :passed
+    :first => place.judge(attempt, level) != :missed
+    :success => place.judge(attempt, level) == :passed
   }) else return []
 
   [attempts[at]]
@@ -54,7 +54,7 @@ pub fn draw(edit frame: Frame, level: Level, place: Place, sessions: [Session], 
   for row in 0..frame.rows { frame.put(0, row, " ".repeat(frame.columns), palette.plain) }
   for side in Side.all {
     left = if side is :first { 0 } else { frame.columns - view.pane.columns }
-    chosen = picks(side, place, sessions)
+    chosen = picks(side, place, sessions, level)
     room = view.pane.columns - 1
     frame.put(left + 1, 0, "{side.title} ({chosen.size})", palette.strong)
     frame.put_frame(left, 1, picture_of(chosen, level, place, view))
@@ -74,7 +74,7 @@ fn picture_of(chosen: [Pick], level: Level, place: Place, view: Viewport) -> Fra
   for verdict in [Verdict.unknown, Verdict.passed, Verdict.failed] {
     var traffic = Traffic.new(view)
     for pick in chosen {
-      if place.judge(pick.attempt) == verdict { traffic.add(pick.attempt) }
+      if place.judge(pick.attempt, level) == verdict { traffic.add(pick.attempt) }
     }
 
     picture.add_lines(traffic, _ => color_of(verdict))
@@ -98,7 +98,7 @@ fn summary(side: Side, chosen: [Pick], level: Level, place: Place) -> Text {
   match side {
     :first => {
       var tally = Tally {}
-      for pick in chosen { tally.add(place.judge(pick.attempt)) }
+      for pick in chosen { tally.add(place.judge(pick.attempt, level)) }
       cut_off: Text = if tally.unknown > 0 { ", {tally.unknown} cut off" } else { "" }
       "{tally.failed} failed, {tally.passed} got past{cut_off}"
     }

@@ -4,6 +4,7 @@ part proofs/spots
 import ./attempts { Attempt, Outcome }
 import ./clusters { Cluster, Mark }
 import ./geometry { Point, Span, tile }
+import ./level { Level }
 import ./sections { Verdict }
 import ./session { Session }
 import ./statistics { median }
@@ -31,11 +32,11 @@ pub data Spot {
 }
 
 // Returns the spots from left to right.
-pub fn find(sessions: [Session]) -> List<Spot> {
-  claim every spot in result { is_true(spot, sessions) }
+pub fn find(sessions: [Session], level: Level) -> List<Spot> {
+  claim every spot in result { is_true(spot, sessions, level) }
   claim has_every_quit(result, sessions)
 
-  (hard_spots(sessions) + confusing_spots(sessions) + quitting_spots(sessions)).sorted_by(
+  (hard_spots(sessions, level) + confusing_spots(sessions) + quitting_spots(sessions)).sorted_by(
     spot => spot.middle.x
   )
 }
@@ -47,8 +48,8 @@ fn is_confusing(testers: Size, visitors: Size) -> Bool {
   testers >= min(2, visitors) and testers * 10 >= visitors
 }
 
-fn hard_spots(sessions: [Session]) -> List<Spot> {
-  claim every spot in result { spot.trouble is :hard(_, _) and is_true(spot, sessions) }
+fn hard_spots(sessions: [Session], level: Level) -> List<Spot> {
+  claim every spot in result { is_hard_spot(spot, sessions, level) }
 
   marks = failure_marks(sessions)
   spec all = marks
@@ -59,7 +60,7 @@ fn hard_spots(sessions: [Session]) -> List<Spot> {
     clusters.has_its_marks(cluster, all, hard_width)
   }
 
-  found.filter_map(cluster => hard_spot(cluster, sessions))
+  found.filter_map(cluster => hard_spot(cluster, sessions, level))
 }
 
 fn failure_marks(sessions: [Session]) -> List<Mark<Outcome>> {
@@ -85,24 +86,25 @@ fn failure_marks(sessions: [Session]) -> List<Mark<Outcome>> {
   marks
 }
 
-fn hard_spot(cluster: Cluster<Outcome>, sessions: [Session]) -> Spot? {
+fn hard_spot(cluster: Cluster<Outcome>, sessions: [Session], level: Level) -> Spot? {
   proved require cluster.marks.size == failures_in(clusters.span_of(cluster), sessions)
   proved require clusters.span_of(cluster).width() <= 6000
   claim (result is not none)
     == (cluster.marks.size >= 3
-      and 5 * cluster.marks.size >= attempts_in(clusters.span_of(cluster), sessions))
-  claim if result is some(spot) { spot.trouble is :hard(_, _) and is_true(spot, sessions) }
+      and 5 * cluster.marks.size >= attempts_in(clusters.span_of(cluster), sessions, level))
+  claim if result is some(spot) { is_hard_spot(spot, sessions, level) }
 
   span = cluster.span()
-  tries =
-    sessions.sum(session => session.attempts.count(each => judge(span, each) is :passed | :failed))
-  proof failures_came_there(span, sessions)
+  tries = sessions.sum(
+    session => session.attempts.count(each => judge(span, each, level) is :passed | :failed)
+  )
+  proof failures_came_there(span, sessions, level)
   if not is_hard(cluster.marks.size, tries) { return none }
   spot_of(cluster, :hard(cluster.marks.size, tries), span, sessions)
 }
 
 fn confusing_spots(sessions: [Session]) -> List<Spot> {
-  claim every spot in result { spot.trouble is :confusing(_) and is_true(spot, sessions) }
+  claim every spot in result { is_confusing_spot(spot, sessions) }
 
   marks = wander_marks(sessions)
   spec all = marks
@@ -132,7 +134,7 @@ fn wander_marks(sessions: [Session]) -> List<Mark<Wander>> {
 
 fn confusing_spot(cluster: Cluster<Wander>, sessions: [Session]) -> Spot? {
   proved require is_wandering(cluster, sessions)
-  claim if result is some(spot) { spot.trouble is :confusing(_) and is_true(spot, sessions) }
+  claim if result is some(spot) { is_confusing_spot(spot, sessions) }
 
   // Medians keep one tester who roamed the whole level from stretching the spot.
   wanders = cluster.marks.map(mark => mark.detail)
@@ -148,7 +150,7 @@ fn confusing_spot(cluster: Cluster<Wander>, sessions: [Session]) -> Spot? {
 
 // Losing even one tester is worth a look, so every quit is in a spot.
 fn quitting_spots(sessions: [Session]) -> List<Spot> {
-  claim every spot in result { spot.trouble is :quitting(_) and is_true(spot, sessions) }
+  claim every spot in result { is_quitting_spot(spot, sessions) }
   claim has_every_quit(result, sessions)
 
   marks = quit_marks(sessions)
@@ -188,9 +190,7 @@ fn quit_marks(sessions: [Session]) -> List<Mark<Outcome?>> {
 
 fn quitting_spot(cluster: Cluster<Outcome?>, sessions: [Session]) -> Spot {
   proved require is_quitting(cluster, sessions)
-  claim result.trouble is :quitting(_)
-    and result.span == clusters.span_of(cluster)
-    and is_true(result, sessions)
+  claim result.span == clusters.span_of(cluster) and is_quitting_spot(result, sessions)
 
   after_dying = cluster.marks.count(mark => mark.detail is some(:died))
   spot_of(cluster, :quitting(after_dying), cluster.span(), sessions)
@@ -207,31 +207,45 @@ fn spot_of<T>(cluster: Cluster<T>, trouble: Trouble, span: Span, sessions: [Sess
 }
 
 // How an attempt went at the spot that has this span.
-pub fn judge(span: Span, attempt: Attempt) -> Verdict {
+pub fn judge(span: Span, attempt: Attempt, level: Level) -> Verdict {
   claim (result != :missed) == comes_to(attempt, span)
-  claim (result == :passed) == (comes_to(attempt, span) and gets_past(attempt, span))
+  claim (result == :passed) == (comes_to(attempt, span) and gets_past(attempt, span, level))
 
   if not attempt.extent.overlaps(span) { return :missed }
   if attempt.outcome is :finished { return :passed }
+  if sections.clears_one_beyond(attempt, span.right, level) { return :passed }
   is_past = attempt.extent.right - clearance > span.right and not span.has(attempt.last_point().x)
   if is_past { :passed } else { sections.stopped(attempt) }
 }
 
 // Whether the sessions bear out what the spot says of them.
-pub spec fn is_true(spot: Spot, sessions: [Session]) -> Bool {
-  match spot.trouble {
-    :hard(failures, attempts) => failures == failures_in(spot.span, sessions)
-      and attempts == attempts_in(spot.span, sessions)
-      and 3 <= failures <= attempts <= 5 * failures
-      and spot.span.right - spot.span.left <= 6000
-    :confusing(_) => is_wandered_at(spot.middle.x, sessions)
-      and spot.span.left <= spot.middle.x <= spot.span.right
-      and min(2, spot.visitors) <= spot.testers
-      and spot.visitors <= 10 * spot.testers
-    :quitting(_) => spot.testers == sessions.count(session => quits_at(session, spot.span))
-      and spot.testers > 0
-      and spot.span.right - spot.span.left <= 10_000
-  }
+pub spec fn is_true(spot: Spot, sessions: [Session], level: Level) -> Bool {
+  is_hard_spot(spot, sessions, level)
+    or is_confusing_spot(spot, sessions)
+    or is_quitting_spot(spot, sessions)
+}
+
+spec fn is_hard_spot(spot: Spot, sessions: [Session], level: Level) -> Bool {
+  spot.trouble is :hard(failures, attempts)
+    and failures == failures_in(spot.span, sessions)
+    and attempts == attempts_in(spot.span, sessions, level)
+    and 3 <= failures <= attempts <= 5 * failures
+    and spot.span.right - spot.span.left <= 6000
+}
+
+spec fn is_confusing_spot(spot: Spot, sessions: [Session]) -> Bool {
+  spot.trouble is :confusing(_)
+    and is_wandered_at(spot.middle.x, sessions)
+    and spot.span.left <= spot.middle.x <= spot.span.right
+    and min(2, spot.visitors) <= spot.testers
+    and spot.visitors <= 10 * spot.testers
+}
+
+spec fn is_quitting_spot(spot: Spot, sessions: [Session]) -> Bool {
+  spot.trouble is :quitting(_)
+    and spot.testers == sessions.count(session => quits_at(session, spot.span))
+    and spot.testers > 0
+    and spot.span.right - spot.span.left <= 10_000
 }
 
 spec fn failures_in(span: Span, sessions: [Session]) -> Int {
@@ -243,13 +257,13 @@ spec fn fails_at(attempt: Attempt, span: Span) -> Bool {
     and span.left <= attempt.path[attempt.path.size - 1].point.x <= span.right
 }
 
-spec fn attempts_in(span: Span, sessions: [Session]) -> Int {
-  sessions.sum(session => session.attempts.count(attempt => counts_at(attempt, span)))
+spec fn attempts_in(span: Span, sessions: [Session], level: Level) -> Int {
+  sessions.sum(session => session.attempts.count(attempt => counts_at(attempt, span, level)))
 }
 
 // An attempt that was cut off without getting past says nothing of how hard the place is.
-spec fn counts_at(attempt: Attempt, span: Span) -> Bool {
-  comes_to(attempt, span) and (attempt.outcome != :cut_off or gets_past(attempt, span))
+spec fn counts_at(attempt: Attempt, span: Span, level: Level) -> Bool {
+  comes_to(attempt, span) and (attempt.outcome != :cut_off or gets_past(attempt, span, level))
 }
 
 // An attempt may pass over a narrow span between two of its positions.
@@ -258,9 +272,14 @@ spec fn comes_to(attempt: Attempt, span: Span) -> Bool {
     and any sample in attempt.path { sample.point.x <= span.right }
 }
 
-spec fn gets_past(attempt: Attempt, span: Span) -> Bool {
+spec fn gets_past(attempt: Attempt, span: Span, level: Level) -> Bool {
   end = attempt.path[attempt.path.size - 1].point.x
   attempt.outcome == :finished
+    or any checkpoint in level.checkpoints {
+      checkpoint > span.right
+        and attempt.path[0].point.x < checkpoint - 2000
+        and any sample in attempt.path { sample.point.x >= checkpoint }
+    }
     or (any sample in attempt.path { sample.point.x > span.right + 2000 }
       and not (span.left <= end <= span.right))
 }
@@ -286,8 +305,9 @@ pub spec fn has_every_quit(found: [Spot], sessions: [Session]) -> Bool {
 }
 
 // A log that's cut off isn't a quit, and the attempt that it cuts off isn't a failure.
-pub proof fn a_crash_makes_no_spot(spot: Spot, sessions: [Session]) {
-  require is_true(spot, sessions) and every session in sessions { session.ending == :cut_off }
+pub proof fn a_crash_makes_no_spot(spot: Spot, sessions: [Session], level: Level) {
+  require is_true(spot, sessions, level)
+    and every session in sessions { session.ending == :cut_off }
   claim spot.trouble is not :quitting(_)
   claim if sessions.all(session => session.attempts.all(each => each.outcome == :cut_off)) {
     spot.trouble is not :hard(_, _)

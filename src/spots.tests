@@ -1,7 +1,9 @@
 import ./games { Tester, made_up_testers, playtest_from, verdict_on }
-import ./scripts { session_of }
+import ./scripts { flat_level, session_of }
 
-fn spots_in(scripts: [Str]) -> List<Spot> { find(scripts.map(script => session_of(script))) }
+fn spots_in(scripts: [Str]) -> List<Spot> {
+  find(scripts.map(script => session_of(script)), flat_level())
+}
 
 fn troubles_in(scripts: [Str]) -> List<Trouble> { spots_in(scripts).map(spot => spot.trouble) }
 
@@ -178,4 +180,8 @@ test "a crash takes nothing from the deaths before it, and only counts if it got
   deaths = "1 10 death restart ".repeat(3)
   expect troubles_in([deaths + each("1 10", "1 12", "1 15 10", "1 11 5")]) == [:hard(3, 3)]
   expect troubles_in([deaths + each("1 13", "1 15 5")]) == [:hard(3, 4)]
+}
+
+test "a crash at the checkpoint just beyond a spot has got past it" {
+  expect troubles_in(["1 19 death restart ".repeat(3) + "1 20"]) == [:hard(3, 4)]
 }

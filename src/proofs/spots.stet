@@ -1,10 +1,10 @@
 // The lemmas behind the claims about trouble spots.
 part of spots
 
-proof fn failures_came_there(span: Span, sessions: [Session]) {
-  claim failures_in(span, sessions) <= attempts_in(span, sessions)
-  claim attempts_in(span, sessions) == sessions.sum(
-    session => session.attempts.count(each => judge(span, each) is :passed | :failed)
+proof fn failures_came_there(span: Span, sessions: [Session], level: Level) {
+  claim failures_in(span, sessions) <= attempts_in(span, sessions, level)
+  claim attempts_in(span, sessions, level) == sessions.sum(
+    session => session.attempts.count(each => judge(span, each, level) is :passed | :failed)
   )
 }
 
