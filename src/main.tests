@@ -71,3 +71,24 @@ test "it needs a map and a log, or else --demo alone" {
     each("", "levels/cave.txt", "--demo levels/cave.txt ann.csv").words().map(word => "{word}")
   expect main() == 2
 }
+
+// Runs main on logs that all hold the same lines, and presses q.
+fn run_on(logs: [Text]) -> u8 {
+  run_as_written()
+  for path in logs {
+    Fs.write_file(path, "time,event,x,y\n0,pos,0.5,0.5\n1,death,2,0.5\n")
+  }
+
+  Env.arguments = ["levels/cave.txt"] + logs
+  Stdin.after(2s, "q")
+  main()
+}
+
+test "a log that's given twice is refused, before the screen is taken" {
+  expect run_on(["a/ann.csv", "a/bob.csv", "a/ann.csv"]) == 1 and Stdout.out.is_empty()
+  expect Log.lines == ["stuck: a/ann.csv: given twice"]
+}
+
+test "logs whose paths differ are separate testers, even with one name" {
+  expect run_on(["a/ann.csv", "b/ann.csv"]) == 0 and Stdout.out.contains("2 sessions")
+}
