@@ -13,6 +13,9 @@ pub fn load(map: cli.File, logs: [cli.File]) -> Playtest {
   // No log is passed over, so the endings on the screen are out of all of them.
   claim if succeeds { result.sessions.size == logs.size }
 
+  // Nor is one counted twice.
+  claim if succeeds { logs.all_distinct(file => file.text()) }
+
   text = io.read_text(map.path()) catch e { fail LoadError { message: "{e}" } }
   level = Level.read(text) catch problem {
     fail LoadError { message: unquoted_line("{map.setting()}: {problem.message}") }
