@@ -1,9 +1,6 @@
 # Notes
 
 ## Open questions about the spec
-- **Are two logs with one name two testers?** They're taken to be, even if they're the same file given
-  twice. So a tester's second session has its own first attempts, and one person can make a confusing
-  spot. They could be joined, or refused.
 - **Where is a death that has no x and y, and no position since the restart before it?** It's taken to
   have no place, and is left out of every count, with no warning. It could go at the last respawn.
 - **Is a log that stops inside quotes, in a row of several lines, cut off or bad?** It's taken as bad,
@@ -33,6 +30,8 @@ Settled by the owner
   retry, shows up as confusing.
 
 Reading
+- Logs that are given twice are looked for before any file is read. The one that's named is the first
+  to repeat an earlier one, which is `b` in `a b b a`.
 - Empty lines at the bottom of a map are left out, but a line of spaces is a row of air.
 - A bad line stops the program, with its file and number. Time may only go back at a restart, and lines
   end in LF or CR LF.

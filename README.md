@@ -52,6 +52,10 @@ tiles from the map's top left corner, so y runs down. Other columns are ignored.
 | `finish` | When they complete the level |
 | `quit` | When they leave. A log with neither this nor `finish` was cut off |
 
+Logs whose paths differ are separate testers, even with one name or the same lines. If two LOG
+arguments are the same text, the program stops with `stuck: PATH: given twice` and exit status 1.
+Only the text is compared, so `ann.csv` and `./ann.csv` are two testers.
+
 A game may log `restart` a little before or after it moves the tester. A step of 4 tiles or more to
 the left, between two positions in a row of one attempt, is the restart's **move** if both are within
 2 seconds of the `restart` line that begins or follows that attempt. The positions between the move
@@ -81,6 +85,7 @@ is drawn from, and cover calls that return, so they don't rule out a panic.
   move or death inside it.
 - **Endings.** Each log makes one session, whose ending is its first `finish` or `quit`, or else it
   was cut off. Each session is counted once, under that ending, and none of its attempts has another.
+  No two sessions come from LOG arguments that are the same text.
 - **Wandering.** A session's wanders are just the runs of two or more backtracks over the same ground
   in its attempts. A backtrack lies within one path, so neither a restart's line nor its move is ever
   counted as backtracking.

@@ -16,6 +16,10 @@ pub fn load(map: cli.File, logs: [cli.File]) -> Playtest {
   // Nor is one counted twice.
   claim if succeeds { logs.all_distinct(file => file.text()) }
 
+  if first_repeat(logs) is some(at) {
+    fail LoadError { message: unquoted_line("{logs[at].setting()}: given twice") }
+  }
+
   text = io.read_text(map.path()) catch e { fail LoadError { message: "{e}" } }
   level = Level.read(text) catch problem {
     fail LoadError { message: unquoted_line("{map.setting()}: {problem.message}") }
@@ -24,6 +28,18 @@ pub fn load(map: cli.File, logs: [cli.File]) -> Playtest {
   var sessions = List<Session>()
   for file in logs { sessions.push(load_session(file, level)) }
   Playtest.new(name_of(map), level, sessions)
+}
+
+// Returns the place of the first argument that has the same text as an earlier one.
+fn first_repeat(logs: [cli.File]) -> Size? {
+  claim (result is none) == logs.all_distinct(file => file.text())
+
+  var seen = Set<Text>()
+  for at, file in logs {
+    if not seen.add(file.text()) { return at }
+  }
+
+  none
 }
 
 fn load_session(file: cli.File, level: Level) -> Session {

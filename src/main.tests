@@ -89,6 +89,12 @@ test "a log that's given twice is refused, before the screen is taken" {
   expect Log.lines == ["stuck: a/ann.csv: given twice"]
 }
 
+test "the first repeat is named, before any file is read" {
+  run_as_written()
+  Env.arguments = ["missing.txt", "ann.csv", "my log.csv", "my log.csv", "ann.csv"]
+  expect main() == 1 and Log.lines == ["stuck: my log.csv: given twice"]
+}
+
 test "logs whose paths differ are separate testers, even with one name" {
   expect run_on(["a/ann.csv", "b/ann.csv"]) == 0 and Stdout.out.contains("2 sessions")
 }
