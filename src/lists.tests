@@ -198,3 +198,13 @@ test "each tester who got to a place is counted once, by what they really did th
     expect details(app, playtest).text == line_for(testers, app.place(playtest))
   }
 }
+
+test "a death with no place is left out, and its log is marked" {
+  playtest = playtest_from_logs([
+    "0,pos,1.5,8.5 / 2,death,25,8.5 / 3,restart / 3.05,death / 4,restart / "
+      + "4.1,pos,20.5,8.5 / 9,pos,78.5,8.5 / 9,finish",
+  ])
+  app = App { listing: :testers, tester: 0 }
+  expect rows_of(app, playtest)[1] == "▸!ann finished 6.9s 2 attempts 1 death 0 wanders"
+  expect details(app, playtest).text == " Check this log: a death with no position was left out."
+}
