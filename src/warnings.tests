@@ -91,3 +91,39 @@ test "a log is said to miss a restart just when play goes on after a death" (see
       == before_ending(lines).any(at => lines[at].kind is :death and has_play_after(lines, at))
   }
 }
+
+test "every death before the ending is counted, or else the log is marked" (seed: u64) {
+  for lines in made_up_logs(seed) {
+    session = session_from(lines)
+    logged = before_ending(lines).count(at => lines[at].kind is :death)
+    expect session.death_count() == logged or not session.warnings.is_empty()
+  }
+}
+
+fn is_placeless_death(lines: [Line], at: Size) -> Bool {
+  lines[at].kind is :death and since_restart(lines, at + 1).all(line => line.x is none)
+}
+
+// Takes out the lines that a warning about a death could be for.
+fn tidied(lines: [Line]) -> List<Line> {
+  var kept = List<Line>()
+  for at, line in lines {
+    is_dead = since_restart(lines, at).any(each => each.kind is :death)
+    if is_placeless_death(lines, at) or (is_dead and line.kind is :pos | :death) { continue }
+    kept.push(line)
+  }
+
+  kept
+}
+
+test "the lines that are warned of change no number" (seed: u64) {
+  for made_up in made_up_logs(seed) {
+    // If a clock were set back, taking out a line would lose the time that passed before it.
+    lines = made_up.map(line => Line { ..line, clock: line.elapsed })
+    (warned, tidy) = (session_from(lines), session_from(tidied(lines)))
+    expect warned.attempts.map(attempt => (attempt.path, attempt.outcome))
+      == tidy.attempts.map(attempt => (attempt.path, attempt.outcome))
+    expect warned.wanders == tidy.wanders
+    expect warned.ending == tidy.ending and warned.last_point == tidy.last_point
+  }
+}
