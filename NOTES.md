@@ -1,8 +1,6 @@
 # Notes
 
 ## Open questions about the spec
-- **Where is a death that has no x and y, and no position since the restart before it?** It's taken to
-  have no place, and is left out of every count, with no warning. It could go at the last respawn.
 - **Is a log that stops inside quotes, in a row of several lines, cut off or bad?** It's taken as bad,
   and stops the program with that line's number. It looks just like a stray quote, which would
   otherwise hide all the play after it.
@@ -41,7 +39,10 @@ Reading
 - Positions between a death and the next restart are left out, and so is all that follows the first
   `finish` or `quit`.
 - A log is marked `!` in the list of testers if it's torn, has positions after its ending, has a death
-  or finish while the tester is dead, has play after a death, or is mostly off the map. It still counts.
+  or finish while the tester is dead, has play after a death, has a death with no place before its
+  ending, or is mostly off the map. It still counts.
+- A death has no place if it has no x and y, and no position has been kept since the restart before it
+  or the start of the log. It's left out of every count.
 - Play after a death, which README.md defines, is measured from the last position if the death has no
   x and y. The next `restart` line may be one after the session's ending.
 

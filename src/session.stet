@@ -45,6 +45,7 @@ pub table Warning   | message: Str {
   torn_line         | "its last line is incomplete, and was left out"
   play_after_ending | "play goes on after its finish or quit, and was left out"
   missing_restart   | "play after a death was left out, as no restart was logged"
+  placeless_death   | "a death with no position was left out"
   off_the_map       | "most positions are off the map: x and y are in tiles, and y runs down"
 }
 
@@ -106,6 +107,7 @@ fn applies(warning: Warning, log: Log, kept: [Event], found: [Attempt], level: L
     :play_after_ending => log.events[played_size(log.events)..].any(event => event is :position(_))
     :missing_restart => acts_while_dead(up_to_ending(kept))
       or found.any(attempt => has_play_after_death(attempt, kept))
+    :placeless_death => has_placeless_death(up_to_ending(kept))
     :off_the_map => is_mostly_off_the_map(up_to_ending(kept), level)
   }
 }
@@ -138,6 +140,15 @@ fn has_play_after_death(attempt: Attempt, events: [Event]) -> Bool {
     is_late = sample.time - death_time > max_fall_milliseconds
     is_far = (sample.point.x - attempt.last_point().x).abs() >= least_play_distance
     if is_late and is_far { return true }
+  }
+
+  false
+}
+
+// A death's own x and y are a position before it, so a death that has a place never comes first.
+fn has_placeless_death(events: [Event]) -> Bool {
+  for at, event in events {
+    if event is :death(_) and (at == 0 or events[at - 1] is :restart(_)) { return true }
   }
 
   false

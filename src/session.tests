@@ -61,3 +61,14 @@ test "play is told from a falling body by its time, its distance and the next re
   )
   expect session_from_log("{death_at_9} / {fall}").warnings.is_empty()
 }
+
+test "a position that's dropped at the instant of a restart gives a death no place" {
+  session = session_from_log("{death_at_9} / 2,restart / 2,pos,9,8.5 / 3,death")
+  expect session.death_count() == 1 and session.warnings == [:placeless_death]
+}
+
+test "a respawn isn't play after a death, though the session ends before its restart is logged" {
+  before = "{death_at_9} / 8,pos,1.5,8.5 / 8,quit"
+  expect session_from_log("{before} / 10,restart").warnings.is_empty()
+  expect session_from_log("{before} / 10.001,restart").warnings == [:missing_restart]
+}

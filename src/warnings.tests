@@ -104,6 +104,13 @@ fn is_placeless_death(lines: [Line], at: Size) -> Bool {
   lines[at].kind is :death and since_restart(lines, at + 1).all(line => line.x is none)
 }
 
+test "a log is said to have a death with no position just when it does" (seed: u64) {
+  for lines in made_up_logs(seed) {
+    expect session_from(lines).warnings.has(:placeless_death)
+      == before_ending(lines).any(at => is_placeless_death(lines, at))
+  }
+}
+
 // Takes out the lines that a warning about a death could be for.
 fn tidied(lines: [Line]) -> List<Line> {
   var kept = List<Line>()
