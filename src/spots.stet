@@ -213,9 +213,9 @@ pub fn judge(span: Span, attempt: Attempt, level: Level) -> Verdict {
 
   if not attempt.extent.overlaps(span) { return :missed }
   if attempt.outcome is :finished { return :passed }
-  if sections.clears_one_beyond(attempt, span.right, level) { return :passed }
   is_past = attempt.extent.right - clearance > span.right and not span.has(attempt.last_point().x)
-  if is_past { :passed } else { sections.stopped(attempt) }
+  if is_past or sections.clears_one_beyond(attempt, span.right, level) { return :passed }
+  sections.stopped(attempt)
 }
 
 // Whether the sessions bear out what the spot says of them.
