@@ -95,12 +95,17 @@ fn hard_spot(cluster: Cluster<Outcome>, sessions: [Session], level: Level) -> Sp
   claim if result is some(spot) { is_hard_spot(spot, sessions, level) }
 
   span = cluster.span()
-  tries = sessions.sum(
-    session => session.attempts.count(each => judge(span, each, level) is :passed | :failed)
-  )
+  tries = sessions.sum(session => session.attempts.count(each => is_judged(span, each, level)))
   proof failures_came_there(span, sessions, level)
   if not is_hard(cluster.marks.size, tries) { return none }
   spot_of(cluster, :hard(cluster.marks.size, tries), span, sessions)
+}
+
+// Whether the attempt passed or failed there. Only a cut-off one needs its verdict worked out,
+// which matters since every attempt is tried against every cluster.
+fn is_judged(span: Span, attempt: Attempt, level: Level) -> Bool {
+  if attempt.outcome is :cut_off { return judge(span, attempt, level) is :passed }
+  attempt.extent.overlaps(span)
 }
 
 fn confusing_spots(sessions: [Session]) -> List<Spot> {

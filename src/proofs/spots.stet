@@ -3,9 +3,8 @@ part of spots
 
 proof fn failures_came_there(span: Span, sessions: [Session], level: Level) {
   claim failures_in(span, sessions) <= attempts_in(span, sessions, level)
-  claim attempts_in(span, sessions, level) == sessions.sum(
-    session => session.attempts.count(each => judge(span, each, level) is :passed | :failed)
-  )
+  claim attempts_in(span, sessions, level)
+    == sessions.sum(session => session.attempts.count(each => is_judged(span, each, level)))
 }
 
 spec fn is_wandering(cluster: Cluster<Wander>, sessions: [Session]) -> Bool {
