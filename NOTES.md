@@ -1,9 +1,11 @@
 # Notes
 
 ## Open questions about the spec
-- **Is a log that stops inside quotes, in a row of several lines, cut off or bad?** It's taken as bad,
-  and stops the program with that line's number. It looks just like a stray quote, which would
-  otherwise hide all the play after it.
+- **Has a tester got past a spot if they only respawn beyond it?** It's taken not to be so. With deaths
+  at x 20.2, in the column of a checkpoint at x 20 that respawns them at x 20.5, the checkpoint isn't
+  to the right of the spot. So they "didn't" get past, even if they finish.
+- **Should the line for one tester say that they were cut off?** It says "ann didn't get past in 1
+  try" of a tester whom the line for everyone counts as cut off. It could add that their log stops.
 
 ## Rules that must always hold
 1. A section's failure rate counts only the attempts that reached it. That leaves out attempts that
@@ -26,6 +28,8 @@ Settled by the owner
 - Levels run from left to right, and a checkpoint is reached by coming to its column at any height. A
   route that really goes left twice over the same ground, or a fall that makes testers walk back and
   retry, shows up as confusing.
+- A log that stops inside quotes, in a row of several lines, is refused with its line. It looks just
+  like a stray quote, which would otherwise hide all the play after it.
 
 Reading
 - Logs that are given twice are looked for before any file is read. The one that's named is the first

@@ -117,7 +117,7 @@ test "notes change nothing, wherever the log stops" (notes: [List<Piece>; 3]) {
   for i, cells in ["1,pos,2,3", "2,death,4,5", "3,quit,,"] {
     rest = ",{quoted(note_from(notes[i]))},cave{line_break}"
     for size in 0..rest.size {
-      // This is the open question in NOTES.md: it can't be told from a stray quote.
+      // This is refused, since it can't be told from a stray quote.
       if rest[..size].has('\n') and rest[..size].count("\"") % 2 == 1 {
         expect read("{noted}{cells}{rest[..size]}") fails BadLine { .. }
       } else {
