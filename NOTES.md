@@ -1,11 +1,12 @@
 # Notes
 
 ## Open questions about the spec
-- **Has a tester got past a spot if they only respawn beyond it?** It's taken not to be so. With deaths
-  at x 20.2, in the column of a checkpoint at x 20 that respawns them at x 20.5, the checkpoint isn't
-  to the right of the spot. So they "didn't" get past, even if they finish.
-- **Should the line for one tester say that they were cut off?** It says "ann didn't get past in 1
-  try" of a tester whom the line for everyone counts as cut off. It could add that their log stops.
+- **Has a jump got past if the tester dies where it lands?** By the ticket's rules it has, unless it
+  falls short. The ground under a hazard is a ledge, so a death on spikes in a pit one row deep is a
+  jump that got past. It could be unsettled instead.
+- **Should a restart's move be told from travel when it's short, or to the right?** It's taken to be
+  just what README.md defines. So if a game puts a fallen tester back on the ledge, less than 4 tiles
+  to the left, and only logs `restart` on a later frame, that counts as a miss.
 
 ## Rules that must always hold
 1. A section's failure rate counts only the attempts that reached it. That leaves out attempts that
@@ -14,10 +15,17 @@
 3. Nor is it ever counted as backtracking.
 4. Every session ends in exactly one of finishing, quitting or a cut-off log.
 5. A crash isn't blamed on the level: a cut-off log is never a failure or a quit.
-6. A comparison shows each tester's real first attempt at a place, and the first that got past it.
+6. A comparison shows each tester's real first attempt at a place, and the first that got past it. At
+   a hard jump, those are jumps from its ledge.
 7. A warning never changes a number.
 8. A cut-off attempt never changes a hard spot's "N of M" unless it got past that spot.
 9. Each tester who got to a place is in exactly one of the four counts under the list.
+10. Every jump is exactly one of missed, got past or unsettled.
+11. A restart is never a jump or a return to a ledge.
+12. The walk back from a miss is never counted as wandering. In an attempt with no miss, every
+    backtrack can be part of a wander.
+13. Jumps change no attempt, ending, failure rate, quitting spot or hard spot. A hard jump is a kind of
+    its own, and isn't a hard spot here or in rule 8.
 
 ## Other rules
 Settled by the owner
@@ -26,8 +34,8 @@ Settled by the owner
 - A quit or a restart by hand is a failure. A cut-off attempt is left out of both sides of that
   section's rate.
 - Levels run from left to right, and a checkpoint is reached by coming to its column at any height. A
-  route that really goes left twice over the same ground, or a fall that makes testers walk back and
-  retry, shows up as confusing.
+  route that really goes left twice over the same ground shows up as confusing.
+- Only respawning beyond a spot isn't getting past it, even for a tester who then finishes.
 - A log that stops inside quotes, in a row of several lines, is refused with its line. It looks just
   like a stray quote, which would otherwise hide all the play after it.
 
@@ -67,12 +75,22 @@ Attempts and sections
 - A failure belongs to the furthest section that the attempt reached, even if it then turned back.
 - Only a `finish` clears the last section. A section with no attempts to go by has no rate.
 
+Jumps, which README.md defines
+- A jump's return is the first position on its ledge after its landing.
+- Any position after the takeoff counts as going more than 10 tiles beyond the ledge, even in mid-air.
+- A miss counts however its attempt ends, even if the log is cut off.
+- Two misses may have the same walk back, and a miss may have none.
+
 Trouble spots
+- Hard jump: a ledge with 3 or more misses, which are at least a fifth of its settled jumps. It's
+  listed by the middle of its last column.
 - Hard: 3 or more deaths or restarts by hand within 6 tiles, which are at least a fifth of the attempts
   that came there, less any that were cut off without getting past.
 - A backtrack is a trip of 4 tiles or more to the left, and lasts until the tester comes 4 tiles back
   to the right. A wander is two or more in a row, in one attempt, each over some of the same ground as
   the one before.
+- A miss's walk back is the first backtrack that begins from its takeoff on, and before its return.
+  It's in no wander, and the backtracks on either side of it aren't in a row.
 - Confusing: wanders whose middles are within 12 tiles, by at least a tenth of the testers who got that
   far, and by at least two unless only one did.
 - Quit: every quit, grouped with others within 10 tiles.
@@ -85,8 +103,16 @@ The screen
 - Traffic is the number of attempts through a place, each counted once however long it stayed.
 - The line under the list of spots or sections counts the testers who got past first time, got past
   after retrying, didn't, or were cut off. The last are those who never got past and whose session was
-  cut off, even if they had failed there before. It's left off the line if there are none.
-- Showing one tester changes the paths and the comparison. Rates and spots are always everyone's.
+  cut off, even if they had failed there before. It's left off the line if there are none. The line
+  for one such tester is "ann was cut off after 1 try."
+- At a hard jump, each jump from its ledge is a try, even if it's unsettled. A tester with none "never
+  got here", even if they walked by below, and their comparison says "Nobody got here".
+- A hard jump's comparison draws only the jumps, with no marks. It gives the median takeoff x of the
+  first jumps that missed and of the first that got past, rounded down to a tenth.
+- Zooming to a hard jump shows the takeoffs and landings of everyone's misses.
+- A miss belongs to the section of its takeoff's x. Its landing is marked, beneath any other mark.
+- Showing one tester changes the paths, the marks and the comparison. Rates, spots and a section's
+  misses are always everyone's.
 - A comparison's time to cross a spot includes 2 tiles on each side of it. It runs until the attempt
   last leaves or ends, so it includes any trip away and back.
 - The median of an even count is the larger of the two in the middle.
