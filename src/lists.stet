@@ -167,11 +167,13 @@ fn tester_details(session: Session) -> Run {
 
 fn own_progress(place: Place, session: Session, level: Level) -> Text {
   history = place.history(session, level) else return "never got here"
-  if history.success is none {
-    return "didn't get past in {history.tries.with_noun("try", "tries")}"
+  if history.success is not none { return "got past on try {history.tries}" }
+  tries = history.tries.with_noun("try", "tries")
+  if session.ending is :cut_off {
+    "was cut off after {tries}"
+  } else {
+    "didn't get past in {tries}"
   }
-
-  "got past on try {history.tries}"
 }
 
 fn progress(place: Place, sessions: [Session], level: Level) -> Text {

@@ -161,6 +161,16 @@ test "a crash after getting past still counts, and one after a death is counted 
     == " 5 got here: 1 got past first time, 0 after retrying, 2 didn't, 2 cut off."
 }
 
+test "a tester who's counted as cut off is told as cut off" {
+  playtest = playtest_from_logs(["0,pos,1.5,8.5 / 3,pos,30,8.5"])
+  ann = App { listing: :sections, tester: 0 }
+  expect details(App { ..ann, section: 1 }, playtest).text == " ann was cut off after 1 try."
+  expect details(ann, playtest).text == " ann got past on try 1."
+
+  crashes_elsewhere = playtest_of(["1 10 death restart ".repeat(3) + "1 5"])
+  expect details(App { tester: 0 }, crashes_elsewhere).text == " t1 was cut off after 3 tries."
+}
+
 // Which of the counts under the list a tester belongs in.
 type Count = first_time | after_retrying | did_not | cut_off
 
