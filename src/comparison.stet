@@ -34,11 +34,11 @@ pub data History { first: Size, success: Size?, tries: Size }
 
 // Returns none if the tester never came here.
 pub fn Place.history(self, session: Session, level: Level) -> History? {
-  claim (result is none) == session.attempts.all(attempt => @judge(attempt, level) == :missed)
+  claim (result is none) == session.attempts.all(attempt => @judge(attempt, level) == :absent)
   claim if result is some(history) {
     history.first < session.attempts.size
-      and @judge(session.attempts[history.first], level) != :missed
-      and every i in 0..history.first { @judge(session.attempts[i], level) == :missed }
+      and @judge(session.attempts[history.first], level) != :absent
+      and every i in 0..history.first { @judge(session.attempts[i], level) == :absent }
   }
 
   claim if result is some(history) {
@@ -53,14 +53,14 @@ pub fn Place.history(self, session: Session, level: Level) -> History? {
 
   claim if result is some(history) {
     history.tries == session.attempts[..(history.success else session.attempts.size - 1) + 1].count(
-      attempt => @judge(attempt, level) != :missed
+      attempt => @judge(attempt, level) != :absent
     )
   }
 
-  first = try session.attempts.find_where(attempt => @judge(attempt, level) is not :missed)
+  first = try session.attempts.find_where(attempt => @judge(attempt, level) is not :absent)
   success = session.attempts.find_where(attempt => @judge(attempt, level) is :passed)
   end = if success is some(last) { last + 1 } else { session.attempts.size }
-  tries = session.attempts[..end].count(attempt => @judge(attempt, level) is not :missed)
+  tries = session.attempts[..end].count(attempt => @judge(attempt, level) is not :absent)
   History { first, success, tries }
 }
 
@@ -104,7 +104,7 @@ pub fn Place.progress(self, sessions: [Session], level: Level) -> Progress {
 
 // Whether the tester got here and never got past.
 spec fn Place.stops(self, session: Session, level: Level) -> Bool {
-  any attempt in session.attempts { @judge(attempt, level) != :missed }
+  any attempt in session.attempts { @judge(attempt, level) != :absent }
     and every attempt in session.attempts { @judge(attempt, level) != :passed }
 }
 

@@ -47,7 +47,7 @@ pub fn verdict_on(play: Play, place: Place) -> Verdict {
     }
   }
 
-  if not came { return :missed }
+  if not came { return :absent }
   if got_past or play.outcome is :finished { return :passed }
   if play.outcome is :cut_off { :unknown } else { :failed }
 }

@@ -42,8 +42,9 @@ pub fn Section.span(self, level: Level) -> Span {
   Span { left: @entry else level.start.x, right: @exit else level.finish }
 }
 
-// How an attempt went at one place. It's `unknown` if the log was cut off there.
-pub type Verdict = missed | passed | failed | unknown
+// How an attempt went at one place. It's `absent` if it never came there, and `unknown` if the log
+// was cut off there.
+pub type Verdict = absent | passed | failed | unknown
 
 // The verdict on an attempt that came to a place and ended without getting past it.
 pub fn stopped(attempt: Attempt) -> Verdict {
@@ -53,15 +54,15 @@ pub fn stopped(attempt: Attempt) -> Verdict {
 // An attempt that turns back and dies behind a checkpoint has failed the furthest section it
 // reached.
 pub fn Section.judge(self, attempt: Attempt) -> Verdict {
-  claim (result != :missed) == reaches(attempt, self)
+  claim (result != :absent) == reaches(attempt, self)
   claim (result == :failed) == fails_in(attempt, self)
   claim (result == :passed) == (reaches(attempt, self) and clears(attempt, self))
 
   spawn = attempt.first_point().x + respawn_margin
-  if @exit is some(exit) and spawn >= exit { return :missed }
+  if @exit is some(exit) and spawn >= exit { return :absent }
   if attempt.outcome is :finished { return :passed }
   furthest = max(attempt.extent.right, spawn)
-  if @entry is some(entry) and furthest < entry { return :missed }
+  if @entry is some(entry) and furthest < entry { return :absent }
   if @exit is some(exit) and furthest >= exit { :passed } else { stopped(attempt) }
 }
 
@@ -103,7 +104,7 @@ pub data Tally { passed: Size = 0, failed: Size = 0, unknown: Size = 0 }
 
 pub fn Tally.add(edit self, verdict: Verdict) {
   match verdict {
-    :missed => {}
+    :absent => {}
     :passed => @passed += 1
     :failed => @failed += 1
     :unknown => @unknown += 1
@@ -166,7 +167,7 @@ pub fn Tally.failure_percent(self) -> Int? {
 pub proof fn blame_is_fair(attempt: Attempt, earlier: Section, later: Section) {
   require earlier.exit is some(exit) and later.entry is some(entry) and exit <= entry
   claim not (earlier.judge(attempt) == :failed and later.judge(attempt) == :failed)
-  claim if earlier.judge(attempt) is :failed | :unknown { later.judge(attempt) == :missed }
+  claim if earlier.judge(attempt) is :failed | :unknown { later.judge(attempt) == :absent }
 }
 
 // A crash isn't the level's fault.

@@ -42,7 +42,7 @@ fn picks(side: Side, place: Place, sessions: [Session], level: Level) -> List<Pi
 
 spec fn first_for(side: Side, place: Place, attempts: [Attempt], level: Level) -> [Attempt] {
   at = attempts.find_where(attempt => match side {
-    :first => place.judge(attempt, level) != :missed
+    :first => place.judge(attempt, level) != :absent
     :success => place.judge(attempt, level) == :passed
   }) else return []
 
@@ -87,7 +87,7 @@ fn picture_of(chosen: [Pick], level: Level, place: Place, view: Viewport) -> Fra
 table color_of(verdict: Verdict) -> Color {
   :passed             => :numbered(80)
   :failed             => palette.hard
-  :unknown or :missed => :numbered(246)
+  :unknown or :absent => :numbered(246)
 }
 
 fn summary(side: Side, chosen: [Pick], level: Level, place: Place) -> Text {

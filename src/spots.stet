@@ -213,10 +213,10 @@ fn spot_of<T>(cluster: Cluster<T>, trouble: Trouble, span: Span, sessions: [Sess
 
 // How an attempt went at the spot that has this span.
 pub fn judge(span: Span, attempt: Attempt, level: Level) -> Verdict {
-  claim (result != :missed) == comes_to(attempt, span)
+  claim (result != :absent) == comes_to(attempt, span)
   claim (result == :passed) == (comes_to(attempt, span) and gets_past(attempt, span, level))
 
-  if not attempt.extent.overlaps(span) { return :missed }
+  if not attempt.extent.overlaps(span) { return :absent }
   if attempt.outcome is :finished { return :passed }
   is_past = attempt.extent.right - clearance > span.right and not span.has(attempt.last_point().x)
   if is_past or sections.clears_one_beyond(attempt, span.right, level) { return :passed }
