@@ -1,5 +1,6 @@
 // The tile map. A level runs from left to right, and its checkpoints cut it into sections.
 import ./geometry { Coordinate, Point, tile }
+import ./ledges { Ledge }
 
 pub type Tile = air | solid | platform | hazard | start | checkpoint | finish | scenery
 
@@ -15,15 +16,19 @@ table tile_for(char: Char) -> Tile {
 }
 
 pub type Level {
-  rows: List<List<Tile>>,
+  pub readonly rows: List<List<Tile>>,
   pub readonly columns: Size,
   pub readonly start: Point,
   // The left edge of each column that has a checkpoint, from left to right.
   pub readonly checkpoints: List<Coordinate>,
   pub readonly finish: Coordinate,
+  // Each row's ledges, from left to right.
+  pub readonly ledges: List<List<Ledge>>,
 }
   // Sections would overlap otherwise, and an attempt could fail two.
   claim every i in 1..@checkpoints.size { @checkpoints[i - 1] < @checkpoints[i] }
+  claim @ledges.size == @rows.size
+  claim every row, found in @ledges { ledges.are_in_row(found, @rows, row) }
 
 pub table MapProblem | message: Str {
   not_one_start      | "the map needs exactly one S, for the start"
@@ -46,6 +51,7 @@ pub fn Level.read(text: Str) -> Level {
   Level {
     columns: rows.map(row => row.size).max() else panic("one row has the start"),
     start: Point { x: corner.x + tile / 2, y: corner.y + tile / 2 },
+    ledges: List.filled_by(rows.size, row => ledges.in_row(rows, row)),
     rows,
     checkpoints,
     finish,

@@ -57,9 +57,20 @@ pub fn playtest_of(scripts: [Str]) -> Playtest {
 
 // A level 80 tiles wide and 10 high, that starts at 1, has checkpoints at 20 and 50, and finishes
 // at 78.
-pub fn wide_level() -> Level {
+pub fn wide_level() -> Level { wide_level_with([]) }
+
+// The wide level, with a platform at x 26–29 in row 5, and one of six tiles that begins at x.
+pub fn gap_level(x: Int = 34, row: Int = 5) -> Level { wide_level_with([(26, 5, 4), (x, row, 6)]) }
+
+// Each platform is its first column, its row and its length.
+fn wide_level_with(platforms: [(Int, Int, Int)]) -> Level {
   flags = ".S{".".repeat(18)}C{".".repeat(29)}C{".".repeat(27)}F."
-  Level.read("{"\n".repeat(8)}{flags}\n{"#".repeat(80)}") catch _ { panic("it's a valid map") }
+  var rows = List.filled(8, ".".repeat(80)) + [flags, "#".repeat(80)]
+  for (x, row, length) in platforms {
+    rows[row] = "{rows[row][..x]}{"=".repeat(length)}{rows[row][x + length..]}"
+  }
+
+  Level.read(rows.join("\n")) catch _ { panic("it's a valid map") }
 }
 
 // Reads a log that's written without its header, and with " / " between its lines.
