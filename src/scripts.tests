@@ -1,4 +1,5 @@
 // Short ways to write a playtest in a test.
+import random { Rng }
 import ./geometry { Point, tile }
 import ./level { Level }
 import ./log { Event, Log, Restart, Sample }
@@ -74,14 +75,59 @@ fn wide_level_with(platforms: [(Int, Int, Int)]) -> Level {
 }
 
 // Reads a log that's written without its header, and with " / " between its lines.
-pub fn session_from_log(lines: Str) -> Session {
+pub fn session_from_log(lines: Str, level: Level = wide_level(), name: Str = "ann") -> Session {
   found = log.read("time,event,x,y\n{lines.replace(" / ", "\n")}\n") catch bad {
     panic("line {bad.line}: {bad.reason}")
   }
 
-  Session.new("ann", found, wide_level())
+  Session.new(name, found, level)
 }
 
 pub fn playtest_from_logs(logs: [Str]) -> Playtest {
   Playtest.new("wide", wide_level(), logs.map(lines => session_from_log(lines)))
+}
+
+// Reads a script such as "START / MISS / 28,4.5 / quit", in which "x,y" is a position. The words in
+// capitals are for the gap level.
+pub fn jumper(
+  script: Str,
+  level: Level = gap_level(),
+  name: Str = "ann",
+  seconds_apart: Int = 3,
+) -> Session {
+  steps = script
+    .replace("START", "1.5,8.5")
+    .replace("MISS", "28,4.5 / 32,8.5 / 24,8.5")
+    .replace("MAKE", "29.5,4.5 / 35,4.5")
+    .replace("END", "78.5,8.5 / finish")
+  var lines = List<Text>()
+  for step in steps.split_text(" / ") {
+    lines.push("{lines.size * seconds_apart},{if step.has(',') { "pos," } else { "" }}{step}")
+  }
+
+  session_from_log(lines.join(" / "), level, name)
+}
+
+// Makes up a small level that's full of ledges, and a tester who goes to and fro among a few places
+// in and around it. They're on half tiles, so that many are just at the limit of a rule.
+pub fn scrambler(edit rng: Rng) -> (Level, Session) {
+  var map = "S.##..=.F"
+  for _ in 0..9 {
+    map.add("\n")
+    for _ in 0..10 {
+      map.add([".", ".", ".", "^", "#", "="][rng.below(6)].repeat(1 + rng.below(4)))
+    }
+  }
+
+  level = Level.read(map) catch _ { panic("it's a valid map") }
+  places: List<Text> =
+    List.filled_by(12, _ => "{F64(rng.below(56) - 2) / 2.0},{F64(rng.below(24) - 3) / 2.0}")
+  var steps = List<Text>()
+  for _ in 0..60 {
+    steps.push(if rng.chance(0.04) { "restart" } else { places[rng.below(places.size)] })
+  }
+
+  steps.push(["finish", "quit", "death", "0,0"][rng.below(4)])
+  session = jumper(steps.join(" / "), level)
+  (level, session)
 }

@@ -3,6 +3,7 @@ part proofs/session
 
 import ./attempts { Attempt, Ending, Outcome }
 import ./geometry { Point, tile }
+import ./jumps { Jump }
 import ./level { Level }
 import ./log { Event, Log }
 import ./restarts
@@ -19,6 +20,7 @@ const least_play_distance = 4 * tile
 pub type Session {
   pub readonly name: Text,
   pub readonly attempts: List<Attempt>,
+  pub readonly jumps: List<Jump>,
   pub readonly wanders: List<Wander>,
   pub readonly ending: Ending,
   // Where the tester was last seen playing. If they quit just after a death, it's where they died.
@@ -57,6 +59,7 @@ pub fn Session.new(name: Str, log: Log, level: Level) -> Session {
     == attempts.split(up_to_ending(restarts.leave_out_moves(log.events)))
       .filter(attempt => sets_out(attempt))
   claim if result.attempts.is_empty() { result.last_point == level.start }
+  claim result.jumps == result.attempts.flat_map(attempt => jumps.find(attempt, level))
 
   // Moves are looked for in the whole log, since a restart's line may come after the ending.
   kept = restarts.leave_out_moves(log.events)
@@ -71,6 +74,7 @@ pub fn Session.new(name: Str, log: Log, level: Level) -> Session {
     ending: attempts.ending_of(log.events),
     last_point: if found.last() is some(last) { last.last_point() } else { level.start },
     warnings: Warning.all.filter(warning => applies(warning, log, kept, found, level)),
+    jumps: found.flat_map(attempt => jumps.find(attempt, level)),
     wanders: found.flat_map(attempt => wandering.wanders(attempt)),
     attempts: found,
   }
