@@ -88,3 +88,11 @@ test "the jumps agree with a plain model, in any level" (seed: u64) {
     })
   }
 }
+
+test "the made-up levels have plenty of each outcome" {
+  var rng = random.new(1)
+  found = List.filled_by(300, _ => scrambler(edit rng).1).flat_map(session => session.jumps)
+  for fate in Fate.all {
+    expect found.count(jump => fate_of(jump.outcome) == fate) >= 20
+  }
+}

@@ -27,7 +27,6 @@ pub type Session {
   pub readonly last_point: Point,
   pub readonly warnings: List<Warning>,
 }
-  claim @wanders == @attempts.flat_map(attempt => wandering.wanders(attempt))
   claim if @attempts.last() is some(last) { @last_point == last.path[last.path.size - 1].point }
 
   // No attempt tells of another ending than its session's. So a crash is never drawn as a quit.
@@ -60,6 +59,8 @@ pub fn Session.new(name: Str, log: Log, level: Level) -> Session {
       .filter(attempt => sets_out(attempt))
   claim if result.attempts.is_empty() { result.last_point == level.start }
   claim result.jumps == result.attempts.flat_map(attempt => jumps.find(attempt, level))
+  claim result.wanders
+    == result.attempts.flat_map(attempt => wandering.wanders(attempt, jumps.find(attempt, level)))
 
   // Moves are looked for in the whole log, since a restart's line may come after the ending.
   kept = restarts.leave_out_moves(log.events)
@@ -69,13 +70,20 @@ pub fn Session.new(name: Str, log: Log, level: Level) -> Session {
   }
 
   found.retain(attempt => not is_idle(attempt))
+  var all_jumps = List<Jump>(), wanders = List<Wander>()
+  for attempt in found {
+    own_jumps = jumps.find(attempt, level)
+    wanders.append(wandering.wanders(attempt, own_jumps))
+    all_jumps.append(own_jumps)
+  }
+
   Session {
     name,
     ending: attempts.ending_of(log.events),
     last_point: if found.last() is some(last) { last.last_point() } else { level.start },
     warnings: Warning.all.filter(warning => applies(warning, log, kept, found, level)),
-    jumps: found.flat_map(attempt => jumps.find(attempt, level)),
-    wanders: found.flat_map(attempt => wandering.wanders(attempt)),
+    jumps: all_jumps,
+    wanders,
     attempts: found,
   }
 }

@@ -4,6 +4,7 @@ part proofs/wandering
 
 import ./attempts { Attempt, Path }
 import ./geometry { Point, Span, tile }
+import ./jumps { Jump }
 import ./log { Event, Sample }
 
 // A shorter step back is a run-up for a jump, or a dodge.
@@ -111,26 +112,55 @@ pub proof fn a_restart_is_never_backtracking(events: [Event], attempt: Attempt) 
   }
 }
 
+// Returns the places of the trips that are a walk back from a miss.
+fn walks_back(trips: [Backtrack], jumps: [Jump]) -> Set<Int> {
+  proved require every j in 0..trips.size {
+    every i in 0..j { trips[i].from < trips[j].from }
+  }
+
+  claim every at in 0..trips.size { result.has(at) == is_walk_back(trips, jumps, at) }
+
+  var found = Set<Int>()
+  for jump in jumps {
+    :missed(back_at) = jump.outcome else continue
+    next = trips.partition_point(trip => trip.from < jump.start)
+    if next < trips.size and trips[next].from < back_at { found.add(next) }
+  }
+
+  found
+}
+
+// Whether that trip is the first to begin from some miss's takeoff on, and before its return.
+spec fn is_walk_back(trips: [Backtrack], jumps: [Jump], at: Int) -> Bool {
+  0 <= at < trips.size and any jump in jumps {
+    jump.outcome is :missed(back_at)
+      and jump.start <= trips[at].from < back_at
+      and every earlier in 0..at { trips[earlier].from < jump.start }
+  }
+}
+
 // Two or more backtracks over the same ground. A single one may just be the way that the level
 // goes.
 pub data Wander { span: Span, turns: List<Point>, duration: Duration }
 
-pub fn wanders(attempt: Attempt) -> List<Wander> {
+// The jumps are the attempt's own.
+pub fn wanders(attempt: Attempt, jumps: [Jump]) -> List<Wander> {
   spec all = backtracks(attempt.path)
 
   // There's one wander for each run of backtracks over the same ground, and there are no others.
-  claim result.size == range_list(0, all.size).count(i => ends_run(attempt.path, all, i + 1))
+  claim result.size == range_list(0, all.size).count(i => ends_run(attempt.path, all, jumps, i + 1))
   claim every wander in result {
     any end in 0..=all.size {
       any first in 0..end {
-        is_run(attempt.path, all, first, end) and sums_up(wander, attempt.path, all[first..end])
+        is_run(attempt.path, all, jumps, first, end)
+          and sums_up(wander, attempt.path, all[first..end])
       }
     }
   }
 
   claim every end in 0..=all.size {
     every first in 0..end {
-      if is_run(attempt.path, all, first, end) {
+      if is_run(attempt.path, all, jumps, first, end) {
         any wander in result { sums_up(wander, attempt.path, all[first..end]) }
       }
     }
@@ -141,28 +171,30 @@ pub fn wanders(attempt: Attempt) -> List<Wander> {
 
   path = attempt.path
   trips = backtracks(path)
+  excused = walks_back(trips, jumps)
   var found = List<Wander>(), first: Size = 0
   for last, trip in trips {
-    invariant first <= last and not follows_on(path, trips, first)
-    invariant every i in first + 1..=last { follows_on(path, trips, i) }
-    invariant found.size == range_list(0, last).count(i => ends_run(path, trips, i + 1))
+    invariant first <= last and not follows_on(path, trips, jumps, first)
+    invariant every i in first + 1..=last { follows_on(path, trips, jumps, i) }
+    invariant found.size == range_list(0, last).count(i => ends_run(path, trips, jumps, i + 1))
     invariant every wander in found {
       any end in 0..=trips.size {
         any start in 0..end {
-          is_run(path, trips, start, end) and sums_up(wander, path, trips[start..end])
+          is_run(path, trips, jumps, start, end) and sums_up(wander, path, trips[start..end])
         }
       }
     }
 
     invariant every end in 0..=last {
       every start in 0..end {
-        if is_run(path, trips, start, end) {
+        if is_run(path, trips, jumps, start, end) {
           any wander in found { sums_up(wander, path, trips[start..end]) }
         }
       }
     }
 
-    if last + 1 < trips.size and retreads(path, trips[last + 1], trip) { continue }
+    is_repeated = last + 1 < trips.size and retreads(path, trips[last + 1], trip)
+    if is_repeated and not excused.has(last) and not excused.has(last + 1) { continue }
     if last > first {
       wander = wander_of(path, trips[first..last + 1])
       proof run_is_real(attempt, trips, first, last + 1, wander)
@@ -175,8 +207,29 @@ pub fn wanders(attempt: Attempt) -> List<Wander> {
   found
 }
 
+// A wander's run has no walk back in it, and with no miss, only the ground decides what's a run.
+pub proof fn a_walk_back_is_never_wandering(attempt: Attempt, jumps: [Jump], first: Int, end: Int) {
+  spec trips = backtracks(attempt.path)
+  claim if is_run(attempt.path, trips, jumps, first, end) {
+    every at in first..end { not is_walk_back(trips, jumps, at) }
+  }
+
+  claim if jumps.all(jump => not jump.is_miss()) {
+    every at: Int {
+      follows_on(attempt.path, trips, jumps, at) == repeats(attempt.path, trips, at)
+    }
+  }
+}
+
+// Whether that trip is in a row with the one before it.
+spec fn follows_on(path: [Sample], trips: [Backtrack], jumps: [Jump], at: Int) -> Bool {
+  repeats(path, trips, at)
+    and not is_walk_back(trips, jumps, at - 1)
+    and not is_walk_back(trips, jumps, at)
+}
+
 // Whether that trip covers some of the same ground as the one before it.
-spec fn follows_on(path: [Sample], trips: [Backtrack], at: Int) -> Bool {
+spec fn repeats(path: [Sample], trips: [Backtrack], at: Int) -> Bool {
   0 < at < trips.size
     and goes_back(path, trips[at - 1].from, trips[at - 1].to)
     and goes_back(path, trips[at].from, trips[at].to)
@@ -184,16 +237,16 @@ spec fn follows_on(path: [Sample], trips: [Backtrack], at: Int) -> Bool {
       <= min(path[trips[at - 1].from].point.x, path[trips[at].from].point.x)
 }
 
-spec fn ends_run(path: [Sample], trips: [Backtrack], end: Int) -> Bool {
-  follows_on(path, trips, end - 1) and not follows_on(path, trips, end)
+spec fn ends_run(path: [Sample], trips: [Backtrack], jumps: [Jump], end: Int) -> Bool {
+  follows_on(path, trips, jumps, end - 1) and not follows_on(path, trips, jumps, end)
 }
 
 // Whether `first..end` is two trips or more that follow on, and can't be made longer.
-spec fn is_run(path: [Sample], trips: [Backtrack], first: Int, end: Int) -> Bool {
+spec fn is_run(path: [Sample], trips: [Backtrack], jumps: [Jump], first: Int, end: Int) -> Bool {
   first + 2 <= end
-    and not follows_on(path, trips, first)
-    and every i in first + 1..end { follows_on(path, trips, i) }
-    and not follows_on(path, trips, end)
+    and not follows_on(path, trips, jumps, first)
+    and every i in first + 1..end { follows_on(path, trips, jumps, i) }
+    and not follows_on(path, trips, jumps, end)
 }
 
 // Whether the wander turns where those trips do, and covers just their ground and their time.
