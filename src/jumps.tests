@@ -1,6 +1,6 @@
 import random
 import ./jump_model { Fate, Leap }
-import ./scripts { gap_level, jumper, scrambler }
+import ./scripts { gap_level, jumper, scrambler, third_time_lucky }
 
 table fate_of(outcome: JumpOutcome) -> Fate {
   :missed(_) => :missed
@@ -14,8 +14,6 @@ fn fates(script: Str, level: Level = gap_level()) -> List<Fate> {
     .filter(jump => jump.ledge.last == 29)
     .map(jump => fate_of(jump.outcome))
 }
-
-const third_time_lucky = "START / MISS / MISS / MAKE / END"
 
 test "a jump that falls short is missed if the tester is later on its ledge again" {
   expect fates(third_time_lucky) == [:missed, :missed, :got_past]

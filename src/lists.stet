@@ -115,6 +115,10 @@ fn section_row(number: Int, report: SectionReport, playtest: Playtest) -> List<R
     plain(" {rate}"),
   ]
 
+  if report.misses > 0 {
+    runs.push(tinted("  {report.misses.with_noun("miss", "misses")}", palette.hard_jump))
+  }
+
   if report.wanders > 0 {
     runs.push(tinted("  {report.wanders.with_noun("wander", "wanders")}", palette.confusing))
   }

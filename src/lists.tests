@@ -1,6 +1,6 @@
 import ./games { Tester }
 import ./layout
-import ./scripts { playtest_from_logs, playtest_of }
+import ./scripts { jumpers, playtest_from_logs, playtest_of, third_time_lucky }
 
 fn troubled() -> Playtest {
   playtest_of([
@@ -217,4 +217,15 @@ test "a death with no place is left out, and its log is marked" {
   app = App { listing: :testers, tester: 0 }
   expect rows_of(app, playtest)[1] == "▸!ann finished 6.9s 2 attempts 1 death 0 wanders"
   expect details(app, playtest).text == " Check this log: a death with no position was left out."
+}
+
+test "a section's misses come after its rate, if it has any" {
+  expect rows_of(App { listing: :sections }, jumpers(List.filled(3, third_time_lucky))) == [
+    "▸ 1 x 1–20 ········ 0% 0 of 3 attempts fail",
+    "2 x 20–50 ········ 0% 0 of 3 attempts fail 6 misses",
+    "3 x 50–78 ········ 0% 0 of 3 attempts fail",
+  ]
+
+  lost = jumpers(["START / MISS / 32,8.5 / 24,8.5 / 32,8.5 / 24,8.5 / MAKE / END"])
+  expect rows_of(App { listing: :sections }, lost)[1].ends_with("fail 1 miss 1 wander")
 }

@@ -33,6 +33,7 @@ pub const heat: [Color; 6] = [
 ]
 
 pub const hard = Color.numbered(203)
+pub const hard_jump = Color.numbered(141)
 pub const confusing = Color.numbered(213)
 pub const quitting = Color.numbered(214)
 

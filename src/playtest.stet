@@ -8,7 +8,7 @@ import ./session { Session }
 import ./spots { Spot }
 import ./wandering { Wander }
 
-pub data SectionReport { section: Section, tally: Tally, wanders: Size, quits: Size }
+pub data SectionReport { section: Section, tally: Tally, misses: Size, wanders: Size, quits: Size }
 
 pub type Playtest {
   pub readonly title: Text,
@@ -25,8 +25,13 @@ pub type Playtest {
 // Whether the report's numbers are those of its section, over all of these sessions.
 spec fn is_true(report: SectionReport, sessions: [Session]) -> Bool {
   sections.is_tally_of(report.tally, report.section, sessions)
+    and report.misses == sessions.sum(session => misses_in(session, report.section))
     and report.wanders == sessions.sum(session => wanders_in(session, report.section))
     and report.quits == sessions.count(session => quits_in(session, report.section))
+}
+
+spec fn misses_in(session: Session, section: Section) -> Int {
+  session.jumps.count(jump => jump.outcome is :missed(_) and section.has(jump.path[0].point.x))
 }
 
 spec fn wanders_in(session: Session, section: Section) -> Int {
@@ -55,6 +60,9 @@ fn report_on(section: Section, sessions: [Session]) -> SectionReport {
   SectionReport {
     section,
     tally: section.tally(sessions),
+    misses: sessions.sum(
+      session => session.jumps.count(jump => jump.is_miss() and section.has(jump.takeoff().x))
+    ),
     wanders: sessions.sum(
       session => session.wanders.count(each => section.has(each.span.middle()))
     ),

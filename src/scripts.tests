@@ -108,6 +108,17 @@ pub fn jumper(
   session_from_log(lines.join(" / "), level, name)
 }
 
+// The testers are named t1, t2 and so on.
+pub fn jumpers(scripts: [Str], level: Level = gap_level()) -> Playtest {
+  Playtest.new(
+    "gap",
+    level,
+    List.filled_by(scripts.size, i => jumper(scripts[i], level, "t{i + 1}")),
+  )
+}
+
+pub const third_time_lucky = "START / MISS / MISS / MAKE / END"
+
 // Makes up a small level that's full of ledges, and a tester who goes to and fro among a few places
 // in and around it. They're on half tiles, so that many are just at the limit of a rule.
 pub fn scrambler(edit rng: Rng) -> (Level, Session) {
