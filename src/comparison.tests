@@ -1,6 +1,6 @@
 import ./games
 import ./geometry { tile }
-import ./scripts { flat_level, session_of, wide_level }
+import ./scripts { flat_level, gap_level, session_of }
 
 const pit = Place.spot(Span { left: 10 * tile, right: 12 * tile })
 
@@ -64,7 +64,7 @@ test "only a spot's time includes two tiles on each side" {
 test "an attempt is judged at any spot by what was really played" (seed: u64) {
   [tester] = games.made_up_testers(seed, 1) else panic("there's one")
   session = games.session_from(tester.log)
-  level = wide_level()
+  level = gap_level()
   width = each(0, 6 * tile)
   for column in 0..80 {
     place = Place.spot(Span { left: column * tile - width, right: column * tile })

@@ -12,7 +12,7 @@ import ./level_map
 import ./palette { Symbol }
 import ./picture { Picture }
 import ./playtest { Playtest }
-import ./scripts { wide_level }
+import ./scripts { gap_level }
 import ./sections { Verdict }
 import ./side_by_side
 import ./view
@@ -47,7 +47,7 @@ fn canvas_at(frame: Frame, left: Int, top: Int, viewport: Viewport) -> Canvas {
 }
 
 fn bare_level(viewport: Viewport) -> Canvas {
-  canvas_at(Picture.new(wide_level(), viewport).frame, 0, 0, viewport)
+  canvas_at(Picture.new(gap_level(), viewport).frame, 0, 0, viewport)
 }
 
 // A cell is two dots across and four down.
@@ -132,7 +132,7 @@ fn add_outcome(edit canvas: Canvas, play: Play, viewport: Viewport) {
 // checks.
 fn main_map(testers: [Tester], app: App, playtest: Playtest, viewport: Viewport) -> Canvas {
   sessions = app.shown(playtest)
-  scale = level_map.scale_for(wide_level(), sessions)
+  scale = level_map.scale_for(gap_level(), sessions)
   plays = testers.flat_map(tester => tester.plays)
   counts = counts_of(plays, viewport)
 
@@ -148,6 +148,12 @@ fn main_map(testers: [Tester], app: App, playtest: Playtest, viewport: Viewport)
       edit cell = canvas.get((column, half.floor_div(2))) else continue
       :blocks(upper, lower) = edit cell else panic("a bare level is all blocks")
       if half % 2 == 0 { upper = scale.color(count) } else { lower = scale.color(count) }
+    }
+  }
+
+  for leap in testers.flat_map(tester => tester.leaps()) {
+    if leap.fate is :missed {
+      add_symbol(edit canvas, :miss, leap.points[leap.points.size - 1], viewport)
     }
   }
 
@@ -212,7 +218,7 @@ fn differences(found: Canvas, expected: Canvas) -> List<(Pair, Cell?, Cell)> {
 
 fn check_screen(testers: [Tester], app: App, playtest: Playtest, screen: Screen) {
   frame = rendered(app, playtest, screen)
-  viewport = app.camera.viewport(wide_level(), app.layout(screen).map)
+  viewport = app.camera.viewport(gap_level(), app.layout(screen).map)
   shown = if app.tester is some(index) { testers[index..=index] } else { testers[..] }
   if not app.is_comparing {
     found = canvas_at(frame, 0, if app.is_zoomed() { 2 } else { 1 }, viewport)

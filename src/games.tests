@@ -3,9 +3,10 @@ import random { Rng }
 import ./attempts { Ending, Outcome }
 import ./comparison { Place }
 import ./geometry { Point, tile }
+import ./jump_model { Leap }
 import ./log
 import ./playtest { Playtest }
-import ./scripts { wide_level }
+import ./scripts { gap_level }
 import ./sections { Verdict }
 import ./session { Session }
 
@@ -23,7 +24,12 @@ pub fn Play.rightmost(self) -> Int { @xs().max() else panic("a play has a point"
 
 pub fn Play.end(self) -> Point { @points[@points.size - 1] }
 
-pub fn Tester.last_seen(self) -> Point { @plays.last()?.end() else wide_level().start }
+pub fn Tester.leaps(self) -> List<Leap> {
+  level = gap_level()
+  @plays.flat_map(play => jump_model.leaps_in(play.points, play.outcome is :finished, level))
+}
+
+pub fn Tester.last_seen(self) -> Point { @plays.last()?.end() else gap_level().start }
 
 // A plain model of how a play went at a place.
 pub fn verdict_on(play: Play, place: Place) -> Verdict {
@@ -31,7 +37,7 @@ pub fn verdict_on(play: Play, place: Place) -> Verdict {
     :spot(span) => (
       play.leftmost() <= span.right and play.rightmost() >= span.left,
       (play.rightmost() > span.right + 2 * tile and not (span.left <= play.end().x <= span.right))
-        or wide_level().checkpoints
+        or gap_level().checkpoints
           .any(x => span.right < x and play.points[0].x + 2 * tile < x <= play.rightmost()),
     )
     :section(section) => {
@@ -59,18 +65,18 @@ pub fn made_up_testers(seed: u64, count: Size) -> List<Tester> {
 // Goes through the reader and Session.new, as main does.
 pub fn session_from(text: Str) -> Session {
   found = log.read(text) catch bad { panic("line {bad.line}: {bad.reason}") }
-  Session.new("ann", found, wide_level())
+  Session.new("ann", found, gap_level())
 }
 
 pub fn playtest_from(testers: [Tester]) -> Playtest {
-  Playtest.new("wide", wide_level(), testers.map(tester => session_from(tester.log)))
+  Playtest.new("gap", gap_level(), testers.map(tester => session_from(tester.log)))
 }
 
 // It logs ten frames a second.
 type Game { rng: Rng, log: Text = "time,event,x,y\n", frame: Int = 0 }
 
 fn made_up_tester(take rng: Rng) -> Tester {
-  var game = Game { rng }, plays = List<Play>(), spawn = wide_level().start
+  var game = Game { rng }, plays = List<Play>(), spawn = gap_level().start
   for _ in 0..game.rng.below(5) {
     play = Play {
       points: game.move_from(spawn),
@@ -91,7 +97,7 @@ fn made_up_tester(take rng: Rng) -> Tester {
 
   // Some games reset the level when a tester who has set out finishes or leaves.
   if ending is not :cut_off and not last.is_idle() and game.rng.chance(0.5) {
-    game.put_back(last, wide_level().start)
+    game.put_back(last, gap_level().start)
   } else {
     game.write_outcome(last.outcome)
   }
@@ -121,11 +127,27 @@ fn Game.move_from(edit self, spawn: Point) -> List<Point> {
     across = if @rng.chance(0.2) { @rng.below(300) } else { 1500 + @rng.below(2500) }
     y = if @rng.chance(0.3) { from.y } else { @rng.below(12 * tile) - tile }
     points.push(Point { x: if is_turned { from.x - across } else { from.x + across }, y })
+    if 24 * tile <= points[points.size - 1].x < 30 * tile and @rng.chance(0.4) {
+      points.append(@try_the_gap())
+    }
   }
 
   @stand(spawn, 20)
   for point in points { @stand(point, 1) }
   points
+}
+
+// The tester falls from the first platform and walks back a few times, and then may get across.
+fn Game.try_the_gap(edit self) -> List<Point> {
+  var places = List<(Int, Int)>()
+  for _ in 0..@rng.below(4) {
+    places.extend([(27_000 + @rng.below(3000), 4500), (30_500, 2500)])
+    places.extend([(31_000 + @rng.below(2000), 8500), (29_500, 8500), (26_000, 8500)])
+  }
+
+  places.push((27_000 + @rng.below(3000), 4500))
+  if @rng.chance(0.5) { places.extend([(32_000, 2000), (35_000, 4500)]) }
+  places.map(((x, y)) => Point { x, y })
 }
 
 // If the move is one that README.md says can be found, its line is up to two seconds early or late.

@@ -35,7 +35,14 @@ pub fn draw(level: Level, sessions: [Session], view: Viewport, has_color: Bool =
 }
 
 // Where symbols share a cell, a quit covers a death, and either covers the end of a cut-off log.
+// They all cover a miss.
 fn add_symbols(edit picture: Picture, level: Level, sessions: [Session]) {
+  for session in sessions {
+    for jump in session.jumps {
+      if jump.is_miss() { picture.add_symbol(:miss, jump.last_point(), level) }
+    }
+  }
+
   for session in sessions {
     if session.ending is :cut_off { picture.add_symbol(:cut_off, session.last_point, level) }
   }
@@ -67,8 +74,18 @@ pub fn add_outcome(edit picture: Picture, attempt: Attempt, level: Level) {
   picture.add_symbol(symbol, attempt.last_point(), level)
 }
 
-pub fn legend(scale: Scale) -> List<Run> {
-  var runs: List<Run> = [Run { text: " attempts ", style: palette.muted }]
+// A scale with long numbers takes room from the gaps, and then from its own label.
+pub fn legend(scale: Scale, columns: Int) -> List<Run> {
+  for (label, gap) in [(" attempts ", "  "), (" attempts ", " "), (" ", " ")] {
+    runs = legend_with(label, gap, scale)
+    if tui.row_width(runs) <= columns { return runs }
+  }
+
+  legend_with(" attempts ", " ", scale)
+}
+
+fn legend_with(label: Str, gap: Str, scale: Scale) -> List<Run> {
+  var runs: List<Run> = [Run { text: label, style: palette.muted }]
   for band in scale.bands {
     runs.push(Run {
       text: "{band.least} ",
@@ -78,7 +95,7 @@ pub fn legend(scale: Scale) -> List<Run> {
 
   for symbol in Symbol.all {
     runs.push(Run {
-      text: "  {symbol.glyph}",
+      text: "{gap}{symbol.glyph}",
       style: Style { ..palette.strong, color: symbol.color },
     })
 

@@ -1,5 +1,5 @@
 import ./camera { Camera, Pane }
-import ./scripts { flat_level, session_of }
+import ./scripts { flat_level, gap_level, jumper, session_of }
 
 // Returns the row that testers walk along, with one column for each tile.
 fn walkway(scripts: [Str]) -> List<Run> {
@@ -33,4 +33,19 @@ test "without color, a path is a thin line from far away too" {
   view = Camera {}.viewport(flat_level(), Pane { columns: 64, rows: 3 })
   frame = draw(flat_level(), [session_of("3 6 death")], view, has_color: false)
   expect frame.text().lines()[1].starts_with(" █ ⠤⠤⠤×")
+}
+
+test "a miss's landing is marked, beneath any other mark" {
+  (other, mark) =
+    each(("finish", 'v'), ("death", '×'), ("restart", 'r'), ("quit", 'Q'), ("32,8.5", '~'))
+  sessions = [jumper("START / 32,8.5 / {other}"), jumper("START / MISS / MAKE / END")]
+  view = Camera {}.viewport(gap_level(), Pane { columns: 80, rows: 10 })
+  expect draw(gap_level(), sessions, view).text().lines()[8].char_list()[32] == mark
+}
+
+test "the legend has every symbol in 80 columns, however many attempts there are" {
+  peak = each(1, 16, 100, 5000, 150_000, 10_000_000)
+  line = text_of(legend(Scale.up_to(peak), 80))
+  expect line.char_count() <= 80 and (line.starts_with(" attempts 1 ") or peak > 5000)
+  expect Symbol.all.all(symbol => line.contains(" {symbol.glyph} {symbol.title}"))
 }

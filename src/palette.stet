@@ -44,6 +44,7 @@ pub table Symbol | glyph: Str | color: Color   | title: Str {
   turn           | "?"        | confusing      | "wander"
   quit           | "Q"        | quitting       | "quit"
   cut_off        | "~"        | :numbered(231) | "cut off"
+  miss           | "v"        | hard_jump      | "miss"
 }
 
 pub table Look | title: Str  | symbol: Symbol {

@@ -53,6 +53,7 @@ const help_lines: List<(Text, Text)> = [
   ("hard", "attempts often end in a death or restart"),
   ("confusing", "testers go back and forth in one attempt"),
   ("quit", "testers stop playing, short of the finish"),
+  ("v miss", "a jump landed short, and they went back up"),
   ("% fail", "out of the attempts that reached a section"),
 ]
 
@@ -127,7 +128,7 @@ fn map(app: App, playtest: Playtest, view: Viewport) {
   strip(rulers.section_strip(playtest, view))
   strip(rulers.spot_strip(playtest.spots, app.selected_spot(playtest), view))
   scale = level_map.scale_for(playtest.level, app.shown(playtest))
-  ui.styled_text(level_map.legend(scale), wraps: false)
+  ui.styled_text(level_map.legend(scale, view.pane.columns), wraps: false)
 }
 
 fn two_maps(app: App, playtest: Playtest, view: Viewport) {
