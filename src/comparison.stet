@@ -15,53 +15,58 @@ pub fn Place.span(self, level: Level) -> Span {
   }
 }
 
-pub fn Place.judge(self, attempt: Attempt, level: Level) -> Verdict {
-  claim if self is :section(section) { result == section.judge(attempt) }
-  claim if self is :spot(span) { result == spots.judge(span, attempt, level) }
+// How each of the session's attempts went here.
+pub fn Place.verdicts(self, session: Session, level: Level) -> List<Verdict> {
+  claim if self is :section(section) { result == session.attempts.map(each => section.judge(each)) }
+  claim if self is :spot(span) {
+    result == session.attempts.map(each => spots.judge(span, each, level))
+  }
 
   // A crash is never shown as a failure, and nothing else is shown as a crash.
-  claim result != if attempt.outcome == :cut_off { Verdict.failed } else { Verdict.unknown }
+  claim every i, attempt in session.attempts {
+    result[i] != if attempt.outcome == :cut_off { Verdict.failed } else { Verdict.unknown }
+  }
 
   match self {
-    :section(section) => section.judge(attempt)
-    :spot(span) => spots.judge(span, attempt, level)
+    :section(section) => session.attempts.map(each => section.judge(each))
+    :spot(span) => session.attempts.map(each => spots.judge(span, each, level))
   }
 }
 
-// One tester's history at a place. `first` and `success` are among the session's attempts, and
-// `tries` counts those that came here, up to the success if there is one.
+// One tester's history at a place. `first` and `success` are among its verdicts on their session,
+// and `tries` counts those that came here, up to the success if there is one.
 pub data History { first: Size, success: Size?, tries: Size }
 
 // Returns none if the tester never came here.
 pub fn Place.history(self, session: Session, level: Level) -> History? {
-  claim (result is none) == session.attempts.all(attempt => @judge(attempt, level) == :absent)
+  spec all = @verdicts(session, level)
+  claim (result is none) == all.all(verdict => verdict == :absent)
   claim if result is some(history) {
-    history.first < session.attempts.size
-      and @judge(session.attempts[history.first], level) != :absent
-      and every i in 0..history.first { @judge(session.attempts[i], level) == :absent }
+    history.first < all.size
+      and all[history.first] != :absent
+      and every i in 0..history.first { all[i] == :absent }
   }
 
   claim if result is some(history) {
     if history.success is some(success) {
-      history.first <= success < session.attempts.size
-        and @judge(session.attempts[success], level) == :passed
-        and every i in 0..success { @judge(session.attempts[i], level) != :passed }
+      history.first <= success < all.size
+        and all[success] == :passed
+        and every i in 0..success { all[i] != :passed }
     } else {
-      every attempt in session.attempts { @judge(attempt, level) != :passed }
+      every verdict in all { verdict != :passed }
     }
   }
 
   claim if result is some(history) {
-    history.tries == session.attempts[..(history.success else session.attempts.size - 1) + 1].count(
-      attempt => @judge(attempt, level) != :absent
-    )
+    history.tries
+      == all[..(history.success else all.size - 1) + 1].count(verdict => verdict != :absent)
   }
 
-  first = try session.attempts.find_where(attempt => @judge(attempt, level) is not :absent)
-  success = session.attempts.find_where(attempt => @judge(attempt, level) is :passed)
-  end = if success is some(last) { last + 1 } else { session.attempts.size }
-  tries = session.attempts[..end].count(attempt => @judge(attempt, level) is not :absent)
-  History { first, success, tries }
+  verdicts = @verdicts(session, level)
+  first = try verdicts.find_where(verdict => verdict is not :absent)
+  success = verdicts.find_where(verdict => verdict is :passed)
+  end = if success is some(last) { last + 1 } else { verdicts.size }
+  History { first, success, tries: verdicts[..end].count(verdict => verdict is not :absent) }
 }
 
 // The testers who got to a place, by how it went. Those who never got past are `cut_off` if their
@@ -84,9 +89,9 @@ pub fn Place.progress(self, sessions: [Session], level: Level) -> Progress {
 
   // A crash is never blamed on the place, and nothing else is told as a crash.
   claim result.stuck
-    == sessions.count(session => @stops(session, level) and session.ending != :cut_off)
+    == sessions.count(session => stops(@verdicts(session, level)) and session.ending != :cut_off)
   claim result.cut_off
-    == sessions.count(session => @stops(session, level) and session.ending == :cut_off)
+    == sessions.count(session => stops(@verdicts(session, level)) and session.ending == :cut_off)
 
   var progress = Progress {}
   for session in sessions {
@@ -102,10 +107,10 @@ pub fn Place.progress(self, sessions: [Session], level: Level) -> Progress {
   progress
 }
 
-// Whether the tester got here and never got past.
-spec fn Place.stops(self, session: Session, level: Level) -> Bool {
-  any attempt in session.attempts { @judge(attempt, level) != :absent }
-    and every attempt in session.attempts { @judge(attempt, level) != :passed }
+// Whether the tester got to the place and never got past.
+spec fn stops(verdicts: [Verdict]) -> Bool {
+  any verdict in verdicts { verdict != :absent }
+    and every verdict in verdicts { verdict != :passed }
 }
 
 // A spot can be a single point, so its time includes a little on each side.

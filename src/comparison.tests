@@ -22,23 +22,22 @@ test "a tester may never get past, or never get there" {
 }
 
 test "dying just past a spot, or coming back from short of a checkpoint to die in it, isn't a success" {
-  expect pit.judge(session_of(each("1 14 death", "1 19 11 death")).attempts[0], flat_level())
-    == :failed
-  expect pit.judge(session_of("1 15 death").attempts[0], flat_level()) == :passed
-  expect pit.judge(session_of("1 11").attempts[0], flat_level()) == :unknown
+  expect pit.verdicts(session_of(each("1 14 death", "1 19 11 death")), flat_level()) == [:failed]
+  expect pit.verdicts(session_of("1 15 death"), flat_level()) == [:passed]
+  expect pit.verdicts(session_of("1 11"), flat_level()) == [:unknown]
 }
 
 test "clearing any section that closes beyond a spot gets past it, but beginning there doesn't" {
   cleared = session_of(each("1 30 11 death", "1 20 11 quit", "1 20 11", "20 40 11 death"))
-  expect pit.judge(cleared.attempts[0], flat_level()) == :passed
+  expect pit.verdicts(cleared, flat_level()) == [:passed]
   began_there = session_of(each("20 11 death", "18 30 11 death"))
-  expect pit.judge(began_there.attempts[0], flat_level()) == :failed
+  expect pit.verdicts(began_there, flat_level()) == [:failed]
 }
 
 test "a checkpoint that's in a spot isn't beyond it" {
   (right, verdict) = each((20 * tile - 1, Verdict.passed), (20 * tile, Verdict.failed))
   place = Place.spot(Span { left: 17 * tile, right })
-  expect place.judge(session_of("1 21 18 death").attempts[0], flat_level()) == verdict
+  expect place.verdicts(session_of("1 21 18 death"), flat_level()) == [verdict]
 }
 
 test "a section's success is the attempt that reached the next checkpoint" {
@@ -68,7 +67,6 @@ test "an attempt is judged at any spot by what was really played" (seed: u64) {
   width = each(0, 6 * tile)
   for column in 0..80 {
     place = Place.spot(Span { left: column * tile - width, right: column * tile })
-    expect session.attempts.map(attempt => place.judge(attempt, level))
-      == tester.plays.map(play => games.verdict_on(play, place))
+    expect place.verdicts(session, level) == tester.plays.map(play => games.verdict_on(play, place))
   }
 }

@@ -18,35 +18,38 @@ table Side | title: Str {
   success  | "Attempts that got past"
 }
 
-// One tester's attempt on one side, and which of their tries at the place it was.
-data Pick { attempt: read Attempt, try_number: Size }
+// One tester's attempt on one side, by its place in their session, and which of their tries here it
+// was.
+data Pick { session: read Session, index: Size, verdict: Verdict, try_number: Size }
+
+fn Pick.attempt(self) -> read Attempt { @session.attempts[@index] }
 
 fn picks(side: Side, place: Place, sessions: [Session], level: Level) -> List<Pick> {
-  // A side has each tester's first attempt that belongs on it, and no other.
-  claim result.map(pick => pick.attempt)
-    == sessions.flat_map(session => first_for(side, place, session.attempts, level))
+  // A side has each tester's first try that belongs on it, and no other.
+  claim result.map(pick => (pick.session, pick.index, pick.verdict))
+    == sessions.flat_map(session => first_for(side, session, place.verdicts(session, level)))
 
   var found = List<Pick>()
   for session in sessions {
     history = place.history(session, level) else continue
-    match side {
-      :first => found.push(Pick { attempt: session.attempts[history.first], try_number: 1 })
-      :success => if history.success is some(index) {
-        found.push(Pick { attempt: session.attempts[index], try_number: history.tries })
-      }
+    (index, try_number) = match side {
+      :first => (history.first, Size(1))
+      :success => (history.success else continue, history.tries)
     }
+
+    found.push(Pick { session, index, verdict: place.verdicts(session, level)[index], try_number })
   }
 
   found
 }
 
-spec fn first_for(side: Side, place: Place, attempts: [Attempt], level: Level) -> [Attempt] {
-  at = attempts.find_where(attempt => match side {
-    :first => place.judge(attempt, level) != :absent
-    :success => place.judge(attempt, level) == :passed
+spec fn first_for(side: Side, session: Session, verdicts: [Verdict]) -> [(Session, Size, Verdict)] {
+  at = verdicts.find_where(verdict => match side {
+    :first => verdict != :absent
+    :success => verdict == :passed
   }) else return []
 
-  [attempts[at]]
+  [(session, at, verdicts[at])]
 }
 
 // Both sides have the same view, with a title above it and a summary below.
@@ -57,7 +60,7 @@ pub fn draw(edit frame: Frame, level: Level, place: Place, sessions: [Session], 
     chosen = picks(side, place, sessions, level)
     room = view.pane.columns - 1
     frame.put(left + 1, 0, "{side.title} ({chosen.size})", palette.strong)
-    frame.put_frame(left, 1, picture_of(chosen, level, place, view))
+    frame.put_frame(left, 1, picture_of(chosen, level, view))
     frame.put(
       left + 1,
       view.pane.rows + 1,
@@ -67,20 +70,20 @@ pub fn draw(edit frame: Frame, level: Level, place: Place, sessions: [Session], 
   }
 }
 
-fn picture_of(chosen: [Pick], level: Level, place: Place, view: Viewport) -> Frame {
+fn picture_of(chosen: [Pick], level: Level, view: Viewport) -> Frame {
   var picture = Picture.new(level, view)
 
   // Failures go on top, since they're what there is to learn from.
   for verdict in [Verdict.unknown, Verdict.passed, Verdict.failed] {
     var traffic = Traffic.new(view)
     for pick in chosen {
-      if place.judge(pick.attempt, level) == verdict { traffic.add(pick.attempt) }
+      if pick.verdict == verdict { traffic.add(pick.attempt()) }
     }
 
     picture.add_lines(traffic, _ => color_of(verdict))
   }
 
-  for pick in chosen { level_map.add_outcome(edit picture, pick.attempt, level) }
+  for pick in chosen { level_map.add_outcome(edit picture, pick.attempt(), level) }
   picture.frame
 }
 
@@ -98,13 +101,13 @@ fn summary(side: Side, chosen: [Pick], level: Level, place: Place) -> Text {
   match side {
     :first => {
       var tally = Tally {}
-      for pick in chosen { tally.add(place.judge(pick.attempt, level)) }
+      for pick in chosen { tally.add(pick.verdict) }
       cut_off: Text = if tally.unknown > 0 { ", {tally.unknown} cut off" } else { "" }
       "{tally.failed} failed, {tally.passed} got past{cut_off}"
     }
     :success => {
       tries = median(chosen.map(pick => Int(pick.try_number)))
-      times = chosen.map(pick => place.time_to_cross(pick.attempt, level).ms())
+      times = chosen.map(pick => place.time_to_cross(pick.attempt(), level).ms())
       lead = if chosen.size == 1 { "Try" } else { "Median: try" }
       "{lead} {tries}, {lists.seconds(Duration.from_ms(median(times)))} to cross"
     }
