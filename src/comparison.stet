@@ -1,35 +1,56 @@
 // Pairs each tester's first attempt at a place with the one that finally got past it.
 import ./attempts { Attempt }
 import ./geometry { Span }
+import ./jumps { Jump }
+import ./ledges { Ledge }
 import ./level { Level }
 import ./sections { Section, Verdict }
 import ./session { Session }
 import ./spots
 
-pub type Place = section(Section) | spot(Span)
+pub type Place = section(Section) | spot(Span) | ledge(Ledge)
 
 pub fn Place.span(self, level: Level) -> Span {
   match self {
     :section(section) => section.span(level)
     :spot(span) => span
+    :ledge(ledge) => ledge.last_column()
   }
 }
 
-// How each of the session's attempts went here.
+// How each of the session's attempts went here, or at a ledge, each of its jumps.
 pub fn Place.verdicts(self, session: Session, level: Level) -> List<Verdict> {
   claim if self is :section(section) { result == session.attempts.map(each => section.judge(each)) }
   claim if self is :spot(span) {
     result == session.attempts.map(each => spots.judge(span, each, level))
   }
 
-  // A crash is never shown as a failure, and nothing else is shown as a crash.
-  claim every i, attempt in session.attempts {
-    result[i] != if attempt.outcome == :cut_off { Verdict.failed } else { Verdict.unknown }
+  claim if self is :ledge(ledge) { result == session.jumps.map(jump => judge_jump(ledge, jump)) }
+
+  // A crash is never shown as a failed attempt, and no other attempt is shown as a crash.
+  claim if self is not :ledge(_) {
+    every i, attempt in session.attempts {
+      result[i] != if attempt.outcome == :cut_off { Verdict.failed } else { Verdict.unknown }
+    }
   }
 
   match self {
     :section(section) => session.attempts.map(each => section.judge(each))
     :spot(span) => session.attempts.map(each => spots.judge(span, each, level))
+    :ledge(ledge) => session.jumps.map(jump => judge_jump(ledge, jump))
+  }
+}
+
+fn judge_jump(ledge: Ledge, jump: Jump) -> Verdict {
+  claim (result != :absent) == (jump.ledge == ledge)
+  claim (result == :passed) == (jump.ledge == ledge and jump.outcome == :got_past)
+  claim (result == :failed) == (jump.ledge == ledge and jump.outcome is :missed(_))
+
+  if jump.ledge != ledge { return :absent }
+  match jump.outcome {
+    :missed(_) => :failed
+    :got_past => :passed
+    :unsettled => :unknown
   }
 }
 

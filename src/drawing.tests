@@ -188,7 +188,7 @@ fn side_map(plays: [Play], place: Place, viewport: Viewport) -> Canvas {
     (Verdict.passed, "got past"),
     (Verdict.failed, "failed"),
   ] {
-    key = side_by_side.legend().first_where(run => run.text.contains(title))?.style.color
+    key = side_by_side.legend(place).first_where(run => run.text.contains(title))?.style.color
       else panic("it's in the legend")
     add_lines(
       edit canvas,

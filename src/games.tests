@@ -51,6 +51,7 @@ pub fn verdict_on(play: Play, place: Place) -> Verdict {
       exit = if section.exit is some(x) { Int(x) } else { Int.max_value() }
       (begins < exit and not (section.entry is some(entry) and gets_to < entry), gets_to >= exit)
     }
+    :ledge(_) => panic("a ledge goes by jumps")
   }
 
   if not came { return :absent }

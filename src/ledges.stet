@@ -12,6 +12,8 @@ pub data Ledge { row: Size, first: Size, last: Size } where first <= last
 
 pub fn Ledge.right_edge(self) -> Int { (@last + 1) * tile }
 
+pub fn Ledge.last_column(self) -> Span { Span { left: @last * tile, right: @right_edge() - 1 } }
+
 // Returns the ledges in one row of a map, from left to right.
 pub fn in_row(rows: [List<Tile>], row: Size) -> List<Ledge> {
   claim are_in_row(result, rows, row)

@@ -1,8 +1,11 @@
-// Draws the first attempts at a place next to the attempts that finally got past it.
+// Draws the first attempts at a place next to the attempts that finally got past it. At a ledge
+// it draws jumps instead.
 import extra/tui { Color, Frame, Run, Style }
 import ./attempts { Attempt }
 import ./camera { Viewport }
 import ./comparison { Place }
+import ./geometry { tile }
+import ./jumps { Jump }
 import ./level { Level }
 import ./level_map
 import ./lists
@@ -13,16 +16,18 @@ import ./session { Session }
 import ./statistics { median }
 import ./traffic { Traffic }
 
-table Side | title: Str {
-  first    | "First attempts"
-  success  | "Attempts that got past"
+table Side | title: Str               | jumps_title: Str {
+  first    | "First attempts"         | "First jumps"
+  success  | "Attempts that got past" | "Jumps that got past"
 }
 
-// One tester's attempt on one side, by its place in their session, and which of their tries here it
-// was.
+// One tester's try on one side. `index` is among their session's attempts, or at a ledge, its
+// jumps.
 data Pick { session: read Session, index: Size, verdict: Verdict, try_number: Size }
 
 fn Pick.attempt(self) -> read Attempt { @session.attempts[@index] }
+
+fn Pick.jump(self) -> read Jump { @session.jumps[@index] }
 
 fn picks(side: Side, place: Place, sessions: [Session], level: Level) -> List<Pick> {
   // A side has each tester's first try that belongs on it, and no other.
@@ -59,31 +64,44 @@ pub fn draw(edit frame: Frame, level: Level, place: Place, sessions: [Session], 
     left = if side is :first { 0 } else { frame.columns - view.pane.columns }
     chosen = picks(side, place, sessions, level)
     room = view.pane.columns - 1
-    frame.put(left + 1, 0, "{side.title} ({chosen.size})", palette.strong)
-    frame.put_frame(left, 1, picture_of(chosen, level, view))
-    frame.put(
-      left + 1,
-      view.pane.rows + 1,
-      tui.truncate(summary(side, chosen, level, place), room),
-      palette.plain,
-    )
+    title = if place is :ledge(_) { side.jumps_title } else { side.title }
+    frame.put(left + 1, 0, "{title} ({chosen.size})", palette.strong)
+    frame.put_frame(left, 1, picture_of(chosen, level, place, view))
+    text = summary(side, chosen, level, place)
+    if place is :ledge(_) {
+      frame.put_row(
+        left + 1,
+        view.pane.rows + 1,
+        lists.fitted([Run { text, style: palette.plain }], room),
+      )
+    } else {
+      frame.put(left + 1, view.pane.rows + 1, tui.truncate(text, room), palette.plain)
+    }
   }
 }
 
-fn picture_of(chosen: [Pick], level: Level, view: Viewport) -> Frame {
+fn picture_of(chosen: [Pick], level: Level, place: Place, view: Viewport) -> Frame {
   var picture = Picture.new(level, view)
 
   // Failures go on top, since they're what there is to learn from.
   for verdict in [Verdict.unknown, Verdict.passed, Verdict.failed] {
     var traffic = Traffic.new(view)
     for pick in chosen {
-      if pick.verdict == verdict { traffic.add(pick.attempt()) }
+      if pick.verdict != verdict { continue }
+      if place is :ledge(_) {
+        traffic.add_path(pick.jump().path)
+      } else {
+        traffic.add(pick.attempt())
+      }
     }
 
     picture.add_lines(traffic, _ => color_of(verdict))
   }
 
-  for pick in chosen { level_map.add_outcome(edit picture, pick.attempt(), level) }
+  if place is not :ledge(_) {
+    for pick in chosen { level_map.add_outcome(edit picture, pick.attempt(), level) }
+  }
+
   picture.frame
 }
 
@@ -98,6 +116,7 @@ fn summary(side: Side, chosen: [Pick], level: Level, place: Place) -> Text {
     return if side is :first { "Nobody got here" } else { "Nobody got past" }
   }
 
+  if place is :ledge(_) { return summary_of_jumps(side, chosen) }
   match side {
     :first => {
       var tally = Tally {}
@@ -106,16 +125,42 @@ fn summary(side: Side, chosen: [Pick], level: Level, place: Place) -> Text {
       "{tally.failed} failed, {tally.passed} got past{cut_off}"
     }
     :success => {
-      tries = median(chosen.map(pick => Int(pick.try_number)))
       times = chosen.map(pick => place.time_to_cross(pick.attempt(), level).ms())
-      lead = if chosen.size == 1 { "Try" } else { "Median: try" }
-      "{lead} {tries}, {lists.seconds(Duration.from_ms(median(times)))} to cross"
+      "{typical_try(chosen)}, {lists.seconds(Duration.from_ms(median(times)))} to cross"
     }
   }
 }
 
-pub fn legend() -> List<Run> {
-  [(Verdict.failed, "failed here"), (Verdict.passed, "got past"), (Verdict.unknown, "cut off")].map(
+fn summary_of_jumps(side: Side, chosen: [Pick]) -> Text {
+  match side {
+    :first => {
+      misses = chosen.filter(pick => pick.verdict is :failed)
+      from: Text = if misses.is_empty() { "" } else { " {typical_takeoff(misses)}" }
+      "{misses.size} missed{from}, {chosen.count(pick => pick.verdict is :passed)} got past"
+    }
+    :success => "{typical_try(chosen)}, {typical_takeoff(chosen)}"
+  }
+}
+
+fn typical_try(chosen: [Pick]) -> Text {
+  lead = if chosen.size == 1 { "Try" } else { "Median: try" }
+  "{lead} {median(chosen.map(pick => Int(pick.try_number)))}"
+}
+
+// A takeoff is in one of the map's columns, so its x is never negative.
+fn typical_takeoff(chosen: [Pick]) -> Text {
+  x = median(chosen.map(pick => Int(pick.jump().takeoff().x)))
+  "from x {x / tile}.{x % tile * 10 / tile}"
+}
+
+pub fn legend(place: Place) -> List<Run> {
+  (failed, unknown) = if place is :ledge(_) {
+    ("missed", "unsettled")
+  } else {
+    ("failed here", "cut off")
+  }
+
+  [(Verdict.failed, failed), (Verdict.passed, "got past"), (Verdict.unknown, unknown)].map(
     ((verdict, title)) => Run {
       text: " ⠤⠤ {title} ",
       style: Style { ..palette.plain, color: color_of(verdict) },

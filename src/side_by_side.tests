@@ -1,6 +1,7 @@
 import ./camera { Camera, Pane }
 import ./geometry { Span, tile }
-import ./scripts { flat_level, session_of }
+import ./ledges { Ledge }
+import ./scripts { flat_level, gap_level, jumper, session_of, third_time_lucky }
 
 // Each side shows the first 30 tiles, with one column for each.
 fn compared(scripts: [Str]) -> List<Text> {
@@ -28,4 +29,46 @@ test "several testers are summed up" {
 
 test "an empty side says why" {
   expect compared(["1 3"])[4] == " Nobody got here                Nobody got past"
+}
+
+// Each side shows the gap level from its left, with one cell for each tile.
+fn compared_at_gap(scripts: [Str], columns: Int = 39) -> List<Text> {
+  view = Viewport {
+    pane: Pane { columns, rows: 10 },
+    left: 0,
+    top: 0,
+    column_width: tile,
+    row_height: tile,
+  }
+
+  place = Place.ledge(Ledge { row: 5, first: 26, last: 29 })
+  var frame = Frame.new((2 * columns + 1, 12))
+  draw(edit frame, gap_level(), place, scripts.map(script => jumper(script)), view)
+  frame.text().lines().map(line => line.words().list().join(" "))
+}
+
+test "at a ledge, the sides are each tester's first jump and the first that got past" {
+  lines = compared_at_gap(List.filled(3, third_time_lucky))
+  expect lines[0] == "First jumps (3) Jumps that got past (3)"
+  expect lines[11] == "3 missed from x 28.0, 0 got past Median: try 3, from x 29.5"
+  expect compared_at_gap([third_time_lucky])[11].ends_with("got past Try 3, from x 29.5")
+}
+
+test "only the jump is drawn, and not the way there or what came after" {
+  lines = compared_at_gap(["START / 28,4.5 / 32,8.5 / 36,8.5 / death"])
+  expect lines[9] == "█ █ ⠈⠆ █ █"
+  expect lines[11] == "0 missed, 0 got past Nobody got past"
+}
+
+test "the takeoff on the left is the median of just the misses, rounded down" {
+  misses: List<Text> = ["26.1", "27.99"].map(x => "START / {x},4.5 / 32,8.5 / MAKE")
+  made = "START / 29.999,4.5 / 35,4.5"
+  expect compared_at_gap([misses[0], misses[1], made, made])[11]
+    == "2 missed from x 27.9, 2 got past Median: try 2, from x 29.9"
+  expect compared_at_gap([made])[11] == "0 missed, 1 got past Try 1, from x 29.9"
+}
+
+test "a narrow side doesn't cut a takeoff in two" {
+  expect compared_at_gap(List.filled(3, third_time_lucky), 25)[11]
+    == "3 missed from x 28.0, 0… Median: try 3, from x…"
 }

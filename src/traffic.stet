@@ -3,7 +3,7 @@
 //
 // A line only ever joins two samples of one attempt, and no attempt has a restart's move in it,
 // which is why a restart is never drawn.
-import ./attempts { Attempt }
+import ./attempts { Attempt, Path }
 import ./camera { Viewport }
 import ./geometry { Point }
 
@@ -34,12 +34,22 @@ pub fn Traffic.add(edit self, attempt: Attempt) {
     }
   }
 
-  if not attempt.extent.overlaps(@view.span()) { return }
+  if attempt.extent.overlaps(@view.span()) { @add_path(attempt.path) }
+}
+
+// The path is an attempt's, or a stretch of one.
+pub fn Traffic.add_path(edit self, path: Path) {
+  claim before Traffic.add_line(traffic, from, to) {
+    any i in 1..path.size {
+      from == traffic.dot_at(path[i - 1].point) and to == traffic.dot_at(path[i].point)
+    }
+  }
+
   @attempt_count += 1
-  var previous = @dot_at(attempt.first_point())
+  var previous = @dot_at(path[0].point)
   @visit(previous.x, previous.y)
-  for at, sample in attempt.path {
-    invariant previous == @dot_at(attempt.path[max(at - 1, 0)].point)
+  for at, sample in path {
+    invariant previous == @dot_at(path[max(at - 1, 0)].point)
 
     dot = @dot_at(sample.point)
     if dot != previous { @add_line(previous, dot) }

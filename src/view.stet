@@ -136,7 +136,7 @@ fn two_maps(app: App, playtest: Playtest, view: Viewport) {
     side_by_side.draw(edit frame, playtest.level, app.place(playtest), app.shown(playtest), view)
   })
 
-  ui.styled_text(side_by_side.legend(), wraps: false)
+  ui.styled_text(side_by_side.legend(app.place(playtest)), wraps: false)
 }
 
 fn list(app: App, playtest: Playtest, screen: Screen) {
