@@ -70,11 +70,9 @@ pub fn App.selected_spot(self, playtest: Playtest) -> Size? {
 }
 
 pub fn App.place(self, playtest: Playtest) -> Place {
-  if @selected_spot(playtest) is some(index) {
-    :spot(playtest.spots[index].span)
-  } else {
-    :section(playtest.sections[@section].section)
-  }
+  index = @selected_spot(playtest) else return :section(playtest.sections[@section].section)
+  spot = playtest.spots[index]
+  if spot.trouble is :hard_jump(ledge, _, _) { :ledge(ledge) } else { :spot(spot.span) }
 }
 
 // The list of testers begins with a row for everyone.

@@ -5,7 +5,7 @@ import extra/tui { Color, Frame, Style }
 import ./app { Action, App }
 import ./camera { Viewport }
 import ./comparison { Place }
-import ./games { Play, Tester, made_up_testers, playtest_from, verdict_on }
+import ./games { Play, Tester, made_up_testers, playtest_from }
 import ./geometry { Point, tile }
 import ./layout { Screen }
 import ./level_map
@@ -181,24 +181,24 @@ fn main_map(testers: [Tester], app: App, playtest: Playtest, viewport: Viewport)
 }
 
 // Failures are drawn last, in the colors that the legend gives.
-fn side_map(plays: [Play], place: Place, viewport: Viewport) -> Canvas {
+fn side_map(tries: [(Play, Verdict)], place: Place, viewport: Viewport) -> Canvas {
   var canvas = bare_level(viewport)
   for (verdict, title) in [
-    (Verdict.unknown, "cut off"),
+    (Verdict.unknown, if place is :ledge(_) { "unsettled" } else { "cut off" }),
     (Verdict.passed, "got past"),
-    (Verdict.failed, "failed"),
+    (Verdict.failed, if place is :ledge(_) { "missed" } else { "failed" }),
   ] {
     key = side_by_side.legend(place).first_where(run => run.text.contains(title))?.style.color
       else panic("it's in the legend")
     add_lines(
       edit canvas,
-      plays.filter(play => verdict_on(play, place) == verdict),
+      tries.filter(each => each.1 == verdict).map(each => each.0),
       viewport,
       _ => key,
     )
   }
 
-  for play in plays { add_outcome(edit canvas, play, viewport) }
+  for (play, _) in tries { add_outcome(edit canvas, play, viewport) }
   canvas
 }
 
@@ -235,13 +235,12 @@ fn check_screen(testers: [Tester], app: App, playtest: Playtest, screen: Screen)
   expect differences(right, side_map(successes, place, viewport)) == []
 }
 
-// Each tester's first play that had one of those verdicts there.
-fn firsts(testers: [Tester], place: Place, verdicts: [Verdict]) -> List<Play> {
-  var found = List<Play>()
+// Each tester's first try that had one of those verdicts there.
+fn firsts(testers: [Tester], place: Place, verdicts: [Verdict]) -> List<(Play, Verdict)> {
+  var found = List<(Play, Verdict)>()
   for tester in testers {
-    found.push(
-      tester.plays.first_where(play => verdicts.has(verdict_on(play, place))) else continue
-    )
+    tries = tester.tries_at(place)
+    found.push(tries.first_where(((_, verdict)) => verdicts.has(verdict)) else continue)
   }
 
   found

@@ -3,7 +3,7 @@ import random { Rng }
 import ./attempts { Ending, Outcome }
 import ./comparison { Place }
 import ./geometry { Point, tile }
-import ./jump_model { Leap }
+import ./jump_model { Fate, Leap }
 import ./log
 import ./playtest { Playtest }
 import ./scripts { gap_level }
@@ -57,6 +57,26 @@ pub fn verdict_on(play: Play, place: Place) -> Verdict {
   if not came { return :absent }
   if got_past or play.outcome is :finished { return :passed }
   if play.outcome is :cut_off { :unknown } else { :failed }
+}
+
+// A tester's tries at a place: their plays that came there, or at a ledge, their jumps from it. A
+// jump is given as a finished play, since neither has a mark at its end.
+pub fn Tester.tries_at(self, place: Place) -> List<(Play, Verdict)> {
+  if place is :ledge(ledge) {
+    return @leaps()
+      .filter(leap => leap.ledge == ledge)
+      .map(leap => (Play { points: leap.points, outcome: :finished }, verdict_for(leap.fate)))
+  }
+
+  @plays
+    .map(play => (play, verdict_on(play, place)))
+    .filter(((_, verdict)) => verdict is not :absent)
+}
+
+table verdict_for(fate: Fate) -> Verdict {
+  :missed    => :failed
+  :got_past  => :passed
+  :unsettled => :unknown
 }
 
 pub fn made_up_testers(seed: u64, count: Size) -> List<Tester> {

@@ -78,14 +78,15 @@ fn row(listing: Listing, index: Size, playtest: Playtest) -> List<Run> {
 
 fn spot_row(number: Int, spot: Spot) -> List<Run> {
   look = palette.look_of(spot.trouble)
-  (part, whole) = if spot.trouble is :hard(failures, attempts) {
-    (failures, attempts)
-  } else {
-    (spot.testers, spot.visitors)
+  (part, whole) = match spot.trouble {
+    :hard(failures, attempts) => (failures, attempts)
+    :hard_jump(_, misses, settled) => (misses, settled)
+    :confusing(_) | :quitting(_) => (spot.testers, spot.visitors)
   }
 
   story: Text = match spot.trouble {
     :hard(_, _) => "attempts fail, by {spot.testers.with_noun("tester", "testers")}"
+    :hard_jump(_, _, _) => "jumps miss, by {spot.testers.with_noun("tester", "testers")}"
     :confusing(time) => "testers wander, for about {seconds(time)}"
     :quitting(0) => "testers quit"
     :quitting(after_dying) => "testers quit, {after_dying} after a death"

@@ -175,8 +175,7 @@ test "a tester who's counted as cut off is told as cut off" {
 type Count = first_time | after_retrying | did_not | cut_off
 
 fn count_for(tester: Tester, place: Place) -> Count? {
-  tries =
-    tester.plays.map(play => games.verdict_on(play, place)).filter(each => each is not :absent)
+  tries = tester.tries_at(place).map(((_, verdict)) => verdict)
   if (try tries.first()) is :passed { return :first_time }
   if tries.has(:passed) { return :after_retrying }
   if tester.ending is :cut_off { :cut_off } else { :did_not }

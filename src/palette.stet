@@ -49,14 +49,16 @@ pub table Symbol | glyph: Str | color: Color   | title: Str {
 
 pub table Look | title: Str  | symbol: Symbol {
   hard         | "hard"      | :death
+  hard_jump    | "hard jump" | :miss
   confusing    | "confusing" | :turn
   quitting     | "quit"      | :quit
 }
 
 pub table look_of(trouble: Trouble) -> Look {
-  :hard(_, _)   => :hard
-  :confusing(_) => :confusing
-  :quitting(_)  => :quitting
+  :hard(_, _)         => :hard
+  :hard_jump(_, _, _) => :hard_jump
+  :confusing(_)       => :confusing
+  :quitting(_)        => :quitting
 }
 
 // The background for a section with that failure rate.

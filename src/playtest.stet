@@ -21,6 +21,7 @@ pub type Playtest {
   claim every report in @sections { is_true(report, @sessions) }
   claim every spot in @spots { spots.is_true(spot, @sessions, @level) }
   claim spots.has_every_quit(@spots, @sessions)
+  claim spots.has_every_hard_jump(@spots, @sessions)
 
 // Whether the report's numbers are those of its section, over all of these sessions.
 spec fn is_true(report: SectionReport, sessions: [Session]) -> Bool {

@@ -1,9 +1,12 @@
-// Finds the trouble spots: places that are hard, places that confuse and places where people quit.
+// Finds the trouble spots: places and jumps that are hard, places that confuse and places where
+// people quit.
 part proofs/spots
 
 import ./attempts { Attempt, Outcome }
 import ./clusters { Cluster, Mark }
 import ./geometry { Point, Span, tile }
+import ./jumps { JumpOutcome }
+import ./ledges { Ledge }
 import ./level { Level }
 import ./sections { Verdict }
 import ./session { Session }
@@ -19,6 +22,7 @@ pub const clearance = 2 * tile
 
 pub type Trouble =
   | hard(failures: Size, attempts: Size)
+  | hard_jump(ledge: Ledge, misses: Size, settled: Size)
   | confusing(typical_time: Duration)
   | quitting(after_dying: Size)
 
@@ -35,10 +39,13 @@ pub data Spot {
 pub fn find(sessions: [Session], level: Level) -> List<Spot> {
   claim every spot in result { is_true(spot, sessions, level) }
   claim has_every_quit(result, sessions)
+  claim has_every_hard_jump(result, sessions)
 
-  (hard_spots(sessions, level) + confusing_spots(sessions) + quitting_spots(sessions)).sorted_by(
-    spot => spot.middle.x
-  )
+  found = hard_spots(sessions, level)
+    + hard_jumps(sessions)
+    + confusing_spots(sessions)
+    + quitting_spots(sessions)
+  found.sorted_by(spot => spot.middle.x)
 }
 
 // The shares keep a large playtest from having a spot wherever a few people slipped.
@@ -106,6 +113,45 @@ fn hard_spot(cluster: Cluster<Outcome>, sessions: [Session], level: Level) -> Sp
 fn is_judged(span: Span, attempt: Attempt, level: Level) -> Bool {
   if attempt.outcome is :cut_off { return judge(span, attempt, level) is :passed }
   attempt.extent.overlaps(span)
+}
+
+// One tester's jump, without its path.
+data Try { ledge: Ledge, tester: Size, outcome: JumpOutcome }
+
+fn hard_jumps(sessions: [Session]) -> List<Spot> {
+  claim every spot in result { is_hard_jump(spot, sessions) }
+  claim has_every_hard_jump(result, sessions)
+
+  tries_in(sessions)
+    .group_by(each => each.ledge)
+    .filter_map((ledge, tries) => hard_jump(ledge, tries))
+}
+
+fn tries_in(sessions: [Session]) -> List<Try> {
+  var tries = List<Try>()
+  for tester, session in sessions {
+    tries.append(session.jumps.map(jump => Try {
+      ledge: jump.ledge,
+      tester,
+      outcome: jump.outcome,
+    }))
+  }
+
+  tries
+}
+
+fn hard_jump(ledge: Ledge, tries: [Try]) -> Spot? {
+  misses = tries.filter(each => each.outcome is :missed(_))
+  settled = tries.count(each => each.outcome is not :unsettled)
+  if not is_hard(misses.size, settled) { return none }
+  span = ledge.last_column()
+  Spot {
+    trouble: :hard_jump(ledge, misses.size, settled),
+    span,
+    middle: Point { x: span.middle(), y: ledge.row * tile },
+    testers: Set.of(misses.map(each => each.tester)).size,
+    visitors: Set.of(tries.map(each => each.tester)).size,
+  }
 }
 
 fn confusing_spots(sessions: [Session]) -> List<Spot> {
@@ -226,6 +272,7 @@ pub fn judge(span: Span, attempt: Attempt, level: Level) -> Verdict {
 // Whether the sessions bear out what the spot says of them.
 pub spec fn is_true(spot: Spot, sessions: [Session], level: Level) -> Bool {
   is_hard_spot(spot, sessions, level)
+    or is_hard_jump(spot, sessions)
     or is_confusing_spot(spot, sessions)
     or is_quitting_spot(spot, sessions)
 }
@@ -236,6 +283,36 @@ spec fn is_hard_spot(spot: Spot, sessions: [Session], level: Level) -> Bool {
     and attempts == attempts_in(spot.span, sessions, level)
     and 3 <= failures <= attempts <= 5 * failures
     and spot.span.right - spot.span.left <= 6000
+}
+
+spec fn is_hard_jump(spot: Spot, sessions: [Session]) -> Bool {
+  spot.trouble is :hard_jump(ledge, misses, settled)
+    and misses == misses_from(ledge, sessions)
+    and settled == settled_from(ledge, sessions)
+    and 3 <= misses <= settled <= 5 * misses
+    and 1000 * ledge.last <= spot.span.left
+    and spot.span.right < 1000 * (ledge.last + 1)
+}
+
+pub spec fn has_every_hard_jump(found: [Spot], sessions: [Session]) -> Bool {
+  every ledge: Ledge {
+    if misses_from(ledge, sessions) >= 3
+        and 5 * misses_from(ledge, sessions) >= settled_from(ledge, sessions) {
+      any spot in found { spot.trouble is :hard_jump(listed, _, _) and listed == ledge }
+    }
+  }
+}
+
+spec fn misses_from(ledge: Ledge, sessions: [Session]) -> Int {
+  sessions.sum(
+    session => session.jumps.count(jump => jump.ledge == ledge and jump.outcome is :missed(_))
+  )
+}
+
+spec fn settled_from(ledge: Ledge, sessions: [Session]) -> Int {
+  sessions.sum(
+    session => session.jumps.count(jump => jump.ledge == ledge and jump.outcome is not :unsettled)
+  )
 }
 
 spec fn is_confusing_spot(spot: Spot, sessions: [Session]) -> Bool {

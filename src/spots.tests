@@ -1,5 +1,6 @@
 import ./games { Tester, made_up_testers, playtest_from, verdict_on }
-import ./scripts { flat_level, session_of }
+import ./jump_model
+import ./scripts { flat_level, gap_level, session_of }
 
 fn spots_in(scripts: [Str]) -> List<Spot> {
   find(scripts.map(script => session_of(script)), flat_level())
@@ -106,6 +107,22 @@ fn hard_findings(testers: [Tester]) -> List<Finding> {
   })
 }
 
+fn jump_findings(testers: [Tester]) -> List<Finding> {
+  jump_model.ledges_of(gap_level()).filter_map(ledge => {
+    tries = testers.map(tester => tester.tries_at(:ledge(ledge)).map(((_, verdict)) => verdict))
+    misses = tries.sum(own => own.count(verdict => verdict is :failed))
+    settled = misses + tries.sum(own => own.count(verdict => verdict is :passed))
+    if misses < 3 or misses * 5 < settled { return none }
+    Finding {
+      trouble: :hard_jump(ledge, misses, settled),
+      span: Span { left: ledge.last * 1000, right: ledge.last * 1000 + 999 },
+      middle: ledge.last * 1000 + 499,
+      testers: tries.count(own => own.has(:failed)),
+      visitors: tries.count(own => not own.is_empty()),
+    }
+  })
+}
+
 fn upper_middle(numbers: [Int]) -> Int { numbers.sorted()[numbers.size / 2] }
 
 // The wanders are the sessions' own, which are proved.
@@ -149,6 +166,7 @@ test "the spots agree with a plain model of what was played" (seed: u64, count: 
   testers = made_up_testers(seed, count)
   playtest = playtest_from(testers)
   expected = hard_findings(testers)
+    + jump_findings(testers)
     + confusing_findings(testers, playtest.sessions)
     + quitting_findings(testers)
   found = playtest.spots.map(spot => Finding {

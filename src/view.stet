@@ -51,6 +51,7 @@ const help_lines: List<(Text, Text)> = [
   ("Esc  q", "go back, or quit"),
   ("", ""),
   ("hard", "attempts often end in a death or restart"),
+  ("hard jump", "jumps from one ledge often miss"),
   ("confusing", "testers go back and forth in one attempt"),
   ("quit", "testers stop playing, short of the finish"),
   ("v miss", "a jump landed short, and they went back up"),

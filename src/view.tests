@@ -1,14 +1,6 @@
-// A Session runs the view with no terminal.
-import extra/tui { Frame }
 import ./games
+import ./screens { frame_after }
 import ./scripts { playtest_from_logs, playtest_of }
-
-fn frame_after(playtest: Playtest, keys: Str, size: (Int, Int) = (80, 24)) -> Frame {
-  var app = App.new(playtest), terminal = ui.Session.new(size)
-  _ = terminal.render((edit provider) => with ui.View = edit provider { show(edit app, playtest) })
-  terminal.send_keys(keys, uses_alt: false)
-  terminal.render((edit provider) => with ui.View = edit provider { show(edit app, playtest) })
-}
 
 fn screen_after(playtest: Playtest, keys: Str) -> Text { frame_after(playtest, keys).text() }
 
