@@ -3,6 +3,7 @@ import ./camera { Camera }
 import ./comparison { Place }
 import ./geometry { Span, tile }
 import ./layout { Layout, Mode, Screen }
+import ./ledges { Ledge }
 import ./playtest { Playtest }
 import ./session { Session }
 
@@ -174,10 +175,27 @@ fn App.target(self, playtest: Playtest) -> Span {
   span = if @listing is :testers and not @is_comparing and @tester is some(index) {
     x = playtest.sessions[index].last_point.x
     Span { left: x, right: x }
+  } else if @place(playtest) is :ledge(ledge) {
+    span_of_misses(ledge, playtest.sessions)
   } else {
     @place(playtest).span(playtest.level)
   }
 
   width = playtest.level.width()
   Span { left: span.left.clamp(0, width), right: span.right.clamp(0, width) }.widened(surroundings)
+}
+
+// It goes at least so far that its surroundings show where each of the ledge's targets begins.
+fn span_of_misses(ledge: Ledge, sessions: [Session]) -> Span {
+  var span = ledge.last_column()
+  span.right += (ledges.max_gap + 1) * tile - surroundings
+  for session in sessions {
+    for jump in session.jumps {
+      if jump.ledge == ledge and jump.is_miss() {
+        span = span.union(Span { left: jump.takeoff().x, right: jump.last_point().x })
+      }
+    }
+  }
+
+  span
 }

@@ -3,7 +3,7 @@ import ./geometry { Point }
 import ./level { Level }
 import ./level_map
 import ./log
-import ./scripts { playtest_of }
+import ./scripts { jumpers, playtest_of }
 
 const screen = Screen { columns: 80, rows: 24 }
 
@@ -140,5 +140,31 @@ test "a jump shows all that happened at the place, in any level and window" (see
       row = view.row_of(Int(point.y).clamp(0, playtest.level.height() - 1))
       expect 0 <= column < view.pane.columns and 0 <= row < view.pane.rows
     }
+  }
+}
+
+test "zooming to a hard jump shows its misses' takeoffs and landings, and its target" (seed: u64) {
+  var rng = random.new(seed)
+
+  // The ledge is x 0–99 in row 1, its target begins at x 108, and the floor may be far below.
+  floor = 3 + rng.below(40)
+  level = Level.read("SF\n{"=".repeat(100)}        ==={"\n".repeat(floor - 1)}{"#".repeat(300)}")
+  spread = each(2, 100)
+  places = List.filled_by(7, i => if i % 2 == 0 {
+    (99 - rng.below(spread), 1)
+  } else {
+    (100 + rng.below(spread), floor)
+  })
+
+  playtest = jumpers([places.map(((x, y)) => "{x},{y}").join(" / ")], level)
+
+  window = Screen { columns: 60 + rng.below(60), rows: 18 + rng.below(30) }
+  var app = App.new(playtest)
+  app.apply(each(Action.open, Action.next, Action.compare), playtest, window)
+  expect app.place(playtest) is :ledge(_)
+  view = app.camera.viewport(level, app.layout(window).map)
+  for (x, y) in places[..6] + [(108, 1)] {
+    expect 0 <= view.column_of(x * tile) < view.pane.columns
+    expect 0 <= view.row_of(y * tile) < view.pane.rows
   }
 }
