@@ -1,6 +1,6 @@
 // A made-up playtest, to try the viewer on. Simulated testers play a level that has a jump that's
-// too long, a wall with a hidden door, a dull corridor and an uphill leap. They write logs as a
-// real game would.
+// too long, a wall with a hidden door, a dull corridor, an uphill leap and a ditch that's safe to
+// fall in. They write logs as a real game would.
 import random { Rng }
 import ./level { Level, Tile }
 import ./log
@@ -24,6 +24,10 @@ const gravity = 38.0
 
 const hidden_door = 103.5
 const corridor = 134.0
+
+// Where the ditch begins, and the height of its floor. Only its near side is low enough to climb.
+const ditch = 182.0
+const ditch_floor = 11.0
 
 // This tester's game crashes, which cuts off their log.
 const unlucky_tester = "gus"
@@ -129,18 +133,20 @@ fn Tester.choose_direction(edit self) -> F64 {
     @retreat_to = hidden_door - 5.0 - 9.0 * @rng.float()
   }
 
+  if @x >= ditch and @y >= ditch_floor - 0.5 { @retreat_to = ditch - 7.0 }
   if @retreat_to is some(target) and @x <= target { @retreat_to = none }
   if @retreat_to is none { 1.0 } else { -1.0 }
 }
 
-// A tester who's lost hops about in search of a ledge.
+// A tester who's lost hops about in search of a ledge, and one who's in the ditch climbs out.
 fn Tester.wants_to_jump(edit self, level: Level, direction: F64) -> Bool {
-  if direction < 0.0 { return @rng.chance(0.012) }
+  if direction < 0.0 { return @rng.chance(0.012) or is_solid(level, @x - 1.0, @y) }
   [0.2, @lead / 2.0, @lead].any(distance => {
     ahead = @x + distance
     is_solid(level, ahead + 1.0, @y)
       or tile_at(level, ahead + 0.5, @y) is :hazard
       or is_pit(level, ahead)
+      or @x < ditch <= ahead
   })
 }
 

@@ -1,14 +1,14 @@
-............................................................................................#################...................................................................
-..............................................................~~~~..........................#################...................................................................
-......~~~~..................................................................................#################.....................~~~~~.........................................
-...............................~~~~~........................................................#################...................................................................
-........................................................................................................#####...................................................................
-........................................................................................................#####...................................................................
-........................................................................................................#####...............................................................F...
-......................................................................................===...............#####..................................................#####........F...
-.....................................................................######.............................#####..................................................#####........F...
-.......................######.........C..............................######.....C.......................%%%%%.....C....................................#####...#####...#########
-..S....................######.........C.........######.....################.....C.......................%%%%%.....C.....^^.............................#####...#####...#########
-#############..#######################################.....#################################################################################################...#####...#########
-#############..#######################################.....#################################################################################################...#####...#########
-#############..#######################################^^^^^#################################################################################################...#####...#########
+............................................................................................#################...........................................................................................
+..............................................................~~~~..........................#################...........................................................................................
+......~~~~..................................................................................#################.....................~~~~~.................................................................
+...............................~~~~~........................................................#################...........................................................................................
+........................................................................................................#####...........................................................................................
+........................................................................................................#####.......................................................................................F...
+........................................................................................................#####.......................................................................................F...
+......................................................................................===...............#####..................................................#####................................F...
+.....................................................................######.............................#####..................................................#####......................##############
+.......................######.........C..............................######.....C.......................%%%%%.....C....................................#####...#####...###############....##############
+..S....................######.........C.........######.....################.....C.......................%%%%%.....C.....^^.............................#####...#####...###############....##############
+#############..#######################################.....#################################################################################################...#####...#################################
+#############..#######################################.....#################################################################################################...#####...#################################
+#############..#######################################^^^^^#################################################################################################...#####...#################################
