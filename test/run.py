@@ -53,12 +53,38 @@ def write_large_playtest(testers, samples):
             lines += [f"{time},death", f"{time},restart"]
             x, has_died = 200.5, True
 
-    text = "\n".join(lines) + f"\n{time},finish\n"
+    return ["large.txt", *write_logs(testers, lines + [f"{time},finish"])]
+
+
+def write_jumping_playtest(testers):
+    """Writes a level of 5,000 tiles with 250 ditches, and logs of 20 minutes. Returns their names.
+
+    Each tester falls in each ditch twice, walks back, and then gets across.
+    """
+    with open("ditches.txt", "w") as file:
+        file.write("\n" * 26 + "S" + "." * 4998 + "F\n")
+        file.write(("#" * 10 + "...." + "#" * 6) * 250 + "\n\n" + "#" * 5000 + "\n")
+
+    miss = [(9.5, 26.5), (11, 24), (13, 28.5), (10, 28.5), (9.5, 26.5), (5, 26.5)]
+    route = [(0, 26.5)] + miss * 2 + [(9.5, 26.5), (12, 24), (15, 26.5), (20, 26.5)]
+    lines = ["time,event,x,y"]
+    for left in range(0, 5000, 20):
+        for (x, y), (next_x, next_y) in zip(route, route[1:]):
+            for step in range(18):
+                time = f"{len(lines) / 60:.3f}"
+                place = f"{left + x + (next_x - x) * step / 18:.2f},{y + (next_y - y) * step / 18:.2f}"
+                lines.append(f"{time},pos,{place}")
+
+    return ["ditches.txt", *write_logs(testers, lines + [f"{time},finish"])]
+
+
+def write_logs(testers, lines):
+    text = "\n".join(lines) + "\n"
     names = [f"tester{number}.csv" for number in range(testers)]
     for name in names:
         with open(name, "w") as file:
             file.write(text)
-    return ["large.txt", *names]
+    return names
 
 
 visit(["--demo"], [("", "11 finished, 4 quit, 1 cut off"), ("c", "13 failed, 3 got past")])
@@ -67,4 +93,8 @@ visit(["--demo"], [("", "11 finished, 4 quit, 1 cut off"), ("c", "13 failed, 3 g
 visit(
     write_large_playtest(testers=50, samples=72_000),
     [("", "50 of 100 attempts fail"), ("n", "section 3: 50% fail"), ("c", "50 failed, 0 got past")],
+)
+visit(
+    write_jumping_playtest(testers=50),
+    [("", "Trouble spots (250)"), ("n", "100 of 150 jumps miss"), ("c", "50 missed from x 9.7, 0 got")],
 )
