@@ -52,10 +52,24 @@ pub fn find(attempt: Attempt, level: Level) -> List<Jump> {
   path = attempt.path
   var found = List<Jump>(), ahead = Ahead { end: path.size - 1, furthest: attempt.last_point().x }
   for start, sample in reverse path {
+    invariant is_ahead(ahead, path, start, level)
+    invariant every at in start..path.size { path[at].point.x <= ahead.furthest }
+    invariant any at in min(start, path.size - 1)..path.size { path[at].point.x == ahead.furthest }
+    invariant every jump in found { is_true(jump, attempt, level) and jump.start >= start }
+    invariant every from in start..path.size {
+      every end in 0..path.size {
+        if is_jump(path, from, end, level) {
+          any jump in found { jump.start == from }
+        }
+      }
+    }
+
     ahead.furthest = max(ahead.furthest, sample.point.x)
     ledge = ledges.under(sample.point, level) else continue
     if path[ahead.end].point.x >= ledge.right_edge() {
       outcome = outcome_of(ledge, ahead, attempt, level)
+      prove is_jump(path, start, ahead.end, level)
+      prove is_outcome(outcome, ledge, attempt, start, ahead.end, level)
       found.push(Jump { ledge, start, path: path[start..ahead.end + 1], outcome })
     }
 
@@ -65,6 +79,23 @@ pub fn find(attempt: Attempt, level: Level) -> List<Jump> {
 
   found.reverse()
   found
+}
+
+// Whether that tells of the ledges that the path is on, from `from` on.
+spec fn is_ahead(ahead: Ahead, path: [Sample], from: Int, level: Level) -> Bool {
+  every at in from..ahead.end { ledge_at(path, at, level) is none }
+    and (if ahead.landing is none {
+      ahead.end == path.size - 1 and (from == path.size or ledge_at(path, ahead.end, level) is none)
+    } else {
+      from <= ahead.end and ledge_at(path, ahead.end, level) == ahead.landing
+    })
+    and every ledge: Ledge {
+      if ahead.next_on.get(ledge) is some(next) {
+        is_next_on(path, from, next, ledge, level)
+      } else {
+        every at in from..path.size { ledge_at(path, at, level) != some(ledge) }
+      }
+    }
 }
 
 fn outcome_of(ledge: Ledge, ahead: Ahead, attempt: Attempt, level: Level) -> JumpOutcome {

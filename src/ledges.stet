@@ -20,6 +20,18 @@ pub fn in_row(rows: [List<Tile>], row: Size) -> List<Ledge> {
 
   var found = List<Ledge>(), first: Size = 0
   for column in 0..rows[row].size {
+    invariant first <= column and not is_surface(rows, first - 1, row)
+    invariant every at in first..column { is_surface(rows, at, row) }
+    invariant every ledge in found {
+      ledge.row == row and is_ledge(ledge, rows) and ledge.last < column
+    }
+
+    invariant every at in 0..column {
+      if is_surface(rows, at, row) and (at < first or not is_surface(rows, column, row)) {
+        any ledge in found { ledge.first <= at <= ledge.last }
+      }
+    }
+
     if not is_top(rows, column, row) {
       first = column + 1
     } else if not is_top(rows, column + 1, row) {

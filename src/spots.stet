@@ -122,12 +122,24 @@ fn hard_jumps(sessions: [Session]) -> List<Spot> {
   claim every spot in result { is_hard_jump(spot, sessions) }
   claim has_every_hard_jump(result, sessions)
 
-  tries_in(sessions)
-    .group_by(each => each.ledge)
-    .filter_map((ledge, tries) => hard_jump(ledge, tries))
+  all = tries_in(sessions)
+  by_ledge = all.group_by(each => each.ledge)
+  prove every ledge, tries in by_ledge { are_tries_from(ledge, tries, sessions) } by {
+    prove identical(tries, all.filter(each => each.ledge == ledge))
+  }
+
+  prove every ledge: Ledge { misses_from(ledge, sessions) == 0 or by_ledge.has(ledge) }
+  by_ledge.filter_map((ledge, tries) => hard_jump(ledge, tries))
 }
 
 fn tries_in(sessions: [Session]) -> List<Try> {
+  claim every ledge: Ledge {
+    result.count(each => each.ledge == ledge and each.outcome is :missed(_))
+        == misses_from(ledge, sessions)
+      and result.count(each => each.ledge == ledge and each.outcome is not :unsettled)
+        == settled_from(ledge, sessions)
+  }
+
   var tries = List<Try>()
   for tester, session in sessions {
     tries.append(session.jumps.map(jump => Try {
@@ -141,6 +153,13 @@ fn tries_in(sessions: [Session]) -> List<Try> {
 }
 
 fn hard_jump(ledge: Ledge, tries: [Try]) -> Spot? {
+  spec missed = tries.count(each => each.outcome is :missed(_))
+  spec judged = tries.count(each => each.outcome is not :unsettled)
+  claim (result is not none) == (missed >= 3 and 5 * missed >= judged)
+  claim if result is some(spot) {
+    spot.trouble == :hard_jump(ledge, missed, judged) and missed <= judged
+  }
+
   misses = tries.filter(each => each.outcome is :missed(_))
   settled = tries.count(each => each.outcome is not :unsettled)
   if not is_hard(misses.size, settled) { return none }

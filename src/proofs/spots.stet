@@ -7,6 +7,11 @@ proof fn failures_came_there(span: Span, sessions: [Session], level: Level) {
     == sessions.sum(session => session.attempts.count(each => is_judged(span, each, level)))
 }
 
+spec fn are_tries_from(ledge: Ledge, tries: [Try], sessions: [Session]) -> Bool {
+  tries.count(each => each.outcome is :missed(_)) == misses_from(ledge, sessions)
+    and tries.count(each => each.outcome is not :unsettled) == settled_from(ledge, sessions)
+}
+
 spec fn is_wandering(cluster: Cluster<Wander>, sessions: [Session]) -> Bool {
   every mark in cluster.marks {
     is_wandered_at(mark.point.x, sessions) and clusters.covers(cluster, mark.point.x)
