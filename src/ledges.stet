@@ -20,6 +20,7 @@ pub fn in_row(rows: [List<Tile>], row: Size) -> List<Ledge> {
 
   var found = List<Ledge>(), first: Size = 0
   for column in 0..rows[row].size {
+    // `first` is where the ledge that reaches this column began, if one does.
     invariant first <= column and not is_surface(rows, first - 1, row)
     invariant every at in first..column { is_surface(rows, at, row) }
     invariant every ledge in found {
