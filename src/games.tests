@@ -238,3 +238,8 @@ test "a crash at any byte makes up no failure, finish or quit" (seed: u64) {
     start += line.size + 1
   }
 }
+
+test "the made-up playtests often have a hard jump, so that the models are tried on one" {
+  playtests = List.filled_by(50, seed => playtest_from(made_up_testers(u64(seed), 3)))
+  expect playtests.count(each => each.spots.any(spot => spot.trouble is :hard_jump(_, _, _))) >= 10
+}
