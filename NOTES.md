@@ -78,7 +78,7 @@ Attempts and sections
 Jumps, which README.md defines
 - A jump's return is the first position on its ledge after its landing.
 - Any position after the takeoff counts as going more than 10 tiles beyond the ledge, even in mid-air.
-- A miss counts however its attempt ends, even if the log is cut off.
+- A miss counts however its attempt ends, even if the log is cut off. An idle attempt has no jumps.
 - Two misses may have the same walk back, and a miss may have none.
 
 Trouble spots

@@ -156,7 +156,7 @@ test "zooming to a hard jump shows its misses' takeoffs and landings, and its ta
     (100 + rng.below(spread), floor)
   })
 
-  playtest = jumpers([places.map(((x, y)) => "{x},{y}").join(" / ")], level)
+  playtest = jumpers(["0,1 / " + places.map(((x, y)) => "{x},{y}").join(" / ")], level)
 
   window = Screen { columns: 60 + rng.below(60), rows: 18 + rng.below(30) }
   var app = App.new(playtest)

@@ -65,6 +65,11 @@ test "a restart isn't a jump" {
   expect fates("START / 28,4.5 / {each("restart", "death / restart")} / 35,4.5 / END") == []
 }
 
+test "an idle attempt is left out with its jumps" {
+  falls = "29,4.5 / 30,8.5 / ".repeat(3) + "29,4.5"
+  expect fates(falls) == [] and fates("START / {falls}") == [:missed, :missed, :missed]
+}
+
 test "the jumps agree with a plain model, in any level" (seed: u64) {
   var rng = random.new(seed)
   for _ in 0..10 {
