@@ -1,9 +1,10 @@
 # Where playtesters got stuck
 
 A full-screen terminal viewer for the playtest of a side-scrolling level. It draws every tester's
-path over the tile map, with traffic as color, and tells apart places that are **hard**, places that
-**confuse** and places where people **quit**. You can zoom from the whole level to one jump, see the
-failure rate between checkpoints, and compare first attempts with the ones that finally got past.
+path over the tile map, with traffic as color, and tells apart places that are **hard**, **hard jumps**
+that testers miss without dying, places that **confuse** and places where people **quit**. You can zoom
+from the whole level to one jump, see the failure rate between checkpoints, and compare first attempts
+with the ones that finally got past.
 
     stet release
     out/main --demo                   # a made-up playtest with 16 testers
@@ -16,7 +17,7 @@ It needs a window of 60 by 18, and looks best at 80 by 24 or more with 256 color
 | `n` `p` | Jump to the next or previous row of the list |
 | Tab | List trouble spots, sections or testers |
 | Enter | Zoom to the selected row |
-| `c` | Compare first attempts at the selected spot or section with successes |
+| `c` | Compare first attempts at the selected spot or section with successes, or first jumps at a hard jump |
 | `t` `T` `a` | Show only the next tester, the previous one, or all of them again |
 | `+` `-` `0` | Zoom in, zoom out, or see the whole level |
 | Arrows, or `h` `j` `k` `l` | Select a row, or move around when zoomed in |
@@ -73,6 +74,41 @@ before the session's end and is all of these:
 So play that's briefer or nearer than that can be lost with no warning, and a body that drifts that
 far for that long gets one.
 
+## Jumps
+A tester who misses a jump, lands safely and walks back to retry hasn't failed an attempt, and isn't
+lost. These rules find such misses.
+- A **ledge** is an unbroken row of ground or platform tiles with neither directly above. A position is
+  on it if it's in one of its columns, 0 to 1 tile above its top, inclusive.
+- A **jump** runs, within one attempt, from a position on a ledge (its takeoff) to the next on any
+  ledge (its landing), or else to the attempt's last. That must be right of the first ledge's columns.
+- A ledge's **targets** are the ledges that begin after a gap of 1 to 8 columns to its right, and
+  aren't more than 4 rows higher.
+- A jump **falls short** if it lands 2 or more rows below both its ledge and some target.
+- It's **missed** if it falls short, and the attempt is later on its ledge again.
+- Otherwise it **got past** if it lands without falling short, or the attempt then finishes or goes
+  more than 10 tiles beyond the ledge's right edge.
+- Any other is **unsettled**.
+
+A ledge with 3 or more misses, which are at least a fifth of its settled jumps, is a **hard jump**.
+Every miss is counted in the section of its takeoff, and its landing is marked `v` on the map. The walk
+back from it isn't wandering.
+
+A log can't show what a tester meant to do, so the rules have limits:
+- Dropping down on purpose, say for a coin, and coming back is a miss if the drop falls short. A target
+  counts even if a wall is in the way.
+- A tester who falls short and goes on by a lower route has got past. One who falls short and then
+  dies, restarts or stops nearby is unsettled. Neither is a miss.
+- Any landing that isn't short has got past, even if the tester dies there or walks back. That covers a
+  fall of one row, and any fall at a gap that's over 8 columns wide or 4 rows high.
+- Jumps to the left or straight up aren't seen, nor are falls that end under the ledge. Only `#` and
+  `=` make ledges, so a moving platform doesn't. Retrying any of these can still look confusing.
+- Only one backtrack is excused for each miss, so a winding way back can still be a wander.
+- Passing within a tile above a ledge counts as being on it. So a takeoff can be a little after the
+  real one, and skimming a ledge is a landing.
+- A game has to log a point within a tile of the tester's feet, and often enough to catch them on each
+  ledge. If it logs the head of a tall character, jumps go unseen.
+- A restart that's taken for travel, as described above, can pass for a jump or a return.
+
 ## What's proved
 The proofs start from the events that were read from a log. They end at the findings that the screen
 is drawn from, and cover calls that return, so they don't rule out a panic.
@@ -86,20 +122,28 @@ is drawn from, and cover calls that return, so they don't rule out a panic.
 - **Endings.** Each log makes one session, whose ending is its first `finish` or `quit`, or else it
   was cut off. Each session is counted once, under that ending, and none of its attempts has another.
   No two sessions come from LOG arguments that are the same text.
+- **Jumps.** A session's jumps are just those that the rules above find in its attempts and the map's
+  tiles, each with the one outcome that they give. A jump, and a miss's return, lie within one path, so
+  neither a restart's line nor its move is ever a jump or a return.
 - **Wandering.** A session's wanders are just the runs of two or more backtracks over the same ground
-  in its attempts. A backtrack lies within one path, so neither a restart's line nor its move is ever
-  counted as backtracking.
+  in its attempts. A miss's walk back breaks a run and is in none, and no other jump affects them. A
+  backtrack lies within one path, so neither a restart's line nor its move is ever counted as
+  backtracking.
 - **Sections.** A failure rate is out of the attempts that reached the section, less any whose log was
   cut off there. An attempt that ends in a death, a restart by hand or a quit fails exactly one
   section, and no other fails any. Each quit and each wander is counted in the one section where it was.
+  A section's misses are those that took off in it.
 - **Hard spots.** In "N of M attempts fail", N is all the deaths and restarts by hand in the spot, and
   M is all the attempts that came there, less any that were cut off without getting past. N is at
   least 3, and at least a fifth of M. The spot is at most 6 tiles wide.
+- **Hard jumps.** In "N of M jumps miss", N is all the misses from the ledge, and M is all its settled
+  jumps. A ledge is listed, at its last column, just if N is at least 3 and at least a fifth of M.
 - **Other spots.** Every quit is in a quitting spot, which counts just the testers who quit in it.
   Someone really wandered at the middle of a confusing spot. The end of a cut-off log is never counted
   as a failure or a quit, though the deaths and wanders before it still count.
 - **Comparisons.** The attempts that are picked for the two sides are each tester's first to reach the
-  place, and their first to get past it, by the rules in NOTES.md.
+  place, and their first to get past it, by the rules in NOTES.md. At a hard jump, they're jumps from
+  its ledge.
 - **The counts under the list.** Each tester who got to a place is counted once: as getting past first
   time, as getting past later, or else as cut off if their session was, and as "didn't" if it wasn't.
   Putting those counts into words is only tested.
@@ -113,20 +157,20 @@ Against plain models, on made-up games that jump, fall, and log their restarts e
 tests start from a log's bytes.
 - Reading a log and timing its restarts, whether it's whole or cut off partway through a line.
 - Where each spot begins and ends, that no hard or confusing spot is missed, and a spot's other
-  numbers: the testers at a hard or confusing one, those who got that far, the time spent wandering and
-  the quits after a death.
+  numbers: the testers at a hard spot, hard jump or confusing spot, those who got that far, the time
+  spent wandering and the quits after a death.
 - The line of counts under the list, at every spot and section.
 - Every cell of the map and of the comparison's two pictures, after random zooms and moves. That
   includes never drawing a restart as travel. The model takes the view, the bare level, the scale of
   colors and the wanders from the program.
 
 On other generated cases: a map's tiles, a log's notes and line breaks, the warnings about deaths,
-that a jump shows all that happened at its place, and that a list's row, or the line under it, is
-never cut inside a number.
+that zooming to a place shows all that happened there, including a hard jump's misses, and that a
+list's row, or the line under it, is never cut inside a number.
 
 By examples: a map's start, checkpoints and finish, refusing bad lines, a log's other warnings, the
-keys, the scale of colors, a comparison's times, and the text of the lists and rulers. The largest test
-has 50 sessions of twenty minutes at 60 positions a second.
+keys, the scale of colors, a comparison's times and takeoffs, and the text of the lists, rulers, legend
+and help. The largest tests have 50 sessions of twenty minutes at 60 positions a second.
 
 The ranges of times and coordinates are checked as a log is read, and the camera backs off until it
 finds that its rectangle is in view. No other rule above rests on a check at run time.
