@@ -1,12 +1,9 @@
 # Notes
 
 ## Open questions about the spec
-- **Has a jump got past if the tester dies where it lands?** By the ticket's rules it has, unless it
-  falls short. The ground under a hazard is a ledge, so a death on spikes in a pit one row deep is a
-  jump that got past. It could be unsettled instead.
-- **Should a restart's move be told from travel when it's short, or to the right?** It's taken to be
-  just what README.md defines. So if a game puts a fallen tester back on the ledge, less than 4 tiles
-  to the left, and only logs `restart` on a later frame, that counts as a miss.
+- **When did a session end, if its last line is a `finish` or `quit` with no line break and a bad
+  time?** Such a line isn't refused, and `--first` has to place it. If its time is missing, isn't valid
+  or goes back, it's taken to be that of the line before. It could count as after any limit instead.
 
 ## Rules that must always hold
 1. A section's failure rate counts only the attempts that reached it. That leaves out attempts that
@@ -26,6 +23,8 @@
     backtrack can be part of a wander.
 13. Jumps change no attempt, ending, failure rate, quitting spot or hard spot. A hard jump is a kind of
     its own, and isn't a hard spot here or in rule 8.
+14. Play after the limit of `--first` is never drawn or counted.
+15. A session that ends within the limit is shown just as it is without the option.
 
 ## Other rules
 Settled by the owner
@@ -38,6 +37,8 @@ Settled by the owner
 - Only respawning beyond a spot isn't getting past it, even for a tester who then finishes.
 - A log that stops inside quotes, in a row of several lines, is refused with its line. It looks just
   like a stray quote, which would otherwise hide all the play after it.
+- A jump that doesn't fall short has got past, even if the tester dies where it lands.
+- A restart's move is just what README.md defines. One that's shorter, or to the right, is travel.
 
 Reading
 - Logs that are given twice are looked for before any file is read. The one that's named is the first
@@ -66,6 +67,16 @@ A restart's move, which README.md defines
   earlier on a tie. If several steps belong to one restart, the rule applies to each.
 - A clock that's set back at a restart, on that line or the next, counts as no time passing.
 - Positions that a move leaves out don't count toward a log being mostly off the map.
+
+The limit of `--first`, which README.md defines
+- Moves are looked for in the whole log, so rules 2, 3 and 11 hold when the limit comes between a move
+  and its line. If it's the line that's after the limit, the attempt is cut off where it was before
+  the move, unless it had already ended.
+- Idle attempts, jumps and wanders go by the play within the limit alone. So a jump that falls short
+  isn't a miss if its return is after the limit.
+- In a last line with no line break, a time that may have lost its last digits is taken as it reads.
+- A top line that's too long, counting the name of a tester who's shown alone, loses as much of the
+  level's name as it has to, or all of it. Counts that still don't fit stop between two words.
 
 Attempts and sections
 - An attempt that stays within one tile's width, and neither dies nor finishes, is idle and left out.
