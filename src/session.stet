@@ -5,7 +5,7 @@ import ./attempts { Attempt, Ending, Outcome }
 import ./geometry { Point, tile }
 import ./jumps { Jump }
 import ./level { Level }
-import ./log { Event, Log }
+import ./log { Event, Log, Sample }
 import ./restarts
 import ./wandering { Wander }
 
@@ -81,7 +81,7 @@ pub fn Session.new(name: Str, log: Log, level: Level) -> Session {
     name,
     ending: attempts.ending_of(log.events),
     last_point: if found.last() is some(last) { last.last_point() } else { level.start },
-    warnings: Warning.all.filter(warning => applies(warning, log, kept, found, level)),
+    warnings: Warning.all.filter(warning => applies(warning, log, kept, level)),
     jumps: all_jumps,
     wanders,
     attempts: found,
@@ -113,12 +113,11 @@ spec fn sets_out(attempt: Attempt) -> Bool {
   }
 }
 
-fn applies(warning: Warning, log: Log, kept: [Event], found: [Attempt], level: Level) -> Bool {
+fn applies(warning: Warning, log: Log, kept: [Event], level: Level) -> Bool {
   match warning {
     :torn_line => log.is_torn
     :play_after_ending => log.events[played_size(log.events)..].any(event => event is :position(_))
-    :missing_restart => acts_while_dead(up_to_ending(kept))
-      or found.any(attempt => has_play_after_death(attempt, kept))
+    :missing_restart => acts_while_dead(up_to_ending(kept)) or has_play_after_death(kept)
     :placeless_death => has_placeless_death(up_to_ending(kept))
     :off_the_map => is_mostly_off_the_map(up_to_ending(kept), level)
   }
@@ -136,21 +135,29 @@ fn acts_while_dead(events: [Event]) -> Bool {
   false
 }
 
-fn has_play_after_death(attempt: Attempt, events: [Event]) -> Bool {
-  rest = events[attempt.first_event + attempt.path.size..]
-  [:death(death_time), ..] = rest else return false
+fn has_play_after_death(events: [Event]) -> Bool {
+  for at in 1..played_size(events) {
+    if events[at] is :death(time) and events[at - 1] is :position(last) {
+      if plays_on(Sample { time, point: last.point }, events[at + 1..]) { return true }
+    }
+  }
 
+  false
+}
+
+// Whether the events that follow a death can't be a falling body.
+fn plays_on(death: Sample, rest: [Event]) -> Bool {
   // A position just before a restart may be the respawn, even if the session ends between them.
   next_restart = rest.first_where(event => event is :restart(_))
-  for event in rest[1..] {
+  for event in rest {
     :position(sample) = event else break
     if next_restart is some(:restart(line))
         and line.old_time - sample.time <= restarts.max_lag_milliseconds {
       break
     }
 
-    is_late = sample.time - death_time > max_fall_milliseconds
-    is_far = (sample.point.x - attempt.last_point().x).abs() >= least_play_distance
+    is_late = sample.time - death.time > max_fall_milliseconds
+    is_far = (sample.point.x - death.point.x).abs() >= least_play_distance
     if is_late and is_far { return true }
   }
 
