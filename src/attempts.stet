@@ -30,22 +30,22 @@ pub type Attempt {
 
 // The first finish or quit decides, since a game that's closed after the finish logs both.
 pub fn ending_of(events: [Event]) -> Ending {
-  claim (result == :finished) == comes_first(events, :finish, :quit)
-  claim (result == :quit) == comes_first(events, :quit, :finish)
-  claim (result == :cut_off) == (not events.has(:finish) and not events.has(:quit))
+  claim (result == :finished)
+    == any at in 0..events.size { events[at] is :finish(_) and has_no_ending(events[..at]) }
+  claim (result == :quit)
+    == any at in 0..events.size { events[at] is :quit(_) and has_no_ending(events[..at]) }
+  claim (result == :cut_off) == has_no_ending(events)
 
   at = find_ending(events) else return :cut_off
-  if events[at] is :finish { :finished } else { :quit }
+  if events[at] is :finish(_) { :finished } else { :quit }
 }
 
-spec fn comes_first(events: [Event], wanted: Event, other: Event) -> Bool {
-  any at in 0..events.size {
-    events[at] == wanted and every before in 0..at { events[before] != other }
-  }
+spec fn has_no_ending(events: [Event]) -> Bool {
+  every event in events { event is not :finish(_) | :quit(_) }
 }
 
 pub fn find_ending(events: [Event]) -> Size? {
-  events.find_where(event => event is :finish | :quit)
+  events.find_where(event => event is :finish(_) | :quit(_))
 }
 
 pub fn split(events: [Event]) -> List<Attempt> {
@@ -93,8 +93,8 @@ pub spec fn is_logged(attempt: Attempt, events: [Event]) -> Bool {
     and match attempt.outcome {
       :died => end < events.size and events[end] is :death(_)
       :restarted => end < events.size and events[end] is :restart(_)
-      :finished => end < events.size and events[end] == :finish
-      :quit => end < events.size and events[end] == :quit
+      :finished => end < events.size and events[end] is :finish(_)
+      :quit => end < events.size and events[end] is :quit(_)
       :cut_off => end == events.size
     }
 }
@@ -112,8 +112,8 @@ fn attempt_from(events: [Event], first_event: Size) -> Attempt {
       }
       :death(_) => outcome = :died
       :restart(_) => outcome = :restarted
-      :finish => outcome = :finished
-      :quit => outcome = :quit
+      :finish(_) => outcome = :finished
+      :quit(_) => outcome = :quit
     }
 
     break

@@ -15,7 +15,12 @@ pub data Restart { old_time: Milliseconds, new_time: Milliseconds }
 
 // Only a position has a place. Games differ on whether a restart's line has the place that the
 // tester left or the one that they came back to, so neither is used.
-pub type Event = position(Sample) | death(Milliseconds) | restart(Restart) | finish | quit
+pub type Event =
+  | position(Sample)
+  | death(Milliseconds)
+  | restart(Restart)
+  | finish(Milliseconds)
+  | quit(Milliseconds)
 
 pub data Log {
   events: List<Event>,
@@ -88,22 +93,30 @@ fn Parser.add_lines(edit self, bytes: [u8]) {
   }
 }
 
-// A last line needs no line break if it's a finish or a quit, since those words are all that's used
-// of it. Returns false for any other line.
+// A last line needs no line break if it's a finish or a quit, since those words show that they're
+// whole. Returns false for any other line.
 fn Parser.add_ending(edit self, line: [u8]) -> Bool {
   header = @header else return false
 
-  // The cells after the event may be torn anywhere, and the event may have lost its closing quote.
-  cells = line[..find_unquoted(line, ',').get(header.event) else line.size]
-  closing = if cells.count(byte => byte == '"') % 2 == 1 { "\"" } else { "" }
-  row = only_row("{cells.utf8_lossy()}{closing}") else return false
-  match cell(row, header.event) {
-    "finish" => @events.push(:finish)
-    "quit" => @events.push(:quit)
+  // The ending counts even if its time is torn or lost, and is no earlier than the line before it.
+  written = thousandths(torn_cell(line, header.time), 0, max_milliseconds)
+  time = max(written else @time, @time)
+  match torn_cell(line, header.event) {
+    "finish" => @events.push(:finish(time))
+    "quit" => @events.push(:quit(time))
     else => return false
   }
 
   true
+}
+
+// The cells after this one may be torn anywhere, and it may have lost its closing quote. It's empty
+// if it can't be read.
+fn torn_cell(line: [u8], column: Size) -> Text {
+  cells = line[..find_unquoted(line, ',').get(column) else line.size]
+  closing = if cells.count(byte => byte == '"') % 2 == 1 { "\"" } else { "" }
+  row = only_row("{cells.utf8_lossy()}{closing}") else return ""
+  cell(row, column)
 }
 
 fn read_header(row: [Text], line: Size) -> Header {
@@ -141,7 +154,8 @@ fn Parser.add_row(edit self, header: Header, row: [Text], line: Size) {
     fail BadLine { line, reason: "the time goes back, and there's no restart here" }
   }
 
-  if edit @events.last() is some(:restart(restart)) {
+  // If this line is a restart too, the change of clock is its own, and mustn't be in both.
+  if name != "restart" and edit @events.last() is some(:restart(restart)) {
     restart.new_time = min(restart.new_time, time)
   }
 
@@ -158,8 +172,8 @@ fn Parser.add_row(edit self, header: Header, row: [Text], line: Size) {
       @events.push(:death(@time))
     }
     "restart" => @add_restart(previous_time)
-    "finish" => @events.push(:finish)
-    "quit" => @events.push(:quit)
+    "finish" => @events.push(:finish(@time))
+    "quit" => @events.push(:quit(@time))
     else => fail BadLine { line, reason: "the event should be pos, death, restart, finish or quit" }
   }
 }

@@ -14,8 +14,8 @@ test "each kind of line is read" {
     :death(500),
     restart(1000),
     :death(2000),
-    :finish,
-    :quit,
+    :finish(3000),
+    :quit(4000),
   ]
 }
 
@@ -45,6 +45,11 @@ test "the clock may go back at a restart" {
   (time, old_time, new_time) = each((0, 9000, 0), (5, 9000, 1000), (10, 10_000, 1000))
   expected: List<Event> = [at(9000, 0, 0), :restart(Restart { old_time, new_time }), at(1000, 0, 0)]
   expect events_of("9,pos,0,0\n{time},restart\n1,pos,0,0\n") == expected
+}
+
+test "a clock that's set back between two restarts is set back once" {
+  expect events_of("9,restart\n5,restart\n")
+    == [restart(9000), :restart(Restart { old_time: 9000, new_time: 5000 })]
 }
 
 test "the time up to a death counts, though the clock is then set back" {
@@ -79,14 +84,25 @@ test "a log that's cut off at any byte gives just its whole lines" {
 }
 
 test "an ending needs no line break, but has to be whole" {
-  expect read("time,event,x,y\n1,quit") == Log { events: [:quit] }
-  expect read("time,event,x,y\n1,finish,3,") == Log { events: [:finish] }
+  expect read("time,event,x,y\n1,quit") == Log { events: [:quit(1000)] }
+  expect read("time,event,x,y\n1,finish,3,") == Log { events: [:finish(1000)] }
   expect read("time,event,x,y\n1,fini") == Log { events: [], is_torn: true }
 }
 
 test "an ending counts however much of a note after it is lost" {
   note = `,,,"too ""hard"", sorry"`
-  expect read("time,event,x,y,note\n1,quit{note[..each(0..=note.size)]}") == Log { events: [:quit] }
+  expect read("time,event,x,y,note\n1,quit{note[..each(0..=note.size)]}")
+    == Log { events: [:quit(1000)] }
+}
+
+test "an ending with no line break has its time, whichever column that's in" {
+  last = each("quit,,,12", "quit,,,\"12", "quit,,,12,\"too ha")
+  expect read("event,x,y,time,note\ndeath,,,9\n{last}").events == [:death(9000), :quit(12_000)]
+}
+
+test "an ending with no line break and a bad time has the time of the line before" {
+  last = each("quit", "quit,,,", "quit,,,1", "quit,,,soon")
+  expect read("event,x,y,time\ndeath,,,9\n{last}") == Log { events: [:death(9000), :quit(9000)] }
 }
 
 test "a stray quote doesn't make an ending of a torn line" {
@@ -100,7 +116,7 @@ test "no bytes make the reader panic" (bytes: List<u8>) {
 
 test "a last line needs no line break after a note of several lines" {
   expect read("time,event,x,y,note\n1,pos,2,3\n5,quit,,,\"too hard\nsorry\"")
-    == Log { events: [at(1000, 2000, 3000), :quit] }
+    == Log { events: [at(1000, 2000, 3000), :quit(5000)] }
 }
 
 type Piece = Int where 0 <= it <= 5
@@ -142,11 +158,11 @@ test "a log whose lines end in a bare CR is refused, and isn't taken for a crash
 }
 
 test "an ending with no line break counts, though its note has quotes that aren't escaped" {
-  expect read("time,event,x,y,note\n5,quit,,,said \"too hard\"") == Log { events: [:quit] }
+  expect read("time,event,x,y,note\n5,quit,,,said \"too hard\"") == Log { events: [:quit(5000)] }
 }
 
 test "a log that has its ending is never taken for cut off" (pieces: List<Piece>) {
-  (word, ending) = each(("finish", Event.finish), ("quit", Event.quit))
+  (word, ending) = each(("finish", Event.finish(3000)), ("quit", Event.quit(3000)))
   note: Text = if each(true, false) { quoted(note_from(pieces)) } else { note_from(pieces) }
   line_break = each("\n", "\r\n", "\r")
   lines: List<Text> = ["time,event,x,y,note", "1,pos,2,3", "3,{word},,,{note}"]

@@ -18,7 +18,7 @@ pub fn leave_out_moves(events: [Event]) -> List<Event> {
 
   // No death, restart or ending is ever lost, and an ending stays at the end.
   claim without_positions(result) == without_positions(events)
-  claim if events.last() is some(:finish | :quit) { result.last() == events.last() }
+  claim if events.last() is some(:finish(_) | :quit(_)) { result.last() == events.last() }
 
   // No attempt is lost or made up, and each keeps its outcome.
   claim outcomes(result) == outcomes(events)

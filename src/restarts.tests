@@ -300,7 +300,7 @@ test "what's left out agrees with a plain model" (lines: List<Line>) {
     :position(sample) => Kind.pos(sample.point.x / (2 * tile))
     :death(_) => Kind.death
     :restart(_) => Kind.restart
-    :finish | :quit => panic("the log has no ending")
+    :finish(_) | :quit(_) => panic("the log has no ending")
   })
 
   expect kept == model(entries)

@@ -24,8 +24,8 @@ pub fn events_of(script: Str) -> List<Event> {
     events.push(match word {
       "death" => :death(events.size * 1000)
       "restart" => restart(events.size)
-      "finish" => :finish
-      "quit" => :quit
+      "finish" => :finish(events.size * 1000)
+      "quit" => :quit(events.size * 1000)
       else => position(events.size, word.to_int() else panic("{word} isn't a step"))
     })
   }

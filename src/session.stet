@@ -93,8 +93,8 @@ fn up_to_ending(events: [Event]) -> [Event] { events[..played_size(events)] }
 // Returns how many events there are up to and including the session's ending.
 fn played_size(events: [Event]) -> Size {
   claim result <= events.size
-  claim every at in 0..result - 1 { events[at] is not :finish | :quit }
-  claim result == events.size or (result > 0 and events[result - 1] is :finish | :quit)
+  claim every at in 0..result - 1 { events[at] is not :finish(_) | :quit(_) }
+  claim result == events.size or (result > 0 and events[result - 1] is :finish(_) | :quit(_))
 
   if attempts.find_ending(events) is some(at) { at + 1 } else { events.size }
 }
@@ -127,7 +127,7 @@ fn applies(warning: Warning, log: Log, kept: [Event], level: Level) -> Bool {
 fn acts_while_dead(events: [Event]) -> Bool {
   var is_dead = false
   for event in events {
-    if is_dead and event is :death(_) | :finish { return true }
+    if is_dead and event is :death(_) | :finish(_) { return true }
     if event is :death(_) { is_dead = true }
     if event is :restart(_) { is_dead = false }
   }

@@ -123,7 +123,7 @@ proof fn sifting_keeps_the_attempt(stretch: [Event], before: Restart?, after: Re
 }
 
 proof fn ending_stays_last(events: [Event], before: Restart?) {
-  claim if events.last() is some(:finish | :quit) {
+  claim if events.last() is some(:finish(_) | :quit(_)) {
     kept_of(events, before).last() == events.last()
   }
 
