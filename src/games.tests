@@ -9,6 +9,7 @@ import ./playtest { Playtest }
 import ./scripts { gap_level }
 import ./sections { Verdict }
 import ./session { Session }
+import ./time_limit { Seconds }
 
 // What a tester really did in one attempt.
 pub data Play { points: List<Point>, outcome: Outcome }
@@ -84,9 +85,9 @@ pub fn made_up_testers(seed: u64, count: Size) -> List<Tester> {
 }
 
 // Goes through the reader and Session.new, as main does.
-pub fn session_from(text: Str) -> Session {
+pub fn session_from(text: Str, limit: Seconds? = none) -> Session {
   found = log.read(text) catch bad { panic("line {bad.line}: {bad.reason}") }
-  Session.new("ann", found, gap_level())
+  Session.new("ann", found, gap_level(), limit)
 }
 
 pub fn playtest_from(testers: [Tester]) -> Playtest {

@@ -5,6 +5,7 @@ import ./level { Level }
 import ./log { Event, Log, Restart, Sample }
 import ./playtest { Playtest }
 import ./session { Session }
+import ./time_limit { Seconds }
 
 // A flat level that starts at 1, has checkpoints at 20 and 40, and finishes at 60.
 pub fn flat_level() -> Level {
@@ -75,12 +76,17 @@ fn wide_level_with(platforms: [(Int, Int, Int)]) -> Level {
 }
 
 // Reads a log that's written without its header, and with " / " between its lines.
-pub fn session_from_log(lines: Str, level: Level = wide_level(), name: Str = "ann") -> Session {
+pub fn session_from_log(
+  lines: Str,
+  level: Level = wide_level(),
+  name: Str = "ann",
+  limit: Seconds? = none,
+) -> Session {
   found = log.read("time,event,x,y\n{lines.replace(" / ", "\n")}\n") catch bad {
     panic("line {bad.line}: {bad.reason}")
   }
 
-  Session.new(name, found, level)
+  Session.new(name, found, level, limit)
 }
 
 pub fn playtest_from_logs(logs: [Str]) -> Playtest {

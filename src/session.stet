@@ -7,6 +7,7 @@ import ./jumps { Jump }
 import ./level { Level }
 import ./log { Event, Log, Sample }
 import ./restarts
+import ./time_limit { Seconds }
 import ./wandering { Wander }
 
 // How far a tester can shuffle sideways after a respawn without having set out.
@@ -50,23 +51,30 @@ pub table Warning   | message: Str {
   off_the_map       | "most positions are off the map: x and y are in tiles, and y runs down"
 }
 
-pub fn Session.new(name: Str, log: Log, level: Level) -> Session {
-  claim result.ending == attempts.ending_of(log.events)
+pub fn Session.new(name: Str, log: Log, level: Level, limit: Seconds? = none) -> Session {
+  spec counted = time_limit.up_to(limit, restarts.leave_out_moves(log.events))
+  claim result.ending == attempts.ending_of(counted)
 
-  // The attempts are all that are in the log up to its ending, less its moves and the idle ones.
+  // Only a limit changes the log's ending, and it can only cut the session off.
+  claim result.ending == attempts.ending_of(log.events)
+    or (limit is not none and result.ending == :cut_off)
+
+  // The attempts are all that are in the log up to its ending or the limit, less its moves and the
+  // idle ones.
   claim result.attempts
-    == attempts.split(up_to_ending(restarts.leave_out_moves(log.events)))
-      .filter(attempt => sets_out(attempt))
+    == attempts.split(up_to_ending(counted)).filter(attempt => sets_out(attempt))
   claim if result.attempts.is_empty() { result.last_point == level.start }
   claim result.jumps == result.attempts.flat_map(attempt => jumps.find(attempt, level))
   claim result.wanders
     == result.attempts.flat_map(attempt => wandering.wanders(attempt, jumps.find(attempt, level)))
 
-  // Moves are looked for in the whole log, since a restart's line may come after the ending.
+  // Moves are looked for in the whole log, since a restart's line may come after the ending or the
+  // limit.
   kept = restarts.leave_out_moves(log.events)
-  var found = attempts.split(up_to_ending(kept))
-  prove every attempt in found { agrees(attempt.outcome, attempts.ending_of(log.events)) } by {
-    ends_as_logged(attempt, log.events, kept)
+  shown = time_limit.up_to(limit, kept)
+  var found = attempts.split(up_to_ending(shown))
+  prove every attempt in found { agrees(attempt.outcome, attempts.ending_of(shown)) } by {
+    ends_as_logged(attempt, shown)
   }
 
   found.retain(attempt => not is_idle(attempt))
@@ -79,7 +87,7 @@ pub fn Session.new(name: Str, log: Log, level: Level) -> Session {
 
   Session {
     name,
-    ending: attempts.ending_of(log.events),
+    ending: attempts.ending_of(shown),
     last_point: if found.last() is some(last) { last.last_point() } else { level.start },
     warnings: Warning.all.filter(warning => applies(warning, log, kept, level)),
     jumps: all_jumps,

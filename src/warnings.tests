@@ -2,6 +2,7 @@
 import random { Rng }
 import ./games
 import ./session { Session }
+import ./time_limit { Seconds }
 
 type Kind = pos | death | restart | finish | quit
 
@@ -50,14 +51,14 @@ fn made_up_logs(seed: u64) -> List<List<Line>> {
   List.filled_by(100, _ => made_up_lines(edit rng))
 }
 
-fn session_from(lines: [Line]) -> Session {
+fn session_from(lines: [Line], limit: Seconds? = none) -> Session {
   var text = "time,event,x,y\n"
   for line in lines {
     place: Text = if line.x is some(x) { ",{F64(x) / 1000.0},8.5" } else { "" }
     text.add("{F64(line.clock) / 1000.0},{line.kind.name}{place}\n")
   }
 
-  games.session_from(text)
+  games.session_from(text, limit)
 }
 
 // Returns the places in the log of the lines before its ending.
@@ -108,6 +109,14 @@ test "a log is said to have a death with no position just when it does" (seed: u
   for lines in made_up_logs(seed) {
     expect session_from(lines).warnings.has(:placeless_death)
       == before_ending(lines).any(at => is_placeless_death(lines, at))
+  }
+}
+
+test "a limit changes no warning" (seed: u64) {
+  for lines in made_up_logs(seed) {
+    for limit in [1, 4, 10] {
+      expect session_from(lines, limit).warnings == session_from(lines).warnings
+    }
   }
 }
 

@@ -1,0 +1,106 @@
+import random { Rng }
+import ./games
+import ./scripts { session_from_log }
+
+fn paths(lines: Str, limit: Seconds) -> List<Text> {
+  session_from_log(lines, limit: limit).attempts.map(
+    attempt => "{attempt.path.map(sample => F64(sample.point.x) / 1000.0)} {attempt.outcome.name}"
+  )
+}
+
+test "a line exactly at the limit is within it, and no position is made up" {
+  expect paths("7,pos,1,8 / 9,pos,9,8 / 12,death,30,8", 5) == ["[1, 9, 30] died"]
+  expect paths("7,pos,1,8 / 9,pos,9,8 / 12.001,death,30,8", 5) == ["[1, 9] cut_off"]
+}
+
+test "a session is timed from its first line, even if that's left out" {
+  first = each("100,restart", "100,death / 101,restart", "100,pos,1,8 / 100,restart")
+  expect paths("{first} / 103,pos,1,8 / 105,pos,9,8 / 106,quit", 5) == ["[1, 9] cut_off"]
+}
+
+test "no time passes as a clock is set back" {
+  back = each("0,restart", "10,restart", "10,restart / 0,restart", "10,restart / 10,pos,40,8")
+  lines = "0,pos,1,8 / 10,death,40,8 / {back} / 0,pos,20,8 / 5,pos,30,8 / 6,quit"
+  expect paths(lines, 15) == ["[1, 40] died", "[20, 30] cut_off"]
+}
+
+test "a move isn't travel, though its restart is logged after the limit" {
+  expect paths("0,pos,1,8 / 9,pos,60,8 / 10,pos,1,8 / 10.5,restart", 10) == ["[1, 60] cut_off"]
+}
+
+test "a falling body isn't an attempt, though its move is after the limit" {
+  lines = "0,pos,1,8 / 9,death,40,8 / 9,restart / 9.5,pos,41,9 / 10,pos,43,9 / 10.5,pos,20,8"
+  expect paths(lines, 10) == ["[1, 40] died"]
+}
+
+test "an ending with no line break is timed like any other" {
+  text = "time,event,x,y\n0,pos,1,8\n5,pos,9,8\n30,quit"
+  expect games.session_from(text, 30).ending == :quit
+  expect games.session_from(text, 29).ending == :cut_off
+}
+
+// A plain model of each line's time since the first, with its other cells.
+fn timed_lines(text: Str) -> List<(Int, Text)> {
+  var timed = List<(Int, Text)>(), elapsed = 0, before: Int? = none
+  for line in text.lines()[1..] {
+    (time, some(cells)) = line.cut(',') else panic("a line has an event")
+    seconds = time.to_float() else panic("a line has a time")
+    clock = (seconds * 1000.0).round().to_int() else panic("a time is small")
+    elapsed += max(clock - (before else clock), 0)
+    before = clock
+    timed.push((elapsed, cells))
+  }
+
+  timed
+}
+
+// The clock often stands still, and often goes back at a restart. Each line's x is its index.
+fn erratic_log(edit rng: Rng) -> Text {
+  names = ["pos", "pos", "pos", "death", "restart", "restart", "finish", "quit"]
+  var text = "time,event,x,y\n", clock = 1000, follows_restart = false
+  for index in 0..12 {
+    name = names[rng.below(names.size)]
+    goes_back = (name == "restart" or follows_restart) and rng.chance(0.4)
+    clock += if goes_back { -1 - rng.below(9) } else { rng.below(3) }
+    text.add("{clock},{name},{F64(index) / 1000.0},8\n")
+    follows_restart = name == "restart"
+  }
+
+  text
+}
+
+test "what's within a limit agrees with a plain timing of the lines" (seed: u64) {
+  var rng = random.new(seed)
+  for _ in 0..20 {
+    text = erratic_log(edit rng)
+    (events, timed) = (log.read(text).events, timed_lines(text))
+    for limit in 1..=12 {
+      early = timed.filter(((elapsed, _)) => elapsed <= limit * 1000)
+      positions = events.count(event => event is :position(sample) and sample.point.x < early.size)
+      others = early.count(((_, cells)) => not cells.starts_with("pos"))
+      expect up_to(limit, events) == events[..positions + others]
+    }
+  }
+}
+
+test "at every limit, a session is the start of what was played, or all of it" (seed: u64) {
+  [tester] = games.made_up_testers(seed, 1) else panic("there's one")
+  timed = timed_lines(tester.log)
+  whole = games.session_from(tester.log)
+  for limit in 1..=timed[timed.size - 1].0 / 1000 + 1 {
+    early = timed.filter(((elapsed, _)) => elapsed <= limit * 1000).map(((_, cells)) => cells)
+    session = games.session_from(tester.log, limit)
+    if early.has("finish") or early.has("quit") {
+      expect session == whole
+      continue
+    }
+
+    expect session.ending == :cut_off
+    expect session.death_count() == early.count(cells => cells == "death")
+    for at, attempt in session.attempts {
+      if attempt == whole.attempts[at] { continue }
+      expect at == session.attempts.size - 1 and attempt.outcome == :cut_off
+      expect attempt.path == whole.attempts[at].path.first_items(attempt.path.size)
+    }
+  }
+}
