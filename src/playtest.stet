@@ -6,6 +6,7 @@ import ./level { Level }
 import ./sections { Section, Tally }
 import ./session { Session }
 import ./spots { Spot }
+import ./time_limit { Seconds }
 import ./wandering { Wander }
 
 pub data SectionReport { section: Section, tally: Tally, misses: Size, wanders: Size, quits: Size }
@@ -14,6 +15,8 @@ pub type Playtest {
   pub readonly title: Text,
   pub readonly level: Level,
   pub readonly sessions: List<Session>,
+  // How much of each session is shown, if it isn't all of it.
+  pub readonly limit: Seconds?,
   pub readonly sections: List<SectionReport>,
   pub readonly spots: List<Spot>,
 }
@@ -47,12 +50,17 @@ spec fn quits_in(session: Session, section: Section) -> Bool {
   session.ending == :quit and section.has(session.last_point.x)
 }
 
-pub fn Playtest.new(title: Str, take level: Level, take sessions: List<Session>) -> Playtest {
+pub fn Playtest.new(
+  title: Str,
+  take level: Level,
+  take sessions: List<Session>,
+  limit: Seconds? = none,
+) -> Playtest {
   claim result.level == old level and result.sessions == old sessions
   claim result.spots == spots.find(old sessions, old level)
 
   reports = sections.sections_of(level).map(section => report_on(section, sessions))
-  Playtest { title, sections: reports, spots: spots.find(sessions, level), level, sessions }
+  Playtest { title, sections: reports, spots: spots.find(sessions, level), level, sessions, limit }
 }
 
 fn report_on(section: Section, sessions: [Session]) -> SectionReport {

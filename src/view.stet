@@ -67,7 +67,7 @@ pub fn show(edit app: App, playtest: Playtest) {
     screen = Screen { columns, rows }
     ui.intercept_keys(event => handle(event, edit app, playtest, screen))
     ui.column(height: :fill, style: palette.plain, () => {
-      title_bar(app, playtest)
+      title_bar(app, playtest, columns)
       view = app.camera.viewport(playtest.level, app.layout(screen).map)
       if app.is_zoomed() { strip(rulers.locator(playtest, view.span(), columns)) }
       if app.is_comparing { two_maps(app, playtest, view) } else { map(app, playtest, view) }
@@ -104,21 +104,34 @@ fn help_dialog() {
   })
 }
 
-fn title_bar(app: App, playtest: Playtest) {
+fn title_bar(app: App, playtest: Playtest, columns: Int) {
   endings = session.count_endings(playtest.sessions)
   totals =
     "{playtest.sessions.size.with_noun("session", "sessions")}: {endings.finished} finished, "
       + "{endings.quit} quit, {endings.cut_off} cut off"
-  var runs: List<Run> = [
-    Run { text: " {tui.truncate(playtest.title, 16)}  ", style: palette.strong },
-    Run { text: totals, style: palette.plain },
-  ]
+  var tester = List<Run>()
   if app.tester is some(index) {
-    runs.push(Run { text: "  ", style: palette.plain })
-    runs.push(Run { text: " only {playtest.sessions[index].name} ", style: palette.selected })
+    tester.push(Run { text: "  ", style: palette.plain })
+    tester.push(Run { text: " only {playtest.sessions[index].name} ", style: palette.selected })
   }
 
-  ui.styled_text(runs, wraps: false)
+  name = tui.truncate(playtest.title, 16)
+  runs = if playtest.limit is some(seconds) {
+    limited = "first {seconds}s of {totals}"
+    room = columns - tui.display_width("   {limited}") - tui.row_width(tester)
+    lists.fitted(heading(tui.truncate(name, max(room, 0)), limited), columns)
+  } else {
+    heading(name, totals)
+  }
+
+  ui.styled_text(runs + tester, wraps: false)
+}
+
+fn heading(name: Str, totals: Str) -> List<Run> {
+  [
+    Run { text: if name.is_empty() { " " } else { " {name}  " }, style: palette.strong },
+    Run { text: totals, style: palette.plain },
+  ]
 }
 
 fn map(app: App, playtest: Playtest, view: Viewport) {

@@ -1,6 +1,7 @@
 import ./games
 import ./screens { frame_after }
-import ./scripts { playtest_from_logs, playtest_of }
+import ./scripts { playtest_from_logs, playtest_of, session_from_log, wide_level }
+import ./time_limit { Seconds }
 
 fn screen_after(playtest: Playtest, keys: Str) -> Text { frame_after(playtest, keys).text() }
 
@@ -136,4 +137,29 @@ test "a tester who began at that checkpoint and fell in didn't get past" {
   screen = screen_after(playtest, "")
   expect screen.contains("4 of 4 attempts fail")
   expect screen.contains(" 2 got here: 0 got past first time, 1 after retrying, and 1 didn't.")
+}
+
+fn top_line(limit: Seconds?, columns: Int, keys: Str = "", each_ending: Size = 1) -> Text {
+  endings = ["finish", "quit", "death"].flat_map(ending => List.filled(each_ending, ending))
+  sessions = endings.map(ending => session_from_log("0,{ending}", limit: limit))
+  playtest = Playtest.new("the_caves_of_no_return", wide_level(), sessions, limit)
+  frame_after(playtest, keys, (columns, 18)).text().lines()[0].trim_end()
+}
+
+test "a top line with a limit makes room by shortening the level's name" {
+  totals = "first 300s of 3 sessions: 1 finished, 1 quit, 1 cut off"
+  expect top_line(300, each(74, 120)) == " the_caves_of_no…  {totals}"
+  expect top_line(300, 73) == " the_caves_of_n…  {totals}"
+  expect top_line(300, 60) == " t…  {totals}"
+  expect top_line(300, 80, "t") == " the_caves…  {totals}   only ann"
+  expect top_line(300, 70, "t") == " {totals}   only ann"
+}
+
+test "a top line with no limit keeps the level's name" {
+  expect top_line(none, 60, "t").starts_with(" the_caves_of_no…  3 sessions: 1 finished")
+}
+
+test "a top line that's too long with no name stops between two words" {
+  expect top_line(86_400, 60, each_ending: 100)
+    == " first 86400s of 300 sessions: 100 finished, 100 quit, 100…"
 }
