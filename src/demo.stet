@@ -6,6 +6,7 @@ import ./level { Level, Tile }
 import ./log
 import ./playtest { Playtest }
 import ./session { Session }
+import ./time_limit { Seconds }
 
 const map: Str = embed "demo_level.txt"
 const seed = 1
@@ -32,15 +33,16 @@ const ditch_floor = 11.0
 // This tester's game crashes, which cuts off their log.
 const unlucky_tester = "gus"
 
-pub fn playtest() -> Playtest {
+pub fn playtest(limit: Seconds? = none) -> Playtest {
   level = Level.read(map) catch _ { panic("the demo's map is valid") }
   sessions = List.filled_by(names.size, i => {
     text = play(level, random.stream(seed, i))
     kept = if names[i] == unlucky_tester { text.first_bytes(text.size / 2) } else { text[..] }
-    Session.new(names[i], log.read(kept) catch _ { panic("the demo's logs are valid") }, level)
+    found = log.read(kept) catch _ { panic("the demo's logs are valid") }
+    Session.new(names[i], found, level, limit)
   })
 
-  Playtest.new("Demo", level, sessions)
+  Playtest.new("Demo", level, sessions, limit)
 }
 
 type Tester {

@@ -6,10 +6,11 @@ import ./level { Level }
 import ./log
 import ./playtest { Playtest }
 import ./session { Session }
+import ./time_limit { Seconds }
 
 pub data LoadError { message: LogLine }
 
-pub fn load(map: cli.File, logs: [cli.File]) -> Playtest {
+pub fn load(map: cli.File, logs: [cli.File], limit: Seconds?) -> Playtest {
   // No log is passed over, so the endings on the screen are out of all of them.
   claim if succeeds { result.sessions.size == logs.size }
 
@@ -26,8 +27,8 @@ pub fn load(map: cli.File, logs: [cli.File]) -> Playtest {
   }
 
   var sessions = List<Session>()
-  for file in logs { sessions.push(load_session(file, level)) }
-  Playtest.new(name_of(map), level, sessions)
+  for file in logs { sessions.push(load_session(file, level, limit)) }
+  Playtest.new(name_of(map), level, sessions, limit)
 }
 
 // Returns the place of the first argument that has the same text as an earlier one.
@@ -42,13 +43,13 @@ fn first_repeat(logs: [cli.File]) -> Size? {
   none
 }
 
-fn load_session(file: cli.File, level: Level) -> Session {
+fn load_session(file: cli.File, level: Level, limit: Seconds?) -> Session {
   bytes = io.read(file.path()) catch e { fail LoadError { message: "{e}" } }
   found = log.read(bytes) catch bad {
     fail LoadError { message: unquoted_line("{file.setting()}:{bad.line}: {bad.reason}") }
   }
 
-  Session.new(name_of(file), found, level)
+  Session.new(name_of(file), found, level, limit)
 }
 
 // Returns the file's name, without its folder or extension.

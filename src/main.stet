@@ -1,4 +1,4 @@
-// stuck MAP LOG...
+// stuck [--first SECONDS] MAP LOG...
 //
 // Shows where a level's playtesters got stuck.
 import cli
@@ -10,16 +10,18 @@ import ./app { App }
 import ./demo
 import ./files
 import ./playtest { Playtest }
+import ./time_limit { Seconds }
 import ./view
 
 // Shows where a level's playtesters got stuck.
 data Options {
   demo: Bool,            // look at a made-up playtest
+  first: Seconds?,       // show only this many seconds from the start of each session
   map: cli.File?,        // the level, as text with one character for each tile
   logs: List<cli.File>,  // one CSV file for each session, with the columns time,event,x,y
 } where if demo { map is none } else { logs.size > 0 }, "give a map and its logs, or just --demo"
 
-Options is cli.Cli { map as "MAP", logs as "LOG" }
+Options is cli.Cli { first as "--first SECONDS", map as "MAP", logs as "LOG" }
 
 // How long the program has to finish after a signal such as SIGTERM.
 const time_to_stop = 5s
@@ -41,7 +43,11 @@ fn run_on_screen(playtest: Playtest) -> ui.Ending {
 }
 
 fn load(options: Options) -> Playtest {
-  if options.map is some(map) { files.load(map, options.logs) } else { demo.playtest() }
+  if options.map is some(map) {
+    files.load(map, options.logs, options.first)
+  } else {
+    demo.playtest(options.first)
+  }
 }
 
 fn main() -> u8 {

@@ -98,3 +98,38 @@ test "the first repeat is named, before any file is read" {
 test "logs whose paths differ are separate testers, even with one name" {
   expect run_on(["a/ann.csv", "b/ann.csv"]) == 0 and Stdout.out.contains("2 sessions")
 }
+
+fn run_with(arguments: Str) -> u8 {
+  run_as_written()
+  Env.arguments = arguments.split(' ').map(word => "{word}")
+  Stdin.after(2s, "q")
+  main()
+}
+
+test "--first limits the logs' sessions" {
+  Fs.write_file("cy.csv", "time,event,x,y\n0,pos,0.5,0.5\n2,quit\n")
+  expect run_with("levels/cave.txt ann.csv cy.csv --first 1") == 0
+  expect Stdout.out.contains("first 1s of 2 sessions: 1 finished, 0 quit, 1 cut off")
+}
+
+test "--first limits the demo's sessions" {
+  (seconds, endings) =
+    each((1, "0 finished, 0 quit, 16 cut off"), (86_400, "11 finished, 4 quit, 1 cut off"))
+  expect run_with("--demo --first {seconds}") == 0
+  expect Stdout.out.contains("first {seconds}s of 16 sessions: {endings}")
+}
+
+test "--first needs a whole number from 1 to 86400" {
+  expect run_with("--demo --first {each("0", "86401", "1.5", "ten", "-1", "5s", "")}") == 2
+  expect Log.lines[0].contains("--first") and Stdout.out.is_empty()
+}
+
+test "a bad line is refused, though it's after the limit" {
+  Fs.write_file(
+    "ann.csv",
+    "time,event,x,y\n0,pos,1.5,8.5\n10,pos,30,8.5\n20,pos,60,8.5\n30,pos,78.5,8.5\n30,finish\n"
+      + "31,coin\n",
+  )
+  expect run_with("--first 5 levels/cave.txt ann.csv") == 1
+  expect Log.lines == ["stuck: ann.csv:7: the event should be pos, death, restart, finish or quit"]
+}

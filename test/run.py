@@ -87,12 +87,18 @@ def write_logs(testers, lines):
     return names
 
 
+assert b"--first SECONDS" in subprocess.check_output([os.environ["PROGRAM"], "--help"])
 visit(["--demo"], [("", "11 finished, 4 quit, 1 cut off"), ("c", "13 failed, 3 got past")])
 
 # A whole class plays for twenty minutes each.
+large = write_large_playtest(testers=50, samples=72_000)
 visit(
-    write_large_playtest(testers=50, samples=72_000),
+    large,
     [("", "50 of 100 attempts fail"), ("n", "section 3: 50% fail"), ("c", "50 failed, 0 got past")],
+)
+visit(
+    ["--first", "1100", *large],
+    [("", "first 1100s of 50 sessions: 0 finished, 0 quit, 50 cut off"), ("n", "50 of 100 attempts")],
 )
 visit(
     write_jumping_playtest(testers=50),
