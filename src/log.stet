@@ -11,7 +11,7 @@ pub data Sample { time: Milliseconds, point: Point }
 
 // When a restart was logged, by the clock of the lines before it and of the lines after it. They
 // differ if the game set its clock back there, which counts as no time passing.
-pub data Restart { old_time: Milliseconds, new_time: Milliseconds }
+pub data Restart { old_time: Milliseconds, new_time: Milliseconds } where new_time <= old_time
 
 // Only a position has a place. Games differ on whether a restart's line has the place that the
 // tester left or the one that they came back to, so neither is used.

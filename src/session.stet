@@ -53,7 +53,7 @@ pub table Warning   | message: Str {
 
 pub fn Session.new(name: Str, log: Log, level: Level, limit: Seconds? = none) -> Session {
   spec counted = time_limit.up_to(limit, restarts.leave_out_moves(log.events))
-  claim result.ending == attempts.ending_of(counted)
+  claim result.name == name and result.ending == attempts.ending_of(counted)
 
   // Only a limit changes the log's ending, and it can only cut the session off.
   claim result.ending == attempts.ending_of(log.events)
@@ -68,10 +68,15 @@ pub fn Session.new(name: Str, log: Log, level: Level, limit: Seconds? = none) ->
   claim result.wanders
     == result.attempts.flat_map(attempt => wandering.wanders(attempt, jumps.find(attempt, level)))
 
+  // The warnings go by the whole log.
+  claim result.warnings == warnings_for(log, restarts.leave_out_moves(log.events), level)
+
   // Moves are looked for in the whole log, since a restart's line may come after the ending or the
   // limit.
   kept = restarts.leave_out_moves(log.events)
   shown = time_limit.up_to(limit, kept)
+  proof positions_end_nothing(kept, log.events)
+  proof cutting_makes_no_ending(shown, kept)
   var found = attempts.split(up_to_ending(shown))
   prove every attempt in found { agrees(attempt.outcome, attempts.ending_of(shown)) } by {
     ends_as_logged(attempt, shown)
@@ -89,10 +94,52 @@ pub fn Session.new(name: Str, log: Log, level: Level, limit: Seconds? = none) ->
     name,
     ending: attempts.ending_of(shown),
     last_point: if found.last() is some(last) { last.last_point() } else { level.start },
-    warnings: Warning.all.filter(warning => applies(warning, log, kept, level)),
+    warnings: warnings_for(log, kept, level),
     jumps: all_jumps,
     wanders,
     attempts: found,
+  }
+}
+
+// Play after the limit is never drawn or counted.
+pub proof fn nothing_is_late(name: Str, log: Log, level: Level, limit: Seconds) {
+  spec kept = restarts.leave_out_moves(log.events)
+  spec session = Session.new(name, log, level, limit)
+
+  // Each position is one of the log's from within the limit, and so is what ended its attempt.
+  claim every attempt in session.attempts {
+    end = attempt.first_event + attempt.path.size
+    end <= kept.size
+      and (attempt.outcome == :cut_off
+        or (end < kept.size and time_limit.is_within(limit, kept, end)))
+      and every at in attempt.first_event..end {
+        kept[at] == :position(attempt.path[at - attempt.first_event])
+          and time_limit.is_within(limit, kept, at)
+      }
+  }
+
+  claim (session.ending != :cut_off) == ends_within(limit, kept)
+
+  cutting_keeps_an_early_ending(limit, kept)
+  spec played = up_to_ending(time_limit.up_to(limit, kept))
+  prove every attempt in session.attempts { attempts.is_logged(attempt, played) }
+}
+
+// A session that ends within the limit is just as it is with none, and no log's warnings change.
+pub proof fn only_late_play_is_lost(name: Str, log: Log, level: Level, limit: Seconds) {
+  spec limited = Session.new(name, log, level, limit)
+  spec whole = Session.new(name, log, level, none)
+  claim if ends_within(limit, restarts.leave_out_moves(log.events)) { limited == whole }
+  claim limited.warnings == whole.warnings
+
+  cutting_keeps_an_early_ending(limit, restarts.leave_out_moves(log.events))
+}
+
+// Whether there's a finish or a quit before anything that's after the limit.
+spec fn ends_within(limit: Seconds, events: [Event]) -> Bool {
+  any end in 0..events.size {
+    events[end] is :finish(_) | :quit(_)
+      and every at in 0..=end { time_limit.is_within(limit, events, at) }
   }
 }
 
@@ -119,6 +166,10 @@ spec fn sets_out(attempt: Attempt) -> Bool {
   attempt.outcome is :died | :finished or any left in attempt.path {
     any right in attempt.path { right.point.x - left.point.x > 1000 }
   }
+}
+
+fn warnings_for(log: Log, kept: [Event], level: Level) -> List<Warning> {
+  Warning.all.filter(warning => applies(warning, log, kept, level))
 }
 
 fn applies(warning: Warning, log: Log, kept: [Event], level: Level) -> Bool {

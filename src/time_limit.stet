@@ -12,6 +12,11 @@ pub fn up_to(limit: Seconds?, events: [Event]) -> [Event] {
   seconds = limit else return events
   var set_back = 0
   for at, event in events {
+    invariant every i in 0..at { is_within(limit, events, i) }
+    invariant if at < events.size {
+      elapsed_at(events, at) == clock_at(events[at]) + set_back - clock_at(events[0])
+    }
+
     elapsed = clock_at(event) + set_back - clock_at(events[0])
     if elapsed > seconds * 1000 { return events[..at] }
     if event is :restart(restart) { set_back += restart.old_time - restart.new_time }
