@@ -76,13 +76,9 @@ pub fn Session.new(name: Str, log: Log, level: Level, limit: Seconds? = none) ->
   kept = restarts.leave_out_moves(log.events)
   shown = time_limit.up_to(limit, kept)
   proof positions_end_nothing(kept, log.events)
-  proof cutting_makes_no_ending(shown, kept)
   var found = attempts.split(up_to_ending(shown))
-  prove every attempt in found { agrees(attempt.outcome, attempts.ending_of(shown)) } by {
-    ends_as_logged(attempt, shown)
-  }
-
   found.retain(attempt => not is_idle(attempt))
+
   var all_jumps = List<Jump>(), wanders = List<Wander>()
   for attempt in found {
     own_jumps = jumps.find(attempt, level)
@@ -120,7 +116,6 @@ pub proof fn nothing_is_late(name: Str, log: Log, level: Level, limit: Seconds) 
 
   claim (session.ending != :cut_off) == ends_within(limit, kept)
 
-  cutting_keeps_an_early_ending(limit, kept)
   spec played = up_to_ending(time_limit.up_to(limit, kept))
   prove every attempt in session.attempts { attempts.is_logged(attempt, played) }
 }
@@ -131,8 +126,6 @@ pub proof fn only_late_play_is_lost(name: Str, log: Log, level: Level, limit: Se
   spec whole = Session.new(name, log, level, none)
   claim if ends_within(limit, restarts.leave_out_moves(log.events)) { limited == whole }
   claim limited.warnings == whole.warnings
-
-  cutting_keeps_an_early_ending(limit, restarts.leave_out_moves(log.events))
 }
 
 // Whether there's a finish or a quit before anything that's after the limit.

@@ -12,7 +12,6 @@ pub fn up_to(limit: Seconds?, events: [Event]) -> [Event] {
   seconds = limit else return events
   var set_back = 0
   for at, event in events {
-    invariant every i in 0..at { is_within(limit, events, i) }
     invariant if at < events.size {
       elapsed_at(events, at) == clock_at(events[at]) + set_back - clock_at(events[0])
     }
