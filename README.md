@@ -9,6 +9,7 @@ with the ones that finally got past.
     stet release
     out/main --demo                   # a made-up playtest with 16 testers
     out/main level.txt logs/*.csv     # yours, with one log for each session
+    out/main --demo --first 30        # only the first 30 seconds of each session
 
 It needs a window of 60 by 18, and looks best at 80 by 24 or more with 256 colors.
 
@@ -74,6 +75,21 @@ before the session's end and is all of these:
 So play that's briefer or nearer than that can be lost with no warning, and a body that drifts that
 far for that long gets one.
 
+## The first minutes
+`--first SECONDS` shows only the start of each session, for your logs or the demo. That tells you how
+far people get in that time, and keeps the most stubborn tester from supplying most of the deaths.
+SECONDS is a whole number from 1 to 86400, and anything else stops the program with exit status 2.
+- Each session is timed from its own log's first line after the header. A clock that's set back at a
+  restart counts as no time passing, and a line exactly at the limit is within it.
+- Play after the limit is left out of the map, the lists and the comparison. No position is made up for
+  the moment of the limit.
+- A session that hasn't finished or quit by then is cut off, and is shown and counted like any other
+  that is. One that has is shown just as it is without the option.
+- Refusing a bad line, marking a log `!` and finding a restart's move still go by the whole file.
+
+The top line gives the limit, as in `level  first 300s of 16 sessions: 9 finished, 2 quit, 5 cut off`.
+If that's too long for the window, the level's name is shortened first.
+
 ## Jumps
 A tester who misses a jump, lands safely and walks back to retry hasn't failed an attempt, and isn't
 lost. These rules find such misses.
@@ -116,12 +132,16 @@ is drawn from, and cover calls that return, so they don't rule out a panic.
 - **Restarts.** Just the positions between a restart's move and its line are left out. That loses no
   attempt, death, restart or ending, changes no attempt's outcome, and changes nothing in a log that
   has no move.
-- **Attempts.** A session has all the attempts in its log up to its ending, in order, less the idle
-  ones. A path is an unbroken run of the positions that are kept, with no restart's line, restart's
-  move or death inside it.
-- **Endings.** Each log makes one session, whose ending is its first `finish` or `quit`, or else it
-  was cut off. Each session is counted once, under that ending, and none of its attempts has another.
-  No two sessions come from LOG arguments that are the same text.
+- **Attempts.** A session has all the attempts in its log up to its ending or the limit of `--first`,
+  in order, less the idle ones. A path is an unbroken run of the positions that are kept, with no
+  restart's line, restart's move or death inside it.
+- **Endings.** Each log makes one session, whose ending is its first `finish` or `quit`. With neither
+  within any limit, it was cut off. Each session is counted once, under that ending, and none of its
+  attempts has another. No two sessions come from LOG arguments that are the same text.
+- **The first minutes.** A session has no position, death, restart, finish or quit from after its
+  limit. One that ends within the limit is just as it is with none, and a limit changes no warning.
+  The proofs time the events that are kept. That this agrees with timing the file's lines, and that
+  `--first` reaches each session, are only tested.
 - **Jumps.** A session's jumps are just those that the rules above find in its attempts and the map's
   tiles, each with the one outcome that they give. A jump, and a miss's return, lie within one path, so
   neither a restart's line nor its move is ever a jump or a return.
@@ -156,6 +176,7 @@ is drawn from, and cover calls that return, so they don't rule out a panic.
 Against plain models, on made-up games that jump, fall, and log their restarts early or late. These
 tests start from a log's bytes.
 - Reading a log and timing its restarts, whether it's whole or cut off partway through a line.
+- Which of a log's lines are within a limit, however its clock is set back.
 - Where each spot begins and ends, that no hard or confusing spot is missed, and a spot's other
   numbers: the testers at a hard spot, hard jump or confusing spot, those who got that far, the time
   spent wandering and the quits after a death.
@@ -169,8 +190,8 @@ that zooming to a place shows all that happened there, including a hard jump's m
 list's row, or the line under it, is never cut inside a number.
 
 By examples: a map's start, checkpoints and finish, refusing bad lines, a log's other warnings, the
-keys, the scale of colors, a comparison's times and takeoffs, and the text of the lists, rulers, legend
-and help. The largest tests have 50 sessions of twenty minutes at 60 positions a second.
+keys, the scale of colors, a comparison's times and takeoffs, and the text of the top line, lists,
+rulers, legend and help. The largest tests have 50 sessions of twenty minutes at 60 positions a second.
 
 The ranges of times and coordinates are checked as a log is read, and the camera backs off until it
 finds that its rectangle is in view. No other rule above rests on a check at run time.
