@@ -126,51 +126,56 @@ A log can't show what a tester meant to do, so the rules have limits:
 - A restart that's taken for travel, as described above, can pass for a jump or a return.
 
 ## What's proved
-The proofs start from the events that were read from a log. They end at the findings that the screen
-is drawn from, and cover calls that return, so they don't rule out a panic.
+These limits apply to all of the rules below:
+- The proofs start once the files have been read, and end at the findings. Reading the files, passing
+  each log and `--first` on to the right session, and showing the findings are only tested.
+- They don't rule out a panic.
+- A restart's move is only what's defined under "The logs". A restart that's taken for travel can still
+  be drawn, and count as a jump or a backtrack.
+- Idle attempts are left out of every count of attempts. Those stay within one tile's width, and
+  neither die nor finish.
 
-- **Restarts.** Just the positions between a restart's move and its line are left out. That loses no
-  attempt, death, restart or ending, changes no attempt's outcome, and changes nothing in a log that
-  has no move.
-- **Attempts.** A session has all the attempts in its log up to its ending or the limit of `--first`,
-  in order, less the idle ones. A path is an unbroken run of the positions that are kept, with no
-  restart's line, restart's move or death inside it.
-- **Endings.** Each log makes one session, whose ending is its first `finish` or `quit`. With neither
-  within any limit, it was cut off. Each session is counted once, under that ending, and none of its
-  attempts has another. No two sessions come from LOG arguments that are the same text.
-- **The first minutes.** A session has no position, death, restart, finish or quit from after its
-  limit. One that ends within the limit is just as it is with none, and a limit changes no warning.
-  The proofs time the events that are kept. That this agrees with timing the file's lines, and that
-  `--first` reaches each session, are only tested.
-- **Jumps.** A session's jumps are just those that the rules above find in its attempts and the map's
-  tiles, each with the one outcome that they give. A jump, and a miss's return, lie within one path, so
-  neither a restart's line nor its move is ever a jump or a return.
+The rules:
+- **Restarts.** A restart's move leaves out just the positions between it and its `restart` line. That
+  loses no death, restart or ending, and changes no attempt's outcome.
+- **Attempts.** A session has all the attempts in its log, in order, up to its ending or the limit of
+  `--first`. No attempt's path has a restart's line, a restart's move or a death inside it.
+- **Endings.** A session's ending is its first `finish` or `quit`. If it has neither, or neither within
+  the limit, it was cut off. Each session is counted once, under its ending. There are as many sessions
+  as logs, and a playtest never opens if two LOG arguments are the same text.
+- **The first minutes.** A session has no position, death, restart, finish or quit from after the
+  limit. One that ends within the limit is just as it is without `--first`, and a limit changes no
+  warning. Working out the times from the file's lines, where the clock may be set back, is only tested.
+- **Jumps.** A session's jumps, and whether each missed, got past or is unsettled, are just as the rules
+  under "Jumps" say. A restart's line or move is never a jump, or a return to a ledge.
 - **Wandering.** A session's wanders are just the runs of two or more backtracks over the same ground
-  in its attempts. A miss's walk back breaks a run and is in none, and no other jump affects them. A
-  backtrack lies within one path, so neither a restart's line nor its move is ever counted as
-  backtracking.
-- **Sections.** A failure rate is out of the attempts that reached the section, less any whose log was
-  cut off there. An attempt that ends in a death, a restart by hand or a quit fails exactly one
-  section, and no other fails any. Each quit and each wander is counted in the one section where it was.
-  A section's misses are those that took off in it.
-- **Hard spots.** In "N of M attempts fail", N is all the deaths and restarts by hand in the spot, and
-  M is all the attempts that came there, less any that were cut off without getting past. N is at
-  least 3, and at least a fifth of M. The spot is at most 6 tiles wide.
-- **Hard jumps.** In "N of M jumps miss", N is all the misses from the ledge, and M is all its settled
-  jumps. A ledge is listed, at its last column, just if N is at least 3 and at least a fifth of M.
-- **Other spots.** Every quit is in a quitting spot, which counts just the testers who quit in it.
-  Someone really wandered at the middle of a confusing spot. The end of a cut-off log is never counted
-  as a failure or a quit, though the deaths and wanders before it still count.
-- **Comparisons.** The attempts that are picked for the two sides are each tester's first to reach the
-  place, and their first to get past it, by the rules in NOTES.md. At a hard jump, they're jumps from
-  its ledge.
-- **The counts under the list.** Each tester who got to a place is counted once: as getting past first
-  time, as getting past later, or else as cut off if their session was, and as "didn't" if it wasn't.
-  Putting those counts into words is only tested.
-- **Lines.** A line is only traced between two positions in a row of one attempt, and stays in the box
-  that they make. Putting those lines on the screen is only tested.
-- **Zooming to a place.** The view holds all of the rectangle that it's asked for, as far as that's on
-  the map. Choosing the rectangle is only tested.
+  in one attempt. The walk back from a miss is in no wander, and breaks a run. A restart's line or move
+  is never counted as backtracking.
+- **Sections.** A failure rate is out of the attempts that reached the section, less any that were cut
+  off there. An attempt that ends in a death, a restart by hand or a quit fails exactly one section, and
+  no other attempt fails any. A quit is counted in the section where it was, a wander where its middle
+  was, and a miss where it took off.
+- **Hard spots.** In "N of M attempts fail", N is all the attempts that end in the spot in a death or a
+  restart by hand. M is all that came there, less any that were cut off without getting past. N is at
+  least 3 and at least a fifth of M, and the spot is at most 6 tiles wide. That no hard spot is missed
+  is only tested.
+- **Hard jumps.** In "N of M jumps miss", N is all the misses from the ledge, and M is all its jumps
+  that missed or got past. Every ledge where N is at least 3 and at least a fifth of M is listed, and no
+  other.
+- **Quitting spots.** Every quit is in a quitting spot, which counts just the testers who quit in it. The
+  end of a cut-off log is never a failure or a quit, though the deaths and wanders before it still count.
+- **Confusing spots.** Someone really wandered in each one. How many did, and that no confusing spot is
+  missed, are only tested.
+- **Comparisons.** One side has each tester's first attempt to reach the place, and the other has their
+  first to get past it, by the rules in NOTES.md. At a hard jump, they're jumps from its ledge.
+- **The counts under the list.** Each tester with an attempt at a place, or a jump from a hard jump's
+  ledge, is counted once. They got past first time, or after retrying, or else they count as cut off if
+  their session was, and as "didn't" if it wasn't.
+- **Lines.** A line only joins two positions in a row of one attempt, and never strays outside the
+  rectangle between them. That every line is drawn, and in the right place, is only tested.
+- **Zooming to a place.** The view holds all of the area that it's asked to show, as far as that's on
+  the map. This is checked on every zoom, by backing off until the area fits. Choosing the area, and how
+  close the view gets, aren't proved.
 
 ## What's only tested
 Against plain models, on made-up games that jump, fall, and log their restarts early or late. These
@@ -193,7 +198,7 @@ By examples: a map's start, checkpoints and finish, refusing bad lines, a log's 
 keys, the scale of colors, a comparison's times and takeoffs, and the text of the top line, lists,
 rulers, legend and help. The largest tests have 50 sessions of twenty minutes at 60 positions a second.
 
-The ranges of times and coordinates are checked as a log is read, and the camera backs off until it
-finds that its rectangle is in view. No other rule above rests on a check at run time.
+The ranges of times and coordinates are checked as a log is read. Apart from that and zooming to a
+place, no rule above rests on a check at run time.
 
 NOTES.md has the exact rules for attempts and trouble spots.
