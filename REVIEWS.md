@@ -56,3 +56,63 @@ These follow the rules as they're written, but could mislead a student. No log b
 9. **`ann.csv` and `./ann.csv` count as two testers,** as overlapping wildcards could give.
 10. **An emoji of two code points, such as ☁️, is two tiles.** As scenery, it shifts the rest of its row.
     In README.md's map, one before the `C` moved that from x 8 to x 9, and a death to another section.
+
+## 2027-01-07, a second look at the same code
+Two small bugs: an extra column can be read as the position, and a spot's tag can garble its
+neighbors' numbers. I found no panic or long wait. The map and " / " are as in the review above.
+
+### What I tried
+All of it was on the built program, in a pseudo-terminal or tmux.
+- 400 playtests by simulated players, who run, jump, fall and turn back under gravity, on random levels
+  with pits, ditches and platforms. They logged 10 to 60 times a second, and half the maps had CR LF.
+  Every number in every spot's row, and in the line under it, matched a separate model that follows
+  README.md and NOTES.md. That was 421 hard spots, 228 hard jumps, 364 confusing spots and 471 quitting
+  spots. These logs had no early or late restarts, and I didn't use `--first` on them.
+- 16 colors, `NO_COLOR`, `TERM=dumb`, no terminal, a window that's too small, Ctrl-C, Ctrl-Z and `fg`,
+  SIGTERM, SIGHUP, closing the terminal, and 300 keys at once.
+- Times up to 999,999,999,999 s, long names, and crowded spots.
+- Two hours at 240 positions a second, on a map of 20,000 by 500. It opens in under a second.
+
+### Bug 1: an extra column named `X` or `Y` can be read as the position
+- **Input.** A game also logs its gamepad's buttons, under the header `time,event,A,B,X,Y,x,y`. Three
+  logs have the lines `0,pos,0,0,0,0,1.5,8.5 / 10,death,0,0,0,0,40,8.5 / 11,quit,0,0,0,0,,`.
+- **Right answer.** A hard spot and a quitting spot at x 40, with section 2 at 100% and section 1 at 0%.
+  README.md names the columns `x` and `y`, and says "Other columns are ignored". The same data under
+  `time,event,x,y,A,B,X,Y` gives that answer. Refusing the header as unclear would be fair too.
+- **What it did.** Both spots are at x 0, section 1 has "100% fail" and section 2 has "no rate". No log
+  is marked `!`.
+
+### Bug 2: the selected spot's tag can give its neighbors wrong numbers
+- **Input.** A map like the one above but 600 tiles wide, with `C` at x 200 and x 400, and `F` at x 598.
+  Thirteen logs are `0,pos,1.5,8.5 / 60,pos,X,8.5 / 61,quit`, where X is 20, 40 and so on to 180, and
+  then 400, 415, 426 and 437. In a window of 80 by 24, press `k` to select spot 13.
+- **Right answer.** The strip under the map has `Q13`, and each other tag is whole or left out. A tag's
+  number is what ties a place on the map to its row in the list.
+- **What it did.** `Q10Q11Q12` becomes `Q10Q1Q132`. Spot 11 now reads as spot 1, which is at x 20, and
+  only its reverse video sets `Q13` apart from the `2` after it.
+
+### For the owner to decide
+These follow the rules as they're written, but could mislead a student. They add to the ten above.
+1. **A death just past a checkpoint can halve a hard spot's rate,** if the game logs `restart` before it
+   moves the tester. The move is under 4 tiles, so it's travel, and standing at the respawn isn't idle.
+   Three logs of `0,pos,1.5,8.5 / 10,death,24,8.5 / 11,restart / 11.1,pos,24,8.5 / 11.2,pos,20.5,8.5 /
+   15,quit` give "3 of 6 attempts fail" at the spot, "6 of 6" in section 2, and quits at x 20. With 24.5
+   in place of 24, both are "3 of 3", and the quits are at the hard spot, "after a death". No log is
+   marked `!`. A move to the right also counts as an attempt that came to the place of the death.
+2. **Dying further into a wide pit counts as getting past.** With hazards at x 30–41, three testers die
+   at x 31 and two at x 38, and all quit. The hard spot has "2 got past first time", and its comparison
+   shows those two deaths under "Attempts that got past", though nobody crossed.
+3. **A safe route can hide a deadly one above or below it,** since a hard spot goes by x alone. Three
+   testers take the ground and all die at x 35, and 13 cross on a platform in row 5. There's no hard spot.
+4. **The log to check can be hard to name.** `playtest_2027-01-07_ann.csv` and `…_bob.csv` are both
+   listed as "playtest_2027-01-…". At 80 columns the top line cuts the name too, and the line under the
+   list gives no name for a log that's marked `!` or cut off.
+5. **A torn last line hides a log's worse warnings** at 80 columns. A log in pixels that's also torn has
+   "Check this log: its last line is incomplete, and was left out; most positions…".
+6. **Tab to the testers changes what's being compared.** In `--demo`, press Tab, Down, Down and `c` to
+   compare section 3, and then Tab to pick a tester. It now compares spot 1, and no text says so.
+7. **"100% fail" doesn't mean that nobody got through.** 200 of 201 attempts is rounded to 100%, and the
+   strip under the map gives only that.
+8. **An early `restart` line is refused if the game sets its clock back with the move.** Each is allowed
+   alone. `0,pos,1.5,8.5 / 10,pos,40,8.5 / 10.1,restart / 10.2,pos,40,8.5 / 0,pos,20.5,8.5 / 9,quit` stops
+   the program with "the time goes back, and there's no restart here".
