@@ -94,6 +94,22 @@ test "a fall is only a miss if it began on the ledge" {
   expect_confusion(taking_off_at(each("3.9", "5.1")))
 }
 
+// The testers' feet are that many thousandths of a tile inside whatever they stand on.
+fn sunk_by(depth: Str) -> Playtest {
+  miss = "28,A / 32,B / 24,B"
+  script = "1.5,B / {miss} / {miss} / 29.5,A / 35,A / 78.5,B / finish"
+    .replace("A", "5.{depth}")
+    .replace("B", "9.{depth}")
+  jumpers(List.filled(3, script[..]))
+}
+
+test "feet that rest a little inside the ground don't hide a hard jump" {
+  playtest = sunk_by(each("001", "250"))
+  expect playtest.spots.size == 1
+  expect said(playtest).contains("hard jump x 29 ■■■■■··· 6 of 9 jumps miss, by 3 testers")
+  expect_confusion(sunk_by("251"))
+}
+
 test "two ledges that end in one column are separate hard jumps" {
   upper = "28,1.5 / 33,8.5 / ".repeat(4)
   level = Level.read(
