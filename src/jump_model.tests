@@ -29,7 +29,8 @@ pub fn ledges_of(level: Level) -> List<Ledge> {
 }
 
 fn is_on(point: Point, ledge: Ledge) -> Bool {
-  ledge.first <= point.x.floor_div(tile) <= ledge.last and 0 <= ledge.row * tile - point.y <= tile
+  top = ledge.row * tile
+  ledge.first <= point.x.floor_div(tile) <= ledge.last and top - tile <= point.y <= top + tile / 4
 }
 
 pub fn leaps_in(points: [Point], finishes: Bool, level: Level) -> List<Leap> {

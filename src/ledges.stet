@@ -103,7 +103,7 @@ pub fn under(point: Point, level: Level) -> Ledge? {
 
 pub spec fn is_on(point: Point, ledge: Ledge) -> Bool {
   1000 * ledge.first <= point.x < 1000 * (ledge.last + 1)
-    and 0 <= 1000 * ledge.row - point.y <= 1000
+    and -1000 <= point.y - 1000 * ledge.row <= 250
 }
 
 // Whether the ledge has a target in that row, or in a higher one.

@@ -126,7 +126,8 @@ pub fn jumpers(scripts: [Str], level: Level = gap_level()) -> Playtest {
 pub const third_time_lucky = "START / MISS / MISS / MAKE / END"
 
 // Makes up a small level that's full of ledges, and a tester who goes to and fro among a few places
-// in and around it. They're on half tiles, so that many are just at the limit of a rule.
+// in and around it. They're on half tiles or a little lower, so that many are just at the limit of
+// a rule.
 pub fn scrambler(edit rng: Rng) -> (Level, Session) {
   var map = "S.##..=.F"
   for _ in 0..9 {
@@ -137,8 +138,11 @@ pub fn scrambler(edit rng: Rng) -> (Level, Session) {
   }
 
   level = Level.read(map) catch _ { panic("it's a valid map") }
-  places: List<Text> =
-    List.filled_by(12, _ => "{F64(rng.below(56) - 2) / 2.0},{F64(rng.below(24) - 3) / 2.0}")
+  places: List<Text> = List.filled_by(12, _ => {
+    depth = [0.0, 0.0, 0.0, 0.001, 0.25, 0.251][rng.below(6)]
+    "{F64(rng.below(56) - 2) / 2.0},{F64(rng.below(24) - 3) / 2.0 + depth}"
+  })
+
   var steps = List<Text>()
   for _ in 0..60 {
     steps.push(if rng.chance(0.04) { "restart" } else { places[rng.below(places.size)] })
