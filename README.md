@@ -94,7 +94,7 @@ If that's too long for the window, the level's name is shortened first.
 A tester who misses a jump, lands safely and walks back to retry hasn't failed an attempt, and isn't
 lost. These rules find such misses.
 - A **ledge** is an unbroken row of ground or platform tiles with neither directly above. A position is
-  on it if it's in one of its columns, 0 to 1 tile above its top, inclusive.
+  on it if it's in one of its columns, from 1 tile above its top to a quarter of a tile below, inclusive.
 - A **jump** runs, within one attempt, from a position on a ledge (its takeoff) to the next on any
   ledge (its landing), or else to the attempt's last. That must be right of the first ledge's columns.
 - A ledge's **targets** are the ledges that begin after a gap of 1 to 8 columns to its right, and
@@ -121,8 +121,9 @@ A log can't show what a tester meant to do, so the rules have limits:
 - Only one backtrack is excused for each miss, so a winding way back can still be a wander.
 - Passing within a tile above a ledge counts as being on it. So a takeoff can be a little after the
   real one, and skimming a ledge is a landing.
-- A game has to log a point within a tile of the tester's feet, and often enough to catch them on each
-  ledge. If it logs the head of a tall character, jumps go unseen.
+- A game has to log a point that's on the ledge when the tester stands there, and often enough to catch
+  them on each ledge. If it logs the head of a tall character, or feet that sink more than a quarter of
+  a tile into the ground, jumps go unseen.
 - A restart that's taken for travel, as described above, can pass for a jump or a return.
 
 ## What's proved

@@ -90,8 +90,8 @@ fn taking_off_at(y: Str) -> Playtest {
 }
 
 test "a fall is only a miss if it began on the ledge" {
-  expect said(taking_off_at(each("4", "5"))).contains("6 of 9 jumps miss")
-  expect_confusion(taking_off_at(each("3.9", "5.1")))
+  expect said(taking_off_at(each("4", "5", "5.1"))).contains("6 of 9 jumps miss")
+  expect_confusion(taking_off_at(each("3.9", "5.3")))
 }
 
 // The testers' feet are that many thousandths of a tile inside whatever they stand on.

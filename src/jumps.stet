@@ -190,11 +190,12 @@ pub proof fn a_restart_is_never_a_jump_or_a_return(
 }
 
 // Nobody is said to have missed without ending up lower and further on, and then coming back up.
+// The least fall is two rows, from a quarter of a tile below one top to a tile above the other.
 pub proof fn a_miss_is_a_fall_and_a_climb(attempt: Attempt, jump: Jump, level: Level) {
   require is_true(jump, attempt, level)
   claim if jump.outcome is :missed(back_at) {
     every on_ledge in [jump.takeoff(), attempt.path[back_at].point] {
-      on_ledge.x < jump.last_point().x and on_ledge.y + 1000 <= jump.last_point().y
+      on_ledge.x < jump.last_point().x and on_ledge.y + 750 <= jump.last_point().y
     }
   }
 }

@@ -6,6 +6,9 @@ import ./level { Level, Tile }
 pub const max_gap = 8
 const max_climb = 4
 
+// Physics engines often rest a character a little inside the floor.
+const max_sink = tile / 4
+
 // An unbroken row of ground or platform tiles with neither directly above, from its first column to
 // its last.
 pub data Ledge { row: Size, first: Size, last: Size } where first <= last
@@ -97,7 +100,8 @@ pub fn under(point: Point, level: Level) -> Ledge? {
   }
 
   (column, row) = (point.x.floor_div(tile), point.y.floor_div(tile))
-  if point.y == row * tile and at_tile(column, row, level) is some(touched) { return touched }
+  depth = point.y - row * tile
+  if depth <= max_sink and at_tile(column, row, level) is some(touched) { return touched }
   at_tile(column, row + 1, level)
 }
 

@@ -8,11 +8,11 @@ test "a ledge is broken by a gap, or by ground or a platform above it, and by no
     == [[(3, 3), (5, 5)], [(0, 2), (4, 4), (6, 6), (8, 10)]]
 }
 
-test "a position is on a ledge in its columns, from its top to a tile above" {
-  on = Point { x: each(26_000, 29_999), y: each(4000, 4500, 5000) }
+test "a position is on a ledge in its columns, from a tile above its top to a quarter below" {
+  on = Point { x: each(26_000, 29_999), y: each(4000, 4500, 5000, 5001, 5250) }
   expect under(on, gap_level()) == near_platform
   expect under(Point { ..on, x: each(25_999, 30_000) }, gap_level()) is none
-  expect under(Point { ..on, y: each(3999, 5001) }, gap_level()) is none
+  expect under(Point { ..on, y: each(3999, 5251) }, gap_level()) is none
 }
 
 test "a position above the map can be on its top row, but one beside or below it is on nothing" {
