@@ -1,6 +1,7 @@
 import ./games { Tester }
 import ./layout
-import ./scripts { jumpers, playtest_from_logs, playtest_of, third_time_lucky }
+import ./log
+import ./scripts { jumpers, playtest_from_logs, playtest_of, third_time_lucky, wide_level }
 
 fn troubled() -> Playtest {
   playtest_of([
@@ -216,6 +217,21 @@ test "a death with no place is left out, and its log is marked" {
   app = App { listing: :testers, tester: 0 }
   expect rows_of(app, playtest)[1] == "▸!ann finished 6.9s 2 attempts 1 death 0 wanders"
   expect details(app, playtest).text == " Check this log: a death with no position was left out."
+}
+
+test "a gamepad's X and Y buttons aren't taken for the position" {
+  header = each("time,event,A,B,X,Y,x,y", "time,event,A,B,X,X,x,y", "Time,EVENT,A,A,C,D,X,Y")
+  lines = "0,pos,0,0,0,0,1.5,8.5\n10,death,0,0,0,0,40,8.5\n11,quit,0,0,0,0,,\n"
+  session = Session.new("ann", log.read("{header}\n{lines}"), wide_level())
+  playtest = Playtest.new("wide", wide_level(), List.filled(3, session))
+  expect rows_of(App {}, playtest) == [
+    "▸ 1 × hard x 40 ■■■■■■■■ 3 of 3 attempts fail, by 3 testers",
+    "2 Q quit x 40 ■■■■■■■■ 3 of 3 testers quit, 3 after a death",
+  ]
+  expect rows_of(App { listing: :sections }, playtest)[..2] == [
+    "▸ 1 x 1–20 ········ 0% 0 of 3 attempts fail",
+    "2 x 20–50 ■■■■■■■■ 100% 3 of 3 attempts fail 3 quit",
+  ]
 }
 
 test "a section's misses come after its rate, if it has any" {

@@ -133,3 +133,12 @@ test "a bad line is refused, though it's after the limit" {
   expect run_with("--first 5 levels/cave.txt ann.csv") == 1
   expect Log.lines == ["stuck: ann.csv:7: the event should be pos, death, restart, finish or quit"]
 }
+
+test "two columns that fit equally well are refused, with the log, the line and the name" {
+  header = each("time,event,A,B,x,y,x,y", "time,event,A,B,X,Y,X,Y")
+  lines = "0,pos,0,0,0,0,1.5,8.5\n10,death,0,0,0,0,40,8.5\n11,quit,0,0,0,0,,\n"
+  Fs.write_file("bob.csv", "{header}\n{lines}")
+  expect run_with("levels/cave.txt ann.csv bob.csv") == 1
+  expect Log.lines == ["stuck: bob.csv:1: the header has more than one x. Rename all but one"]
+  expect Stdout.out.is_empty()
+}
