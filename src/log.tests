@@ -1,3 +1,5 @@
+import random { Rng }
+
 fn events_of(lines: Str) -> List<Event> { read("time,event,x,y\n{lines}").events }
 
 fn at(time: Milliseconds, x: Coordinate, y: Coordinate) -> Event {
@@ -22,6 +24,78 @@ test "each kind of line is read" {
 test "columns are found by name, and others are ignored" {
   log = read("\u{feff}Y, X ,note,Event,time\r\n\r\n2, 1e-3,\"a, b\",pos,7\r\n,,,,\r\n")
   expect log == Log { events: [at(7000, 1, 2000)] }
+}
+
+// A column's title, and its cell in each of three lines.
+data Column { title: Text, cells: List<Text> }
+
+const used_columns: List<Column> = [
+  Column { title: "time", cells: ["1", "2", "3"] },
+  Column { title: "event", cells: ["pos", "death", "quit"] },
+  Column { title: "x", cells: ["4", "5", ""] },
+  Column { title: "y", cells: ["6", "7", ""] },
+]
+
+fn in_capitals(title: Str, edit rng: Rng) -> Text {
+  letters = if rng.chance(0.5) { 1 } else { title.size }
+  "{title[..letters].upper_ascii()}{title[letters..]}"
+}
+
+// Its cells could pass for those of a column that's used.
+fn decoy(title: Str, edit rng: Rng) -> Column {
+  cells: List<Text> = ["", "0", "99", "finish", "restart", `"1,""2"""`]
+  Column { title, cells: List.filled_by(3, _ => cells[rng.below(cells.size)]) }
+}
+
+// The columns that are used, some in capitals, in any order among others that fit worse.
+fn made_up_columns(edit rng: Rng) -> List<Column> {
+  var columns = List<Column>()
+  for used in used_columns {
+    is_exact = rng.chance(0.7)
+    title: Text = if is_exact { used.title } else { in_capitals(used.title, edit rng) }
+    columns.push(Column { ..used, title: if rng.chance(0.2) { " {title} " } else { title } })
+
+    var others: List<Text> = ["note", "", "{used.title}2"]
+    if is_exact { others.push(in_capitals(used.title, edit rng)) }
+    for _ in 0..rng.below(4) {
+      columns.push(decoy(others[rng.below(others.size)], edit rng))
+    }
+  }
+
+  rng.shuffle(edit columns)
+  columns
+}
+
+// The last line has no line break.
+fn text_of(columns: [Column]) -> Text {
+  lines = List.filled_by(3, line => columns.map(column => column.cells[line]).join(","))
+  "{columns.map(column => column.title).join(",")}\n{lines.join("\n")}"
+}
+
+test "a column that isn't used changes nothing, whatever its name, place and cells" (seed: u64) {
+  var rng = random.new(seed), columns = made_up_columns(edit rng)
+  expected = read(text_of(used_columns))
+  expect read(text_of(columns)) == expected and read("{text_of(columns)}\n") == expected
+
+  // An ending with no line break isn't refused for a stray quote, as any other line would be.
+  for edit column in columns {
+    if column.cells[2] == "0" { column.cells[2] = each(`said "too hard"`, `a 5" screen`) }
+  }
+
+  expect read(text_of(columns)) == expected
+}
+
+test "a column is never picked from two that fit equally well" (seed: u64) {
+  var rng = random.new(seed), columns = made_up_columns(edit rng)
+  used = each(used_columns)
+  found = columns.first_where(column => column.cells == used.cells) else panic("it's there")
+  is_exact = found.title.trim() == used.title
+  twin = decoy(if is_exact { used.title } else { in_capitals(used.title, edit rng) }, edit rng)
+  columns.insert(rng.below(columns.size + 1), twin)
+  expect read(text_of(columns)) fails BadLine {
+    line: 1,
+    reason: "the header has more than one {used.title}. Rename all but one",
+  }
 }
 
 test "a bad line is refused with its number" {
