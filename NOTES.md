@@ -25,6 +25,7 @@
     its own, and isn't a hard spot here or in rule 8.
 14. Play after the limit of `--first` is never drawn or counted.
 15. A session that ends within the limit is shown just as it is without the option.
+16. A column that the program doesn't use never changes a finding.
 
 ## Other rules
 Settled by the owner
@@ -46,7 +47,9 @@ Reading
 - Empty lines at the bottom of a map are left out, but a line of spaces is a row of air.
 - A bad line stops the program, with its file and number. Time may only go back at a restart, and lines
   end in LF or CR LF.
-- A last line with no line break is left out as torn, unless it's a `finish` or a `quit`.
+- Spaces around a column's name don't count, so `x` and ` x ` fit equally well.
+- A last line with no line break is left out as torn, unless it's a `finish` or a `quit`. Stray quotes
+  in that line's other cells don't matter.
 - A position from the same instant as a restart is dropped if it comes just before it, or comes just
   after it and is within a tile of the one before. Either may be on the wrong side of the move.
 - Positions between a death and the next restart are left out, and so is all that follows the first

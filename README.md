@@ -35,7 +35,9 @@ and `.` or a space is air. Anything else is scenery.
 
 ## The logs
 Each session is a CSV file, whose name is the tester's. `time` is in seconds. `x` and `y` are in
-tiles from the map's top left corner, so y runs down. Other columns are ignored.
+tiles from the map's top left corner, so y runs down. Other columns are ignored, and may repeat.
+A name in other capitals, such as `X`, is only used if no column has the exact one. If two columns fit
+equally well, the program stops with exit status 1, and gives the log, the line and the name.
 
     time,event,x,y
     0.0,pos,1.5,0.5

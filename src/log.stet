@@ -110,13 +110,20 @@ fn Parser.add_ending(edit self, line: [u8]) -> Bool {
   true
 }
 
-// The cells after this one may be torn anywhere, and it may have lost its closing quote. It's empty
-// if it can't be read.
+// Reads one cell by itself, since the others may be torn or have stray quotes. It may have lost its
+// closing quote, and is empty if it can't be read.
 fn torn_cell(line: [u8], column: Size) -> Text {
-  cells = line[..find_unquoted(line, ',').get(column) else line.size]
-  closing = if cells.count(byte => byte == '"') % 2 == 1 { "\"" } else { "" }
-  row = only_row("{cells.utf8_lossy()}{closing}") else return ""
-  cell(row, column)
+  var rest = line
+  for _ in 0..column { rest = rest[(end_of_cell(rest) else return "") + 1..] }
+  own = rest[..end_of_cell(rest) else rest.size]
+  closing = if own.count(byte => byte == '"') % 2 == 1 { "\"" } else { "" }
+  row = only_row("{own.utf8_lossy()}{closing}") else return ""
+  cell(row, 0)
+}
+
+// Returns the place of the comma after the first cell.
+fn end_of_cell(cells: [u8]) -> Size? {
+  if cells.starts_with("\"") { find_unquoted(cells, ',').first() } else { cells.find(',') }
 }
 
 fn read_header(row: [Text], line: Size) -> Header {
@@ -129,8 +136,18 @@ fn read_header(row: [Text], line: Size) -> Header {
   }
 }
 
+// A title that differs in capitals only fits if none is exact.
 fn find_column(row: [Text], name: Str, line: Size) -> Size {
-  row.find_where(title => title.trim().equals_no_case_ascii(name))
+  has_exact = row.any(title => title.trim() == name)
+  fits = row.map(title => {
+    if has_exact { title.trim() == name } else { title.trim().equals_no_case_ascii(name) }
+  })
+
+  if fits.count(fit => fit) > 1 {
+    fail BadLine { line, reason: "the header has more than one {name}. Rename all but one" }
+  }
+
+  fits.find(true)
     else fail BadLine { line, reason: "the header has no {name}. Begin with time,event,x,y" }
 }
 
