@@ -30,15 +30,18 @@ pub data Log {
 
 pub data BadLine { line: Size, reason: Text }
 
+// A line after the header, with the time that it gives.
+pub data Line { time: Milliseconds, entry: Entry }
+
+pub type Entry = pos(Point) | death(Point?) | restart | finish | quit
+
 // Where each column is in a row.
 data Header { time: Size, event: Size, x: Size, y: Size, size: Size }
 
-type Parser {
-  header: Header? = none,
-  events: List<Event> = [],
-  time: Milliseconds = 0,
-  latest: Point? = none,
-}
+// What the lines so far leave for the next to follow.
+type Trail { time: Milliseconds = 0, latest: Point? = none, is_at_restart: Bool = false }
+
+type Parser { header: Header? = none, lines: List<Line> = [], trail: Trail = Trail {} }
 
 pub fn read(bytes: [u8]) -> Log {
   // A crash can stop a file anywhere, even inside a number that still reads as a smaller one.
@@ -47,7 +50,7 @@ pub fn read(bytes: [u8]) -> Log {
   parser.add_lines(bytes[..whole_size])
   tail = bytes[whole_size..].trim()
   is_torn = not tail.is_empty() and not parser.add_ending(tail)
-  Log { events: take parser.events, is_torn }
+  Log { events: events_from(parser.lines), is_torn }
 }
 
 // Returns where the last row begins if no line break ends it, and otherwise the log's size.
@@ -100,10 +103,10 @@ fn Parser.add_ending(edit self, line: [u8]) -> Bool {
 
   // The ending counts even if its time is torn or lost, and is no earlier than the line before it.
   written = thousandths(torn_cell(line, header.time), 0, max_milliseconds)
-  time = max(written else @time, @time)
+  time = max(written else @trail.time, @trail.time)
   match torn_cell(line, header.event) {
-    "finish" => @events.push(:finish(time))
-    "quit" => @events.push(:quit(time))
+    "finish" => @lines.push(Line { time, entry: :finish })
+    "quit" => @lines.push(Line { time, entry: :quit })
     else => return false
   }
 
@@ -166,53 +169,23 @@ fn Parser.add_row(edit self, header: Header, row: [Text], line: Size) {
   name = cell(row, header.event)
 
   // Many games set their clock back when the level restarts.
-  is_at_restart = name == "restart" or @events.last() is some(:restart(_))
-  if time < @time and not is_at_restart {
+  if time < @trail.time and name != "restart" and not @trail.is_at_restart {
     fail BadLine { line, reason: "the time goes back, and there's no restart here" }
   }
 
-  // If this line is a restart too, the change of clock is its own, and mustn't be in both.
-  if name != "restart" and edit @events.last() is some(:restart(restart)) {
-    restart.new_time = min(restart.new_time, time)
-  }
-
-  follows_restart_at_once = @events.last() is some(:restart(_)) and time == @time
-  previous_time = replace(edit @time, time)
   (x, y) = (cell(row, header.x), cell(row, header.y))
-  match name {
-    "pos" => {
-      point = read_point(x, y, line)
-      if not (follows_restart_at_once and @has_not_moved(point)) { @add_position(point) }
-    }
-    "death" => {
-      if not x.is_empty() or not y.is_empty() { @add_position(read_point(x, y, line)) }
-      @events.push(:death(@time))
-    }
-    "restart" => @add_restart(previous_time)
-    "finish" => @events.push(:finish(@time))
-    "quit" => @events.push(:quit(@time))
+  entry: Entry = match name {
+    "pos" => :pos(read_point(x, y, line))
+    "death" if x.is_empty() and y.is_empty() => :death(none)
+    "death" => :death(read_point(x, y, line))
+    "restart" => :restart
+    "finish" => :finish
+    "quit" => :quit
     else => fail BadLine { line, reason: "the event should be pos, death, restart, finish or quit" }
   }
-}
 
-fn Parser.add_position(edit self, point: Point) {
-  @events.push(:position(Sample { time: @time, point }))
-  @latest = point
-}
-
-// A game may log a restart, and then the old position once more before it moves the tester.
-fn Parser.has_not_moved(self, point: Point) -> Bool {
-  @latest is some(before)
-    and (point.x - before.x).abs() <= tile
-    and (point.y - before.y).abs() <= tile
-}
-
-// Or, within one frame, it may move the tester and log their position before it logs the restart.
-// So the last position is dropped if it's from that instant, or the move back would look like
-// travel.
-fn Parser.add_restart(edit self, previous_time: Milliseconds) {
-  if @events.last() is some(:position(sample)) and sample.time == @time { _ = @events.pop() }
-  @events.push(:restart(Restart { old_time: max(previous_time, @time), new_time: @time }))
+  _ = @trail.follow(Line { time, entry })
+  @lines.push(Line { time, entry })
 }
 
 fn read_point(x: Str, y: Str, line: Size) -> Point {
@@ -227,4 +200,57 @@ fn coordinate(text: Str, name: Str, line: Size) -> Coordinate {
 fn thousandths(text: Str, low: Int, high: Int) -> Int? {
   number = try text.to_float()
   (number * 1000.0).round().to_int(low, high)
+}
+
+fn events_from(lines: [Line]) -> List<Event> {
+  var events = List<Event>(), trail = Trail {}
+  for line in lines {
+    (time, previous_time) = (line.time, trail.time)
+    if not trail.follow(line) { continue }
+
+    // If this line is a restart too, the change of clock is its own, and mustn't be in both.
+    if line.entry is not :restart and edit events.last() is some(:restart(restart)) {
+      restart.new_time = min(restart.new_time, time)
+    }
+
+    if line.point() is some(point) { events.push(:position(Sample { time, point })) }
+    match line.entry {
+      :pos(_) => {}
+      :death(_) => events.push(:death(time))
+      :restart => add_restart(edit events, previous_time, time)
+      :finish => events.push(:finish(time))
+      :quit => events.push(:quit(time))
+    }
+  }
+
+  events
+}
+
+fn Line.point(self) -> Point? {
+  if @entry is :pos(point) | :death(some(point)) { point } else { none }
+}
+
+// A game may log a restart, and then the old position once more before it moves the tester. Returns
+// false for such a line, which leaves no trace.
+fn Trail.follow(edit self, line: Line) -> Bool {
+  if @is_at_restart and line.time == @time and line.entry is :pos(point) and @has_not_moved(point) {
+    return false
+  }
+
+  (@time, @latest, @is_at_restart) = (line.time, line.point() else @latest, line.entry is :restart)
+  true
+}
+
+fn Trail.has_not_moved(self, point: Point) -> Bool {
+  @latest is some(before)
+    and (point.x - before.x).abs() <= tile
+    and (point.y - before.y).abs() <= tile
+}
+
+// Or, within one frame, it may move the tester and log their position before it logs the restart.
+// So the last position is dropped if it's from that instant, or the move back would look like
+// travel.
+fn add_restart(edit events: List<Event>, previous_time: Milliseconds, time: Milliseconds) {
+  if events.last() is some(:position(sample)) and sample.time == time { _ = events.pop() }
+  events.push(:restart(Restart { old_time: max(previous_time, time), new_time: time }))
 }
