@@ -1,3 +1,6 @@
+import random { Rng }
+import ./games
+import ./late_death_model
 import ./playtest { Playtest }
 import ./screens { frame_after }
 import ./scripts { playtest_from_logs }
@@ -51,4 +54,65 @@ test "a tester who dies again on respawning has died twice" {
   expect playtest.sessions[0].attempts.size == 3 and deaths_in(playtest) == [40, 20]
   expect said(playtest, "\t").contains("2 x 20–50 ■■■■■··· 67% 2 of 3 attempts fail")
   expect playtest.sessions[0].warnings.is_empty()
+}
+
+// `elapsed` is the time since the log began, and `clock` is the time that the line gives.
+data Written { elapsed: Int, clock: Int, name: Text, place: Text }
+
+// The pauses and places fall on both sides of each limit. The clock may be set back at a restart.
+fn made_up_lines(edit rng: Rng) -> List<Written> {
+  names = ["pos", "pos", "pos", "pos", "death", "death", "restart", "restart", "restart", "quit"]
+  var lines: List<Written> = [Written { elapsed: 0, clock: 100_000, name: "pos", place: "1,8" }]
+  for _ in 0..14 {
+    (last, name) = (lines[lines.size - 1], names[rng.below(names.size)])
+    goes_back = (name == "restart" or last.name == "restart") and rng.chance(0.2)
+    change = if goes_back { -3000 } else { [0, 0, 1, 125, 250, 251, 1750][rng.below(7)] }
+    has_place = name == "pos" or rng.chance(0.5)
+    lines.push(Written {
+      elapsed: last.elapsed + max(change, 0),
+      clock: last.clock + change,
+      name,
+      place: if has_place { "{[20, 21, 22, 24, 40][rng.below(5)]},8" } else { "," },
+    })
+  }
+
+  lines
+}
+
+// What the game would have logged, had each restart waited for its death and set the clock back
+// then.
+fn logged_in_order(lines: [Written]) -> List<Written> {
+  order = late_death_model.as_read(lines.map(line => (line.elapsed, line.name)))
+  var logged = List<Written>()
+  for at, (index, elapsed) in order {
+    clock = if index > at {
+      logged[at - 1].clock + elapsed - logged[at - 1].elapsed
+    } else {
+      lines[at].clock
+    }
+
+    logged.push(Written { ..lines[index], elapsed, clock })
+  }
+
+  logged
+}
+
+fn text_of(lines: [Written]) -> Text {
+  rows: List<Text> = lines.map(line => "{F64(line.clock) / 1000.0},{line.name},{line.place}\n")
+  "time,event,x,y\n{rows.join("")}"
+}
+
+test "a late death gives the same session as if its restart had come right after it" (seed: u64) {
+  var rng = random.new(seed), reordered = 0
+  for _ in 0..50 {
+    lines = made_up_lines(edit rng)
+    (written, in_order) = (text_of(lines), text_of(logged_in_order(lines)))
+    if written != in_order { reordered += 1 }
+    expect games.session_from(written) == games.session_from(in_order)
+    for limit in 1..=3 {
+      expect games.session_from(written, limit) == games.session_from(in_order, limit)
+    }
+  }
+
+  expect reordered > 0
 }

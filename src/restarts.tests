@@ -1,6 +1,7 @@
 import ./camera { Pane, Viewport }
 import ./attempts { Outcome }
 import ./geometry { tile }
+import ./late_death_model
 import ./level_map
 import ./playtest { Playtest }
 import ./scripts { session_from_log, wide_level }
@@ -279,9 +280,10 @@ fn model(entries: [Entry]) -> List<Kind> {
 }
 
 test "what's left out agrees with a plain model" (lines: List<Line>) {
-  var text = "time,event,x,y\n", entries = List<Entry>(), clock = 1_000_000_000, elapsed = 0
+  var text = "time,event,x,y\n", timed = List<(Int, Text)>(), clock = 1_000_000_000, elapsed = 0
+  var written = List<List<Kind>>()
   for line in lines {
-    is_at_restart = line.kind is :restart or entries.last()?.kind == some(:restart)
+    is_at_restart = line.kind is :restart or written.last() is some([:restart])
     change = if line.sets_clock_back and is_at_restart { -3000 } else { 125 << line.pause }
     clock += change
     elapsed += max(change, 0)
@@ -293,8 +295,12 @@ test "what's left out agrees with a plain model" (lines: List<Line>) {
     }
 
     text.add("{F64(clock) / 1000.0},{cells}\n")
-    for kind in kinds { entries.push(Entry { elapsed, kind }) }
+    timed.push((elapsed, cells.cut(',').0))
+    written.push(kinds)
   }
+
+  entries = late_death_model.as_read(timed)
+    .flat_map(((index, time)) => written[index].map(kind => Entry { elapsed: time, kind }))
 
   kept: List<Kind> = leave_out_moves(log.read(text).events).map(event => match event {
     :position(sample) => Kind.pos(sample.point.x / (2 * tile))

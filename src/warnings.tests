@@ -1,6 +1,7 @@
 // Checks the warnings about deaths against a plain reading of a log's lines.
 import random { Rng }
 import ./games
+import ./late_death_model
 import ./session { Session }
 import ./time_limit { Seconds }
 
@@ -61,6 +62,11 @@ fn session_from(lines: [Line], limit: Seconds? = none) -> Session {
   games.session_from(text, limit)
 }
 
+fn as_read(lines: [Line]) -> List<Line> {
+  late_death_model.as_read(lines.map(line => (line.elapsed, line.kind.name)))
+    .map(((index, elapsed)) => Line { ..lines[index], elapsed })
+}
+
 // Returns the places in the log of the lines before its ending.
 fn before_ending(lines: [Line]) -> List<Size> {
   List.filled_by(lines.find_where(line => line.kind is :finish | :quit) else lines.size, at => at)
@@ -87,8 +93,9 @@ fn has_play_after(lines: [Line], at: Size) -> Bool {
 }
 
 test "a log is said to miss a restart just when play goes on after a death" (seed: u64) {
-  for lines in made_up_logs(seed) {
-    expect session_from(lines).warnings.has(:missing_restart)
+  for written in made_up_logs(seed) {
+    lines = as_read(written)
+    expect session_from(written).warnings.has(:missing_restart)
       == before_ending(lines).any(at => lines[at].kind is :death and has_play_after(lines, at))
   }
 }
@@ -106,8 +113,9 @@ fn is_placeless_death(lines: [Line], at: Size) -> Bool {
 }
 
 test "a log is said to have a death with no position just when it does" (seed: u64) {
-  for lines in made_up_logs(seed) {
-    expect session_from(lines).warnings.has(:placeless_death)
+  for written in made_up_logs(seed) {
+    lines = as_read(written)
+    expect session_from(written).warnings.has(:placeless_death)
       == before_ending(lines).any(at => is_placeless_death(lines, at))
   }
 }
