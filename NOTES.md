@@ -1,9 +1,10 @@
 # Notes
 
 ## Open questions about the spec
-- **When did a session end, if its last line is a `finish` or `quit` with no line break and a bad
-  time?** Such a line isn't refused, and `--first` has to place it. If its time is missing, isn't valid
-  or goes back, it's taken to be that of the line before. It could count as after any limit instead.
+- **Does a late death go before two restarts, or just the nearer?** In `restart / restart / death`,
+  moving the second leaves the death just after the first. Rule 17 needs that one to move too, if it
+  came while the tester was alive and within 0.25 seconds of the death, so it does. Moving just one
+  would count a restart by hand as well as the death.
 
 ## Rules that must always hold
 1. A section's failure rate counts only the attempts that reached it. That leaves out attempts that
@@ -26,6 +27,7 @@
 14. Play after the limit of `--first` is never drawn or counted.
 15. A session that ends within the limit is shown just as it is without the option.
 16. A column that the program doesn't use never changes a finding.
+17. A late death gives the same findings as if its restart had been logged right after it.
 
 ## Other rules
 Settled by the owner
@@ -40,6 +42,8 @@ Settled by the owner
   like a stray quote, which would otherwise hide all the play after it.
 - A jump that doesn't fall short has got past, even if the tester dies where it lands.
 - A restart's move is just what README.md defines. One that's shorter, or to the right, is travel.
+- If a last line is a `finish` or `quit` with no line break, and its time is missing, isn't valid or
+  goes back, it has the time of the line before.
 
 Reading
 - Logs that are given twice are looked for before any file is read. The one that's named is the first
@@ -61,6 +65,12 @@ Reading
   or the start of the log. It's left out of every count.
 - Play after a death, which README.md defines, is measured from the last position if the death has no
   x and y. The next `restart` line may be one after the session's ending.
+
+A late death, which README.md defines
+- A tester is alive from the top of the log, and from each restart as it's read, until a `death` line.
+- Restarts are put in order before any position is dropped or any move is looked for.
+- A clock that's set back at the restart counts as no time passing, toward the 0.25 seconds too.
+- If the restart is the log's first line, `--first` still counts from its time as written.
 
 A restart's move, which README.md defines
 - Moves are looked for once the positions from the instant of a restart have been dropped.

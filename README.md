@@ -67,6 +67,12 @@ and that line are left out of everything, and the old attempt keeps its outcome.
 shorter, in another direction, further from its line, or has no `restart` line at all, is taken for
 travel.
 
+A game may also respawn the tester and then log the death. If a `restart` line comes while the tester is
+alive, and a `death` line follows at most 0.25 seconds later with only `pos` lines between, that's a
+**late death**. The restart is read as if it came just after the death, at the death's time, and its
+move is looked for from there. Times are still worked out, and bad lines refused, by the lines as
+written. So a real death that soon after a restart by hand is taken for the old attempt's.
+
 Positions between a death and the next restart are left out, since a log can't tell play from a
 falling body. The log is marked `!`, with a warning that no restart was logged, if one of them comes
 before the session's end and is all of these:

@@ -47,6 +47,12 @@ test "a tester is alive again after a late death, so the next may be late too" {
   expect playtest.sessions[0].warnings.is_empty()
 }
 
+test "a death just after two restarts is one failure, as it would be between them" {
+  rest = each("4.1,restart / 4.2,death,40,8.5", "4.2,death,40,8.5 / 4.2,restart")
+  playtest = finishing_after("4,pos,40,8.5 / 4.05,restart / {rest} / 4.3,pos,20.5,8.5")
+  expect playtest.sessions[0].attempts.size == 2 and deaths_in(playtest) == [40]
+}
+
 test "a tester who dies again on respawning has died twice" {
   playtest = finishing_after(
     "4,death,40,8.5 / 5,restart / 5.1,death,20.5,8.5 / 6,restart / 6.1,pos,20.5,8.5"
@@ -85,10 +91,10 @@ fn logged_in_order(lines: [Written]) -> List<Written> {
   order = late_death_model.as_read(lines.map(line => (line.elapsed, line.name)))
   var logged = List<Written>()
   for at, (index, elapsed) in order {
-    clock = if index > at {
+    clock = if order[at..].any(((later, _)) => later < index) {
       logged[at - 1].clock + elapsed - logged[at - 1].elapsed
     } else {
-      lines[at].clock
+      lines[order[..=at].map(((earlier, _)) => earlier).max() else index].clock
     }
 
     logged.push(Written { ..lines[index], elapsed, clock })

@@ -1,11 +1,13 @@
 // Reads one session's log, which is CSV with the columns time, event, x and y.
 import csv
 import ./geometry { Coordinate, Point, max_coordinate, tile }
+import ./late_deaths
 
 // Wide enough for a clock that counts from 1970.
 const max_milliseconds = 1_000_000_000_000_000
 
-pub type Milliseconds = Int where 0 <= it <= max_milliseconds
+// A late death may be timed by a clock that has since been set back, and so a little beyond that.
+pub type Milliseconds = Int where 0 <= it <= max_milliseconds + late_deaths.max_delay_milliseconds
 
 pub data Sample { time: Milliseconds, point: Point }
 
@@ -23,6 +25,8 @@ pub type Event =
   | quit(Milliseconds)
 
 pub data Log {
+  // The time on the first line as written, which may be a restart that's read later.
+  start: Milliseconds = 0,
   events: List<Event>,
   // Whether the file stopped partway through a line, which was left out.
   is_torn: Bool = false,
@@ -50,7 +54,9 @@ pub fn read(bytes: [u8]) -> Log {
   parser.add_lines(bytes[..whole_size])
   tail = bytes[whole_size..].trim()
   is_torn = not tail.is_empty() and not parser.add_ending(tail)
-  Log { events: events_from(parser.lines), is_torn }
+  start = parser.lines.first()?.time else 0
+  late_deaths.put_in_order(edit parser.lines)
+  Log { start, events: events_from(parser.lines), is_torn }
 }
 
 // Returns where the last row begins if no line break ends it, and otherwise the log's size.
@@ -209,9 +215,7 @@ fn events_from(lines: [Line]) -> List<Event> {
     if not trail.follow(line) { continue }
 
     // If this line is a restart too, the change of clock is its own, and mustn't be in both.
-    if line.entry is not :restart and edit events.last() is some(:restart(restart)) {
-      restart.new_time = min(restart.new_time, time)
-    }
+    if time < previous_time and line.entry is not :restart { set_clock_back(edit events, time) }
 
     if line.point() is some(point) { events.push(:position(Sample { time, point })) }
     match line.entry {
@@ -224,6 +228,12 @@ fn events_from(lines: [Line]) -> List<Event> {
   }
 
   events
+}
+
+// This is only allowed at a restart, so any positions since are the old one, logged again.
+fn set_clock_back(edit events: List<Event>, time: Milliseconds) {
+  while events.last() is some(:position(_)) { _ = events.pop() }
+  if edit events.last() is some(:restart(restart)) { restart.new_time = time }
 }
 
 fn Line.point(self) -> Point? {

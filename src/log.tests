@@ -23,7 +23,7 @@ test "each kind of line is read" {
 
 test "columns are found by name, and others are ignored" {
   log = read("\u{feff}Y, X ,note,Event,time\r\n\r\n2, 1e-3,\"a, b\",pos,7\r\n,,,,\r\n")
-  expect log == Log { events: [at(7000, 1, 2000)] }
+  expect log == Log { start: 7000, events: [at(7000, 1, 2000)] }
 }
 
 // A column's title, and its cell in each of three lines.
@@ -150,23 +150,46 @@ test "the old position is one within a tile, both across and down" {
   expect events_of("{before},{each("28.999,5", "31.001,5", "30,3.999", "30,6.001")}\n").size == 3
 }
 
+test "a late death is timed as it's written, whichever line sets the clock back" {
+  late = each("0,restart\n0.2,death", "9,restart\n0,pos,1,0\n0.2,death")
+  expect events_of("9,pos,30,0\n{late}\n").last_items(2)
+    == [:death(9200), :restart(Restart { old_time: 9200, new_time: 200 })]
+  expect events_of("9,restart\n5,death\n")
+    == [:death(9000), :restart(Restart { old_time: 9000, new_time: 5000 })]
+
+  latest = max_milliseconds / 1000
+  expect events_of("{latest},pos,30,0\n0,restart\n0.25,death\n")[1]
+    == :death(max_milliseconds + 250)
+  expect events_of("{latest},pos,30,0\n0,restart\n0,restart\n0.25,death\n0.5,death\n")[3]
+    == :death(500)
+}
+
+test "a late death doesn't change where the time may go back" {
+  expect events_of("9,restart\n9.1,death\n0,pos,1,0\n") fails BadLine { line: 4, .. }
+
+  // As written, 39 repeats 40. As read, the 41 before it is kept, so it would seem to have moved.
+  before = "8,pos,40,0\n9,restart\n9,pos,41,0\n9.1,death\n10,restart\n10,pos,39,0\n"
+  expect events_of("{before}0,pos,1,0\n").last_items(2)
+    == [:restart(Restart { old_time: 10_000, new_time: 0 }), at(0, 1000, 0)]
+}
+
 test "a log that's cut off at any byte gives just its whole lines" {
   text = "time,event,x,y\n1,pos,12.5,34.5\n2,death,56.5,78.5\n3,restart\n4,pos,1,2\n"
   size = each(0..=text.size)
   whole = if text[..size].find_last('\n') is some(last) { text[..=last] } else { "" }
-  expect read(text[..size]) == Log { events: read(whole).events, is_torn: whole.size < size }
+  expect read(text[..size]) == Log { ..read(whole), is_torn: whole.size < size }
 }
 
 test "an ending needs no line break, but has to be whole" {
-  expect read("time,event,x,y\n1,quit") == Log { events: [:quit(1000)] }
-  expect read("time,event,x,y\n1,finish,3,") == Log { events: [:finish(1000)] }
+  expect read("time,event,x,y\n1,quit") == Log { start: 1000, events: [:quit(1000)] }
+  expect read("time,event,x,y\n1,finish,3,") == Log { start: 1000, events: [:finish(1000)] }
   expect read("time,event,x,y\n1,fini") == Log { events: [], is_torn: true }
 }
 
 test "an ending counts however much of a note after it is lost" {
   note = `,,,"too ""hard"", sorry"`
   expect read("time,event,x,y,note\n1,quit{note[..each(0..=note.size)]}")
-    == Log { events: [:quit(1000)] }
+    == Log { start: 1000, events: [:quit(1000)] }
 }
 
 test "an ending with no line break has its time, whichever column that's in" {
@@ -176,7 +199,8 @@ test "an ending with no line break has its time, whichever column that's in" {
 
 test "an ending with no line break and a bad time has the time of the line before" {
   last = each("quit", "quit,,,", "quit,,,1", "quit,,,soon")
-  expect read("event,x,y,time\ndeath,,,9\n{last}") == Log { events: [:death(9000), :quit(9000)] }
+  expect read("event,x,y,time\ndeath,,,9\n{last}")
+    == Log { start: 9000, events: [:death(9000), :quit(9000)] }
 }
 
 test "a stray quote doesn't make an ending of a torn line" {
@@ -190,7 +214,7 @@ test "no bytes make the reader panic" (bytes: List<u8>) {
 
 test "a last line needs no line break after a note of several lines" {
   expect read("time,event,x,y,note\n1,pos,2,3\n5,quit,,,\"too hard\nsorry\"")
-    == Log { events: [at(1000, 2000, 3000), :quit(5000)] }
+    == Log { start: 1000, events: [at(1000, 2000, 3000), :quit(5000)] }
 }
 
 type Piece = Int where 0 <= it <= 5
@@ -232,7 +256,8 @@ test "a log whose lines end in a bare CR is refused, and isn't taken for a crash
 }
 
 test "an ending with no line break counts, though its note has quotes that aren't escaped" {
-  expect read("time,event,x,y,note\n5,quit,,,said \"too hard\"") == Log { events: [:quit(5000)] }
+  expect read("time,event,x,y,note\n5,quit,,,said \"too hard\"")
+    == Log { start: 5000, events: [:quit(5000)] }
 }
 
 test "a log that has its ending is never taken for cut off" (pieces: List<Piece>) {

@@ -299,8 +299,18 @@ test "what's left out agrees with a plain model" (lines: List<Line>) {
     written.push(kinds)
   }
 
-  entries = late_death_model.as_read(timed)
-    .flat_map(((index, time)) => written[index].map(kind => Entry { elapsed: time, kind }))
+  order = late_death_model.as_read(timed)
+  var entries = List<Entry>()
+  for at, (index, time) in order {
+    // A position that a restart has moved past may now repeat the old one in another's instant.
+    is_repeat = order[at..].any(((later, _)) => later < index)
+      and entries.last() == some(Entry { elapsed: time, kind: :restart })
+      and entries.last_where(entry => entry.kind is :pos(_)) is some(latest)
+      and written[index] == [latest.kind]
+    if not is_repeat {
+      entries.append(written[index].map(kind => Entry { elapsed: time, kind }))
+    }
+  }
 
   kept: List<Kind> = leave_out_moves(log.read(text).events).map(event => match event {
     :position(sample) => Kind.pos(sample.point.x / (2 * tile))

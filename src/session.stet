@@ -5,7 +5,7 @@ import ./attempts { Attempt, Ending, Outcome }
 import ./geometry { Point, tile }
 import ./jumps { Jump }
 import ./level { Level }
-import ./log { Event, Log, Sample }
+import ./log { Event, Log, Milliseconds, Sample }
 import ./restarts
 import ./time_limit { Seconds }
 import ./wandering { Wander }
@@ -52,7 +52,7 @@ pub table Warning   | message: Str {
 }
 
 pub fn Session.new(name: Str, log: Log, level: Level, limit: Seconds? = none) -> Session {
-  spec counted = time_limit.up_to(limit, restarts.leave_out_moves(log.events))
+  spec counted = time_limit.up_to(limit, log.start, restarts.leave_out_moves(log.events))
   claim result.name == name and result.ending == attempts.ending_of(counted)
 
   // Only a limit changes the log's ending, and it can only cut the session off.
@@ -74,7 +74,7 @@ pub fn Session.new(name: Str, log: Log, level: Level, limit: Seconds? = none) ->
   // Moves are looked for in the whole log, since a restart's line may come after the ending or the
   // limit.
   kept = restarts.leave_out_moves(log.events)
-  shown = time_limit.up_to(limit, kept)
+  shown = time_limit.up_to(limit, log.start, kept)
   proof positions_end_nothing(kept, log.events)
   var found = attempts.split(up_to_ending(shown))
   found.retain(attempt => not is_idle(attempt))
@@ -107,16 +107,16 @@ pub proof fn nothing_is_late(name: Str, log: Log, level: Level, limit: Seconds) 
     end = attempt.first_event + attempt.path.size
     end <= kept.size
       and (attempt.outcome == :cut_off
-        or (end < kept.size and time_limit.is_within(limit, kept, end)))
+        or (end < kept.size and time_limit.is_within(limit, log.start, kept, end)))
       and every at in attempt.first_event..end {
         kept[at] == :position(attempt.path[at - attempt.first_event])
-          and time_limit.is_within(limit, kept, at)
+          and time_limit.is_within(limit, log.start, kept, at)
       }
   }
 
-  claim (session.ending != :cut_off) == ends_within(limit, kept)
+  claim (session.ending != :cut_off) == ends_within(limit, log.start, kept)
 
-  spec played = up_to_ending(time_limit.up_to(limit, kept))
+  spec played = up_to_ending(time_limit.up_to(limit, log.start, kept))
   prove every attempt in session.attempts { attempts.is_logged(attempt, played) }
 }
 
@@ -124,15 +124,15 @@ pub proof fn nothing_is_late(name: Str, log: Log, level: Level, limit: Seconds) 
 pub proof fn only_late_play_is_lost(name: Str, log: Log, level: Level, limit: Seconds) {
   spec limited = Session.new(name, log, level, limit)
   spec whole = Session.new(name, log, level, none)
-  claim if ends_within(limit, restarts.leave_out_moves(log.events)) { limited == whole }
+  claim if ends_within(limit, log.start, restarts.leave_out_moves(log.events)) { limited == whole }
   claim limited.warnings == whole.warnings
 }
 
 // Whether there's a finish or a quit before anything that's after the limit.
-spec fn ends_within(limit: Seconds, events: [Event]) -> Bool {
+spec fn ends_within(limit: Seconds, start: Milliseconds, events: [Event]) -> Bool {
   any end in 0..events.size {
     events[end] is :finish(_) | :quit(_)
-      and every at in 0..=end { time_limit.is_within(limit, events, at) }
+      and every at in 0..=end { time_limit.is_within(limit, start, events, at) }
   }
 }
 

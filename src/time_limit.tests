@@ -1,5 +1,6 @@
 import random { Rng }
 import ./games
+import ./late_death_model
 import ./scripts { session_from_log }
 
 fn paths(lines: Str, limit: Seconds) -> List<Text> {
@@ -16,6 +17,11 @@ test "a line exactly at the limit is within it, and no position is made up" {
 test "a session is timed from its first line, even if that's left out" {
   first = each("100,restart", "100,death / 101,restart", "100,pos,1,8 / 100,restart")
   expect paths("{first} / 103,pos,1,8 / 105,pos,9,8 / 106,quit", 5) == ["[1, 9] cut_off"]
+}
+
+test "a session is timed from its first line, even if that's read after a late death" {
+  lines = "100,restart / 100.2,death,1,8 / 103,pos,1,8 / 105,pos,9,8 / 105.1,quit"
+  expect paths(lines, 5) == ["[1] died", "[1, 9] cut_off"]
 }
 
 test "no time passes as a clock is set back" {
@@ -57,11 +63,12 @@ fn timed_lines(text: Str) -> List<(Int, Text)> {
 // The clock often stands still, and often goes back at a restart. Each line's x is its index.
 fn erratic_log(edit rng: Rng) -> Text {
   names = ["pos", "pos", "pos", "death", "restart", "restart", "finish", "quit"]
-  var text = "time,event,x,y\n", clock = 1000, follows_restart = false
+  pauses = [0.0, 0.0, 0.25, 0.75, 1.0, 2.0]
+  var text = "time,event,x,y\n", clock = 1000.0, follows_restart = false
   for index in 0..12 {
     name = names[rng.below(names.size)]
     goes_back = (name == "restart" or follows_restart) and rng.chance(0.4)
-    clock += if goes_back { -1 - rng.below(9) } else { rng.below(3) }
+    clock += if goes_back { F64(-1 - rng.below(9)) } else { pauses[rng.below(pauses.size)] }
     text.add("{clock},{name},{F64(index) / 1000.0},8\n")
     follows_restart = name == "restart"
   }
@@ -73,12 +80,16 @@ test "what's within a limit agrees with a plain timing of the lines" (seed: u64)
   var rng = random.new(seed)
   for _ in 0..20 {
     text = erratic_log(edit rng)
-    (events, timed) = (log.read(text).events, timed_lines(text))
+    (found, timed) = (log.read(text), timed_lines(text))
+    events = found.events
+    order = late_death_model.as_read(timed.map(((elapsed, cells)) => (elapsed, cells.cut(',').0)))
     for limit in 1..=12 {
       early = timed.filter(((elapsed, _)) => elapsed <= limit * 1000)
       positions = events.count(event => event is :position(sample) and sample.point.x < early.size)
-      others = early.count(((_, cells)) => not cells.starts_with("pos"))
-      expect up_to(limit, events) == events[..positions + others]
+      others = order.count(
+        ((index, elapsed)) => elapsed <= limit * 1000 and not timed[index].1.starts_with("pos")
+      )
+      expect up_to(limit, found.start, events) == events[..positions + others]
     }
   }
 }

@@ -62,9 +62,10 @@ fn session_from(lines: [Line], limit: Seconds? = none) -> Session {
   games.session_from(text, limit)
 }
 
+// Returns the lines in the order that they're read, by a clock that's never set back.
 fn as_read(lines: [Line]) -> List<Line> {
   late_death_model.as_read(lines.map(line => (line.elapsed, line.kind.name)))
-    .map(((index, elapsed)) => Line { ..lines[index], elapsed })
+    .map(((index, elapsed)) => Line { ..lines[index], elapsed, clock: elapsed })
 }
 
 // Returns the places in the log of the lines before its ending.
@@ -130,11 +131,17 @@ test "a limit changes no warning" (seed: u64) {
 
 // Takes out the lines that a warning about a death could be for.
 fn tidied(lines: [Line]) -> List<Line> {
+  // Without a death that has no place, the tester may seem alive, and a later death seem late.
+  tidy = without_warned(lines, keeps_placeless: false)
+  if as_read(tidy) == tidy { tidy } else { without_warned(lines, keeps_placeless: true) }
+}
+
+fn without_warned(lines: [Line], keeps_placeless: Bool) -> List<Line> {
   var kept = List<Line>()
   for at, line in lines {
     is_dead = since_restart(lines, at).any(each => each.kind is :death)
-    if is_placeless_death(lines, at) or (is_dead and line.kind is :pos | :death) { continue }
-    kept.push(line)
+    if is_dead and line.kind is :pos | :death { continue }
+    if keeps_placeless or not is_placeless_death(lines, at) { kept.push(line) }
   }
 
   kept
@@ -144,7 +151,7 @@ test "the lines that are warned of change no number" (seed: u64) {
   for made_up in made_up_logs(seed) {
     // If a clock were set back, taking out a line would lose the time that passed before it.
     lines = made_up.map(line => Line { ..line, clock: line.elapsed })
-    (warned, tidy) = (session_from(lines), session_from(tidied(lines)))
+    (warned, tidy) = (session_from(lines), session_from(tidied(as_read(lines))))
     expect warned.attempts.map(attempt => (attempt.path, attempt.outcome))
       == tidy.attempts.map(attempt => (attempt.path, attempt.outcome))
     expect warned.wanders == tidy.wanders
