@@ -37,6 +37,15 @@ test "a session that finishes after the limit is cut off at its last position wi
   expect rows.filter_map(row => row.find('~')).first() == 60
 }
 
+test "a tester who played on past the limit isn't told as a crash" {
+  stopped = "0,pos,1.5,8.5 / 10,pos,30,8.5 / 20,pos,60,8.5"
+  playtest = first(29, [ann, stopped, "{stopped} / 30,pos,70,8.5"])
+  expect said(playtest).contains("0 finished, 0 quit, 3 cut off")
+  expect said(playtest, each("\t\tt", "\t\tttt"))
+    .contains("The first 29s end at x 60, and the log goes on.")
+  expect said(playtest, "\t\ttt").contains("The log stops at x 60, with no finish or quit.")
+}
+
 test "the time on a log's first line makes no difference" {
   late = "1000,pos,1.5,8.5 / 1010,pos,30,8.5 / 1020,pos,60,8.5 / 1030,pos,78.5,8.5 / 1030,finish"
   (limit, keys) = (each(29, 30), each(tours))
