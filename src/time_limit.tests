@@ -1,7 +1,10 @@
 import random { Rng }
+import ./app { App }
 import ./games
 import ./late_death_model
-import ./scripts { session_from_log }
+import ./lists
+import ./playtest { Playtest }
+import ./scripts { gap_level, session_from_log }
 
 fn paths(lines: Str, limit: Seconds) -> List<Text> {
   session_from_log(lines, limit: limit).attempts.map(
@@ -112,6 +115,33 @@ test "at every limit, a session is the start of what was played, or all of it" (
       if attempt == whole.attempts[at] { continue }
       expect at == session.attempts.size - 1 and attempt.outcome == :cut_off
       expect attempt.path == whole.attempts[at].path.first_items(attempt.path.size)
+    }
+  }
+}
+
+// The line under the list of testers, with this log's tester selected.
+fn line_about(text: Str, limit: Seconds) -> Text {
+  playtest = Playtest.new("gap", gap_level(), [games.session_from(text, limit)], limit)
+  lists.details(App { listing: :testers, tester: 0 }, playtest).text
+}
+
+test "what's said of where a log stops is true of its file, at every limit" (seed: u64) {
+  var rng = random.new(seed)
+  [tester] = games.made_up_testers(seed, 1) else panic("there's one")
+  for text in [tester.log] + List.filled_by(20, _ => erratic_log(edit rng)) {
+    timed = timed_lines(text)
+    for limit in 1..=timed[timed.size - 1].0 / 1000 + 1 {
+      (session, line) = (games.session_from(text, limit), line_about(text, limit))
+      x = session.last_point.x.floor_div(1000)
+      if not session.warnings.is_empty() {
+        expect line.starts_with(" Check this log")
+      } else if session.ending is not :cut_off {
+        expect line == line_about(text, 86_400)
+      } else if timed.any(((elapsed, _)) => elapsed > limit * 1000) {
+        expect line == " The first {limit}s end at x {x}, and the log goes on."
+      } else {
+        expect line == " The log stops at x {x}, with no finish or quit."
+      }
     }
   }
 }
