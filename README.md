@@ -91,8 +91,10 @@ SECONDS is a whole number from 1 to 86400, and anything else stops the program w
   restart counts as no time passing, and a line exactly at the limit is within it.
 - Play after the limit is left out of the map, the lists and the comparison. No position is made up for
   the moment of the limit.
-- A session that hasn't finished or quit by then is cut off, and is shown and counted like any other
+- A session that hasn't finished or quit by then is cut off, and is drawn and counted like any other
   that is. One that has is shown just as it is without the option.
+- If a cut-off session's log has a line after the limit, the line under the list of testers reads
+  `The first 29s end at x 60, and the log goes on.`, unless the log has a warning.
 - Refusing a bad line, marking a log `!` and finding a restart's move still go by the whole file.
 
 The top line gives the limit, as in `level  first 300s of 16 sessions: 9 finished, 2 quit, 5 cut off`.

@@ -77,7 +77,7 @@ test "the time before a clock is set back counts toward the limit" {
     + "15,pos,78.5,8.5 / 15,finish"
   expect said(first(25, [cy], "cy"), "\t\tt").contains("cy finished the level.")
   screen = said(first(24, [cy], "cy"), "\t\tt")
-  expect screen.contains("cy cut off") and screen.contains("stops at x 60,")
+  expect screen.contains("cy cut off") and screen.contains("The first 24s end at x 60,")
 }
 
 test "a jump is only a miss if its return is within the limit" {

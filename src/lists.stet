@@ -166,6 +166,8 @@ fn tester_details(session: Session) -> Run {
   match session.ending {
     :finished => muted(" {session.name} finished the level.")
     :quit => muted(" {session.name} quit at x {x}.")
+    :cut_off if session.cut_off_by is some(limit) =>
+      muted(" The first {limit}s end at x {x}, and the log goes on.")
     :cut_off => muted(" The log stops at x {x}, with no finish or quit.")
   }
 }

@@ -24,6 +24,8 @@ pub type Session {
   pub readonly jumps: List<Jump>,
   pub readonly wanders: List<Wander>,
   pub readonly ending: Ending,
+  // The limit, if that's what cut the session off, and not the end of its log.
+  pub readonly cut_off_by: Seconds?,
   // Where the tester was last seen playing. If they quit just after a death, it's where they died.
   pub readonly last_point: Point,
   pub readonly warnings: List<Warning>,
@@ -86,9 +88,11 @@ pub fn Session.new(name: Str, log: Log, level: Level, limit: Seconds? = none) ->
     all_jumps.append(own_jumps)
   }
 
+  ending = attempts.ending_of(shown)
   Session {
     name,
-    ending: attempts.ending_of(shown),
+    ending,
+    cut_off_by: if ending is :cut_off and shown.size < kept.size { limit } else { none },
     last_point: if found.last() is some(last) { last.last_point() } else { level.start },
     warnings: warnings_for(log, kept, level),
     jumps: all_jumps,
@@ -115,6 +119,11 @@ pub proof fn nothing_is_late(name: Str, log: Log, level: Level, limit: Seconds) 
   }
 
   claim (session.ending != :cut_off) == ends_within(limit, log.start, kept)
+
+  // The limit is named just if it cut the session off, with more of the log to come.
+  spec goes_on = any at in 0..kept.size { not time_limit.is_within(limit, log.start, kept, at) }
+  claim session.cut_off_by
+    == if session.ending == :cut_off and goes_on { some(limit) } else { none }
 
   spec played = up_to_ending(time_limit.up_to(limit, log.start, kept))
   prove every attempt in session.attempts { attempts.is_logged(attempt, played) }

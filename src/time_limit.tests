@@ -48,6 +48,12 @@ test "an ending with no line break is timed like any other" {
   expect games.session_from(text, 29).ending == :cut_off
 }
 
+test "a torn line after the limit doesn't show that the log goes on, unless it's an ending" {
+  text = "time,event,x,y\n0,pos,1,8\n5,pos,9,8\n30,"
+  expect games.session_from("{text}pos,2", 29).cut_off_by is none
+  expect games.session_from("{text}quit", 29).cut_off_by == 29
+}
+
 // A plain model of each line's time since the first, with its other cells.
 fn timed_lines(text: Str) -> List<(Int, Text)> {
   var timed = List<(Int, Text)>(), elapsed = 0, before: Int? = none
