@@ -28,6 +28,7 @@
 15. A session that ends within the limit is shown just as it is without the option.
 16. A column that the program doesn't use never changes a finding.
 17. A late death gives the same findings as if its restart had been logged right after it.
+18. No count, rate, place or spot's number is ever shown in part.
 
 ## Other rules
 Settled by the owner
@@ -89,7 +90,7 @@ The limit of `--first`, which README.md defines
   isn't a miss if its return is after the limit.
 - In a last line with no line break, a time that may have lost its last digits is taken as it reads.
 - A top line that's too long, counting the name of a tester who's shown alone, loses as much of the
-  level's name as it has to, or all of it. Counts that still don't fit stop between two words.
+  level's name as it has to, or all of it.
 
 Attempts and sections
 - An attempt that stays within one tile's width, and neither dies nor finishes, is idle and left out.
@@ -140,4 +141,8 @@ The screen
 - A comparison's time to cross a spot includes 2 tiles on each side of it. It runs until the attempt
   last leaves or ends, so it includes any trip away and back.
 - The median of an even count is the larger of the two in the middle.
+- A line of counts that doesn't fit stops between two words, and ends in `…`. So do the top line's
+  counts, the tabs, and a comparison's titles and summaries. A name may be cut anywhere.
+- The selected spot always has its tag under the map, and a tag that it would overlap is left out.
+- The help is as wide as the window, so it hides whole lines.
 - A death or quit outside the map is marked at its edge.

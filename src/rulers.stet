@@ -50,6 +50,10 @@ fn section_label(number: Int, percent: Int?, room: Int) -> Text {
 
 data Tag { index: Size, column: Int, text: Text }
 
+fn Tag.columns(self) -> Span {
+  Span { left: @column, right: @column + @text.char_count() - 1 }
+}
+
 // A numbered tag for each trouble spot. They're spelled out if there's room for them all.
 pub fn spot_strip(spots: [Spot], selected: Size?, view: Viewport) -> Frame {
   var frame = blank(view.pane.columns)
@@ -63,9 +67,12 @@ pub fn spot_strip(spots: [Spot], selected: Size?, view: Viewport) -> Frame {
     tags = lay_out_tags(spots, view, is_brief: true)
   }
 
-  // The selected spot always has its tag, even if that covers another.
+  // The selected spot always has its tag, and any that it would cover part of are left out.
   if selected is some(index) and not tags.any(tag => tag.index == index) {
-    if tag_for(spots, index, view, is_brief: true) is some(tag) { tags.push(tag) }
+    if tag_for(spots, index, view, is_brief: true) is some(own) {
+      tags.retain(tag => not tag.columns().overlaps(own.columns()))
+      tags.push(own)
+    }
   }
 
   for tag in tags {

@@ -41,7 +41,7 @@ test "in a crowd the tags are brief, and the selected one is always there" {
 // Returns the column and the number of each tag in a strip of quitting spots, which has to hold
 // nothing but whole tags and the lines between them.
 fn tags_in(strip: Frame) -> List<(Int, Int)> {
-  line = strip.text().lines()[0].replace("─", " ").pad_end(strip.columns)
+  line = strip.text().trim_end().replace("─", " ").pad_end(strip.columns)
   var tags = List<(Int, Int)>(), at = 0
   while at < line.size {
     if line[at] == ' ' {

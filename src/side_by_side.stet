@@ -65,18 +65,11 @@ pub fn draw(edit frame: Frame, level: Level, place: Place, sessions: [Session], 
     chosen = picks(side, place, sessions, level)
     room = view.pane.columns - 1
     title = if place is :ledge(_) { side.jumps_title } else { side.title }
-    frame.put(left + 1, 0, "{title} ({chosen.size})", palette.strong)
+    heading = Run { text: "{title} ({chosen.size})", style: palette.strong }
+    frame.put_row(left + 1, 0, lists.fitted([heading], room))
     frame.put_frame(left, 1, picture_of(chosen, level, place, view))
-    text = summary(side, chosen, level, place)
-    if place is :ledge(_) {
-      frame.put_row(
-        left + 1,
-        view.pane.rows + 1,
-        lists.fitted([Run { text, style: palette.plain }], room),
-      )
-    } else {
-      frame.put(left + 1, view.pane.rows + 1, tui.truncate(text, room), palette.plain)
-    }
+    caption = Run { text: summary(side, chosen, level, place), style: palette.plain }
+    frame.put_row(left + 1, view.pane.rows + 1, lists.fitted([caption], room))
   }
 }
 

@@ -24,7 +24,7 @@ test "the first attempt is on the left, the success is on the right, and the res
 test "several testers are summed up" {
   lines = compared(["1 9 death restart 1 9 20", "1 9 20", "1 9 death restart 1 9 20", "1 9", "1 3"])
   expect lines[0] == " First attempts (4)             Attempts that got past (3)"
-  expect lines[4] == " 2 failed, 1 got past, 1 cut …  Median: try 2, 1.0s to cross"
+  expect lines[4] == " 2 failed, 1 got past, 1 cut…   Median: try 2, 1.0s to cross"
 }
 
 test "an empty side says why" {

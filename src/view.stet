@@ -93,8 +93,9 @@ fn handle(event: tui.Event, edit app: App, playtest: Playtest, screen: Screen) -
   true
 }
 
+// It's as wide as the window, so that its edge can't cover part of a number.
 fn help_dialog() {
-  ui.dialog("help", "Help (any key closes it)", width: :fixed(58), () => {
+  ui.dialog("help", "Help (any key closes it)", width: :fill, () => {
     for (term, meaning) in help_lines {
       ui.styled_text(
         [Run { text: term.pad_end(11), style: Style { bold: true } }, Run { text: meaning }],
@@ -119,12 +120,12 @@ fn title_bar(app: App, playtest: Playtest, columns: Int) {
   runs = if playtest.limit is some(seconds) {
     limited = "first {seconds}s of {totals}"
     room = columns - tui.display_width("   {limited}") - tui.row_width(tester)
-    lists.fitted(heading(tui.truncate(name, max(room, 0)), limited), columns)
+    heading(tui.truncate(name, max(room, 0)), limited)
   } else {
     heading(name, totals)
   }
 
-  ui.styled_text(runs + tester, wraps: false)
+  ui.styled_text(lists.fitted(runs, columns) + tester, wraps: false)
 }
 
 fn heading(name: Str, totals: Str) -> List<Run> {
@@ -154,7 +155,7 @@ fn two_maps(app: App, playtest: Playtest, view: Viewport) {
 }
 
 fn list(app: App, playtest: Playtest, screen: Screen) {
-  ui.styled_text(lists.tabs(app, playtest), wraps: false)
+  ui.styled_text(lists.fitted(lists.tabs(app, playtest), screen.columns), wraps: false)
   ui.canvas(
     height: :fixed(app.layout(screen).list_rows),
     (edit frame) => lists.draw(edit frame, app, playtest),
