@@ -54,12 +54,20 @@ pub table Warning   | message: Str {
 }
 
 pub fn Session.new(name: Str, log: Log, level: Level, limit: Seconds? = none) -> Session {
-  spec counted = time_limit.up_to(limit, log.start, restarts.leave_out_moves(log.events))
+  spec moveless = restarts.leave_out_moves(log.events)
+  spec counted = time_limit.up_to(limit, log.start, moveless)
   claim result.name == name and result.ending == attempts.ending_of(counted)
 
   // Only a limit changes the log's ending, and it can only cut the session off.
   claim result.ending == attempts.ending_of(log.events)
     or (limit is not none and result.ending == :cut_off)
+
+  // The limit is named just if the session is cut off, and its log has something after the limit.
+  spec goes_on = any at in 0..moveless.size {
+    not time_limit.is_within(limit, log.start, moveless, at)
+  }
+
+  claim result.cut_off_by == if result.ending == :cut_off and goes_on { limit } else { none }
 
   // The attempts are all that are in the log up to its ending or the limit, less its moves and the
   // idle ones.
@@ -71,7 +79,7 @@ pub fn Session.new(name: Str, log: Log, level: Level, limit: Seconds? = none) ->
     == result.attempts.flat_map(attempt => wandering.wanders(attempt, jumps.find(attempt, level)))
 
   // The warnings go by the whole log.
-  claim result.warnings == warnings_for(log, restarts.leave_out_moves(log.events), level)
+  claim result.warnings == warnings_for(log, moveless, level)
 
   // Moves are looked for in the whole log, since a restart's line may come after the ending or the
   // limit.
@@ -120,12 +128,11 @@ pub proof fn nothing_is_late(name: Str, log: Log, level: Level, limit: Seconds) 
 
   claim (session.ending != :cut_off) == ends_within(limit, log.start, kept)
 
-  // The limit is named just if it cut the session off, with more of the log to come.
-  spec goes_on = any at in 0..kept.size { not time_limit.is_within(limit, log.start, kept, at) }
-  claim session.cut_off_by
-    == if session.ending == :cut_off and goes_on { some(limit) } else { none }
-
   spec played = up_to_ending(time_limit.up_to(limit, log.start, kept))
+  spec all = attempts.split(played)
+  prove session.attempts == all.filter(attempt => sets_out(attempt))
+  prove every attempt in all { attempts.is_logged(attempt, played) }
+  prove every attempt in session.attempts { all.has(attempt) }
   prove every attempt in session.attempts { attempts.is_logged(attempt, played) }
 }
 
