@@ -177,13 +177,10 @@ fn confusing_spots(sessions: [Session]) -> List<Spot> {
   claim every spot in result { is_confusing_spot(spot, sessions) }
 
   marks = wander_marks(sessions)
-  spec all = marks
   found = clusters.find(marks, confusing_width)
 
   // A cluster's marks are among those that it was made from. Without this the search is long.
-  prove every cluster in found { is_wandering(cluster, sessions) } by {
-    wanders_cluster(cluster, all, sessions)
-  }
+  prove every cluster in found { is_wandering(cluster, sessions) }
 
   found.filter_map(cluster => confusing_spot(cluster, sessions))
 }

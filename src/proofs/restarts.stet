@@ -29,18 +29,11 @@ proof fn joins_without_a_move(kept: [Event], stretch: [Event], before: Restart?,
   claim has_no_move(joined)
 }
 
-proof fn skips_positions(events: [Event], count: Int) {
-  require 0 <= count <= events.size and every i in 0..count { events[i] is :position(_) }
-  claim without_positions(events[count..]) == without_positions(events)
-}
-
 proof fn keeps_the_rest(events: [Event], first: Int, end: Int) {
   require 0 <= first <= end <= events.size and every i in 0..first { events[i] is :position(_) }
 
   spec rest = events[end..].filter(event => event is not :position(_))
   claim without_positions(events[first..end] + rest) == without_positions(events)
-
-  skips_positions(events, first)
 }
 
 // If `first` is the earlier restart's last move and `end` is the later one's first, the positions

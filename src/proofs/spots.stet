@@ -18,12 +18,6 @@ spec fn is_wandering(cluster: Cluster<Wander>, sessions: [Session]) -> Bool {
   }
 }
 
-proof fn wanders_cluster(cluster: Cluster<Wander>, marks: [Mark<Wander>], sessions: [Session]) {
-  require clusters.is_cluster_of(cluster, marks, confusing_width)
-  require every mark in marks { is_wandered_at(mark.point.x, sessions) }
-  claim is_wandering(cluster, sessions)
-}
-
 // Whether there's one mark for each tester who quit, at the place where they did.
 spec fn are_quit_marks(marks: [Mark<Outcome?>], sessions: [Session]) -> Bool {
   marks.all_distinct(mark => mark.tester)
