@@ -210,6 +210,7 @@ fn thousandths(text: Str, low: Int, high: Int) -> Int? {
 
 fn events_from(lines: [Line]) -> List<Event> {
   var events = List<Event>(), trail = Trail {}
+  events.reserve(lines.size)
   for line in lines {
     (time, previous_time) = (line.time, trail.time)
     if not trail.follow(line) { continue }
