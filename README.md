@@ -71,7 +71,8 @@ A game may also respawn the tester and then log the death. If a `restart` line c
 alive, and a `death` line follows at most 0.25 seconds later with only `pos` lines between, that's a
 **late death**. The restart is read as if it came just after the death, at the death's time, and its
 move is looked for from there. Times are still worked out, and bad lines refused, by the lines as
-written. So a real death that soon after a restart by hand is taken for the old attempt's.
+written. So a real death that soon after a restart by hand is taken for the old attempt's. And a respawn
+between the two lines is taken for travel, unless it's a move.
 
 Positions between a death and the next restart are left out, since a log can't tell play from a
 falling body. The log is marked `!`, with a warning that no restart was logged, if one of them comes
@@ -95,7 +96,8 @@ SECONDS is a whole number from 1 to 86400, and anything else stops the program w
   that is. One that has is shown just as it is without the option.
 - If a cut-off session's log has a line after the limit, the line under the list of testers reads
   `The first 29s end at x 60, and the log goes on.`, unless the log has a warning.
-- Refusing a bad line, marking a log `!` and finding a restart's move still go by the whole file.
+- Refusing a bad line, marking a log `!`, and finding a late death or a restart's move still go by the
+  whole file.
 
 The top line gives the limit, as in `level  first 300s of 16 sessions: 9 finished, 2 quit, 5 cut off`.
 If that's too long for the window, the level's name is shortened first.
@@ -140,6 +142,7 @@ A log can't show what a tester meant to do, so the rules have limits:
 These limits apply to all of the rules below:
 - The proofs start once the files have been read, and end at the findings. Reading the files, passing
   each log and `--first` on to the right session, and showing the findings are only tested.
+- Putting a late death before its restart is part of reading. The rules are about the lines in that order.
 - They don't rule out a panic.
 - A restart's move is only what's defined under "The logs". A restart that's taken for travel can still
   be drawn, and count as a jump or a backtrack.
@@ -156,7 +159,8 @@ The rules:
   as logs, and a playtest never opens if two LOG arguments are the same text.
 - **The first minutes.** A session has no position, death, restart, finish or quit from after the
   limit. One that ends within the limit is just as it is without `--first`, and a limit changes no
-  warning. Working out the times from the file's lines, where the clock may be set back, is only tested.
+  warning. The log is found to go on just if the session is cut off, and a line that's kept is after the
+  limit. Working out the times from the file's lines, where the clock may be set back, is only tested.
 - **Jumps.** A session's jumps, and whether each missed, got past or is unsettled, are just as the rules
   under "Jumps" say. A restart's line or move is never a jump, or a return to a ledge.
 - **Wandering.** A session's wanders are just the runs of two or more backtracks over the same ground
@@ -192,7 +196,9 @@ The rules:
 Against plain models, on made-up games that jump, fall, and log their restarts early or late. These
 tests start from a log's bytes.
 - Reading a log and timing its restarts, whether it's whole or cut off partway through a line.
-- Which of a log's lines are within a limit, however its clock is set back.
+- Which deaths are late, and that each gives the same session as if its restart had come right after it.
+- Which of a log's lines are within a limit, however its clock is set back, and that the line under the
+  list says that the log goes on just when its file does.
 - Where each spot begins and ends, that no hard or confusing spot is missed, and a spot's other
   numbers: the testers at a hard spot, hard jump or confusing spot, those who got that far, the time
   spent wandering and the quits after a death.
@@ -201,9 +207,9 @@ tests start from a log's bytes.
   includes never drawing a restart as travel. The model takes the view, the bare level, the scale of
   colors and the wanders from the program.
 
-On other generated cases: a map's tiles, a log's notes and line breaks, the warnings about deaths,
-that zooming to a place shows all that happened there, including a hard jump's misses, and that a
-list's row, or the line under it, is never cut inside a number.
+On other generated cases: a map's tiles, a log's notes and line breaks, choosing its columns and
+ignoring the rest, the warnings about deaths, that zooming to a place shows all that happened there,
+including a hard jump's misses, and that no count, rate, place or spot's number is shown in part.
 
 By examples: a map's start, checkpoints and finish, refusing bad lines, a log's other warnings, the
 keys, the scale of colors, a comparison's times and takeoffs, and the text of the top line, lists,
