@@ -53,6 +53,23 @@ test "a death just after two restarts is one failure, as it would be between the
   expect playtest.sessions[0].attempts.size == 2 and deaths_in(playtest) == [40]
 }
 
+test "of two restarts, only the one that's near enough to the death moves" {
+  playtest = finishing_after(
+    "4,pos,40,8.5 / 4.05,restart / 4.2,restart / 4.4,death,40,8.5 / 4.5,pos,20.5,8.5"
+  )
+  expect said(playtest, "\t\tt").contains("▸ ann finished 15.5s 3 attempts 1 death ")
+  expect said(playtest, "\t").contains("2 x 20–50 ■■■■■··· 67% 2 of 3 attempts fail")
+}
+
+test "a respawn between a restart and its late death is travel, unless it's a move" {
+  (x, marked) = each(("24.5", 24), ("24.4", 20))
+  playtest = finishing_after(
+    "4,pos,{x},8.5 / 4.05,restart / 4.06,pos,20.5,8.5 / 4.2,death / 4.3,pos,20.5,8.5"
+  )
+  rows = frame_after(playtest, "").text().lines().map(line => line.char_list())
+  expect deaths_in(playtest) == [marked] and rows.filter_map(row => row.find('×')).first() == marked
+}
+
 test "a tester who dies again on respawning has died twice" {
   playtest = finishing_after(
     "4,death,40,8.5 / 5,restart / 5.1,death,20.5,8.5 / 6,restart / 6.1,pos,20.5,8.5"

@@ -1,6 +1,7 @@
 import ./games { Tester }
 import ./layout
 import ./log
+import ./screens { frame_after }
 import ./scripts { jumpers, playtest_from_logs, playtest_of, third_time_lucky, wide_level }
 
 fn troubled() -> Playtest {
@@ -72,7 +73,21 @@ test "a doubtful log is pointed out" {
     .contains("play goes on after")
 }
 
+test "a log with two warnings has both on its line" {
+  torn = log.read("time,event,x,y\n0,pos,24,136\n5,pos,640,136\n6,po")
+  playtest = Playtest.new("wide", wide_level(), [Session.new("ann", torn, wide_level())])
+  expect frame_after(playtest, "\t\tt", (160, 40)).text().lines()[38].trim()
+    == "Check this log: its last line is incomplete, and was left out; "
+      + "most positions are off the map: x and y are in tiles, and y runs down."
+}
+
 test "long times are in minutes" { expect seconds(125500ms) == "2m05s" }
+
+test "a tester's time is in seconds until it's a whole minute" {
+  (time, shown) = each(("59.999", "59.9s"), ("60", "1m00s"))
+  playtest = playtest_from_logs(["0,pos,1.5,8.5 / {time},pos,78.5,8.5 / {time},finish"])
+  expect rows_of(App { listing: :testers }, playtest)[1].starts_with("ann finished {shown} ")
+}
 
 test "each ending has its own words, so that a crash isn't told as a quit" {
   playtest = playtest_of(["1 60 finish", "1 9 quit", "1 12"])

@@ -2,6 +2,7 @@
 import sockets { FakeSignals }
 import system { FakeDisk, FakeEnv, FakeLog, FakeStdin, FakeStdout }
 import unix { FakeTerminal }
+import ./screens { frame_after }
 
 fn disk_with_playtest() -> FakeDisk {
   var disk = FakeDisk.new()
@@ -97,6 +98,22 @@ test "the first repeat is named, before any file is read" {
 
 test "logs whose paths differ are separate testers, even with one name" {
   expect run_on(["a/ann.csv", "b/ann.csv"]) == 0 and Stdout.out.contains("2 sessions")
+}
+
+test "a tester is named for their file, without its folder or its last extension" {
+  (path, name) = each(
+    ("logs/ann.v2.csv", "ann.v2"),
+    ("bob", "bob"),
+    (".cy", ".cy"),
+    ("playtest_2027-01-07_dee.csv", "playtest_2027-01-…"),
+  )
+  run_as_written()
+  Fs.write_file(path, "time,event,x,y\n0,pos,0.5,0.5\n1,pos,6,0.5\n1,finish\n")
+  Env.arguments = ["levels/cave.txt", path]
+  playtest = load(cli.read<Options>("stuck"))
+  expect frame_after(playtest, "\t\t")
+    .text()
+    .contains("  {name}{" ".repeat(19 - name.char_count())}finished")
 }
 
 fn run_with(arguments: Str) -> u8 {

@@ -2,7 +2,8 @@ import random
 import ./camera { Camera, Pane }
 import ./geometry { Point, tile }
 import ./level { Level }
-import ./scripts { flat_level, playtest_of, session_from_log }
+import ./screens { frame_after }
+import ./scripts { flat_level, playtest_from_logs, playtest_of, session_from_log }
 
 fn view_of(camera: Camera) -> Viewport {
   camera.viewport(flat_level(), Pane { columns: 64, rows: 3 })
@@ -25,6 +26,15 @@ test "each section's rate is under its own stretch of the map" {
     == " ▏1: 50% fail       ▏2: 100% fail       ▏section 3: no rate"
   expect section_strip(playtest, view_of(Camera { zoom: 250, x: 30 * tile })).text().trim_end()
     == " section 2: 100% fail"
+}
+
+test "a section's color changes at a rate of 20%, and again at 50%" {
+  (deaths, color) = each((19, 22), (20, 94), (49, 94), (50, 124))
+  logs = List.filled(deaths, "0,pos,1.5,8.5 / 1,death,10,8.5 / 2,quit")
+    + List.filled(100 - deaths, "0,pos,1.5,8.5 / 1,pos,78,8.5 / 2,finish")
+  strip = frame_after(playtest_from_logs(logs), "").runs()[13]
+  expect strip.first_where(run => run.text.contains("1: {deaths}% fail"))?.style.background
+    == some(:numbered(u8(color)))
 }
 
 test "two spots in one place both get a tag" {

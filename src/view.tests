@@ -1,3 +1,4 @@
+import ./demo
 import ./games
 import ./screens { frame_after }
 import ./scripts { playtest_from_logs, playtest_of, session_from_log, wide_level }
@@ -16,6 +17,19 @@ test "zooming and panning change the picture, and 0 brings back the whole level"
   expect screen_after(playtest, "++") != whole
   expect screen_after(playtest, "++l") != screen_after(playtest, "++")
   expect screen_after(playtest, "++l0") == whole
+}
+
+test "= zooms in as + does" {
+  playtest = demo.playtest()
+  expect frame_after(playtest, "=").runs() == frame_after(playtest, "+").runs()
+  expect screen_after(playtest, "=") != screen_after(playtest, "")
+}
+
+test "a legend that can't fit keeps its label" {
+  expect frame_after(demo.playtest(), "", (60, 18))
+    .text()
+    .lines()[11]
+    .starts_with(" attempts 1 2 4 8 15 30 ")
 }
 
 test "a small window asks for more room" {
