@@ -1,5 +1,5 @@
 // Reads one session's log, which is CSV with the columns time, event, x and y.
-import csv
+import ./csv_rows { BadLine, cell, torn_cell }
 import ./geometry { Coordinate, Point, max_coordinate, tile }
 import ./late_deaths
 
@@ -32,8 +32,6 @@ pub data Log {
   is_torn: Bool = false,
 }
 
-pub data BadLine { line: Size, reason: Text }
-
 // A line after the header, with the time that it gives.
 pub data Line { time: Milliseconds, entry: Entry }
 
@@ -48,10 +46,9 @@ type Trail { time: Milliseconds = 0, latest: Point? = none, is_at_restart: Bool 
 type Parser { header: Header? = none, lines: List<Line> = [], trail: Trail = Trail {} }
 
 pub fn read(bytes: [u8]) -> Log {
-  // A crash can stop a file anywhere, even inside a number that still reads as a smaller one.
-  whole_size = tail_start(bytes)
+  whole_size = csv_rows.tail_start(bytes)
   var parser = Parser {}
-  parser.add_lines(bytes[..whole_size])
+  csv_rows.each_row(bytes[..whole_size], (row, line) => parser.add_row(row, line))
   tail = bytes[whole_size..].trim()
   is_torn = not tail.is_empty() and not parser.add_ending(tail)
   start = parser.lines.first()?.time else 0
@@ -59,46 +56,11 @@ pub fn read(bytes: [u8]) -> Log {
   Log { start, events: events_from(parser.lines), is_torn }
 }
 
-// Returns where the last row begins if no line break ends it, and otherwise the log's size.
-fn tail_start(bytes: [u8]) -> Size {
-  start = if find_unquoted(bytes, '\n').last() is some(at) { at + 1 } else { 0 }
-
-  // Several lines that don't make one row may have play in them, behind a stray quote or a bare CR.
-  // So they're left for the CSV reader to refuse.
-  tail = bytes[start..]
-  last_break = tail.find_last('\n') else tail.trim_end().find_last('\r') else return start
-  if only_row(tail.trim().utf8_lossy()) is none { start + last_break + 1 } else { start }
-}
-
-// Returns each place where that byte is outside quotes.
-fn find_unquoted(bytes: [u8], wanted: u8) -> List<Size> {
-  var places = List<Size>(), is_quoted = false
-  for at, byte in bytes {
-    if byte == '"' { is_quoted = not is_quoted }
-    if byte == wanted and not is_quoted { places.push(at) }
-  }
-
-  places
-}
-
-fn only_row(text: Str) -> List<Text>? {
-  rows = csv.rows(text, ',') catch _ { return none }
-  if rows is [row] { row } else { none }
-}
-
-fn Parser.add_lines(edit self, bytes: [u8]) {
-  // Bad UTF-8 is harmless in a column that isn't used, and is refused in any other.
-  text = bytes.utf8_lossy()
-  var reader = csv.reader(text, ',')
-  loop {
-    has_row = reader.next() catch e { fail BadLine { line: e.line, reason: "{e.kind.message()}" } }
-    if not has_row { return }
-    if reader.row.all(cell => cell.is_blank()) { continue }
-    if @header is some(header) {
-      @add_row(header, reader.row, reader.line)
-    } else {
-      @header = read_header(reader.row, reader.line)
-    }
+fn Parser.add_row(edit self, row: [Text], line: Size) {
+  if @header is some(header) {
+    @add_line(header, row, line)
+  } else {
+    @header = read_header(row, line)
   }
 }
 
@@ -117,22 +79,6 @@ fn Parser.add_ending(edit self, line: [u8]) -> Bool {
   }
 
   true
-}
-
-// Reads one cell by itself, since the others may be torn or have stray quotes. It may have lost its
-// closing quote, and is empty if it can't be read.
-fn torn_cell(line: [u8], column: Size) -> Text {
-  var rest = line
-  for _ in 0..column { rest = rest[(end_of_cell(rest) else return "") + 1..] }
-  own = rest[..end_of_cell(rest) else rest.size]
-  closing = if own.count(byte => byte == '"') % 2 == 1 { "\"" } else { "" }
-  row = only_row("{own.utf8_lossy()}{closing}") else return ""
-  cell(row, 0)
-}
-
-// Returns the place of the comma after the first cell.
-fn end_of_cell(cells: [u8]) -> Size? {
-  if cells.starts_with("\"") { find_unquoted(cells, ',').first() } else { cells.find(',') }
 }
 
 fn read_header(row: [Text], line: Size) -> Header {
@@ -160,12 +106,7 @@ fn find_column(row: [Text], name: Str, line: Size) -> Size {
     else fail BadLine { line, reason: "the header has no {name}. Begin with time,event,x,y" }
 }
 
-// A row may stop after the last cell that it needs.
-fn cell(row: [Text], column: Size) -> Str {
-  if column < row.size { row[column].trim() } else { "" }
-}
-
-fn Parser.add_row(edit self, header: Header, row: [Text], line: Size) {
+fn Parser.add_line(edit self, header: Header, row: [Text], line: Size) {
   if row.size > header.size {
     fail BadLine { line, reason: "there are more cells than columns. Write 1.5 and not 1,5" }
   }
