@@ -1,8 +1,7 @@
 // Some games respawn the tester, and only then log the death. Read as written, that would end one
 // attempt in a restart by hand, and kill the next as it began.
-import ./log { Line, Milliseconds }
-
-pub const max_delay_milliseconds = 250
+import ./game_clock { Milliseconds, Restart, max_death_delay_milliseconds, time_between }
+import ./log { Line }
 
 // Moves each such restart to just after its death. That may leave the death just after another
 // restart, which then moves too, as it would if the log had been written that way.
@@ -35,22 +34,19 @@ fn is_alive_after(lines: [Line]) -> Bool {
 fn is_brief(lines: [Line]) -> Bool {
   var elapsed = 0
   for at in 1..lines.size {
-    elapsed += time_between(lines[at - 1], lines[at])
-    if elapsed > max_delay_milliseconds { return false }
+    elapsed += time_between(lines[at - 1].time, lines[at].time)
+    if elapsed > max_death_delay_milliseconds { return false }
   }
 
   true
 }
 
-// A clock that's set back counts as no time passing.
-fn time_between(earlier: Line, later: Line) -> Int { max(later.time - earlier.time, 0) }
-
-// If the clock was set back at the restart, that moves with it. So the lines that it passes go on
-// by the old clock, and it takes the time that's `written` on the death's line.
+// The lines that the restart passes go on by the old clock, as game_clock explains, and it takes
+// the time that's `written` on the death's line.
 fn move_restart(edit lines: [Line], from: Size, to: Size, written: Milliseconds) {
-  var time = max(lines.get(from - 1)?.time else 0, lines[from].time)
+  var time = Restart.new(lines.get(from - 1)?.time else 0, lines[from].time).old_time
   for at in from..to {
-    time += time_between(lines[at], lines[at + 1])
+    time += time_between(lines[at].time, lines[at + 1].time)
     lines[at] = Line { time, entry: lines[at + 1].entry }
   }
 

@@ -1,19 +1,10 @@
 // Reads one session's log, which is CSV with the columns time, event, x and y.
 import ./csv_rows { BadLine, cell, torn_cell }
+import ./game_clock { Milliseconds, Restart, max_milliseconds }
 import ./geometry { Coordinate, Point, max_coordinate, tile }
 import ./late_deaths
 
-// Wide enough for a clock that counts from 1970.
-const max_milliseconds = 1_000_000_000_000_000
-
-// A late death may be timed by a clock that has since been set back, and so a little beyond that.
-pub type Milliseconds = Int where 0 <= it <= max_milliseconds + late_deaths.max_delay_milliseconds
-
 pub data Sample { time: Milliseconds, point: Point }
-
-// When a restart was logged, by the clock of the lines before it and of the lines after it. They
-// differ if the game set its clock back there, which counts as no time passing.
-pub data Restart { old_time: Milliseconds, new_time: Milliseconds } where new_time <= old_time
 
 // Only a position has a place. Games differ on whether a restart's line has the place that the
 // tester left or the one that they came back to, so neither is used.
@@ -115,7 +106,6 @@ fn Parser.add_line(edit self, header: Header, row: [Text], line: Size) {
     else fail BadLine { line, reason: "the time should be a number of seconds, from 0 up" }
   name = cell(row, header.event)
 
-  // Many games set their clock back when the level restarts.
   if time < @trail.time and name != "restart" and not @trail.is_at_restart {
     fail BadLine { line, reason: "the time goes back, and there's no restart here" }
   }
@@ -175,7 +165,7 @@ fn events_from(lines: [Line]) -> List<Event> {
 // This is only allowed at a restart, so any positions since are the old one, logged again.
 fn set_clock_back(edit events: List<Event>, time: Milliseconds) {
   while events.last() is some(:position(_)) { _ = events.pop() }
-  if edit events.last() is some(:restart(restart)) { restart.new_time = time }
+  if edit events.last() is some(:restart(restart)) { restart.set_back_to(time) }
 }
 
 fn Line.point(self) -> Point? {
@@ -204,5 +194,5 @@ fn Trail.has_not_moved(self, point: Point) -> Bool {
 // travel.
 fn add_restart(edit events: List<Event>, previous_time: Milliseconds, time: Milliseconds) {
   if events.last() is some(:position(sample)) and sample.time == time { _ = events.pop() }
-  events.push(:restart(Restart { old_time: max(previous_time, time), new_time: time }))
+  events.push(:restart(Restart.new(previous_time, time)))
 }

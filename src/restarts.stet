@@ -2,8 +2,9 @@
 // step between two positions of one attempt, and would pass for travel.
 part proofs/restarts
 
+import ./game_clock { Restart }
 import ./geometry { tile }
-import ./log { Event, Restart, Sample }
+import ./log { Event, Sample }
 
 const least_move = 4 * tile
 pub const max_lag_milliseconds = 2000

@@ -1,8 +1,9 @@
 // Short ways to write a playtest in a test.
 import random { Rng }
+import ./game_clock { Restart }
 import ./geometry { Point, tile }
 import ./level { Level }
-import ./log { Event, Log, Restart, Sample }
+import ./log { Event, Log, Sample }
 import ./playtest { Playtest }
 import ./session { Session }
 import ./time_limit { Seconds }

@@ -2,10 +2,11 @@
 part proofs/session
 
 import ./attempts { Attempt, Ending, Outcome }
+import ./game_clock { Milliseconds }
 import ./geometry { Point, tile }
 import ./jumps { Jump }
 import ./level { Level }
-import ./log { Event, Log, Milliseconds, Sample }
+import ./log { Event, Log, Sample }
 import ./restarts
 import ./time_limit { Seconds }
 import ./wandering { Wander }

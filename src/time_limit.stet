@@ -1,5 +1,6 @@
 // Leaves out what was played after the first seconds of a session.
-import ./log { Event, Milliseconds }
+import ./game_clock { Milliseconds }
+import ./log { Event }
 
 pub type Seconds = Int where 1 <= it <= 86_400
 
