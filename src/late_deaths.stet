@@ -1,7 +1,7 @@
 // Some games respawn the tester, and only then log the death. Read as written, that would end one
 // attempt in a restart by hand, and kill the next as it began.
 import ./game_clock { Milliseconds, Restart, max_death_delay_milliseconds, time_between }
-import ./log { Line }
+import ./log_lines { Line }
 
 // Moves each such restart to just after its death. That may leave the death just after another
 // restart, which then moves too, as it would if the log had been written that way.

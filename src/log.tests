@@ -1,4 +1,8 @@
+// Tests the whole reader, from bytes to events, and so csv_rows, log_lines and game_clock too.
 import random { Rng }
+import ./csv_rows { BadLine }
+import ./game_clock { max_milliseconds }
+import ./geometry { Coordinate }
 
 fn events_of(lines: Str) -> List<Event> { read("time,event,x,y\n{lines}").events }
 
