@@ -3,11 +3,13 @@ import ./geometry { Point }
 import ./level { Level }
 import ./level_map
 import ./log
-import ./scripts { jumpers, playtest_of }
+import ./scripts { flat_playtest_from_scripts, playtest_from_routes }
 
 const screen = Screen { columns: 80, rows: 24 }
 
-fn three_quits() -> Playtest { playtest_of(["1 10 quit", "1 30 quit", "1 50 quit"]) }
+fn three_quits() -> Playtest {
+  flat_playtest_from_scripts(["1 10 quit", "1 30 quit", "1 50 quit"])
+}
 
 fn after(playtest: Playtest, actions: [Action]) -> App {
   var app = App.new(playtest)
@@ -48,7 +50,7 @@ test "testers are shown one at a time, and then all together" {
 }
 
 test "with no trouble spots, the place is a section" {
-  playtest = playtest_of(["1 60 finish"])
+  playtest = flat_playtest_from_scripts(["1 60 finish"])
   expect after(playtest, [:down, :next, :next]).place(playtest) is :section(_)
 }
 
@@ -63,7 +65,7 @@ test "a comparison follows the selected place, and Esc leaves it a step at a tim
 }
 
 test "a spot that reaches far off the map doesn't zoom out past the level" {
-  playtest = playtest_of(["1 1000000000 1 1000000000 1"])
+  playtest = flat_playtest_from_scripts(["1 1000000000 1 1000000000 1"])
   expect playtest.spots.size == 1 and after(playtest, [:open]).camera.zoom == tile
 }
 
@@ -156,7 +158,7 @@ test "zooming to a hard jump shows its misses' takeoffs and landings, and its ta
     (100 + rng.below(spread), floor)
   })
 
-  playtest = jumpers(["0,1 / " + places.map(((x, y)) => "{x},{y}").join(" / ")], level)
+  playtest = playtest_from_routes(["0,1 / " + places.map(((x, y)) => "{x},{y}").join(" / ")], level)
 
   window = Screen { columns: 60 + rng.below(60), rows: 18 + rng.below(30) }
   var app = App.new(playtest)

@@ -1,8 +1,8 @@
 import ./geometry { tile }
-import ./scripts { events_of }
+import ./scripts { events_from_script }
 
 fn summary(script: Str) -> List<Text> {
-  split(events_of(script))
+  split(events_from_script(script))
     .map(attempt => "{attempt.path.map(sample => sample.point.x / tile)} {attempt.outcome.name}")
 }
 
@@ -23,7 +23,7 @@ test "a restart with no positions after it makes no attempt" {
 }
 
 test "the first finish or quit is the ending, and with neither the log was cut off" {
-  expect ending_of(events_of("1 finish quit")) == :finished
-  expect ending_of(events_of("1 death quit finish")) == :quit
-  expect ending_of(events_of(each("", "1 2", "1 death", "1 restart"))) == :cut_off
+  expect ending_of(events_from_script("1 finish quit")) == :finished
+  expect ending_of(events_from_script("1 death quit finish")) == :quit
+  expect ending_of(events_from_script(each("", "1 2", "1 death", "1 restart"))) == :cut_off
 }

@@ -5,7 +5,7 @@ import extra/tui { Color, Frame, Style }
 import ./app { Action, App }
 import ./camera { Viewport }
 import ./comparison { Place }
-import ./games { Play, Tester, made_up_testers, playtest_from }
+import ./games { Play, Tester, made_up_testers, gap_playtest_from_testers }
 import ./geometry { Point, tile }
 import ./layout { Screen }
 import ./level_map
@@ -265,7 +265,7 @@ const moves: List<Action> = [
 fn look_around(seed: u64, first_actions: [Action]) {
   var rng = random.new(seed)
   testers = made_up_testers(seed, 3)
-  playtest = playtest_from(testers)
+  playtest = gap_playtest_from_testers(testers)
   screen = Screen { columns: 60 + rng.below(30), rows: 18 + rng.below(10) }
   var app = App.new(playtest)
   app.has_color = rng.chance(0.8)

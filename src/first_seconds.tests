@@ -3,11 +3,11 @@ import ./demo
 import ./level { Level }
 import ./playtest { Playtest }
 import ./screens { frame_after }
-import ./scripts { gap_level, session_from_log, wide_level }
+import ./scripts { gap_level, session_from_lines, wide_level }
 import ./time_limit { Seconds }
 
 fn first(limit: Seconds, logs: [Str], name: Str = "ann", level: Level = wide_level()) -> Playtest {
-  sessions = logs.map(lines => session_from_log(lines, level, name, limit))
+  sessions = logs.map(lines => session_from_lines(lines, level, name, limit))
   Playtest.new("level", level, sessions, limit)
 }
 

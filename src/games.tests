@@ -85,13 +85,13 @@ pub fn made_up_testers(seed: u64, count: Size) -> List<Tester> {
 }
 
 // Goes through the reader and Session.new, as main does.
-pub fn session_from(text: Str, limit: Seconds? = none) -> Session {
+pub fn gap_session_from_csv(text: Str, limit: Seconds? = none) -> Session {
   found = log.read(text) catch bad { panic("line {bad.line}: {bad.reason}") }
   Session.new("ann", found, gap_level(), limit)
 }
 
-pub fn playtest_from(testers: [Tester]) -> Playtest {
-  Playtest.new("gap", gap_level(), testers.map(tester => session_from(tester.log)))
+pub fn gap_playtest_from_testers(testers: [Tester]) -> Playtest {
+  Playtest.new("gap", gap_level(), testers.map(tester => gap_session_from_csv(tester.log)))
 }
 
 // It logs ten frames a second.
@@ -209,7 +209,7 @@ fn Game.write(edit self, cells: Str) {
 
 test "a session is what its tester really played" (seed: u64) {
   [tester] = made_up_testers(seed, 1) else panic("there's one")
-  session = session_from(tester.log)
+  session = gap_session_from_csv(tester.log)
   expect session.attempts.map(attempt => Play {
     points: attempt.path[20..].map(sample => sample.point),
     outcome: attempt.outcome,
@@ -228,7 +228,7 @@ test "a crash at any byte makes up no failure, finish or quit" (seed: u64) {
   for line in text.lines() {
     for size in start..=start + line.size {
       if line.contains("pos") and size % 97 != 0 { continue }
-      session = session_from(text[..size])
+      session = gap_session_from_csv(text[..size])
       has_ending = text[..size].contains("finish") or text[..size].contains("quit")
       expect session.ending == if has_ending { tester.ending } else { :cut_off }
       outcomes =
@@ -241,6 +241,6 @@ test "a crash at any byte makes up no failure, finish or quit" (seed: u64) {
 }
 
 test "the made-up playtests often have a hard jump, so that the models are tried on one" {
-  playtests = List.filled_by(50, seed => playtest_from(made_up_testers(u64(seed), 3)))
+  playtests = List.filled_by(50, seed => gap_playtest_from_testers(made_up_testers(u64(seed), 3)))
   expect playtests.count(each => each.spots.any(spot => spot.trouble is :hard_jump(_, _, _))) >= 10
 }

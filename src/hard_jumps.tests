@@ -2,7 +2,7 @@
 import ./level { Level }
 import ./playtest { Playtest }
 import ./screens { frame_after }
-import ./scripts { gap_level, jumpers, third_time_lucky }
+import ./scripts { gap_level, gap_playtest_from_routes, playtest_from_routes, third_time_lucky }
 
 // Returns the screen with one space between its words.
 fn said(playtest: Playtest, keys: Str = "") -> Text {
@@ -12,7 +12,7 @@ fn said(playtest: Playtest, keys: Str = "") -> Text {
 fn three_testers() -> List<Str> { List.filled(3, third_time_lucky) }
 
 test "testers who miss a jump and retry have found it hard, and aren't confused" {
-  playtest = jumpers(three_testers())
+  playtest = gap_playtest_from_routes(three_testers())
   expect playtest.spots.size == 1 and playtest.sessions.all(session => session.wanders.is_empty())
   expect said(playtest).contains("▸ 1 v hard jump x 29 ■■■■■··· 6 of 9 jumps miss, by 3 testers")
   expect said(playtest)
@@ -23,18 +23,18 @@ test "testers who miss a jump and retry have found it hard, and aren't confused"
 }
 
 test "a hard jump takes three misses, and a fifth of the settled jumps" {
-  expect jumpers([third_time_lucky]).spots.is_empty()
+  expect gap_playtest_from_routes([third_time_lucky]).spots.is_empty()
 
-  scripts = ["START / MISS / MISS / MISS / MAKE / END"] + List.filled(12, "START / MAKE / END")
-  expect said(jumpers(scripts[..12])).contains("3 of 15 jumps miss, by 1 tester ")
+  routes = ["START / MISS / MISS / MISS / MAKE / END"] + List.filled(12, "START / MAKE / END")
+  expect said(gap_playtest_from_routes(routes[..12])).contains("3 of 15 jumps miss, by 1 tester ")
 
-  easy = jumpers(scripts)
+  easy = gap_playtest_from_routes(routes)
   expect easy.spots.is_empty() and said(easy, "\t").contains("0 of 13 attempts fail 3 misses")
   expect said(easy).count("v") == said(easy, "tt").count("v") + 1
 }
 
 test "an unsettled jump is a try, but is in neither side of the rate" {
-  playtest = jumpers(
+  playtest = gap_playtest_from_routes(
     three_testers() + [
       "START / 28,4.5 / 32,8.5 / 40,8.5 / quit",
       "START / MISS / 28,4.5 / 32,8.5",
@@ -59,14 +59,15 @@ test "an unsettled jump is a try, but is in neither side of the rate" {
 }
 
 test "a tester who walked by below never got to a hard jump" {
-  playtest = jumpers(three_testers() + ["START / END"])
+  playtest = gap_playtest_from_routes(three_testers() + ["START / END"])
   expect said(playtest).contains("3 got here")
     and said(playtest, "T").contains("t4 never got here.")
   expect said(playtest, "cT").contains("Nobody got here Nobody got past")
 }
 
 test "falling and restarting makes a hard spot, and no miss" {
-  playtest = jumpers(["START / {"26.5,4.5 / 32,8.5 / restart / ".repeat(3)}MAKE / END"])
+  playtest =
+    gap_playtest_from_routes(["START / {"26.5,4.5 / 32,8.5 / restart / ".repeat(3)}MAKE / END"])
   expect playtest.spots.size == 1 and playtest.sections.all(report => report.misses == 0)
   expect said(playtest).contains("× hard x 32 ■■■■■■·· 3 of 4 attempts fail")
 }
@@ -78,15 +79,15 @@ fn expect_confusion(playtest: Playtest) {
 
 test "with nothing in reach to jump for, falling and walking back is confusing" {
   near = each(gap_level(38), gap_level(row: 1), gap_level(row: 7))
-  expect said(jumpers(three_testers(), near)).contains("6 of 9 jumps miss")
+  expect said(playtest_from_routes(three_testers(), near)).contains("6 of 9 jumps miss")
   expect_confusion(
-    jumpers(three_testers(), each(gap_level(39), gap_level(row: 0), gap_level(row: 8)))
+    playtest_from_routes(three_testers(), each(gap_level(39), gap_level(row: 0), gap_level(row: 8)))
   )
 }
 
 fn taking_off_at(y: Str) -> Playtest {
-  script = third_time_lucky.replace("MISS", "28,{y} / 32,8.5 / 24,8.5")
-  jumpers(List.filled(3, script[..]))
+  route = third_time_lucky.replace("MISS", "28,{y} / 32,8.5 / 24,8.5")
+  gap_playtest_from_routes(List.filled(3, route[..]))
 }
 
 test "a fall is only a miss if it began on the ledge" {
@@ -97,10 +98,10 @@ test "a fall is only a miss if it began on the ledge" {
 // The testers' feet are that many thousandths of a tile inside whatever they stand on.
 fn sunk_by(depth: Str) -> Playtest {
   miss = "28,A / 32,B / 24,B"
-  script = "1.5,B / {miss} / {miss} / 29.5,A / 35,A / 78.5,B / finish"
+  route = "1.5,B / {miss} / {miss} / 29.5,A / 35,A / 78.5,B / finish"
     .replace("A", "5.{depth}")
     .replace("B", "9.{depth}")
-  jumpers(List.filled(3, script[..]))
+  gap_playtest_from_routes(List.filled(3, route[..]))
 }
 
 test "feet that rest a little inside the ground don't hide a hard jump" {
@@ -115,13 +116,13 @@ test "two ledges that end in one column are separate hard jumps" {
   level = Level.read(
     "\n\n{" ".repeat(26)}====\n\n\n{" ".repeat(26)}====    ==\n\n\n.SF\n{"#".repeat(40)}"
   )
-  screen = said(jumpers(["{upper}28,1.5 / MISS / MISS / MISS / MAKE"], level))
+  screen = said(playtest_from_routes(["{upper}28,1.5 / MISS / MISS / MISS / MAKE"], level))
   expect screen.contains("x 29 ■■■■■■■■ 4 of 4 jumps")
     and screen.contains("x 29 ■■■■■■·· 3 of 4 jumps")
 }
 
 test "the legend and the help explain a miss" {
-  playtest = jumpers(three_testers())
+  playtest = gap_playtest_from_routes(three_testers())
   expect said(playtest).contains("~ cut off v miss")
   expect said(playtest, "?").contains("v miss a jump landed short")
 }

@@ -1,6 +1,8 @@
 import random
 import ./jump_model { Fate, Leap }
-import ./scripts { gap_level, jumper, scrambler, third_time_lucky }
+import ./scripts {
+  gap_level, gap_session_from_route, scrambler, session_from_route, third_time_lucky,
+}
 
 table fate_of(outcome: JumpOutcome) -> Fate {
   :missed(_) => :missed
@@ -9,8 +11,8 @@ table fate_of(outcome: JumpOutcome) -> Fate {
 }
 
 // Returns how each jump from the first platform went.
-fn fates(script: Str, level: Level = gap_level()) -> List<Fate> {
-  jumper(script, level).jumps
+fn fates(route: Str, level: Level = gap_level()) -> List<Fate> {
+  session_from_route(route, level).jumps
     .filter(jump => jump.ledge.last == 29)
     .map(jump => fate_of(jump.outcome))
 }
@@ -21,7 +23,8 @@ test "a jump that falls short is missed if the tester is later on its ledge agai
 }
 
 test "a jump runs from the last position on a ledge to the next on any" {
-  [jump] = jumper("27,4.5 / 29,4.5 / 31,2 / 35,4.5 / 36,4.5").jumps else panic("there's one")
+  [jump] = gap_session_from_route("27,4.5 / 29,4.5 / 31,2 / 35,4.5 / 36,4.5").jumps
+    else panic("there's one")
   expect jump.start == 1 and jump.path.map(sample => sample.point.x / tile) == [29, 31, 35]
 }
 
@@ -57,7 +60,8 @@ test "a restart isn't a return to a ledge, whichever side of its move it's logge
     == [:unsettled, :got_past]
 
   late = each("26.5,4.5 / restart", "restart / 32,8.5")
-  session = jumper("START / 26.5,4.5 / 32,8.5 / {late} / 26.5,4.5 / MAKE", seconds_apart: 1)
+  route = "START / 26.5,4.5 / 32,8.5 / {late} / 26.5,4.5 / MAKE"
+  session = session_from_route(route, gap_level(), seconds_apart: 1)
   expect session.jumps.map(jump => jump.outcome) == [:unsettled, :got_past]
 }
 

@@ -3,7 +3,7 @@ import ./games
 import ./late_death_model
 import ./playtest { Playtest }
 import ./screens { frame_after }
-import ./scripts { playtest_from_logs }
+import ./scripts { wide_playtest_from_lines }
 
 // Returns the screen with one space between its words.
 fn said(playtest: Playtest, keys: Str = "") -> Text {
@@ -12,7 +12,7 @@ fn said(playtest: Playtest, keys: Str = "") -> Text {
 
 // The tester starts, does that, and runs on from the first checkpoint to the finish.
 fn finishing_after(lines: Str) -> Playtest {
-  playtest_from_logs(["0,pos,1.5,8.5 / {lines} / 7,pos,30,8.5 / 16,pos,78.5,8.5 / 16,finish"])
+  wide_playtest_from_lines(["0,pos,1.5,8.5 / {lines} / 7,pos,30,8.5 / 16,pos,78.5,8.5 / 16,finish"])
 }
 
 fn deaths_in(playtest: Playtest) -> List<Int> {
@@ -131,9 +131,10 @@ test "a late death gives the same session as if its restart had come right after
     lines = made_up_lines(edit rng)
     (written, in_order) = (text_of(lines), text_of(logged_in_order(lines)))
     if written != in_order { reordered += 1 }
-    expect games.session_from(written) == games.session_from(in_order)
+    expect games.gap_session_from_csv(written) == games.gap_session_from_csv(in_order)
     for limit in 1..=3 {
-      expect games.session_from(written, limit) == games.session_from(in_order, limit)
+      expect games.gap_session_from_csv(written, limit)
+        == games.gap_session_from_csv(in_order, limit)
     }
   }
 

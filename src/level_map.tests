@@ -1,10 +1,10 @@
 import ./camera { Camera, Pane }
-import ./scripts { flat_level, gap_level, jumper, session_of }
+import ./scripts { flat_level, flat_session_from_script, gap_level, gap_session_from_route }
 
 // Returns the row that testers walk along, with one column for each tile.
 fn walkway(scripts: [Str]) -> List<Run> {
   view = Camera {}.viewport(flat_level(), Pane { columns: 64, rows: 3 })
-  draw(flat_level(), scripts.map(script => session_of(script)), view).runs()[1]
+  draw(flat_level(), scripts.map(script => flat_session_from_script(script)), view).runs()[1]
 }
 
 fn text_of(runs: [Run]) -> Text { runs.map(run => run.text).join("") }
@@ -25,20 +25,23 @@ test "a death outside the map is marked at its edge" {
 
 test "from close up, a path is a thin line" {
   view = Camera { zoom: 500 }.viewport(flat_level(), Pane { columns: 16, rows: 3 })
-  frame = draw(flat_level(), [session_of("3 6 death")], view)
+  frame = draw(flat_level(), [flat_session_from_script("3 6 death")], view)
   expect frame.text().lines()[1].starts_with("  ██  ⠤⠤⠤⠤⠤⠤×")
 }
 
 test "without color, a path is a thin line from far away too" {
   view = Camera {}.viewport(flat_level(), Pane { columns: 64, rows: 3 })
-  frame = draw(flat_level(), [session_of("3 6 death")], view, has_color: false)
+  frame = draw(flat_level(), [flat_session_from_script("3 6 death")], view, has_color: false)
   expect frame.text().lines()[1].starts_with(" █ ⠤⠤⠤×")
 }
 
 test "a miss's landing is marked, beneath any other mark" {
   (other, mark) =
     each(("finish", 'v'), ("death", '×'), ("restart", 'r'), ("quit", 'Q'), ("32,8.5", '~'))
-  sessions = [jumper("START / 32,8.5 / {other}"), jumper("START / MISS / MAKE / END")]
+  sessions = [
+    gap_session_from_route("START / 32,8.5 / {other}"),
+    gap_session_from_route("START / MISS / MAKE / END"),
+  ]
   view = Camera {}.viewport(gap_level(), Pane { columns: 80, rows: 10 })
   expect draw(gap_level(), sessions, view).text().lines()[8].char_list()[32] == mark
 }

@@ -2,10 +2,13 @@ import ./games { Tester }
 import ./layout
 import ./log
 import ./screens { frame_after }
-import ./scripts { jumpers, playtest_from_logs, playtest_of, third_time_lucky, wide_level }
+import ./scripts {
+  flat_playtest_from_scripts, gap_playtest_from_routes, third_time_lucky, wide_level,
+  wide_playtest_from_lines,
+}
 
 fn troubled() -> Playtest {
-  playtest_of([
+  flat_playtest_from_scripts([
     "1 10 death restart 1 11 death restart 1 35 25 35 25 50 quit",
     "1 12 restart 1 34 26 34 26 60 finish restart 1",
     "1 5",
@@ -36,7 +39,7 @@ test "each section has its rate, and the attempts that it's out of" {
     "2 x 20–40 ········ 0% 0 of 2 attempts fail 2 wanders",
     "3 x 40–60 ■■■■···· 50% 1 of 2 attempts fail 1 quit",
   ]
-  expect rows_of(App { listing: :sections }, playtest_of(["1 5 death"]))[1]
+  expect rows_of(App { listing: :sections }, flat_playtest_from_scripts(["1 5 death"]))[1]
     == "2 x 20–40 ········ - no attempts to go by"
 }
 
@@ -54,7 +57,8 @@ test "a short list scrolls to the selected row" {
 }
 
 test "it says so if there are no spots" {
-  expect rows_of(App {}, playtest_of(["1 60 finish"])) == ["No trouble spots were found."]
+  expect rows_of(App {}, flat_playtest_from_scripts(["1 60 finish"]))
+    == ["No trouble spots were found."]
 }
 
 test "the details follow the selected place and tester" {
@@ -85,12 +89,12 @@ test "long times are in minutes" { expect seconds(125500ms) == "2m05s" }
 
 test "a tester's time is in seconds until it's a whole minute" {
   (time, shown) = each(("59.999", "59.9s"), ("60", "1m00s"))
-  playtest = playtest_from_logs(["0,pos,1.5,8.5 / {time},pos,78.5,8.5 / {time},finish"])
+  playtest = wide_playtest_from_lines(["0,pos,1.5,8.5 / {time},pos,78.5,8.5 / {time},finish"])
   expect rows_of(App { listing: :testers }, playtest)[1].starts_with("ann finished {shown} ")
 }
 
 test "each ending has its own words, so that a crash isn't told as a quit" {
-  playtest = playtest_of(["1 60 finish", "1 9 quit", "1 12"])
+  playtest = flat_playtest_from_scripts(["1 60 finish", "1 9 quit", "1 12"])
   said = List.filled_by(3, tester => details(App { tester, listing: :testers }, playtest).text)
   expect said == [
     " t1 finished the level.",
@@ -100,17 +104,19 @@ test "each ending has its own words, so that a crash isn't told as a quit" {
 }
 
 test "cut-off attempts don't shorten a section's bar" {
-  expect rows_of(App { listing: :sections }, playtest_of(["1 9 death", "1 9", "1 9"]))[0]
-    == "▸ 1 x 1–20 ■■■■■■■■ 100% 1 of 1 attempts fail 2 cut off"
+  expect rows_of(App { listing: :sections }, flat_playtest_from_scripts([
+    "1 9 death", "1 9", "1 9",
+  ]))[0] == "▸ 1 x 1–20 ■■■■■■■■ 100% 1 of 1 attempts fail 2 cut off"
 }
 
 test "a quitting spot says how many of its quits came after a death" {
-  expect rows_of(App {}, playtest_of(["1 15 death quit", "1 14 quit", "1 60 finish"]))
-    == ["▸ 1 Q quit x 14–15 ■■■■■··· 2 of 3 testers quit, 1 after a death"]
+  expect rows_of(App {}, flat_playtest_from_scripts([
+    "1 15 death quit", "1 14 quit", "1 60 finish",
+  ])) == ["▸ 1 Q quit x 14–15 ■■■■■··· 2 of 3 testers quit, 1 after a death"]
 }
 
 test "a tester's first time at a place needn't be their first attempt" {
-  playtest = playtest_of([
+  playtest = flat_playtest_from_scripts([
     "1 5 death restart 1 60 finish",
     "1 60 finish",
     "1 30 death restart 20 60 finish",
@@ -133,7 +139,7 @@ test "a row that doesn't fit keeps its words and numbers whole, and says that th
   seed: u64,
   count: ClassSize,
 ) {
-  playtest = games.playtest_from(games.made_up_testers(seed, count))
+  playtest = games.gap_playtest_from_testers(games.made_up_testers(seed, count))
   for listing in Listing.all {
     whole_rows = drawn_rows(App { listing }, playtest, 200)
     for columns in layout.min_columns..=90 {
@@ -154,7 +160,7 @@ const dies_and_quits = "0,pos,1.5,8.5 / 2,death,30,8.5 / 3,quit"
 
 test "crashes don't hide a hard spot, and aren't blamed on it" {
   crashes = List.filled(13, "0,pos,1.5,8.5 / 2,pos,30,8.5")
-  playtest = playtest_from_logs(List.filled(3, dies_and_quits) + crashes)
+  playtest = wide_playtest_from_lines(List.filled(3, dies_and_quits) + crashes)
   expect rows_of(App {}, playtest)[0]
     == "▸ 1 × hard x 30 ■■■■■■■■ 3 of 3 attempts fail, by 3 testers"
   expect details(each(App {}, App { listing: :sections, section: 1 }), playtest).text
@@ -164,7 +170,7 @@ test "crashes don't hide a hard spot, and aren't blamed on it" {
 }
 
 test "a crash after getting past still counts, and one after a death is counted apart" {
-  playtest = playtest_from_logs([
+  playtest = wide_playtest_from_lines([
     dies_and_quits,
     dies_and_quits,
     "0,pos,1.5,8.5 / 2,death,30,8.5",
@@ -178,12 +184,12 @@ test "a crash after getting past still counts, and one after a death is counted 
 }
 
 test "a tester who's counted as cut off is told as cut off" {
-  playtest = playtest_from_logs(["0,pos,1.5,8.5 / 3,pos,30,8.5"])
+  playtest = wide_playtest_from_lines(["0,pos,1.5,8.5 / 3,pos,30,8.5"])
   ann = App { listing: :sections, tester: 0 }
   expect details(App { ..ann, section: 1 }, playtest).text == " ann was cut off after 1 try."
   expect details(ann, playtest).text == " ann got past on try 1."
 
-  crashes_elsewhere = playtest_of(["1 10 death restart ".repeat(3) + "1 5"])
+  crashes_elsewhere = flat_playtest_from_scripts(["1 10 death restart ".repeat(3) + "1 5"])
   expect details(App { tester: 0 }, crashes_elsewhere).text == " t1 was cut off after 3 tries."
 }
 
@@ -216,7 +222,7 @@ test "each tester who got to a place is counted once, by what they really did th
   count: ClassSize,
 ) {
   testers = games.made_up_testers(seed, count)
-  playtest = games.playtest_from(testers)
+  playtest = games.gap_playtest_from_testers(testers)
   at_spots = List.filled_by(playtest.spots.size, spot => App { spot })
   at_sections = List.filled_by(3, section => App { listing: :sections, section })
   for app in at_spots + at_sections {
@@ -225,7 +231,7 @@ test "each tester who got to a place is counted once, by what they really did th
 }
 
 test "a death with no place is left out, and its log is marked" {
-  playtest = playtest_from_logs([
+  playtest = wide_playtest_from_lines([
     "0,pos,1.5,8.5 / 2,death,25,8.5 / 3,restart / 3.05,death / 4,restart / "
       + "4.1,pos,20.5,8.5 / 9,pos,78.5,8.5 / 9,finish",
   ])
@@ -250,12 +256,16 @@ test "a gamepad's X and Y buttons aren't taken for the position" {
 }
 
 test "a section's misses come after its rate, if it has any" {
-  expect rows_of(App { listing: :sections }, jumpers(List.filled(3, third_time_lucky))) == [
-    "▸ 1 x 1–20 ········ 0% 0 of 3 attempts fail",
-    "2 x 20–50 ········ 0% 0 of 3 attempts fail 6 misses",
-    "3 x 50–78 ········ 0% 0 of 3 attempts fail",
-  ]
+  expect rows_of(
+    App { listing: :sections },
+    gap_playtest_from_routes(List.filled(3, third_time_lucky)),
+  )
+    == [
+      "▸ 1 x 1–20 ········ 0% 0 of 3 attempts fail",
+      "2 x 20–50 ········ 0% 0 of 3 attempts fail 6 misses",
+      "3 x 50–78 ········ 0% 0 of 3 attempts fail",
+    ]
 
-  lost = jumpers(["START / MISS / 32,8.5 / 24,8.5 / 32,8.5 / 24,8.5 / MAKE / END"])
+  lost = gap_playtest_from_routes(["START / MISS / 32,8.5 / 24,8.5 / 32,8.5 / 24,8.5 / MAKE / END"])
   expect rows_of(App { listing: :sections }, lost)[1].ends_with("fail 1 miss 1 wander")
 }

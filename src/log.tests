@@ -4,7 +4,7 @@ import ./csv_rows { BadLine }
 import ./game_clock { max_milliseconds }
 import ./geometry { Coordinate }
 
-fn events_of(lines: Str) -> List<Event> { read("time,event,x,y\n{lines}").events }
+fn events_from_rows(lines: Str) -> List<Event> { read("time,event,x,y\n{lines}").events }
 
 fn at(time: Milliseconds, x: Coordinate, y: Coordinate) -> Event {
   :position(Sample { time, point: Point { x, y } })
@@ -13,7 +13,8 @@ fn at(time: Milliseconds, x: Coordinate, y: Coordinate) -> Event {
 fn restart(time: Milliseconds) -> Event { :restart(Restart { old_time: time, new_time: time }) }
 
 test "each kind of line is read" {
-  events = events_of("0,pos,1.5,-2\n0.5,death,3,4\n1,restart,9,9\n2,death\n3,finish,,\n4,quit\n")
+  events =
+    events_from_rows("0,pos,1.5,-2\n0.5,death,3,4\n1,restart,9,9\n2,death\n3,finish,,\n4,quit\n")
   expect events == [
     at(0, 1500, -2000),
     at(500, 3000, 4000),
@@ -115,65 +116,68 @@ test "a bad line is refused with its number" {
     "0.5,pos,1,1",
     "2,p\"os,1,1",
   )
-  expect events_of("1,pos,1,1\n{bad}\n") fails BadLine { line: 3, .. }
+  expect events_from_rows("1,pos,1,1\n{bad}\n") fails BadLine { line: 3, .. }
   expect read("0,pos,1,1\n") fails BadLine { line: 1, .. }
 }
 
 test "the clock may go back at a restart" {
   (time, old_time, new_time) = each((0, 9000, 0), (5, 9000, 1000), (10, 10_000, 1000))
   expected: List<Event> = [at(9000, 0, 0), :restart(Restart { old_time, new_time }), at(1000, 0, 0)]
-  expect events_of("9,pos,0,0\n{time},restart\n1,pos,0,0\n") == expected
+  expect events_from_rows("9,pos,0,0\n{time},restart\n1,pos,0,0\n") == expected
 }
 
 test "a clock that's set back between two restarts is set back once" {
-  expect events_of("9,restart\n5,restart\n")
+  expect events_from_rows("9,restart\n5,restart\n")
     == [restart(9000), :restart(Restart { old_time: 9000, new_time: 5000 })]
 }
 
 test "the time up to a death counts, though the clock is then set back" {
-  expect events_of("1,pos,0,0\n9,death\n0,restart\n")[2]
+  expect events_from_rows("1,pos,0,0\n9,death\n0,restart\n")[2]
     == :restart(Restart { old_time: 9000, new_time: 0 })
 }
 
 test "a position from the instant of a restart is dropped, since it may be the respawn" {
-  expect events_of("1,pos,30,0\n2,pos,1,0\n2,restart\n") == [at(1000, 30_000, 0), restart(2000)]
-  expect events_of("2,death,30,0\n2,restart\n")
+  expect events_from_rows("1,pos,30,0\n2,pos,1,0\n2,restart\n")
+    == [at(1000, 30_000, 0), restart(2000)]
+  expect events_from_rows("2,death,30,0\n2,restart\n")
     == [at(2000, 30_000, 0), :death(2000), restart(2000)]
 }
 
 test "the old position is dropped if it's logged again in the instant of a restart" {
   before = "1,pos,30,0\n2,restart\n"
-  expect events_of("{before}2,pos,30.1,0\n3,pos,1,0\n")[1..] == [restart(2000), at(3000, 1000, 0)]
-  expect events_of("{before}2,pos,1,0\n")[1..] == [restart(2000), at(2000, 1000, 0)]
-  expect events_of("{before}3,pos,30,0\n")[1..] == [restart(2000), at(3000, 30_000, 0)]
+  expect events_from_rows("{before}2,pos,30.1,0\n3,pos,1,0\n")[1..]
+    == [restart(2000), at(3000, 1000, 0)]
+  expect events_from_rows("{before}2,pos,1,0\n")[1..] == [restart(2000), at(2000, 1000, 0)]
+  expect events_from_rows("{before}3,pos,30,0\n")[1..] == [restart(2000), at(3000, 30_000, 0)]
 }
 
 test "the old position is one within a tile, both across and down" {
   before = "1,pos,30,5\n2,restart\n2,pos"
-  expect events_of("{before},{each("29,4", "31,6")}\n").size == 2
-  expect events_of("{before},{each("28.999,5", "31.001,5", "30,3.999", "30,6.001")}\n").size == 3
+  expect events_from_rows("{before},{each("29,4", "31,6")}\n").size == 2
+  expect events_from_rows("{before},{each("28.999,5", "31.001,5", "30,3.999", "30,6.001")}\n").size
+    == 3
 }
 
 test "a late death is timed as it's written, whichever line sets the clock back" {
   late = each("0,restart\n0.2,death", "9,restart\n0,pos,1,0\n0.2,death")
-  expect events_of("9,pos,30,0\n{late}\n").last_items(2)
+  expect events_from_rows("9,pos,30,0\n{late}\n").last_items(2)
     == [:death(9200), :restart(Restart { old_time: 9200, new_time: 200 })]
-  expect events_of("9,restart\n5,death\n")
+  expect events_from_rows("9,restart\n5,death\n")
     == [:death(9000), :restart(Restart { old_time: 9000, new_time: 5000 })]
 
   latest = max_milliseconds / 1000
-  expect events_of("{latest},pos,30,0\n0,restart\n0.25,death\n")[1]
+  expect events_from_rows("{latest},pos,30,0\n0,restart\n0.25,death\n")[1]
     == :death(max_milliseconds + 250)
-  expect events_of("{latest},pos,30,0\n0,restart\n0,restart\n0.25,death\n0.5,death\n")[3]
+  expect events_from_rows("{latest},pos,30,0\n0,restart\n0,restart\n0.25,death\n0.5,death\n")[3]
     == :death(500)
 }
 
 test "a late death doesn't change where the time may go back" {
-  expect events_of("9,restart\n9.1,death\n0,pos,1,0\n") fails BadLine { line: 4, .. }
+  expect events_from_rows("9,restart\n9.1,death\n0,pos,1,0\n") fails BadLine { line: 4, .. }
 
   // As written, 39 repeats 40. As read, the 41 before it is kept, so it would seem to have moved.
   before = "8,pos,40,0\n9,restart\n9,pos,41,0\n9.1,death\n10,restart\n10,pos,39,0\n"
-  expect events_of("{before}0,pos,1,0\n").last_items(2)
+  expect events_from_rows("{before}0,pos,1,0\n").last_items(2)
     == [:restart(Restart { old_time: 10_000, new_time: 0 }), at(0, 1000, 0)]
 }
 

@@ -4,13 +4,16 @@ import ./geometry { tile }
 import ./late_death_model
 import ./level_map
 import ./playtest { Playtest }
-import ./scripts { session_from_log, wide_level }
+import ./scripts { wide_level, wide_session_from_lines }
 import ./session { Session }
 
-fn playtest_of(session: Session) -> Playtest { Playtest.new("wide", wide_level(), [session]) }
+fn wide_playtest_from_session(session: Session) -> Playtest {
+  Playtest.new("wide", wide_level(), [session])
+}
 
 fn rates(session: Session) -> List<Text> {
-  playtest_of(session).sections.map(report => "{report.tally.failed} of {report.tally.judged()}")
+  wide_playtest_from_session(session).sections
+    .map(report => "{report.tally.failed} of {report.tally.judged()}")
 }
 
 fn paths(session: Session) -> List<Text> {
@@ -36,7 +39,7 @@ fn drawn(session: Session) -> List<List<Char>> {
 fn is_blank(rows: [List<Char>]) -> Bool { rows.all(row => row.all(char => char == ' ')) }
 
 test "the old position just after a restart isn't travel" {
-  session = session_from_log(
+  session = wide_session_from_lines(
     "0,pos,1.5,8.5 / 6,pos,60,8.5 / 6.05,restart / 6.07,pos,60,8.5 / 6.09,pos,1.5,2.5 / "
       + "7,pos,10,2.5 / 7.1,quit"
   )
@@ -45,38 +48,39 @@ test "the old position just after a restart isn't travel" {
 }
 
 test "the new position just before a restart isn't travel or backtracking" {
-  session = session_from_log(
+  session = wide_session_from_lines(
     "0,pos,1.5,8.5 / 4,pos,40,8.5 / 5,pos,34,8.5 / 9,pos,40,8.5 / 9.02,pos,20.5,2.5 / "
       + "9.04,restart / 9.1,pos,20.5,2.5 / 16,pos,78.5,2.5 / 16,finish"
   )
   expect session.attempts.size == 2 and session.wanders.is_empty()
-  expect playtest_of(session).spots.is_empty()
+  expect wide_playtest_from_session(session).spots.is_empty()
   expect drawn(session)[8][40] == 'r' and is_blank(drawn(session)[3..8])
   expect rates(session) == ["0 of 1", "1 of 2", "0 of 1"]
 }
 
 test "a body that falls on during a fade isn't an attempt" {
-  session = session_from_log(
+  session = wide_session_from_lines(
     "0,pos,1.5,8.5 / 4,death,40,9.5 / 4,restart / 4.5,pos,40,12 / 5,pos,40,15 / "
       + "5.1,pos,20.5,8.5 / 8,quit"
   )
   expect session.attempts.size == 1 and rates(session)[1] == "1 of 1"
-  [spot] = playtest_of(session).spots else panic("there should be one spot")
+  [spot] = wide_playtest_from_session(session).spots else panic("there should be one spot")
   expect spot.trouble == :quitting(1) and spot.middle.x == 40 * tile
 }
 
 test "a death that's logged after the move is marked where the tester was" {
-  session = session_from_log(
+  session = wide_session_from_lines(
     "0,pos,1.5,8.5 / 4,pos,40,8.5 / 4.1,death,20.5,8.5 / 4.1,restart / 4.2,pos,20.5,8.5 / "
       + "7,pos,30,8.5"
   )
   expect paths(session) == ["[1.5, 40] died", "[20.5, 30] cut_off"]
   expect drawn(session)[8][40] == '×'
-  expect rates(session)[1] == "1 of 1" and playtest_of(session).sections[1].tally.unknown == 1
+  expect rates(session)[1] == "1 of 1"
+    and wide_playtest_from_session(session).sections[1].tally.unknown == 1
 }
 
 test "a step near two restarts belongs to the nearer" {
-  session = session_from_log(
+  session = wide_session_from_lines(
     "0,pos,1.5,8.5 / 4,death,40,8.5 / 4,restart / 4.02,pos,40,8.5 / 4.04,pos,20.5,8.5 / "
       + "4.8,death,26,8.5 / 4.9,restart"
   )
@@ -84,7 +88,7 @@ test "a step near two restarts belongs to the nearer" {
 }
 
 fn moved_at(time: Str) -> Session {
-  session_from_log(
+  wide_session_from_lines(
     "0,pos,1.5,8.5 / 6,pos,60,8.5 / 7,restart / 8.9,pos,60,8.5 / {time},pos,1.5,8.5 / "
       + "12,pos,10,8.5 / 12,quit"
   )
@@ -96,7 +100,7 @@ test "a move may be exactly two seconds from its restart, and no more" {
 }
 
 test "a move is found across a clock that's set back" {
-  session = session_from_log(
+  session = wide_session_from_lines(
     "50,pos,1.5,8.5 / 56,pos,60,8.5 / 56.02,pos,1.5,8.5 / 0,restart / 0.1,pos,1.5,8.5 / "
       + "3,pos,10,8.5 / 3,quit"
   )
@@ -105,7 +109,7 @@ test "a move is found across a clock that's set back" {
 }
 
 test "a run to the left in short steps isn't a move" {
-  session = session_from_log(
+  session = wide_session_from_lines(
     "0,pos,1.5,8.5 / 4,death,40,8.5 / 5,restart / 5.1,pos,20.5,8.5 / 5.3,pos,18,8.5 / "
       + "5.5,pos,15.5,8.5 / 6,death,13,8.5"
   )
@@ -115,19 +119,19 @@ test "a run to the left in short steps isn't a move" {
 
 test "a move is at least four tiles, and to the left" {
   before = "0,pos,1,0 / 3,pos,30,0 / 4,pos"
-  expect paths(session_from_log("{before},26,0 / 5,restart")) == ["[1, 30] restarted"]
+  expect paths(wide_session_from_lines("{before},26,0 / 5,restart")) == ["[1, 30] restarted"]
   x = each("26.001", "30", "60")
-  expect paths(session_from_log("{before},{x},9 / 5,restart")) == ["[1, 30, {x}] restarted"]
+  expect paths(wide_session_from_lines("{before},{x},9 / 5,restart")) == ["[1, 30, {x}] restarted"]
 }
 
 test "a step halfway between two restarts belongs to the earlier" {
   before = "0,restart / 0.5,pos,30,0 / 1,pos,20,0 / 1.2,death,22,0"
-  expect paths(session_from_log("{before} / 1.5,restart")) == ["[20, 22] died"]
-  expect paths(session_from_log("{before} / 1.499,restart")) == ["[30] died"]
+  expect paths(wide_session_from_lines("{before} / 1.5,restart")) == ["[20, 22] died"]
+  expect paths(wide_session_from_lines("{before} / 1.499,restart")) == ["[30] died"]
 }
 
 test "a camera that slides back in several steps is left out on both sides of the line" {
-  session = session_from_log(
+  session = wide_session_from_lines(
     "0,pos,1,0 / 6,pos,60,0 / 6.1,pos,50,0 / 6.2,pos,40,0 / 6.3,restart / 6.4,pos,30,0 / "
       + "6.5,pos,28,0 / 6.6,pos,20,0 / 9,pos,25,0"
   )
@@ -135,7 +139,7 @@ test "a camera that slides back in several steps is left out on both sides of th
 }
 
 test "a move is found beside positions from the instant of its restart" {
-  session = session_from_log(
+  session = wide_session_from_lines(
     "0,pos,1,0 / 6,pos,60,0 / 7,restart / 7,pos,60,0 / 7.1,pos,60,0 / 7.2,pos,1,0 / "
       + "12,pos,30,0 / 12.1,pos,20,0 / 12.2,pos,20,0 / 12.2,restart"
   )
@@ -144,13 +148,13 @@ test "a move is found beside positions from the instant of its restart" {
 
 test "a step has no restart if the line is missing, or comes too long after the session's ending" {
   rest = each("", " / 6.001,restart")
-  expect paths(session_from_log("0,pos,1,0 / 4,pos,40,0 / 4.1,pos,20,0 / 4.1,quit{rest}"))
+  expect paths(wide_session_from_lines("0,pos,1,0 / 4,pos,40,0 / 4.1,pos,20,0 / 4.1,quit{rest}"))
     == ["[1, 40, 20] quit"]
 }
 
 test "a move is found though the session's ending comes between it and its line" {
   (ending, outcome) = each(("quit", "quit"), ("finish", "finished"))
-  session = session_from_log(
+  session = wide_session_from_lines(
     "0,pos,1.5,8.5 / 4,pos,40,8.5 / 4.1,pos,1.5,2.5 / 4.1,{ending} / {each("4.2", "6")},restart"
   )
   expect paths(session) == ["[1.5, 40] {outcome}"] and session.last_point.x == 40 * tile
@@ -158,7 +162,7 @@ test "a move is found though the session's ending comes between it and its line"
 }
 
 test "a fall that's left out doesn't put the log off the map" {
-  session = session_from_log(
+  session = wide_session_from_lines(
     "0,pos,1,8 / 4,death,40,9 / 4,restart / 4.1,pos,40,11 / 4.2,pos,40,12 / 4.3,pos,40,13 / "
       + "4.4,pos,40,14 / 4.5,pos,20,8"
   )
@@ -223,7 +227,7 @@ test "the attempts are what the tester played, however the game times its restar
 
   game.stand(spawn, 1)
   game.log("quit")
-  found = session_from_log(game.lines.join(" / ")).attempts
+  found = wide_session_from_lines(game.lines.join(" / ")).attempts
   expect found.map(attempt => (attempt.path.map(sample => sample.point.x / tile), attempt.outcome))
     == played
   expect found.all(attempt => attempt.duration() == 100ms * (attempt.path.size - 1))

@@ -3,7 +3,9 @@ import ./camera { Camera, Pane }
 import ./geometry { Point, tile }
 import ./level { Level }
 import ./screens { frame_after }
-import ./scripts { flat_level, playtest_from_logs, playtest_of, session_from_log }
+import ./scripts {
+  flat_level, flat_playtest_from_scripts, session_from_lines, wide_playtest_from_lines,
+}
 
 fn view_of(camera: Camera) -> Viewport {
   camera.viewport(flat_level(), Pane { columns: 64, rows: 3 })
@@ -21,7 +23,7 @@ fn quit_at(column: Int) -> Spot {
 }
 
 test "each section's rate is under its own stretch of the map" {
-  playtest = playtest_of(["1 9 death restart 1 30 death"])
+  playtest = flat_playtest_from_scripts(["1 9 death restart 1 30 death"])
   expect section_strip(playtest, view_of(Camera {})).text().trim_end()
     == " ▏1: 50% fail       ▏2: 100% fail       ▏section 3: no rate"
   expect section_strip(playtest, view_of(Camera { zoom: 250, x: 30 * tile })).text().trim_end()
@@ -32,7 +34,7 @@ test "a section's color changes at a rate of 20%, and again at 50%" {
   (deaths, color) = each((19, 22), (20, 94), (49, 94), (50, 124))
   logs = List.filled(deaths, "0,pos,1.5,8.5 / 1,death,10,8.5 / 2,quit")
     + List.filled(100 - deaths, "0,pos,1.5,8.5 / 1,pos,78,8.5 / 2,finish")
-  strip = frame_after(playtest_from_logs(logs), "").runs()[13]
+  strip = frame_after(wide_playtest_from_lines(logs), "").runs()[13]
   expect strip.first_where(run => run.text.contains("1: {deaths}% fail"))?.style.background
     == some(:numbered(u8(color)))
 }
@@ -93,7 +95,7 @@ test "a section's number and rate are whole or left out, however narrow it is" (
   level = Level.read("S{gaps.join("C")}F")
   sessions = List.filled_by(
     7,
-    _ => session_from_log("0,pos,0,0 / 1,death,{rng.below(level.columns)},0", level),
+    _ => session_from_lines("0,pos,0,0 / 1,death,{rng.below(level.columns)},0", level),
   )
   playtest = Playtest.new("short", level, sessions)
   camera = Camera { zoom: [100, 300, 1000][rng.below(3)], x: rng.below(level.width()) }
@@ -112,5 +114,5 @@ test "a section's number and rate are whole or left out, however narrow it is" (
 
 test "the locator lights up what's in view" {
   shown = Span { left: 16 * tile, right: 32 * tile - 1 }
-  expect locator(playtest_of(["1 50 quit"]), shown, 8).text().trim() == "──━━──Q─"
+  expect locator(flat_playtest_from_scripts(["1 50 quit"]), shown, 8).text().trim() == "──━━──Q─"
 }

@@ -1,4 +1,11 @@
-// Short ways to write a playtest in a test.
+// Short ways to write a playtest in a test. A session is written in one of three ways:
+// - A script, such as "1 5 death restart 1 9 finish", has events a second apart. A number is a
+//   position, in tiles from the left.
+// - Lines, such as "0,pos,1,8 / 4,quit", are a log's own, with no header and " / " between them.
+// - A route, such as "START / MISS / 28,4.5 / quit", has no times, and "x,y" is a position. The
+//   words in capitals are for the gap level.
+//
+// A helper's name says which of those it takes, and begins with its level unless it's given one.
 import random { Rng }
 import ./game_clock { Restart }
 import ./geometry { Point, tile }
@@ -14,13 +21,11 @@ pub fn flat_level() -> Level {
   Level.read("\n.S{gap}C.{gap}C.{gap}F...\n{"#".repeat(64)}") catch _ { panic("it's a valid map") }
 }
 
-pub fn session_of(script: Str, name: Str = "ann") -> Session {
-  Session.new(name, Log { events: events_of(script) }, flat_level())
+pub fn flat_session_from_script(script: Str, name: Str = "ann") -> Session {
+  Session.new(name, Log { events: events_from_script(script) }, flat_level())
 }
 
-// Turns a script such as "1 5 death restart 1 9 finish" into events, a second apart. A number is a
-// position, in tiles from the left.
-pub fn events_of(script: Str) -> List<Event> {
+pub fn events_from_script(script: Str) -> List<Event> {
   var events = List<Event>()
   for word in script.words() {
     events.push(match word {
@@ -53,8 +58,8 @@ pub fn without_moves(columns: [Int], follows_restart: Bool, ends_in_restart: Boo
 }
 
 // The testers are named t1, t2 and so on.
-pub fn playtest_of(scripts: [Str]) -> Playtest {
-  sessions = List.filled_by(scripts.size, i => session_of(scripts[i], "t{i + 1}"))
+pub fn flat_playtest_from_scripts(scripts: [Str]) -> Playtest {
+  sessions = List.filled_by(scripts.size, i => flat_session_from_script(scripts[i], "t{i + 1}"))
   Playtest.new("flat", flat_level(), sessions)
 }
 
@@ -76,10 +81,9 @@ fn wide_level_with(platforms: [(Int, Int, Int)]) -> Level {
   Level.read(rows.join("\n")) catch _ { panic("it's a valid map") }
 }
 
-// Reads a log that's written without its header, and with " / " between its lines.
-pub fn session_from_log(
+pub fn session_from_lines(
   lines: Str,
-  level: Level = wide_level(),
+  level: Level,
   name: Str = "ann",
   limit: Seconds? = none,
 ) -> Session {
@@ -90,19 +94,21 @@ pub fn session_from_log(
   Session.new(name, found, level, limit)
 }
 
-pub fn playtest_from_logs(logs: [Str]) -> Playtest {
-  Playtest.new("wide", wide_level(), logs.map(lines => session_from_log(lines)))
+pub fn wide_session_from_lines(lines: Str, limit: Seconds? = none) -> Session {
+  session_from_lines(lines, wide_level(), limit: limit)
 }
 
-// Reads a script such as "START / MISS / 28,4.5 / quit", in which "x,y" is a position. The words in
-// capitals are for the gap level.
-pub fn jumper(
-  script: Str,
-  level: Level = gap_level(),
+pub fn wide_playtest_from_lines(logs: [Str]) -> Playtest {
+  Playtest.new("wide", wide_level(), logs.map(lines => wide_session_from_lines(lines)))
+}
+
+pub fn session_from_route(
+  route: Str,
+  level: Level,
   name: Str = "ann",
   seconds_apart: Int = 3,
 ) -> Session {
-  steps = script
+  steps = route
     .replace("START", "1.5,8.5")
     .replace("MISS", "28,4.5 / 32,8.5 / 24,8.5")
     .replace("MAKE", "29.5,4.5 / 35,4.5")
@@ -112,16 +118,19 @@ pub fn jumper(
     lines.push("{lines.size * seconds_apart},{if step.has(',') { "pos," } else { "" }}{step}")
   }
 
-  session_from_log(lines.join(" / "), level, name)
+  session_from_lines(lines.join(" / "), level, name)
 }
 
+pub fn gap_session_from_route(route: Str) -> Session { session_from_route(route, gap_level()) }
+
 // The testers are named t1, t2 and so on.
-pub fn jumpers(scripts: [Str], level: Level = gap_level()) -> Playtest {
-  Playtest.new(
-    "gap",
-    level,
-    List.filled_by(scripts.size, i => jumper(scripts[i], level, "t{i + 1}")),
-  )
+pub fn playtest_from_routes(routes: [Str], level: Level) -> Playtest {
+  sessions = List.filled_by(routes.size, i => session_from_route(routes[i], level, "t{i + 1}"))
+  Playtest.new("gap", level, sessions)
+}
+
+pub fn gap_playtest_from_routes(routes: [Str]) -> Playtest {
+  playtest_from_routes(routes, gap_level())
 }
 
 pub const third_time_lucky = "START / MISS / MISS / MAKE / END"
@@ -150,6 +159,6 @@ pub fn scrambler(edit rng: Rng) -> (Level, Session) {
   }
 
   steps.push(["finish", "quit", "death", "0,0"][rng.below(4)])
-  session = jumper(steps.join(" / "), level)
+  session = session_from_route(steps.join(" / "), level)
   (level, session)
 }

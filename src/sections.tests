@@ -1,7 +1,7 @@
-import ./scripts { flat_level, session_of, without_moves }
+import ./scripts { flat_level, flat_session_from_script, without_moves }
 
 fn tallies(scripts: [Str]) -> List<Tally> {
-  sessions = scripts.map(script => session_of(script))
+  sessions = scripts.map(script => flat_session_from_script(script))
   sections_of(flat_level()).map(section => section.tally(sessions))
 }
 

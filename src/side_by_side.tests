@@ -1,14 +1,22 @@
 import ./camera { Camera, Pane }
 import ./geometry { Span, tile }
 import ./ledges { Ledge }
-import ./scripts { flat_level, gap_level, jumper, session_of, third_time_lucky }
+import ./scripts {
+  flat_level, flat_session_from_script, gap_level, gap_session_from_route, third_time_lucky,
+}
 
 // Each side shows the first 30 tiles, with one column for each.
 fn compared(scripts: [Str]) -> List<Text> {
   view = Camera { zoom: tile }.viewport(flat_level(), Pane { columns: 30, rows: 3 })
   place = Place.spot(Span { left: 8 * tile, right: 10 * tile })
   var frame = Frame.new((61, 5))
-  draw(edit frame, flat_level(), place, scripts.map(script => session_of(script)), view)
+  draw(
+    edit frame,
+    flat_level(),
+    place,
+    scripts.map(script => flat_session_from_script(script)),
+    view,
+  )
   frame.text().lines().map(line => line.trim_end().replace("⠤", "-"))
 }
 
@@ -32,7 +40,7 @@ test "an empty side says why" {
 }
 
 // Each side shows the gap level from its left, with one cell for each tile.
-fn compared_at_gap(scripts: [Str], columns: Int = 39) -> List<Text> {
+fn compared_at_gap(routes: [Str], columns: Int = 39) -> List<Text> {
   view = Viewport {
     pane: Pane { columns, rows: 10 },
     left: 0,
@@ -43,7 +51,7 @@ fn compared_at_gap(scripts: [Str], columns: Int = 39) -> List<Text> {
 
   place = Place.ledge(Ledge { row: 5, first: 26, last: 29 })
   var frame = Frame.new((2 * columns + 1, 12))
-  draw(edit frame, gap_level(), place, scripts.map(script => jumper(script)), view)
+  draw(edit frame, gap_level(), place, routes.map(route => gap_session_from_route(route)), view)
   frame.text().lines().map(line => line.words().list().join(" "))
 }
 

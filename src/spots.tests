@@ -1,9 +1,9 @@
-import ./games { Tester, made_up_testers, playtest_from, verdict_on }
+import ./games { Tester, made_up_testers, gap_playtest_from_testers, verdict_on }
 import ./jump_model
-import ./scripts { flat_level, gap_level, session_of }
+import ./scripts { flat_level, flat_session_from_script, gap_level }
 
 fn spots_in(scripts: [Str]) -> List<Spot> {
-  find(scripts.map(script => session_of(script)), flat_level())
+  find(scripts.map(script => flat_session_from_script(script)), flat_level())
 }
 
 fn troubles_in(scripts: [Str]) -> List<Trouble> { spots_in(scripts).map(spot => spot.trouble) }
@@ -164,7 +164,7 @@ type ClassSize = Int where 1 <= it <= 12
 
 test "the spots agree with a plain model of what was played" (seed: u64, count: ClassSize) {
   testers = made_up_testers(seed, count)
-  playtest = playtest_from(testers)
+  playtest = gap_playtest_from_testers(testers)
   expected = hard_findings(testers)
     + jump_findings(testers)
     + confusing_findings(testers, playtest.sessions)

@@ -4,10 +4,10 @@ import ./games
 import ./late_death_model
 import ./lists
 import ./playtest { Playtest }
-import ./scripts { gap_level, session_from_log }
+import ./scripts { gap_level, wide_session_from_lines }
 
 fn paths(lines: Str, limit: Seconds) -> List<Text> {
-  session_from_log(lines, limit: limit).attempts.map(
+  wide_session_from_lines(lines, limit: limit).attempts.map(
     attempt => "{attempt.path.map(sample => F64(sample.point.x) / 1000.0)} {attempt.outcome.name}"
   )
 }
@@ -44,14 +44,14 @@ test "a falling body isn't an attempt, though its move is after the limit" {
 
 test "an ending with no line break is timed like any other" {
   text = "time,event,x,y\n0,pos,1,8\n5,pos,9,8\n30,quit"
-  expect games.session_from(text, 30).ending == :quit
-  expect games.session_from(text, 29).ending == :cut_off
+  expect games.gap_session_from_csv(text, 30).ending == :quit
+  expect games.gap_session_from_csv(text, 29).ending == :cut_off
 }
 
 test "a torn line after the limit doesn't show that the log goes on, unless it's an ending" {
   text = "time,event,x,y\n0,pos,1,8\n5,pos,9,8\n30,"
-  expect games.session_from("{text}pos,2", 29).cut_off_by is none
-  expect games.session_from("{text}quit", 29).cut_off_by == 29
+  expect games.gap_session_from_csv("{text}pos,2", 29).cut_off_by is none
+  expect games.gap_session_from_csv("{text}quit", 29).cut_off_by == 29
 }
 
 // A plain model of each line's time since the first, with its other cells.
@@ -106,10 +106,10 @@ test "what's within a limit agrees with a plain timing of the lines" (seed: u64)
 test "at every limit, a session is the start of what was played, or all of it" (seed: u64) {
   [tester] = games.made_up_testers(seed, 1) else panic("there's one")
   timed = timed_lines(tester.log)
-  whole = games.session_from(tester.log)
+  whole = games.gap_session_from_csv(tester.log)
   for limit in 1..=timed[timed.size - 1].0 / 1000 + 1 {
     early = timed.filter(((elapsed, _)) => elapsed <= limit * 1000).map(((_, cells)) => cells)
-    session = games.session_from(tester.log, limit)
+    session = games.gap_session_from_csv(tester.log, limit)
     if early.has("finish") or early.has("quit") {
       expect session == whole
       continue
@@ -127,7 +127,7 @@ test "at every limit, a session is the start of what was played, or all of it" (
 
 // The line under the list of testers, with this log's tester selected.
 fn line_about(text: Str, limit: Seconds) -> Text {
-  playtest = Playtest.new("gap", gap_level(), [games.session_from(text, limit)], limit)
+  playtest = Playtest.new("gap", gap_level(), [games.gap_session_from_csv(text, limit)], limit)
   lists.details(App { listing: :testers, tester: 0 }, playtest).text
 }
 
@@ -137,7 +137,7 @@ test "what's said of where a log stops is true of its file, at every limit" (see
   for text in [tester.log] + List.filled_by(20, _ => erratic_log(edit rng)) {
     timed = timed_lines(text)
     for limit in 1..=timed[timed.size - 1].0 / 1000 + 1 {
-      (session, line) = (games.session_from(text, limit), line_about(text, limit))
+      (session, line) = (games.gap_session_from_csv(text, limit), line_about(text, limit))
       x = session.last_point.x.floor_div(1000)
       if not session.warnings.is_empty() {
         expect line.starts_with(" Check this log")

@@ -2,7 +2,7 @@ import ./camera { Pane }
 import ./geometry { max_coordinate, tile }
 import ./log { Event, Sample }
 import ./restarts
-import ./scripts { events_of, without_moves }
+import ./scripts { events_from_script, without_moves }
 
 // One column for each tile, and one row for every two.
 const near_start = Viewport {
@@ -29,12 +29,13 @@ fn through(points: [(Int, Int)]) -> List<Event> {
 }
 
 test "samples are joined, and an attempt counts once wherever it goes" {
-  expect counts(events_of("1 5 2 6 6 6 restart 4 9")) == [0, 1, 1, 1, 2, 2, 2, 1, 1, 1, 0, 0]
+  expect counts(events_from_script("1 5 2 6 6 6 restart 4 9"))
+    == [0, 1, 1, 1, 2, 2, 2, 1, 1, 1, 0, 0]
 }
 
 test "a restart isn't drawn as travel" {
   back = each("restart", "death restart", "death 7 5 restart", "2 restart", "restart 10")
-  expect counts(events_of("8 10 {back} 1 2")) == [0, 1, 1, 0, 0, 0, 0, 0, 1, 1, 1, 0]
+  expect counts(events_from_script("8 10 {back} 1 2")) == [0, 1, 1, 0, 0, 0, 0, 0, 1, 1, 1, 0]
 }
 
 test "a slope is drawn in dots" {
@@ -76,5 +77,5 @@ test "the traffic is just the ground that living testers covered" (steps: List<S
   }
 
   cover(edit expected, without_moves(columns, has_restarted, false))
-  expect counts(events_of(script)) == expected
+  expect counts(events_from_script(script)) == expected
 }

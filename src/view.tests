@@ -1,18 +1,20 @@
 import ./demo
 import ./games
 import ./screens { frame_after }
-import ./scripts { playtest_from_logs, playtest_of, session_from_log, wide_level }
+import ./scripts {
+  flat_playtest_from_scripts, wide_level, wide_playtest_from_lines, wide_session_from_lines,
+}
 import ./time_limit { Seconds }
 
 fn screen_after(playtest: Playtest, keys: Str) -> Text { frame_after(playtest, keys).text() }
 
 test "the title counts each ending" {
-  screen = screen_after(playtest_of(["1 60 finish", "1 9 quit", "quit", "1 9"]), "")
+  screen = screen_after(flat_playtest_from_scripts(["1 60 finish", "1 9 quit", "quit", "1 9"]), "")
   expect screen.contains("flat  4 sessions: 1 finished, 2 quit, 1 cut off")
 }
 
 test "zooming and panning change the picture, and 0 brings back the whole level" {
-  playtest = playtest_of(["1 60 finish"])
+  playtest = flat_playtest_from_scripts(["1 60 finish"])
   whole = screen_after(playtest, "")
   expect screen_after(playtest, "++") != whole
   expect screen_after(playtest, "++l") != screen_after(playtest, "++")
@@ -33,11 +35,13 @@ test "a legend that can't fit keeps its label" {
 }
 
 test "a small window asks for more room" {
-  expect frame_after(playtest_of([""]), "+", (50, 10)).text().contains("at least 60 by 18")
+  expect frame_after(flat_playtest_from_scripts([""]), "+", (50, 10))
+    .text()
+    .contains("at least 60 by 18")
 }
 
 test "the keys lead to a spot, to its comparison, and to one tester's" {
-  playtest = playtest_of([
+  playtest = flat_playtest_from_scripts([
     "1 9 death restart 1 10 death restart 1 60 finish",
     "1 9 death restart 1 60 finish",
   ])
@@ -49,7 +53,7 @@ test "the keys lead to a spot, to its comparison, and to one tester's" {
 }
 
 test "the help fits the smallest window, and any key just closes it" {
-  playtest = playtest_of(["1 9 quit"])
+  playtest = flat_playtest_from_scripts(["1 9 quit"])
   help = frame_after(playtest, "?", (layout.min_columns, layout.min_rows)).text()
   expect help_lines.all(((_, meaning)) => help.contains(meaning))
   expect screen_after(playtest, "?{each("n", "q", " ")}") == screen_after(playtest, "")
@@ -73,7 +77,7 @@ test "no logs, actions or window size break the screen" (
   spare_rows: Spare,
 ) {
   texts: List<Text> = logs.map(choices => script_from(choices))
-  playtest = playtest_of(texts.map(text => text[..]))
+  playtest = flat_playtest_from_scripts(texts.map(text => text[..]))
   screen = Screen {
     columns: layout.min_columns + spare_columns,
     rows: layout.min_rows + spare_rows,
@@ -87,13 +91,13 @@ test "no logs, actions or window size break the screen" (
 }
 
 test "the legend's colors are for the attempts that are shown, cut off or not" {
-  playtest = playtest_of(["1 9 death restart 1 9", "1 9"])
+  playtest = flat_playtest_from_scripts(["1 9 death restart 1 9", "1 9"])
   expect screen_after(playtest, "").contains(" attempts 1 2 3   ×")
   expect screen_after(playtest, "t").contains(" attempts 1 2   ×")
 }
 
 test "a narrow window doesn't turn 12 quits after a death into 1" {
-  playtest = playtest_of(List.filled(12, "1 40 death quit"))
+  playtest = flat_playtest_from_scripts(List.filled(12, "1 40 death quit"))
   expect frame_after(playtest, "", (60, 18)).text().contains("12 of 12 testers quit,…")
 }
 
@@ -102,7 +106,7 @@ fn line_under_list(playtest: Playtest, keys: Str, columns: Int) -> Text {
 }
 
 test "a narrow window doesn't turn 13 cut-off testers into 1" {
-  playtest = playtest_of(List.filled(3, "1 30 death quit") + List.filled(13, "1 30"))
+  playtest = flat_playtest_from_scripts(List.filled(3, "1 30 death quit") + List.filled(13, "1 30"))
   expect line_under_list(playtest, "", 67)
     == " 16 got here: 0 got past first time, 0 after retrying, 3 didn't,…"
 }
@@ -115,7 +119,7 @@ test "the line under a list keeps its words and numbers whole, and says if there
   count: ClassSize,
   columns: Narrow,
 ) {
-  playtest = games.playtest_from(games.made_up_testers(seed, count))
+  playtest = games.gap_playtest_from_testers(games.made_up_testers(seed, count))
   for keys in ["", "\t", "t", "\t\tt"] {
     (whole, shown) =
       (line_under_list(playtest, keys, 120), line_under_list(playtest, keys, columns))
@@ -135,7 +139,7 @@ const falls_back_in = "0,pos,1.5,8.5 / 2,death,17,8.5 / 3,restart / "
   + "12.1,pos,20.5,8.5 / 20,pos,78.5,8.5 / 20,finish"
 
 test "a tester who reached the checkpoint beyond a spot got past, though they fell back in" {
-  playtest = playtest_from_logs([falls_back_in])
+  playtest = wide_playtest_from_lines([falls_back_in])
   screen = screen_after(playtest, "")
   expect screen.contains("x 17       ■■■■■■■■ 3 of 3 attempts fail")
   expect screen.contains(" 1 got here: 0 got past first time, 1 after retrying, and 0 didn't.")
@@ -147,7 +151,7 @@ test "a tester who reached the checkpoint beyond a spot got past, though they fe
 }
 
 test "a tester who began at that checkpoint and fell in didn't get past" {
-  playtest = playtest_from_logs([falls_back_in, "0,pos,20.5,8.5 / 1,death,17,8.5 / 2,quit"])
+  playtest = wide_playtest_from_lines([falls_back_in, "0,pos,20.5,8.5 / 1,death,17,8.5 / 2,quit"])
   screen = screen_after(playtest, "")
   expect screen.contains("4 of 4 attempts fail")
   expect screen.contains(" 2 got here: 0 got past first time, 1 after retrying, and 1 didn't.")
@@ -155,7 +159,7 @@ test "a tester who began at that checkpoint and fell in didn't get past" {
 
 fn top_line(limit: Seconds?, columns: Int, keys: Str = "", each_ending: Size = 1) -> Text {
   endings = ["finish", "quit", "death"].flat_map(ending => List.filled(each_ending, ending))
-  sessions = endings.map(ending => session_from_log("0,{ending}", limit: limit))
+  sessions = endings.map(ending => wide_session_from_lines("0,{ending}", limit: limit))
   playtest = Playtest.new("the_caves_of_no_return", wide_level(), sessions, limit)
   frame_after(playtest, keys, (columns, 18)).text().lines()[0].trim_end()
 }

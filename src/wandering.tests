@@ -1,15 +1,17 @@
 import random
 import ./jump_model
 import ./level { Level }
-import ./scripts { jumper, scrambler, session_of }
+import ./scripts { flat_session_from_script, gap_session_from_route, scrambler }
 
 // Returns the first and last column of each wander.
 fn wandered(script: Str) -> List<(Int, Int)> {
-  session_of(script).wanders.map(wander => (wander.span.left / tile, wander.span.right / tile))
+  flat_session_from_script(script).wanders
+    .map(wander => (wander.span.left / tile, wander.span.right / tile))
 }
 
 test "going back over the same ground twice is wandering" {
-  [wander] = wanders(session_of("1 15 12 9 11 16 10 30").attempts[0], []) else panic("there's one")
+  [wander] = wanders(flat_session_from_script("1 15 12 9 11 16 10 30").attempts[0], [])
+    else panic("there's one")
   expect wander.span == Span { left: 9 * tile, right: 16 * tile }
   expect wander.turns.map(turn => turn.x / tile) == [15, 9, 16, 10] and wander.duration == 5s
 }
@@ -43,7 +45,7 @@ test "restarts aren't backtracking, even with positions on the way back from a d
 }
 
 fn misses_and_wanders(script: Str) -> (Int, Int) {
-  session = jumper("START / {script} / MAKE / END")
+  session = gap_session_from_route("START / {script} / MAKE / END")
   (session.jumps.count(jump => jump.is_miss()), session.wanders.size)
 }
 

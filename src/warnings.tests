@@ -52,14 +52,14 @@ fn made_up_logs(seed: u64) -> List<List<Line>> {
   List.filled_by(100, _ => made_up_lines(edit rng))
 }
 
-fn session_from(lines: [Line], limit: Seconds? = none) -> Session {
+fn gap_session_from_written(lines: [Line], limit: Seconds? = none) -> Session {
   var text = "time,event,x,y\n"
   for line in lines {
     place: Text = if line.x is some(x) { ",{F64(x) / 1000.0},8.5" } else { "" }
     text.add("{F64(line.clock) / 1000.0},{line.kind.name}{place}\n")
   }
 
-  games.session_from(text, limit)
+  games.gap_session_from_csv(text, limit)
 }
 
 // Returns the lines in the order that they're read, by a clock that's never set back.
@@ -96,14 +96,14 @@ fn has_play_after(lines: [Line], at: Size) -> Bool {
 test "a log is said to miss a restart just when play goes on after a death" (seed: u64) {
   for written in made_up_logs(seed) {
     lines = as_read(written)
-    expect session_from(written).warnings.has(:missing_restart)
+    expect gap_session_from_written(written).warnings.has(:missing_restart)
       == before_ending(lines).any(at => lines[at].kind is :death and has_play_after(lines, at))
   }
 }
 
 test "every death before the ending is counted, or else the log is marked" (seed: u64) {
   for lines in made_up_logs(seed) {
-    session = session_from(lines)
+    session = gap_session_from_written(lines)
     logged = before_ending(lines).count(at => lines[at].kind is :death)
     expect session.death_count() == logged or not session.warnings.is_empty()
   }
@@ -116,7 +116,7 @@ fn is_placeless_death(lines: [Line], at: Size) -> Bool {
 test "a log is said to have a death with no position just when it does" (seed: u64) {
   for written in made_up_logs(seed) {
     lines = as_read(written)
-    expect session_from(written).warnings.has(:placeless_death)
+    expect gap_session_from_written(written).warnings.has(:placeless_death)
       == before_ending(lines).any(at => is_placeless_death(lines, at))
   }
 }
@@ -124,7 +124,8 @@ test "a log is said to have a death with no position just when it does" (seed: u
 test "a limit changes no warning" (seed: u64) {
   for lines in made_up_logs(seed) {
     for limit in [1, 4, 10] {
-      expect session_from(lines, limit).warnings == session_from(lines).warnings
+      expect gap_session_from_written(lines, limit).warnings
+        == gap_session_from_written(lines).warnings
     }
   }
 }
@@ -151,7 +152,8 @@ test "the lines that are warned of change no number" (seed: u64) {
   for made_up in made_up_logs(seed) {
     // If a clock were set back, taking out a line would lose the time that passed before it.
     lines = made_up.map(line => Line { ..line, clock: line.elapsed })
-    (warned, tidy) = (session_from(lines), session_from(tidied(as_read(lines))))
+    (warned, tidy) =
+      (gap_session_from_written(lines), gap_session_from_written(tidied(as_read(lines))))
     expect warned.attempts.map(attempt => (attempt.path, attempt.outcome))
       == tidy.attempts.map(attempt => (attempt.path, attempt.outcome))
     expect warned.wanders == tidy.wanders

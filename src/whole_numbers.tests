@@ -3,7 +3,9 @@ import random
 import ./level { Level }
 import ./playtest { Playtest }
 import ./screens { frame_after }
-import ./scripts { playtest_from_logs, session_from_log, wide_level }
+import ./scripts {
+  session_from_lines, wide_level, wide_playtest_from_lines, wide_session_from_lines,
+}
 
 fn rows_after(playtest: Playtest, keys: Str, size: (Int, Int)) -> List<Text> {
   frame_after(playtest, keys, size).text().lines().map(line => "{line}")
@@ -13,7 +15,7 @@ test "selecting spot 13 doesn't turn spot 11 into spot 1" {
   flags = ".S{".".repeat(198)}C{".".repeat(199)}C{".".repeat(197)}F."
   level = Level.read("{"\n".repeat(8)}{flags}\n{"#".repeat(600)}")
   sessions = [20, 40, 60, 80, 100, 120, 140, 160, 180, 400, 415, 426, 437].map(
-    x => session_from_log("0,pos,1.5,8.5 / 60,pos,{x},8.5 / 61,quit", level)
+    x => session_from_lines("0,pos,1.5,8.5 / 60,pos,{x},8.5 / 61,quit", level)
   )
   strip = rows_after(Playtest.new("long", level, sessions), "k", (80, 24))[14]
   expect strip.replace("─", " ").words().list().last_items(2) == ["Q10", "Q13"]
@@ -25,7 +27,7 @@ const crashes = "0,pos,1.5,8.5 / 1,pos,10,8.5"
 
 test "a narrow comparison doesn't turn 12 cut off into 1" {
   logs = List.filled(100, dies) + List.filled(100, finishes) + List.filled(12, crashes)
-  summary = rows_after(playtest_from_logs(logs), "c", (60, 18))[12]
+  summary = rows_after(wide_playtest_from_lines(logs), "c", (60, 18))[12]
   expect summary.starts_with(" 100 failed, 100 got past,… ")
 }
 
@@ -67,7 +69,7 @@ fn made_up_class(seed: u64) -> Playtest {
   var rng = random.new(seed)
   limit = if rng.chance(0.3) { some(86_400) } else { none }
   sessions = [dies, finishes, crashes, "{finishes} / 3,pos,1,8"].flat_map(
-    lines => List.filled([1, 12, 123][rng.below(3)], session_from_log(lines, limit: limit))
+    lines => List.filled([1, 12, 123][rng.below(3)], wide_session_from_lines(lines, limit: limit))
   )
   Playtest.new("the_caves_of_no_return"[..1 + rng.below(22)], wide_level(), sessions, limit)
 }
@@ -84,9 +86,9 @@ test "a narrow window leaves numbers out, but never shows part of one" (
 
 test "that holds for the tabs and a comparison's titles too, in a huge playtest" {
   level = Level.read("S{".C".repeat(10)}{".".repeat(200)}F")
-  finished = session_from_log("0,pos,0,0 / 1,pos,221,0 / 2,finish / 3,pos,0,0", level)
+  finished = session_from_lines("0,pos,0,0 / 1,pos,221,0 / 2,finish / 3,pos,0,0", level)
   quit =
-    List.filled_by(10, i => session_from_log("0,pos,0,0 / 1,pos,{20 * i + 9},0 / 2,quit", level))
+    List.filled_by(10, i => session_from_lines("0,pos,0,0 / 1,pos,{20 * i + 9},0 / 2,quit", level))
   expect_whole_numbers(Playtest.new("long", level, List.filled(10_000, finished) + quit), "c", 60)
 }
 
