@@ -2,18 +2,13 @@
 import ./demo
 import ./level { Level }
 import ./playtest { Playtest }
-import ./screens { frame_after }
+import ./screens { frame_after, said }
 import ./scripts { gap_level, session_from_lines, wide_level }
 import ./time_limit { Seconds }
 
 fn first(limit: Seconds, logs: [Str], name: Str = "ann", level: Level = wide_level()) -> Playtest {
   sessions = logs.map(lines => session_from_lines(lines, level, name, limit))
   Playtest.new("level", level, sessions, limit)
-}
-
-// Returns the screen with one space between its words.
-fn said(playtest: Playtest, keys: Str = "") -> Text {
-  frame_after(playtest, keys).text().words().list().join(" ")
 }
 
 // These keys lead to each list, a zoom, the comparisons and one tester.

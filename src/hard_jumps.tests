@@ -1,13 +1,8 @@
 // Plays the gap level in several ways, and reads what the whole screen says of it.
 import ./level { Level }
 import ./playtest { Playtest }
-import ./screens { frame_after }
+import ./screens { frame_after, said }
 import ./scripts { gap_level, gap_playtest_from_routes, playtest_from_routes, third_time_lucky }
-
-// Returns the screen with one space between its words.
-fn said(playtest: Playtest, keys: Str = "") -> Text {
-  frame_after(playtest, keys).text().words().list().join(" ")
-}
 
 fn three_testers() -> List<Str> { List.filled(3, third_time_lucky) }
 

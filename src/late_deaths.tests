@@ -2,13 +2,8 @@ import random { Rng }
 import ./games
 import ./late_death_model
 import ./playtest { Playtest }
-import ./screens { frame_after }
+import ./screens { frame_after, said }
 import ./scripts { wide_playtest_from_lines }
-
-// Returns the screen with one space between its words.
-fn said(playtest: Playtest, keys: Str = "") -> Text {
-  frame_after(playtest, keys).text().words().list().join(" ")
-}
 
 // The tester starts, does that, and runs on from the first checkpoint to the finish.
 fn finishing_after(lines: Str) -> Playtest {

@@ -95,8 +95,8 @@ test "a tester's time is in seconds until it's a whole minute" {
 
 test "each ending has its own words, so that a crash isn't told as a quit" {
   playtest = flat_playtest_from_scripts(["1 60 finish", "1 9 quit", "1 12"])
-  said = List.filled_by(3, tester => details(App { tester, listing: :testers }, playtest).text)
-  expect said == [
+  lines = List.filled_by(3, tester => details(App { tester, listing: :testers }, playtest).text)
+  expect lines == [
     " t1 finished the level.",
     " t2 quit at x 9.",
     " The log stops at x 12, with no finish or quit.",

@@ -4,7 +4,7 @@ import ./geometry { tile }
 import ./late_death_model
 import ./level_map
 import ./playtest { Playtest }
-import ./scripts { wide_level, wide_session_from_lines }
+import ./scripts { paths, wide_level, wide_session_from_lines }
 import ./session { Session }
 
 fn wide_playtest_from_session(session: Session) -> Playtest {
@@ -14,12 +14,6 @@ fn wide_playtest_from_session(session: Session) -> Playtest {
 fn rates(session: Session) -> List<Text> {
   wide_playtest_from_session(session).sections
     .map(report => "{report.tally.failed} of {report.tally.judged()}")
-}
-
-fn paths(session: Session) -> List<Text> {
-  session.attempts.map(
-    attempt => "{attempt.path.map(sample => F64(sample.point.x) / 1000.0)} {attempt.outcome.name}"
-  )
 }
 
 // Returns the map's rows, with one character for each tile.

@@ -11,3 +11,8 @@ pub fn frame_after(playtest: Playtest, keys: Str, size: (Int, Int) = (80, 24)) -
   terminal.send_keys(keys, uses_alt: false)
   terminal.render((edit provider) => with ui.View = edit provider { show(edit app, playtest) })
 }
+
+// Returns the screen with one space between its words.
+pub fn said(playtest: Playtest, keys: Str = "") -> Text {
+  frame_after(playtest, keys).text().words().list().join(" ")
+}

@@ -133,6 +133,13 @@ pub fn gap_playtest_from_routes(routes: [Str]) -> Playtest {
   playtest_from_routes(routes, gap_level())
 }
 
+// Returns each attempt's columns and its outcome, as in "[1.5, 40] died".
+pub fn paths(session: Session) -> List<Text> {
+  session.attempts.map(
+    attempt => "{attempt.path.map(sample => F64(sample.point.x) / 1000.0)} {attempt.outcome.name}"
+  )
+}
+
 pub const third_time_lucky = "START / MISS / MISS / MAKE / END"
 
 // Makes up a small level that's full of ledges, and a tester who goes to and fro among a few places

@@ -4,42 +4,40 @@ import ./games
 import ./late_death_model
 import ./lists
 import ./playtest { Playtest }
-import ./scripts { gap_level, wide_session_from_lines }
-
-fn paths(lines: Str, limit: Seconds) -> List<Text> {
-  wide_session_from_lines(lines, limit: limit).attempts.map(
-    attempt => "{attempt.path.map(sample => F64(sample.point.x) / 1000.0)} {attempt.outcome.name}"
-  )
-}
+import ./scripts { gap_level, paths, wide_session_from_lines }
 
 test "a line exactly at the limit is within it, and no position is made up" {
-  expect paths("7,pos,1,8 / 9,pos,9,8 / 12,death,30,8", 5) == ["[1, 9, 30] died"]
-  expect paths("7,pos,1,8 / 9,pos,9,8 / 12.001,death,30,8", 5) == ["[1, 9] cut_off"]
+  expect paths(wide_session_from_lines("7,pos,1,8 / 9,pos,9,8 / 12,death,30,8", 5))
+    == ["[1, 9, 30] died"]
+  expect paths(wide_session_from_lines("7,pos,1,8 / 9,pos,9,8 / 12.001,death,30,8", 5))
+    == ["[1, 9] cut_off"]
 }
 
 test "a session is timed from its first line, even if that's left out" {
   first = each("100,restart", "100,death / 101,restart", "100,pos,1,8 / 100,restart")
-  expect paths("{first} / 103,pos,1,8 / 105,pos,9,8 / 106,quit", 5) == ["[1, 9] cut_off"]
+  expect paths(wide_session_from_lines("{first} / 103,pos,1,8 / 105,pos,9,8 / 106,quit", 5))
+    == ["[1, 9] cut_off"]
 }
 
 test "a session is timed from its first line, even if that's read after a late death" {
   lines = "100,restart / 100.2,death,1,8 / 103,pos,1,8 / 105,pos,9,8 / 105.1,quit"
-  expect paths(lines, 5) == ["[1] died", "[1, 9] cut_off"]
+  expect paths(wide_session_from_lines(lines, 5)) == ["[1] died", "[1, 9] cut_off"]
 }
 
 test "no time passes as a clock is set back" {
   back = each("0,restart", "10,restart", "10,restart / 0,restart", "10,restart / 10,pos,40,8")
   lines = "0,pos,1,8 / 10,death,40,8 / {back} / 0,pos,20,8 / 5,pos,30,8 / 6,quit"
-  expect paths(lines, 15) == ["[1, 40] died", "[20, 30] cut_off"]
+  expect paths(wide_session_from_lines(lines, 15)) == ["[1, 40] died", "[20, 30] cut_off"]
 }
 
 test "a move isn't travel, though its restart is logged after the limit" {
-  expect paths("0,pos,1,8 / 9,pos,60,8 / 10,pos,1,8 / 10.5,restart", 10) == ["[1, 60] cut_off"]
+  expect paths(wide_session_from_lines("0,pos,1,8 / 9,pos,60,8 / 10,pos,1,8 / 10.5,restart", 10))
+    == ["[1, 60] cut_off"]
 }
 
 test "a falling body isn't an attempt, though its move is after the limit" {
   lines = "0,pos,1,8 / 9,death,40,8 / 9,restart / 9.5,pos,41,9 / 10,pos,43,9 / 10.5,pos,20,8"
-  expect paths(lines, 10) == ["[1, 40] died"]
+  expect paths(wide_session_from_lines(lines, 10)) == ["[1, 40] died"]
 }
 
 test "an ending with no line break is timed like any other" {
