@@ -1,4 +1,5 @@
-import random { Rng }
+import random
+import ./erratic_logs { Choices, csv_of, made_up_lines }
 import ./games
 import ./late_death_model
 import ./playtest { Playtest }
@@ -74,34 +75,22 @@ test "a tester who dies again on respawning has died twice" {
   expect playtest.sessions[0].warnings.is_empty()
 }
 
-// `elapsed` is the time since the log began, and `clock` is the time that the line gives.
-data Written { elapsed: Int, clock: Int, name: Text, place: Text }
-
-// The pauses and places fall on both sides of each limit. The clock may be set back at a restart.
-fn made_up_lines(edit rng: Rng) -> List<Written> {
-  names = ["pos", "pos", "pos", "pos", "death", "death", "restart", "restart", "restart", "quit"]
-  var lines: List<Written> = [Written { elapsed: 0, clock: 100_000, name: "pos", place: "1,8" }]
-  for _ in 0..14 {
-    (last, name) = (lines[lines.size - 1], names[rng.below(names.size)])
-    goes_back = (name == "restart" or last.name == "restart") and rng.chance(0.2)
-    change = if goes_back { -3000 } else { [0, 0, 1, 125, 250, 251, 1750][rng.below(7)] }
-    has_place = name == "pos" or rng.chance(0.5)
-    lines.push(Written {
-      elapsed: last.elapsed + max(change, 0),
-      clock: last.clock + change,
-      name,
-      place: if has_place { "{[20, 21, 22, 24, 40][rng.below(5)]},8" } else { "," },
-    })
-  }
-
-  lines
+// The pauses and places fall on both sides of each limit. A limit counts from the first line as
+// written, so that's a position, which never moves.
+const choices = Choices {
+  start_x: 1000,
+  kinds: [:pos, :pos, :pos, :pos, :death, :death, :restart, :restart, :restart, :quit],
+  pauses: [0, 0, 1, 125, 250, 251, 1750],
+  places: [20_000, 21_000, 22_000, 24_000, 40_000],
+  setbacks: [3000],
+  setback_chance: 0.2,
 }
 
 // What the game would have logged, had each restart waited for its death and set the clock back
 // then.
-fn logged_in_order(lines: [Written]) -> List<Written> {
-  order = late_death_model.as_read(lines.map(line => (line.elapsed, line.name)))
-  var logged = List<Written>()
+fn logged_in_order(lines: [erratic_logs.Line]) -> List<erratic_logs.Line> {
+  order = late_death_model.as_read(lines)
+  var logged = List<erratic_logs.Line>()
   for at, (index, elapsed) in order {
     clock = if order[at..].any(((later, _)) => later < index) {
       logged[at - 1].clock + elapsed - logged[at - 1].elapsed
@@ -109,22 +98,17 @@ fn logged_in_order(lines: [Written]) -> List<Written> {
       lines[order[..=at].map(((earlier, _)) => earlier).max() else index].clock
     }
 
-    logged.push(Written { ..lines[index], elapsed, clock })
+    logged.push(erratic_logs.Line { ..lines[index], elapsed, clock })
   }
 
   logged
 }
 
-fn text_of(lines: [Written]) -> Text {
-  rows: List<Text> = lines.map(line => "{F64(line.clock) / 1000.0},{line.name},{line.place}\n")
-  "time,event,x,y\n{rows.join("")}"
-}
-
 test "a late death gives the same session as if its restart had come right after it" (seed: u64) {
   var rng = random.new(seed), reordered = 0
   for _ in 0..50 {
-    lines = made_up_lines(edit rng)
-    (written, in_order) = (text_of(lines), text_of(logged_in_order(lines)))
+    lines = made_up_lines(edit rng, choices, 14)
+    (written, in_order) = (csv_of(lines), csv_of(logged_in_order(lines)))
     if written != in_order { reordered += 1 }
     expect games.gap_session_from_csv(written) == games.gap_session_from_csv(in_order)
     for limit in 1..=3 {

@@ -1,5 +1,7 @@
+import random
 import ./camera { Pane, Viewport }
 import ./attempts { Outcome }
+import ./erratic_logs { Choices, Kind, Line, csv_of, made_up_lines }
 import ./geometry { tile }
 import ./late_death_model
 import ./level_map
@@ -227,25 +229,32 @@ test "the attempts are what the tester played, however the game times its restar
   expect found.all(attempt => attempt.duration() == 100ms * (attempt.path.size - 1))
 }
 
-type Place = Int where 0 <= it <= 5
-type Kind = pos(Place) | death_at(Place) | death | restart
-type Pause = Int where 0 <= it <= 4
+// The steps fall on both sides of four tiles, and the pauses add up to either side of two seconds.
+const choices = Choices {
+  kinds: [:pos, :pos, :death, :restart],
+  pauses: [125, 250, 500, 1000, 2000],
+  places: [0, 2000, 4000, 6000, 8000, 10_000],
+  setbacks: [3000],
+  setback_chance: 0.5,
+}
 
-// A line comes an eighth of a second times two to the `pause` after the one before, unless it sets
-// the clock back and is at a restart.
-data Line { kind: Kind, pause: Pause, sets_clock_back: Bool }
+// The model's events, each with the time that has passed since the log began. A death that has a
+// place is a position and then a death, so only a position has an x.
+data Entry { elapsed: Int, kind: Kind, x: Int? = none }
 
-// The model's events, each with the time that has passed since the log began.
-data Entry { elapsed: Int, kind: Kind }
-
-fn x_of(entry: Entry) -> Int? {
-  if entry.kind is :pos(place) { 2 * place } else { none }
+fn entries_for(line: Line, elapsed: Int) -> List<Entry> {
+  position = Entry { elapsed, kind: :pos, x: line.x }
+  match line.kind {
+    :pos => [position]
+    :death if line.x is not none => [position, Entry { elapsed, kind: :death }]
+    else => [Entry { elapsed, kind: line.kind }]
+  }
 }
 
 // Returns the restart line that the step from `at` to the next entry is the move of.
 fn line_for(entries: [Entry], at: Size) -> Size? {
   (from, to) = (entries[at], try entries.get(at + 1))
-  if (try x_of(from)) - (try x_of(to)) < 4 { return none }
+  if (try from.x) - (try to.x) < 4000 { return none }
   begins = entries[..at].find_last_where(entry => entry.kind is :restart)
   if entries[(begins else 0)..at].any(entry => entry.kind is :death) { return none }
   follows = entries[at..].find_where(entry => entry.kind is :restart).map(offset => at + offset)
@@ -262,60 +271,50 @@ fn line_for(entries: [Entry], at: Size) -> Size? {
 }
 
 // Applies the rule to each step by itself, and returns what's left.
-fn model(entries: [Entry]) -> List<Kind> {
+fn model(entries: [Entry]) -> List<(Kind, Int?)> {
   var between = Set<Int>()
   for at in 0..entries.size {
     line = line_for(entries, at) else continue
     for i in (min(at, line) + 1)..=max(at, line) { between.add(i) }
   }
 
-  var kinds = List<Kind>()
+  var kept = List<(Kind, Int?)>()
   for at, entry in entries {
-    if not (between.has(at) and entry.kind is :pos(_)) { kinds.push(entry.kind) }
+    if not (between.has(at) and entry.kind is :pos) { kept.push((entry.kind, entry.x)) }
   }
 
-  kinds
+  kept
 }
 
-test "what's left out agrees with a plain model" (lines: List<Line>) {
-  var text = "time,event,x,y\n", timed = List<(Int, Text)>(), clock = 1_000_000_000, elapsed = 0
-  var written = List<List<Kind>>()
-  for line in lines {
-    is_at_restart = line.kind is :restart or written.last() is some([:restart])
-    change = if line.sets_clock_back and is_at_restart { -3000 } else { 125 << line.pause }
-    clock += change
-    elapsed += max(change, 0)
-    (cells, kinds): (Text, List<Kind>) = match line.kind {
-      :pos(place) => ("pos,{2 * place},0", [:pos(place)])
-      :death_at(place) => ("death,{2 * place},0", [:pos(place), :death])
-      :death => ("death", [:death])
-      :restart => ("restart", [:restart])
-    }
-
-    text.add("{F64(clock) / 1000.0},{cells}\n")
-    timed.push((elapsed, cells.cut(',').0))
-    written.push(kinds)
-  }
-
-  order = late_death_model.as_read(timed)
+fn entries_as_read(lines: [Line]) -> List<Entry> {
+  order = late_death_model.as_read(lines)
   var entries = List<Entry>()
-  for at, (index, time) in order {
+  for at, (index, elapsed) in order {
     // A position that a restart has moved past may now repeat the old one in another's instant.
     is_repeat = order[at..].any(((later, _)) => later < index)
-      and entries.last() == some(Entry { elapsed: time, kind: :restart })
-      and entries.last_where(entry => entry.kind is :pos(_)) is some(latest)
-      and written[index] == [latest.kind]
-    if not is_repeat {
-      entries.append(written[index].map(kind => Entry { elapsed: time, kind }))
-    }
+      and entries.last() == some(Entry { elapsed, kind: :restart })
+      and lines[index].kind is :pos
+      and entries.last_where(entry => entry.kind is :pos)?.x == lines[index].x
+    if not is_repeat { entries.append(entries_for(lines[index], elapsed)) }
   }
 
-  kept: List<Kind> = leave_out_moves(log.read(text).events).map(event => match event {
-    :position(sample) => Kind.pos(sample.point.x / (2 * tile))
-    :death(_) => Kind.death
-    :restart(_) => Kind.restart
-    :finish(_) | :quit(_) => panic("the log has no ending")
-  })
+  entries
+}
 
-  expect kept == model(entries)
+fn kind_and_x(event: Event) -> (Kind, Int?) {
+  match event {
+    :position(sample) => (:pos, sample.point.x)
+    :death(_) => (:death, none)
+    :restart(_) => (:restart, none)
+    :finish(_) | :quit(_) => panic("the log has no ending")
+  }
+}
+
+test "what's left out agrees with a plain model" (seed: u64) {
+  var rng = random.new(seed)
+  for count in 0..=60 {
+    lines = made_up_lines(edit rng, choices, count)
+    kept = leave_out_moves(log.read(csv_of(lines)).events)
+    expect kept.map(event => kind_and_x(event)) == model(entries_as_read(lines))
+  }
 }

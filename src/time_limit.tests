@@ -1,5 +1,6 @@
 import random { Rng }
 import ./app { App }
+import ./erratic_logs { Choices, Line, csv_of, made_up_lines }
 import ./games
 import ./late_death_model
 import ./lists
@@ -67,35 +68,32 @@ fn timed_lines(text: Str) -> List<(Int, Text)> {
   timed
 }
 
-// The clock often stands still, and often goes back at a restart. Each line's x is its index.
-fn erratic_log(edit rng: Rng) -> Text {
-  names = ["pos", "pos", "pos", "death", "restart", "restart", "finish", "quit"]
-  pauses = [0.0, 0.0, 0.25, 0.75, 1.0, 2.0]
-  var text = "time,event,x,y\n", clock = 1000.0, follows_restart = false
-  for index in 0..12 {
-    name = names[rng.below(names.size)]
-    goes_back = (name == "restart" or follows_restart) and rng.chance(0.4)
-    clock += if goes_back { F64(-1 - rng.below(9)) } else { pauses[rng.below(pauses.size)] }
-    text.add("{clock},{name},{F64(index) / 1000.0},8\n")
-    follows_restart = name == "restart"
-  }
+// The clock often stands still, and often goes back at a restart.
+const choices = Choices {
+  kinds: [:pos, :pos, :pos, :death, :restart, :restart, :finish, :quit],
+  pauses: [0, 0, 250, 750, 1000, 2000],
+  places: [0],
+  setbacks: List.filled_by(9, i => 1000 * (i + 1)),
+  setback_chance: 0.4,
+}
 
-  text
+// Each line's x is its index, so that a position tells which line it came from.
+fn numbered_lines(edit rng: Rng) -> List<Line> {
+  lines = made_up_lines(edit rng, choices, 12)
+  List.filled_by(lines.size, index => Line { ..lines[index], x: index })
 }
 
 test "what's within a limit agrees with a plain timing of the lines" (seed: u64) {
   var rng = random.new(seed)
   for _ in 0..20 {
-    text = erratic_log(edit rng)
-    (found, timed) = (log.read(text), timed_lines(text))
+    lines = numbered_lines(edit rng)
+    (found, order) = (log.read(csv_of(lines)), late_death_model.as_read(lines))
     events = found.events
-    order = late_death_model.as_read(timed.map(((elapsed, cells)) => (elapsed, cells.cut(',').0)))
     for limit in 1..=12 {
-      early = timed.filter(((elapsed, _)) => elapsed <= limit * 1000)
-      positions = events.count(event => event is :position(sample) and sample.point.x < early.size)
-      others = order.count(
-        ((index, elapsed)) => elapsed <= limit * 1000 and not timed[index].1.starts_with("pos")
-      )
+      early = lines.count(line => line.elapsed <= limit * 1000)
+      positions = events.count(event => event is :position(sample) and sample.point.x < early)
+      others =
+        order.count(((index, elapsed)) => elapsed <= limit * 1000 and lines[index].kind is not :pos)
       expect up_to(limit, found.start, events) == events[..positions + others]
     }
   }
@@ -132,7 +130,7 @@ fn line_about(text: Str, limit: Seconds) -> Text {
 test "what's said of where a log stops is true of its file, at every limit" (seed: u64) {
   var rng = random.new(seed)
   [tester] = games.made_up_testers(seed, 1) else panic("there's one")
-  for text in [tester.log] + List.filled_by(20, _ => erratic_log(edit rng)) {
+  for text in [tester.log] + List.filled_by(20, _ => csv_of(numbered_lines(edit rng))) {
     timed = timed_lines(text)
     for limit in 1..=timed[timed.size - 1].0 / 1000 + 1 {
       (session, line) = (games.gap_session_from_csv(text, limit), line_about(text, limit))

@@ -1,70 +1,31 @@
 // Checks the warnings about deaths against a plain reading of a log's lines.
-import random { Rng }
-import ./games
+import random
+import ./erratic_logs { Choices, Line, csv_of, made_up_lines }
+import ./games { gap_session_from_csv }
 import ./late_death_model
-import ./session { Session }
-import ./time_limit { Seconds }
 
-type Kind = pos | death | restart | finish | quit
-
-// `elapsed` is the time since the log began, and `clock` is the time that the line gives.
-data Line { elapsed: Int, clock: Int, kind: Kind, x: Int? }
-
-const kinds: List<Kind> = [
-  :pos,
-  :pos,
-  :pos,
-  :pos,
-  :death,
-  :death,
-  :restart,
-  :restart,
-  :finish,
-  :quit,
-]
-
-// These fall on both sides of each limit.
-const pauses = [1, 2000, 2001, 5000, 5001]
-const places = [5000, 5001, 9000, 12_999, 13_000]
-
-fn made_up_lines(edit rng: Rng) -> List<Line> {
-  var lines = List<Line>(), elapsed = 0, clock = 1_000_000
-  for _ in 0..rng.below(12) {
-    kind = kinds[rng.below(kinds.size)]
-    change = if kind is :restart and rng.chance(0.2) {
-      -60_000
-    } else {
-      pauses[rng.below(pauses.size)]
-    }
-
-    elapsed += max(change, 0)
-    clock += change
-    has_place = kind is :pos or (kind is :death and rng.chance(0.5))
-    x: Int? = if has_place { places[rng.below(places.size)] } else { none }
-    lines.push(Line { elapsed, clock, kind, x })
-  }
-
-  lines
+// The pauses and places fall on both sides of each limit. No position is from the instant of a
+// restart, since those have a rule of their own, which log.tests covers.
+const choices = Choices {
+  kinds: [:pos, :pos, :pos, :pos, :death, :death, :restart, :restart, :finish, :quit],
+  pauses: [1, 2000, 2001, 5000, 5001],
+  places: [5000, 5001, 9000, 12_999, 13_000],
+  setbacks: [60_000],
+  setback_chance: 0.2,
+  sets_back_late: false,
 }
 
 fn made_up_logs(seed: u64) -> List<List<Line>> {
   var rng = random.new(seed)
-  List.filled_by(100, _ => made_up_lines(edit rng))
-}
-
-fn gap_session_from_written(lines: [Line], limit: Seconds? = none) -> Session {
-  var text = "time,event,x,y\n"
-  for line in lines {
-    place: Text = if line.x is some(x) { ",{F64(x) / 1000.0},8.5" } else { "" }
-    text.add("{F64(line.clock) / 1000.0},{line.kind.name}{place}\n")
-  }
-
-  games.gap_session_from_csv(text, limit)
+  List.filled_by(100, _ => {
+    count = rng.below(12)
+    made_up_lines(edit rng, choices, count)
+  })
 }
 
 // Returns the lines in the order that they're read, by a clock that's never set back.
 fn as_read(lines: [Line]) -> List<Line> {
-  late_death_model.as_read(lines.map(line => (line.elapsed, line.kind.name)))
+  late_death_model.as_read(lines)
     .map(((index, elapsed)) => Line { ..lines[index], elapsed, clock: elapsed })
 }
 
@@ -96,14 +57,14 @@ fn has_play_after(lines: [Line], at: Size) -> Bool {
 test "a log is said to miss a restart just when play goes on after a death" (seed: u64) {
   for written in made_up_logs(seed) {
     lines = as_read(written)
-    expect gap_session_from_written(written).warnings.has(:missing_restart)
+    expect gap_session_from_csv(csv_of(written)).warnings.has(:missing_restart)
       == before_ending(lines).any(at => lines[at].kind is :death and has_play_after(lines, at))
   }
 }
 
 test "every death before the ending is counted, or else the log is marked" (seed: u64) {
   for lines in made_up_logs(seed) {
-    session = gap_session_from_written(lines)
+    session = gap_session_from_csv(csv_of(lines))
     logged = before_ending(lines).count(at => lines[at].kind is :death)
     expect session.death_count() == logged or not session.warnings.is_empty()
   }
@@ -116,7 +77,7 @@ fn is_placeless_death(lines: [Line], at: Size) -> Bool {
 test "a log is said to have a death with no position just when it does" (seed: u64) {
   for written in made_up_logs(seed) {
     lines = as_read(written)
-    expect gap_session_from_written(written).warnings.has(:placeless_death)
+    expect gap_session_from_csv(csv_of(written)).warnings.has(:placeless_death)
       == before_ending(lines).any(at => is_placeless_death(lines, at))
   }
 }
@@ -124,8 +85,8 @@ test "a log is said to have a death with no position just when it does" (seed: u
 test "a limit changes no warning" (seed: u64) {
   for lines in made_up_logs(seed) {
     for limit in [1, 4, 10] {
-      expect gap_session_from_written(lines, limit).warnings
-        == gap_session_from_written(lines).warnings
+      expect gap_session_from_csv(csv_of(lines), limit).warnings
+        == gap_session_from_csv(csv_of(lines)).warnings
     }
   }
 }
@@ -153,7 +114,7 @@ test "the lines that are warned of change no number" (seed: u64) {
     // If a clock were set back, taking out a line would lose the time that passed before it.
     lines = made_up.map(line => Line { ..line, clock: line.elapsed })
     (warned, tidy) =
-      (gap_session_from_written(lines), gap_session_from_written(tidied(as_read(lines))))
+      (gap_session_from_csv(csv_of(lines)), gap_session_from_csv(csv_of(tidied(as_read(lines)))))
     expect warned.attempts.map(attempt => (attempt.path, attempt.outcome))
       == tidy.attempts.map(attempt => (attempt.path, attempt.outcome))
     expect warned.wanders == tidy.wanders
