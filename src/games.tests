@@ -95,31 +95,75 @@ pub fn gap_playtest_from_testers(testers: [Tester]) -> Playtest {
 }
 
 // It logs ten frames a second.
-type Game { rng: Rng, log: Text = "time,event,x,y\n", frame: Int = 0 }
+pub type Game { pub readonly log: Text = "time,event,x,y\n", frame: Int = 0 }
+
+pub fn Game.new() -> Game { Game {} }
+
+pub type Frames = Int where 0 <= it <= 19
+
+// Whether a restart's line or its move is logged first, and how many positions come between them.
+pub type Order = line_first(Frames) | move_first(Frames)
+
+pub type ClockReset = not_reset | at_line | after_line
+
+// How a game logs a restart. After a death, that's `frames_dead` later, or in the same frame if 0.
+pub data Habits { order: Order, clock: ClockReset, frames_dead: Size = 0 }
+
+pub fn Game.put_back(edit self, play: Play, spawn: Point, habits: Habits) {
+  if habits.order is :move_first(frames) { @stand(spawn, frames) }
+  @write_outcome(play.outcome)
+  if play.outcome is :died {
+    body = Point { x: play.end().x - 6 * tile, y: 5 * tile }  // It flies off.
+    if habits.frames_dead == 0 { @frame -= 1 } else { @stand(body, habits.frames_dead - 1) }
+  }
+
+  if habits.clock is :at_line { @frame = 0 }
+  @write("restart")
+  if habits.clock is :after_line { @frame = 0 }
+  if habits.order is :line_first(frames) { @stand(play.end(), frames) }
+}
+
+pub fn Game.write_outcome(edit self, outcome: Outcome) {
+  match outcome {
+    :died => @write("death")
+    :finished => @write("finish")
+    :quit => @write("quit")
+    :restarted | :cut_off => {}
+  }
+}
+
+pub fn Game.stand(edit self, point: Point, frames: Int) {
+  for _ in 0..frames {
+    @write("pos,{F64(point.x) / 1000.0},{F64(point.y) / 1000.0}")
+  }
+}
+
+fn Game.write(edit self, cells: Str) {
+  @frame += 1
+  @log.add("{@frame / 10}.{@frame % 10},{cells}\n")
+}
 
 fn made_up_tester(take rng: Rng) -> Tester {
-  var game = Game { rng }, plays = List<Play>(), spawn = gap_level().start
-  for _ in 0..game.rng.below(5) {
+  var game = Game.new(), plays = List<Play>(), spawn = gap_level().start
+  for _ in 0..rng.below(5) {
     play = Play {
-      points: game.move_from(spawn),
-      outcome: if game.rng.chance(0.7) { :died } else { :restarted },
+      points: game.move_from(spawn, edit rng),
+      outcome: if rng.chance(0.7) { :died } else { :restarted },
     }
 
-    spawn = Point {
-      x: [1500, 1500, 20_500, 48_500][game.rng.below(4)],
-      y: [8500, 2500][game.rng.below(2)],
-    }
+    spawn = Point { x: [1500, 1500, 20_500, 48_500][rng.below(4)], y: [8500, 2500][rng.below(2)] }
 
-    game.put_back(play, spawn)
+    game.put_back(play, spawn, made_up_habits(play, spawn, edit rng))
     plays.push(play)
   }
 
-  ending = Ending.all[game.rng.below(3)]
-  last = Play { points: game.move_from(spawn), outcome: outcome_of(ending) }
+  ending = Ending.all[rng.below(3)]
+  last = Play { points: game.move_from(spawn, edit rng), outcome: outcome_of(ending) }
 
   // Some games reset the level when a tester who has set out finishes or leaves.
-  if ending is not :cut_off and not last.is_idle() and game.rng.chance(0.5) {
-    game.put_back(last, gap_level().start)
+  if ending is not :cut_off and not last.is_idle() and rng.chance(0.5) {
+    start = gap_level().start
+    game.put_back(last, start, made_up_habits(last, start, edit rng))
   } else {
     game.write_outcome(last.outcome)
   }
@@ -141,16 +185,16 @@ table outcome_of(ending: Ending) -> Outcome {
 
 // The tester gets their bearings for two seconds, so that no move is near two restarts. Then they
 // may run, turn back, jump and fall, in the map or out of it. No step to the left is 4 tiles.
-fn Game.move_from(edit self, spawn: Point) -> List<Point> {
+fn Game.move_from(edit self, spawn: Point, edit rng: Rng) -> List<Point> {
   var points: List<Point> = [spawn], is_turned = false
-  for _ in 0..[0, 3, 6, 14, 30][@rng.below(5)] {
-    if @rng.chance(if is_turned { 0.4 } else { 0.2 }) { is_turned = not is_turned }
+  for _ in 0..[0, 3, 6, 14, 30][rng.below(5)] {
+    if rng.chance(if is_turned { 0.4 } else { 0.2 }) { is_turned = not is_turned }
     from = points[points.size - 1]
-    across = if @rng.chance(0.2) { @rng.below(300) } else { 1500 + @rng.below(2500) }
-    y = if @rng.chance(0.3) { from.y } else { @rng.below(12 * tile) - tile }
+    across = if rng.chance(0.2) { rng.below(300) } else { 1500 + rng.below(2500) }
+    y = if rng.chance(0.3) { from.y } else { rng.below(12 * tile) - tile }
     points.push(Point { x: if is_turned { from.x - across } else { from.x + across }, y })
-    if 24 * tile <= points[points.size - 1].x < 30 * tile and @rng.chance(0.4) {
-      points.append(@try_the_gap())
+    if 24 * tile <= points[points.size - 1].x < 30 * tile and rng.chance(0.4) {
+      points.append(try_the_gap(edit rng))
     }
   }
 
@@ -160,51 +204,26 @@ fn Game.move_from(edit self, spawn: Point) -> List<Point> {
 }
 
 // The tester falls from the first platform and walks back a few times, and then may get across.
-fn Game.try_the_gap(edit self) -> List<Point> {
+fn try_the_gap(edit rng: Rng) -> List<Point> {
   var places = List<(Int, Int)>()
-  for _ in 0..@rng.below(4) {
-    places.extend([(27_000 + @rng.below(3000), 4500), (30_500, 2500)])
-    places.extend([(31_000 + @rng.below(2000), 8500), (29_500, 8500), (26_000, 8500)])
+  for _ in 0..rng.below(4) {
+    places.extend([(27_000 + rng.below(3000), 4500), (30_500, 2500)])
+    places.extend([(31_000 + rng.below(2000), 8500), (29_500, 8500), (26_000, 8500)])
   }
 
-  places.push((27_000 + @rng.below(3000), 4500))
-  if @rng.chance(0.5) { places.extend([(32_000, 2000), (35_000, 4500)]) }
+  places.push((27_000 + rng.below(3000), 4500))
+  if rng.chance(0.5) { places.extend([(32_000, 2000), (35_000, 4500)]) }
   places.map(((x, y)) => Point { x, y })
 }
 
 // If the move is one that README.md says can be found, its line is up to two seconds early or late.
-fn Game.put_back(edit self, play: Play, spawn: Point) {
-  lag = if play.end().x - spawn.x >= 4 * tile { [0, 1, 5, 17][@rng.below(4)] } else { 0 }
-  moves_first = @rng.chance(0.5)
-  if moves_first { @stand(spawn, lag) }
-  @write_outcome(play.outcome)
-  if play.outcome is :died {
-    @stand(Point { x: play.end().x - 6 * tile, y: 5 * tile }, @rng.below(2))  // The body flies off.
+fn made_up_habits(play: Play, spawn: Point, edit rng: Rng) -> Habits {
+  lag = if play.end().x - spawn.x >= 4 * tile { [0, 1, 5, 17][rng.below(4)] } else { 0 }
+  Habits {
+    order: if rng.chance(0.5) { :move_first(lag) } else { :line_first(lag) },
+    frames_dead: if play.outcome is :died { 1 + rng.below(2) } else { 0 },
+    clock: if rng.chance(0.2) { :at_line } else { :not_reset },
   }
-
-  if @rng.chance(0.2) { @frame = 0 }
-  @write("restart")
-  if not moves_first { @stand(play.end(), lag) }
-}
-
-fn Game.write_outcome(edit self, outcome: Outcome) {
-  match outcome {
-    :died => @write("death")
-    :finished => @write("finish")
-    :quit => @write("quit")
-    :restarted | :cut_off => {}
-  }
-}
-
-fn Game.stand(edit self, point: Point, frames: Int) {
-  for _ in 0..frames {
-    @write("pos,{F64(point.x) / 1000.0},{F64(point.y) / 1000.0}")
-  }
-}
-
-fn Game.write(edit self, cells: Str) {
-  @frame += 1
-  @log.add("{@frame / 10}.{@frame % 10},{cells}\n")
 }
 
 test "a session is what its tester really played" (seed: u64) {

@@ -1,8 +1,8 @@
 import random
 import ./camera { Pane, Viewport }
-import ./attempts { Outcome }
 import ./erratic_logs { Choices, Kind, Line, csv_of, made_up_lines }
-import ./geometry { tile }
+import ./games { ClockReset, Game, Habits, Order, Play, gap_session_from_csv }
+import ./geometry { Point, tile }
 import ./late_death_model
 import ./level_map
 import ./playtest { Playtest }
@@ -165,67 +165,48 @@ test "a fall that's left out doesn't put the log off the map" {
   expect session.warnings.is_empty()
 }
 
-// A game that logs ten frames a second, and may be up to two seconds out with each restart's line.
-type Game { lines: List<Text> = [], frame: Int = 0 }
-
-type Frames = Int where 0 <= it <= 19
-type Timing = line_first(Frames) | move_first(Frames)
-type ClockReset = not_reset | at_line | after_line
 type Stride = Int where -3 <= it <= 9
 
-// What a tester really did in one attempt, and how the game logged the restart after it.
-data Play {
+// What a tester does in one attempt, and how the game logs the restart after it.
+data Plan {
   strides: List<Stride>,
   dies: Bool,
-  timing: Timing,
+  order: Order,
   clock: ClockReset,
   respawns_at_checkpoint: Bool,
 }
 
-fn Game.log(edit self, line: Str) {
-  @frame += 1
-  @lines.push("{@frame / 10}.{@frame % 10},{line}")
-}
-
-fn Game.stand(edit self, x: Int, frames: Int) {
-  for _ in 0..frames { @log("pos,{x},8.5") }
-}
-
-fn Game.put_back(edit self, play: Play, from: Int, to: Int) {
-  if play.timing is :move_first(frames) { @stand(to, frames) }
-  if play.dies {
-    @log("death")
-    @frame -= 1
-  }
-
-  if play.clock is :at_line { @frame = 0 }
-  @log("restart")
-  if play.clock is :after_line { @frame = 0 }
-  if play.timing is :line_first(frames) { @stand(from, frames) }
-}
+fn on_ground(column: Int) -> Point { Point { x: column * tile, y: 8500 } }
 
 test "the attempts are what the tester played, however the game times its restarts" (
-  plays: List<Play>,
+  plans: List<Plan>,
 ) {
-  var game = Game {}, played = List<(List<Int>, Outcome)>(), spawn = 1
-  for play in plays {
+  var game = Game.new(), played = List<Play>(), spawn = 1
+  for plan in plans {
     // The tester gets their bearings, moves about, and ends up well past either respawn point.
-    var route = List.filled(21, spawn)
-    for stride in play.strides { route.push(route[route.size - 1] + stride) }
-    end = max(route[route.size - 1], 30)
-    route.push(end)
+    var columns = List.filled(21, spawn)
+    for stride in plan.strides { columns.push(columns[columns.size - 1] + stride) }
+    columns.push(max(columns[columns.size - 1], 30))
 
-    for x in route { game.stand(x, 1) }
-    played.push((route, if play.dies { :died } else { :restarted }))
-    spawn = if play.respawns_at_checkpoint { 20 } else { 1 }
-    game.put_back(play, end, spawn)
+    play = Play {
+      points: columns.map(column => on_ground(column)),
+      outcome: if plan.dies { :died } else { :restarted },
+    }
+
+    for point in play.points { game.stand(point, 1) }
+    spawn = if plan.respawns_at_checkpoint { 20 } else { 1 }
+    game.put_back(play, on_ground(spawn), Habits { order: plan.order, clock: plan.clock })
+    played.push(play)
   }
 
-  game.stand(spawn, 1)
-  game.log("quit")
-  found = wide_session_from_lines(game.lines.join(" / ")).attempts
-  expect found.map(attempt => (attempt.path.map(sample => sample.point.x / tile), attempt.outcome))
-    == played
+  game.stand(on_ground(spawn), 1)
+  game.write_outcome(:quit)
+  found = gap_session_from_csv(game.log).attempts
+  expect played == found.map(attempt => Play {
+    points: attempt.path.map(sample => sample.point),
+    outcome: attempt.outcome,
+  })
+
   expect found.all(attempt => attempt.duration() == 100ms * (attempt.path.size - 1))
 }
 
