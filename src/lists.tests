@@ -1,5 +1,4 @@
 import ./games { Tester }
-import ./layout
 import ./log
 import ./screens { frame_after }
 import ./scripts {
@@ -127,34 +126,7 @@ test "a tester's first time at a place needn't be their first attempt" {
     == " 4 got here: 2 got past first time, 1 after retrying, and 1 didn't."
 }
 
-fn drawn_rows(app: App, playtest: Playtest, columns: Int) -> List<Text> {
-  var frame = Frame.new((columns, 6))
-  draw(edit frame, app, playtest)
-  frame.text().lines().map(line => "{line.trim_end()}")
-}
-
 type ClassSize = Int where 1 <= it <= 30
-
-test "a row that doesn't fit keeps its words and numbers whole, and says that there's more" (
-  seed: u64,
-  count: ClassSize,
-) {
-  playtest = games.gap_playtest_from_testers(games.made_up_testers(seed, count))
-  for listing in Listing.all {
-    whole_rows = drawn_rows(App { listing }, playtest, 200)
-    for columns in layout.min_columns..=90 {
-      for i, shown in drawn_rows(App { listing }, playtest, columns) {
-        whole = whole_rows[i]
-        if tui.display_width(whole) <= columns {
-          expect shown == whole
-        } else {
-          expect shown.ends_with("…") and whole.starts_with("{shown.trim_suffix("…")} ")
-          expect tui.display_width(shown) > columns - 15
-        }
-      }
-    }
-  }
-}
 
 const dies_and_quits = "0,pos,1.5,8.5 / 2,death,30,8.5 / 3,quit"
 

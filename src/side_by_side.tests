@@ -40,7 +40,7 @@ test "an empty side says why" {
 }
 
 // Each side shows the gap level from its left, with one cell for each tile.
-fn compared_at_gap(routes: [Str], columns: Int = 39) -> List<Text> {
+pub fn compared_at_gap(routes: [Str], columns: Int = 39) -> List<Text> {
   view = Viewport {
     pane: Pane { columns, rows: 10 },
     left: 0,
@@ -74,9 +74,4 @@ test "the takeoff on the left is the median of just the misses, rounded down" {
   expect compared_at_gap([misses[0], misses[1], made, made])[11]
     == "2 missed from x 27.9, 2 got past Median: try 2, from x 29.9"
   expect compared_at_gap([made])[11] == "0 missed, 1 got past Try 1, from x 29.9"
-}
-
-test "a narrow side doesn't cut a takeoff in two" {
-  expect compared_at_gap(List.filled(3, third_time_lucky), 25)[11]
-    == "3 missed from x 28.0, 0… Median: try 3, from x…"
 }

@@ -1,5 +1,4 @@
 import ./demo
-import ./games
 import ./screens { frame_after }
 import ./scripts {
   flat_playtest_from_scripts, wide_level, wide_playtest_from_lines, wide_session_from_lines,
@@ -96,42 +95,6 @@ test "the legend's colors are for the attempts that are shown, cut off or not" {
   expect screen_after(playtest, "t").contains(" attempts 1 2   ×")
 }
 
-test "a narrow window doesn't turn 12 quits after a death into 1" {
-  playtest = flat_playtest_from_scripts(List.filled(12, "1 40 death quit"))
-  expect frame_after(playtest, "", (60, 18)).text().contains("12 of 12 testers quit,…")
-}
-
-fn line_under_list(playtest: Playtest, keys: Str, columns: Int) -> Text {
-  frame_after(playtest, keys, (columns, 18)).text().lines()[16].trim_end()
-}
-
-test "a narrow window doesn't turn 13 cut-off testers into 1" {
-  playtest = flat_playtest_from_scripts(List.filled(3, "1 30 death quit") + List.filled(13, "1 30"))
-  expect line_under_list(playtest, "", 67)
-    == " 16 got here: 0 got past first time, 0 after retrying, 3 didn't,…"
-}
-
-type ClassSize = Int where 1 <= it <= 30
-type Narrow = Int where layout.min_columns <= it <= 80
-
-test "the line under a list keeps its words and numbers whole, and says if there's more" (
-  seed: u64,
-  count: ClassSize,
-  columns: Narrow,
-) {
-  playtest = games.gap_playtest_from_testers(games.made_up_testers(seed, count))
-  for keys in ["", "\t", "t", "\t\tt"] {
-    (whole, shown) =
-      (line_under_list(playtest, keys, 120), line_under_list(playtest, keys, columns))
-    if tui.display_width(whole) <= columns {
-      expect shown == whole
-    } else {
-      expect shown.ends_with("…") and whole.starts_with("{shown.trim_suffix("…")} ")
-      expect tui.display_width(shown) > columns - 15
-    }
-  }
-}
-
 // The third attempt reaches the checkpoint at 20, and falls back into the pit at 17.
 const falls_back_in = "0,pos,1.5,8.5 / 2,death,17,8.5 / 3,restart / "
   + "3.1,pos,1.5,8.5 / 6,death,17,8.5 / 7,restart / "
@@ -157,7 +120,7 @@ test "a tester who began at that checkpoint and fell in didn't get past" {
   expect screen.contains(" 2 got here: 0 got past first time, 1 after retrying, and 1 didn't.")
 }
 
-fn top_line(limit: Seconds?, columns: Int, keys: Str = "", each_ending: Size = 1) -> Text {
+pub fn top_line(limit: Seconds?, columns: Int, keys: Str = "", each_ending: Size = 1) -> Text {
   endings = ["finish", "quit", "death"].flat_map(ending => List.filled(each_ending, ending))
   sessions = endings.map(ending => wide_session_from_lines("0,{ending}", limit: limit))
   playtest = Playtest.new("the_caves_of_no_return", wide_level(), sessions, limit)
@@ -175,9 +138,4 @@ test "a top line with a limit makes room by shortening the level's name" {
 
 test "a top line with no limit keeps the level's name" {
   expect top_line(none, 60, "t").starts_with(" the_caves_of_no…  3 sessions: 1 finished")
-}
-
-test "a top line that's too long with no name stops between two words" {
-  expect top_line(86_400, 60, each_ending: 100)
-    == " first 86400s of 300 sessions: 100 finished, 100 quit, 100…"
 }
