@@ -6,6 +6,7 @@ import ./heat { Scale }
 import ./level { Level }
 import ./palette { Symbol }
 import ./picture { Picture }
+import ./screen_text { muted }
 import ./sections
 import ./session { Session }
 import ./traffic { Traffic }
@@ -85,7 +86,7 @@ pub fn legend(scale: Scale, columns: Int) -> List<Run> {
 }
 
 fn legend_with(label: Str, gap: Str, scale: Scale) -> List<Run> {
-  var runs: List<Run> = [Run { text: label, style: palette.muted }]
+  var runs: List<Run> = [muted(label)]
   for band in scale.bands {
     runs.push(Run {
       text: "{band.least} ",
@@ -99,7 +100,7 @@ fn legend_with(label: Str, gap: Str, scale: Scale) -> List<Run> {
       style: Style { ..palette.strong, color: symbol.color },
     })
 
-    runs.push(Run { text: " {symbol.title}", style: palette.muted })
+    runs.push(muted(" {symbol.title}"))
   }
 
   runs

@@ -1,11 +1,12 @@
 // The lists below the map, and the line that says more about the selected row.
-import extra/tui { Color, Frame, Run, Style }
+import extra/tui { Frame, Run, Style }
 import ./app { App, Listing }
 import ./comparison { Place }
-import ./geometry { Span, tile }
+import ./geometry { tile }
 import ./level { Level }
 import ./palette
 import ./playtest { Playtest, SectionReport }
+import ./screen_text { fitted, muted, plain, seconds, selected, tiles, tinted }
 import ./session { Session }
 import ./spots { Spot }
 
@@ -14,13 +15,13 @@ const bar_width = 8
 pub fn tabs(app: App, playtest: Playtest) -> List<Run> {
   var runs = List<Run>()
   for listing in Listing.all {
-    style = if listing == app.listing { palette.selected } else { palette.muted }
-    runs.push(Run { text: " {listing.title} ({count_of(listing, playtest)}) ", style })
+    tab = " {listing.title} ({count_of(listing, playtest)}) "
+    runs.push(if listing == app.listing { selected(tab) } else { muted(tab) })
   }
 
   doubtful = playtest.sessions.count(session => not session.warnings.is_empty())
   if doubtful > 0 {
-    runs.push(tinted(" ! {doubtful.with_noun("log", "logs")} to check", palette.quitting))
+    runs.push(tinted(" ! {doubtful.with_noun("log", "logs")} to check", palette.warning))
   }
 
   runs
@@ -56,15 +57,6 @@ pub fn draw(edit frame: Frame, app: App, playtest: Playtest) {
   if count == 0 {
     frame.put(1, 0, "No trouble spots were found.", palette.plain)
   }
-}
-
-// A row that's too long stops between two words, so that part of a number can't pass for all of it.
-pub fn fitted(take runs: List<Run>, columns: Int) -> List<Run> {
-  if tui.row_width(runs) <= columns { return runs }
-  var kept = tui.wrap(runs, columns - 1)[0]
-  tui.trim_row_end(edit kept)
-  kept.push(muted("…"))
-  kept
 }
 
 fn row(listing: Listing, index: Size, playtest: Playtest) -> List<Run> {
@@ -133,7 +125,7 @@ fn tester_row(session: Session) -> List<Run> {
   name = tui.truncate(session.name, 18)
   ending = session.ending.title.pad_end(9)
   [
-    tinted(if session.warnings.is_empty() { " " } else { "!" }, palette.quitting),
+    tinted(if session.warnings.is_empty() { " " } else { "!" }, palette.warning),
     plain("{name}{" ".repeat(19 - tui.display_width(name))}"),
     if session.ending is :quit { tinted(ending, palette.quitting) } else { plain(ending) },
     muted("{seconds(session.play_time()).pad_start(7)}  "),
@@ -158,7 +150,7 @@ fn tester_details(session: Session) -> Run {
   if not session.warnings.is_empty() {
     return tinted(
       " Check this log: {session.warnings.map(each => each.message).join("; ")}.",
-      palette.quitting,
+      palette.warning,
     )
   }
 
@@ -201,23 +193,3 @@ fn bar(part: Int, whole: Int) -> Text {
   filled = if part == 0 { 0 } else { max(part * bar_width / whole, 1) }
   "■".repeat(filled) + "·".repeat(bar_width - filled)
 }
-
-fn tiles(span: Span) -> Text {
-  (first, last) = (span.left.floor_div(tile), span.right.floor_div(tile))
-  if first == last { "x {first}" } else { "x {first}–{last}" }
-}
-
-pub fn seconds(time: Duration) -> Text {
-  whole = time.ms() / 1000
-  if whole < 60 {
-    "{whole}.{time.ms() / 100 % 10}s"
-  } else {
-    "{whole / 60}m{(whole % 60).zero_pad(2)}s"
-  }
-}
-
-fn plain(text: Str) -> Run { Run { text, style: palette.plain } }
-
-fn muted(text: Str) -> Run { Run { text, style: palette.muted } }
-
-fn tinted(text: Str, color: Color) -> Run { Run { text, style: Style { ..palette.plain, color } } }

@@ -84,8 +84,6 @@ test "a log with two warnings has both on its line" {
       + "most positions are off the map: x and y are in tiles, and y runs down."
 }
 
-test "long times are in minutes" { expect seconds(125500ms) == "2m05s" }
-
 test "a tester's time is in seconds until it's a whole minute" {
   (time, shown) = each(("59.999", "59.9s"), ("60", "1m00s"))
   playtest = wide_playtest_from_lines(["0,pos,1.5,8.5 / {time},pos,78.5,8.5 / {time},finish"])

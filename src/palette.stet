@@ -37,6 +37,9 @@ pub const hard_jump = Color.numbered(141)
 pub const confusing = Color.numbered(213)
 pub const quitting = Color.numbered(214)
 
+// For a log that its owner should check.
+pub const warning = Color.numbered(214)
+
 // What happened at a place on the map.
 pub table Symbol | glyph: Str | color: Color   | title: Str {
   death          | "×"        | hard           | "death"

@@ -1,6 +1,6 @@
 // Draws the first attempts at a place next to the attempts that finally got past it. At a ledge
 // it draws jumps instead.
-import extra/tui { Color, Frame, Run, Style }
+import extra/tui { Color, Frame, Run }
 import ./attempts { Attempt }
 import ./camera { Viewport }
 import ./comparison { Place }
@@ -8,9 +8,9 @@ import ./geometry { tile }
 import ./jumps { Jump }
 import ./level { Level }
 import ./level_map
-import ./lists
 import ./palette
 import ./picture { Picture }
+import ./screen_text { fitted, plain, seconds, strong, tinted }
 import ./sections { Tally, Verdict }
 import ./session { Session }
 import ./statistics { median }
@@ -65,11 +65,10 @@ pub fn draw(edit frame: Frame, level: Level, place: Place, sessions: [Session], 
     chosen = picks(side, place, sessions, level)
     room = view.pane.columns - 1
     title = if place is :ledge(_) { side.jumps_title } else { side.title }
-    heading = Run { text: "{title} ({chosen.size})", style: palette.strong }
-    frame.put_row(left + 1, 0, lists.fitted([heading], room))
+    frame.put_row(left + 1, 0, fitted([strong("{title} ({chosen.size})")], room))
     frame.put_frame(left, 1, picture_of(chosen, level, place, view))
-    caption = Run { text: summary(side, chosen, level, place), style: palette.plain }
-    frame.put_row(left + 1, view.pane.rows + 1, lists.fitted([caption], room))
+    caption = plain(summary(side, chosen, level, place))
+    frame.put_row(left + 1, view.pane.rows + 1, fitted([caption], room))
   }
 }
 
@@ -119,7 +118,7 @@ fn summary(side: Side, chosen: [Pick], level: Level, place: Place) -> Text {
     }
     :success => {
       times = chosen.map(pick => place.time_to_cross(pick.attempt(), level).ms())
-      "{typical_try(chosen)}, {lists.seconds(Duration.from_ms(median(times)))} to cross"
+      "{typical_try(chosen)}, {seconds(Duration.from_ms(median(times)))} to cross"
     }
   }
 }
@@ -154,9 +153,6 @@ pub fn legend(place: Place) -> List<Run> {
   }
 
   [(Verdict.failed, failed), (Verdict.passed, "got past"), (Verdict.unknown, unknown)].map(
-    ((verdict, title)) => Run {
-      text: " ⠤⠤ {title} ",
-      style: Style { ..palette.plain, color: color_of(verdict) },
-    }
+    ((verdict, title)) => tinted(" ⠤⠤ {title} ", color_of(verdict))
   )
 }

@@ -9,6 +9,7 @@ import ./lists
 import ./palette
 import ./playtest { Playtest }
 import ./rulers
+import ./screen_text { fitted, plain, selected, strong }
 import ./session
 import ./side_by_side
 
@@ -112,8 +113,8 @@ fn title_bar(app: App, playtest: Playtest, columns: Int) {
       + "{endings.quit} quit, {endings.cut_off} cut off"
   var tester = List<Run>()
   if app.tester is some(index) {
-    tester.push(Run { text: "  ", style: palette.plain })
-    tester.push(Run { text: " only {playtest.sessions[index].name} ", style: palette.selected })
+    tester.push(plain("  "))
+    tester.push(selected(" only {playtest.sessions[index].name} "))
   }
 
   name = tui.truncate(playtest.title, 16)
@@ -125,14 +126,11 @@ fn title_bar(app: App, playtest: Playtest, columns: Int) {
     heading(name, totals)
   }
 
-  ui.styled_text(lists.fitted(runs, columns) + tester, wraps: false)
+  ui.styled_text(fitted(runs, columns) + tester, wraps: false)
 }
 
 fn heading(name: Str, totals: Str) -> List<Run> {
-  [
-    Run { text: if name.is_empty() { " " } else { " {name}  " }, style: palette.strong },
-    Run { text: totals, style: palette.plain },
-  ]
+  [strong(if name.is_empty() { " " } else { " {name}  " }), plain(totals)]
 }
 
 fn map(app: App, playtest: Playtest, view: Viewport) {
@@ -155,12 +153,12 @@ fn two_maps(app: App, playtest: Playtest, view: Viewport) {
 }
 
 fn list(app: App, playtest: Playtest, screen: Screen) {
-  ui.styled_text(lists.fitted(lists.tabs(app, playtest), screen.columns), wraps: false)
+  ui.styled_text(fitted(lists.tabs(app, playtest), screen.columns), wraps: false)
   ui.canvas(
     height: :fixed(app.layout(screen).list_rows),
     (edit frame) => lists.draw(edit frame, app, playtest),
   )
-  ui.styled_text(lists.fitted([lists.details(app, playtest)], screen.columns), wraps: false)
+  ui.styled_text(fitted([lists.details(app, playtest)], screen.columns), wraps: false)
 }
 
 fn strip(content: Frame) {
