@@ -9,9 +9,9 @@ import ./lists
 import ./palette
 import ./playtest { Playtest }
 import ./rulers
-import ./screen_text { fitted, plain, selected, strong }
-import ./session
+import ./screen_text { fitted }
 import ./side_by_side
+import ./title_bar
 
 table action_for(key: Key) -> Action? {
   :char('+') or :char('=') => :zoom_in
@@ -68,7 +68,7 @@ pub fn show(edit app: App, playtest: Playtest) {
     screen = Screen { columns, rows }
     ui.intercept_keys(event => handle(event, edit app, playtest, screen))
     ui.column(height: :fill, style: palette.plain, () => {
-      title_bar(app, playtest, columns)
+      ui.styled_text(title_bar.runs(app, playtest, columns), wraps: false)
       view = app.camera.viewport(playtest.level, app.layout(screen).map)
       if app.is_zoomed() { strip(rulers.locator(playtest, view.span(), columns)) }
       if app.is_comparing { two_maps(app, playtest, view) } else { map(app, playtest, view) }
@@ -104,33 +104,6 @@ fn help_dialog() {
       )
     }
   })
-}
-
-fn title_bar(app: App, playtest: Playtest, columns: Int) {
-  endings = session.count_endings(playtest.sessions)
-  totals =
-    "{playtest.sessions.size.with_noun("session", "sessions")}: {endings.finished} finished, "
-      + "{endings.quit} quit, {endings.cut_off} cut off"
-  var tester = List<Run>()
-  if app.tester is some(index) {
-    tester.push(plain("  "))
-    tester.push(selected(" only {playtest.sessions[index].name} "))
-  }
-
-  name = tui.truncate(playtest.title, 16)
-  runs = if playtest.limit is some(seconds) {
-    limited = "first {seconds}s of {totals}"
-    room = columns - tui.display_width("   {limited}") - tui.row_width(tester)
-    heading(tui.truncate(name, max(room, 0)), limited)
-  } else {
-    heading(name, totals)
-  }
-
-  ui.styled_text(fitted(runs, columns) + tester, wraps: false)
-}
-
-fn heading(name: Str, totals: Str) -> List<Run> {
-  [strong(if name.is_empty() { " " } else { " {name}  " }), plain(totals)]
 }
 
 fn map(app: App, playtest: Playtest, view: Viewport) {

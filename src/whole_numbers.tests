@@ -16,7 +16,7 @@ import ./scripts {
   wide_playtest_from_lines, wide_session_from_lines,
 }
 import ./side_by_side { compared_at_gap }
-import ./view { top_line }
+import ./title_bar { top_line }
 
 fn rows_after(playtest: Playtest, keys: Str, size: (Int, Int)) -> List<Text> {
   frame_after(playtest, keys, size).text().lines().map(line => "{line}")
