@@ -75,14 +75,15 @@ pub fn add_outcome(edit picture: Picture, attempt: Attempt, level: Level) {
   picture.add_symbol(symbol, attempt.last_point(), level)
 }
 
-// A scale with long numbers takes room from the gaps, and then from its own label.
+// A scale with long numbers takes room from the gaps, and then from its own label. The label only
+// goes if that lets every symbol fit. Otherwise the window cuts the line short either way, and the
+// label is needed to say what the numbers are.
 pub fn legend(scale: Scale, columns: Int) -> List<Run> {
-  for (label, gap) in [(" attempts ", "  "), (" attempts ", " "), (" ", " ")] {
-    runs = legend_with(label, gap, scale)
-    if tui.row_width(runs) <= columns { return runs }
-  }
+  roomy = legend_with(" attempts ", "  ", scale)
+  if tui.row_width(roomy) <= columns { return roomy }
 
-  legend_with(" attempts ", " ", scale)
+  (tight, unlabeled) = (legend_with(" attempts ", " ", scale), legend_with(" ", " ", scale))
+  if tui.row_width(unlabeled) <= columns < tui.row_width(tight) { unlabeled } else { tight }
 }
 
 fn legend_with(label: Str, gap: Str, scale: Scale) -> List<Run> {
