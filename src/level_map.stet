@@ -21,7 +21,7 @@ pub fn scale_for(level: Level, sessions: [Session]) -> Scale {
 pub fn draw(level: Level, sessions: [Session], view: Viewport, has_color: Bool = true) -> Frame {
   var traffic = Traffic.new(view), picture = Picture.new(level, view)
   for session in sessions {
-    for attempt in session.attempts { traffic.add(attempt) }
+    for attempt in session.attempts { traffic.add_attempt(attempt) }
   }
 
   scale = scale_for(level, sessions)

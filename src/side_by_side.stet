@@ -83,7 +83,7 @@ fn picture_of(chosen: [Pick], level: Level, place: Place, view: Viewport) -> Fra
       if place is :ledge(_) {
         traffic.add_path(pick.jump().path)
       } else {
-        traffic.add(pick.attempt())
+        traffic.add_attempt(pick.attempt())
       }
     }
 

@@ -1,5 +1,5 @@
-// Traces attempts onto a grid of dots, two across and four down in each cell of the screen, and
-// counts the attempts that pass through each half of a cell.
+// Traces paths onto a grid of dots, two across and four down in each cell of the screen, and
+// counts the paths that pass through each half of a cell.
 //
 // A line only ever joins two samples of one attempt, and no attempt has a restart's move in it,
 // which is why a restart is never drawn.
@@ -13,10 +13,10 @@ const dots_down = 4
 // Each dot's bit in a braille character, by row and then column.
 const braille_bits: [[u8; 2]; 4] = [[0x01, 0x08], [0x02, 0x10], [0x04, 0x20], [0x40, 0x80]]
 
-// `latest` is the number of the last attempt that was counted here.
+// `latest` is the number of the last path that was counted here.
 data Pixel { count: Size = 0, latest: Size = 0 }
 
-pub type Traffic { view: Viewport, dots: List<u8>, pixels: List<Pixel>, attempt_count: Size = 0 }
+pub type Traffic { view: Viewport, dots: List<u8>, pixels: List<Pixel>, path_count: Size = 0 }
 
 data Dot { x: Int, y: Int }
 
@@ -25,27 +25,24 @@ pub fn Traffic.new(view: Viewport) -> Traffic {
   Traffic { view, dots: List.filled(cells, u8(0)), pixels: List.filled(2 * cells, Pixel {}) }
 }
 
-pub fn Traffic.add(edit self, attempt: Attempt) {
-  // A line only joins two positions in a row of this attempt, so none leads to another attempt.
-  claim before Traffic.add_line(traffic, from, to) {
-    any i in 1..attempt.path.size {
-      from == traffic.dot_at(attempt.path[i - 1].point)
-        and to == traffic.dot_at(attempt.path[i].point)
-    }
-  }
+pub fn Traffic.add_attempt(edit self, attempt: Attempt) {
+  // It draws only this attempt's own path, so no line leads to another attempt.
+  claim before Traffic.add_path(_, path) { path == attempt.path }
+  claim never uses Traffic.add_line except [Traffic.add_path]
 
   if attempt.extent.overlaps(@view.span()) { @add_path(attempt.path) }
 }
 
-// The path is an attempt's, or a stretch of one.
+// The path is an attempt's or a jump's.
 pub fn Traffic.add_path(edit self, path: Path) {
+  // A line only joins two positions in a row.
   claim before Traffic.add_line(traffic, from, to) {
     any i in 1..path.size {
       from == traffic.dot_at(path[i - 1].point) and to == traffic.dot_at(path[i].point)
     }
   }
 
-  @attempt_count += 1
+  @path_count += 1
   var previous = @dot_at(path[0].point)
   @visit(previous.x, previous.y)
   for at, sample in path {
@@ -98,10 +95,10 @@ fn Traffic.visit(edit self, x: Int, y: Int) {
   (columns, column) = (@view.pane.columns, x / dots_across)
   @dots[y / dots_down * columns + column] |= braille_bits[y % dots_down][x % dots_across]
 
-  // An attempt counts once, however long it lingers and however often its game logs.
+  // A path counts once, however long it lingers and however often its game logs.
   edit pixel = @pixels[y / 2 * columns + column]
-  if pixel.latest != @attempt_count {
-    pixel = Pixel { count: pixel.count + 1, latest: @attempt_count }
+  if pixel.latest != @path_count {
+    pixel = Pixel { count: pixel.count + 1, latest: @path_count }
   }
 }
 

@@ -15,7 +15,7 @@ const near_start = Viewport {
 
 fn traced(events: [Event]) -> Traffic {
   var traffic = Traffic.new(near_start)
-  for attempt in attempts.split(restarts.leave_out_moves(events)) { traffic.add(attempt) }
+  for attempt in attempts.split(restarts.leave_out_moves(events)) { traffic.add_attempt(attempt) }
   traffic
 }
 
