@@ -90,6 +90,55 @@ pub fn Place.history(self, session: Session, level: Level) -> History? {
   History { first, success, tries: verdicts[..end].count(verdict => verdict is not :absent) }
 }
 
+// The two sides of a comparison.
+pub type Side = first | success
+
+// One tester's try on one side, which is an attempt or a jump.
+pub data Pick<T> { chosen: read T, verdict: Verdict, try_number: Size }
+
+pub type Picks = attempts(List<Pick<Attempt>>) | jumps(List<Pick<Jump>>)
+
+pub fn Place.picks(self, side: Side, sessions: [Session], level: Level) -> Picks {
+  claim (result is :jumps(_)) == (self is :ledge(_))
+
+  // A side has each tester's first try that belongs on it, and no other.
+  claim if result is :attempts(picks) {
+    picks.map(pick => (pick.chosen, pick.verdict))
+      == sessions.flat_map(session => first_for(side, session.attempts, @verdicts(session, level)))
+  }
+
+  claim if result is :jumps(picks) {
+    picks.map(pick => (pick.chosen, pick.verdict))
+      == sessions.flat_map(session => first_for(side, session.jumps, @verdicts(session, level)))
+  }
+
+  match self {
+    :section(_) | :spot(_) =>
+      :attempts(sessions.filter_map(session => @pick(side, session.attempts, session, level)))
+    :ledge(_) => :jumps(sessions.filter_map(session => @pick(side, session.jumps, session, level)))
+  }
+}
+
+// `tries` is what the place's verdicts on this session are about.
+fn Place.pick<T>(self, side: Side, tries: [T], session: Session, level: Level) -> Pick<T>? {
+  history = try @history(session, level)
+  (index, try_number) = match side {
+    :first => (history.first, Size(1))
+    :success => (try history.success, history.tries)
+  }
+
+  Pick { chosen: tries[index], verdict: @verdicts(session, level)[index], try_number }
+}
+
+spec fn first_for<T>(side: Side, tries: [T], verdicts: [Verdict]) -> [(T, Verdict)] {
+  at = verdicts.find_where(verdict => match side {
+    :first => verdict != :absent
+    :success => verdict == :passed
+  }) else return []
+
+  if at < tries.size { [(tries[at], verdicts[at])] } else { [] }
+}
+
 // The testers who got to a place, by how it went. Those who never got past are `cut_off` if their
 // session was, even if they had failed there before, and otherwise `stuck`.
 pub data Progress {
