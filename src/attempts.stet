@@ -48,6 +48,17 @@ pub fn find_ending(events: [Event]) -> Size? {
   events.find_where(event => event is :finish(_) | :quit(_))
 }
 
+pub fn up_to_ending(events: [Event]) -> [Event] { events[..played_size(events)] }
+
+// Returns how many events there are up to and including the session's ending.
+pub fn played_size(events: [Event]) -> Size {
+  claim result <= events.size
+  claim every at in 0..result - 1 { events[at] is not :finish(_) | :quit(_) }
+  claim result == events.size or (result > 0 and events[result - 1] is :finish(_) | :quit(_))
+
+  if find_ending(events) is some(at) { at + 1 } else { events.size }
+}
+
 pub fn split(events: [Event]) -> List<Attempt> {
   // Every line that's drawn, backtrack and rate comes from these paths, so none may have a
   // restart's move in it, whichever side of the move its line was logged on.

@@ -1,22 +1,19 @@
 // One tester's time with the level.
 part proofs/session
 
-import ./attempts { Attempt, Ending, Outcome }
+import ./attempts { Attempt, Ending, Outcome, up_to_ending }
 import ./game_clock { Milliseconds }
 import ./geometry { Point, tile }
 import ./jumps { Jump }
 import ./level { Level }
-import ./log { Event, Log, Sample }
+import ./log { Event, Log }
 import ./restarts
 import ./time_limit { Seconds }
 import ./wandering { Wander }
+import ./warnings { Warning }
 
 // How far a tester can shuffle sideways after a respawn without having set out.
 const idle_distance = 1 * tile
-
-// After a death, a position that's later than this and at least this far across isn't the body's.
-const max_fall_milliseconds = 5000
-const least_play_distance = 4 * tile
 
 // Only Session.new can make one, so its claims are true of every session that's shown.
 pub type Session {
@@ -45,15 +42,6 @@ spec fn agrees(outcome: Outcome, ending: Ending) -> Bool {
   }
 }
 
-// Something about the log that its owner should know before trusting the numbers.
-pub table Warning   | message: Str {
-  torn_line         | "its last line is incomplete, and was left out"
-  play_after_ending | "play goes on after its finish or quit, and was left out"
-  missing_restart   | "play after a death was left out, as no restart was logged"
-  placeless_death   | "a death with no position was left out"
-  off_the_map       | "most positions are off the map: x and y are in tiles, and y runs down"
-}
-
 pub fn Session.new(name: Str, log: Log, level: Level, limit: Seconds? = none) -> Session {
   spec moveless = restarts.leave_out_moves(log.events)
   spec counted = time_limit.up_to(limit, log.start, moveless)
@@ -80,7 +68,7 @@ pub fn Session.new(name: Str, log: Log, level: Level, limit: Seconds? = none) ->
     == result.attempts.flat_map(attempt => wandering.wanders(attempt, jumps.find(attempt, level)))
 
   // The warnings go by the whole log.
-  claim result.warnings == warnings_for(log, moveless, level)
+  claim result.warnings == warnings.find(log, moveless, level)
 
   // Moves are looked for in the whole log, since a restart's line may come after the ending or the
   // limit.
@@ -103,7 +91,7 @@ pub fn Session.new(name: Str, log: Log, level: Level, limit: Seconds? = none) ->
     ending,
     cut_off_by: if ending is :cut_off and shown.size < kept.size { limit } else { none },
     last_point: if found.last() is some(last) { last.last_point() } else { level.start },
-    warnings: warnings_for(log, kept, level),
+    warnings: warnings.find(log, kept, level),
     jumps: all_jumps,
     wanders,
     attempts: found,
@@ -153,17 +141,6 @@ spec fn ends_within(limit: Seconds, start: Milliseconds, events: [Event]) -> Boo
   }
 }
 
-fn up_to_ending(events: [Event]) -> [Event] { events[..played_size(events)] }
-
-// Returns how many events there are up to and including the session's ending.
-fn played_size(events: [Event]) -> Size {
-  claim result <= events.size
-  claim every at in 0..result - 1 { events[at] is not :finish(_) | :quit(_) }
-  claim result == events.size or (result > 0 and events[result - 1] is :finish(_) | :quit(_))
-
-  if attempts.find_ending(events) is some(at) { at + 1 } else { events.size }
-}
-
 // Pressing restart twice, or quitting from the respawn point, isn't another try at the level.
 fn is_idle(attempt: Attempt) -> Bool {
   claim result == not sets_out(attempt)
@@ -176,75 +153,6 @@ spec fn sets_out(attempt: Attempt) -> Bool {
   attempt.outcome is :died | :finished or any left in attempt.path {
     any right in attempt.path { right.point.x - left.point.x > 1000 }
   }
-}
-
-fn warnings_for(log: Log, kept: [Event], level: Level) -> List<Warning> {
-  Warning.all.filter(warning => applies(warning, log, kept, level))
-}
-
-fn applies(warning: Warning, log: Log, kept: [Event], level: Level) -> Bool {
-  match warning {
-    :torn_line => log.is_torn
-    :play_after_ending => log.events[played_size(log.events)..].any(event => event is :position(_))
-    :missing_restart => acts_while_dead(up_to_ending(kept)) or has_play_after_death(kept)
-    :placeless_death => has_placeless_death(up_to_ending(kept))
-    :off_the_map => is_mostly_off_the_map(up_to_ending(kept), level)
-  }
-}
-
-// A tester who's dead can't finish, or die again.
-fn acts_while_dead(events: [Event]) -> Bool {
-  var is_dead = false
-  for event in events {
-    if is_dead and event is :death(_) | :finish(_) { return true }
-    if event is :death(_) { is_dead = true }
-    if event is :restart(_) { is_dead = false }
-  }
-
-  false
-}
-
-fn has_play_after_death(events: [Event]) -> Bool {
-  for at in 1..played_size(events) {
-    if events[at] is :death(time) and events[at - 1] is :position(last) {
-      if plays_on(Sample { time, point: last.point }, events[at + 1..]) { return true }
-    }
-  }
-
-  false
-}
-
-// Whether the events that follow a death can't be a falling body.
-fn plays_on(death: Sample, rest: [Event]) -> Bool {
-  // A position just before a restart may be the respawn, even if the session ends between them.
-  next_restart = rest.first_where(event => event is :restart(_))
-  for event in rest {
-    :position(sample) = event else break
-    if next_restart is some(:restart(line))
-        and line.old_time - sample.time <= restarts.max_lag_milliseconds {
-      break
-    }
-
-    is_late = sample.time - death.time > max_fall_milliseconds
-    is_far = (sample.point.x - death.point.x).abs() >= least_play_distance
-    if is_late and is_far { return true }
-  }
-
-  false
-}
-
-// A death's own x and y are a position before it, so a death that has a place never comes first.
-fn has_placeless_death(events: [Event]) -> Bool {
-  for at, event in events {
-    if event is :death(_) and (at == 0 or events[at - 1] is :restart(_)) { return true }
-  }
-
-  false
-}
-
-fn is_mostly_off_the_map(events: [Event], level: Level) -> Bool {
-  on_map = events.count(event => event is :position(sample) and level.has(sample.point))
-  events.count(event => event is :position(_)) > 2 * on_map
 }
 
 pub fn Session.death_count(self) -> Size { @attempts.count(attempt => attempt.outcome is :died) }

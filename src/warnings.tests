@@ -1,8 +1,59 @@
-// Checks the warnings about deaths against a plain reading of a log's lines.
 import random
 import ./erratic_logs { Choices, Line, csv_of, made_up_lines }
 import ./games { gap_session_from_csv }
 import ./late_death_model
+import ./scripts { flat_level, flat_session_from_script, wide_session_from_lines }
+import ./session { Session }
+
+test "play after the ending is left out, with a warning" {
+  session = flat_session_from_script("1 60 finish restart 1 9 death quit")
+  expect session.attempts.size == 1 and session.warnings == [:play_after_ending]
+  expect flat_session_from_script("1 60 finish quit").warnings.is_empty()
+}
+
+test "a log that's probably wrong gets a warning" {
+  expect flat_session_from_script("1 9 death 1 9 {each("death", "finish")}").warnings
+    == [:missing_restart]
+  expect flat_session_from_script("16 160 320").warnings == [:off_the_map]
+  torn = Session.new("ann", Log { events: [], is_torn: true }, flat_level())
+  expect torn.warnings == [:torn_line] and torn.ending == :cut_off
+}
+
+const death_at_9 = "0,pos,1.5,8.5 / 1,death,9,8.5"
+
+test "play after a death with no restart is left out, with a warning" {
+  session = wide_session_from_lines(
+    "{death_at_9} / 2,pos,1.5,8.5 / 10,pos,40,8.5 / 20,pos,70,8.5 / 20,quit"
+  )
+  expect session.warnings.map(warning => warning.message)
+    == ["play after a death was left out, as no restart was logged"]
+  expect session.attempts.size == 1 and session.death_count() == 1
+  expect session.ending == :quit and session.last_point.x == 9 * tile
+}
+
+test "play is told from a falling body by its time, its distance and the next restart" {
+  play = each("6.1,pos,13,8.5 / 7,quit", "6.1,pos,13,8.5 / 8.2,restart / 9,quit")
+  expect wide_session_from_lines("{death_at_9} / {play}").warnings == [:missing_restart]
+  fall = each(
+    "6,pos,13,8.5 / 7,quit",
+    "30,pos,12.9,60 / 31,quit",
+    "6.1,pos,13,8.5 / 8.1,restart / 9,quit",
+  )
+  expect wide_session_from_lines("{death_at_9} / {fall}").warnings.is_empty()
+}
+
+test "a position that's dropped at the instant of a restart gives a death no place" {
+  session = wide_session_from_lines("{death_at_9} / 2,restart / 2,pos,9,8.5 / 3,death")
+  expect session.death_count() == 1 and session.warnings == [:placeless_death]
+}
+
+test "a respawn isn't play after a death, though the session ends before its restart is logged" {
+  before = "{death_at_9} / 8,pos,1.5,8.5 / 8,quit"
+  expect wide_session_from_lines("{before} / 10,restart").warnings.is_empty()
+  expect wide_session_from_lines("{before} / 10.001,restart").warnings == [:missing_restart]
+}
+
+// The rest checks the warnings about deaths against a plain reading of a log's lines.
 
 // The pauses and places fall on both sides of each limit. No position is from the instant of a
 // restart, since those have a rule of their own, which log.tests covers.
