@@ -1,3 +1,4 @@
+import ./endings { EndingCounts }
 import ./geometry { tile }
 
 test "the demo's planted troubles are found where they are, and no others" {
@@ -11,6 +12,5 @@ test "the demo's planted troubles are found where they are, and no others" {
 }
 
 test "the demo has all three endings" {
-  endings = session.count_endings(playtest().sessions)
-  expect endings == session.EndingCounts { finished: 11, quit: 4, cut_off: 1 }
+  expect endings.count(playtest().sessions) == EndingCounts { finished: 11, quit: 4, cut_off: 1 }
 }

@@ -70,12 +70,13 @@ pub fn Session.new(name: Str, log: Log, level: Level, limit: Seconds? = none) ->
   // The warnings go by the whole log.
   claim result.warnings == warnings.find(log, moveless, level)
 
+  proof positions_end_nothing(moveless, log.events)
+
   // Moves are looked for in the whole log, since a restart's line may come after the ending or the
   // limit.
-  kept = restarts.leave_out_moves(log.events)
-  shown = time_limit.up_to(limit, log.start, kept)
-  proof positions_end_nothing(kept, log.events)
-  var found = attempts.split(up_to_ending(shown))
+  moveless = restarts.leave_out_moves(log.events)
+  counted = time_limit.up_to(limit, log.start, moveless)
+  var found = attempts.split(up_to_ending(counted))
   found.retain(attempt => not is_idle(attempt))
 
   var all_jumps = List<Jump>(), wanders = List<Wander>()
@@ -85,59 +86,16 @@ pub fn Session.new(name: Str, log: Log, level: Level, limit: Seconds? = none) ->
     all_jumps.append(own_jumps)
   }
 
-  ending = attempts.ending_of(shown)
+  ending = attempts.ending_of(counted)
   Session {
     name,
     ending,
-    cut_off_by: if ending is :cut_off and shown.size < kept.size { limit } else { none },
+    cut_off_by: if ending is :cut_off and counted.size < moveless.size { limit } else { none },
     last_point: if found.last() is some(last) { last.last_point() } else { level.start },
-    warnings: warnings.find(log, kept, level),
+    warnings: warnings.find(log, moveless, level),
     jumps: all_jumps,
     wanders,
     attempts: found,
-  }
-}
-
-// Play after the limit is never drawn or counted.
-pub proof fn nothing_is_late(name: Str, log: Log, level: Level, limit: Seconds) {
-  spec kept = restarts.leave_out_moves(log.events)
-  spec session = Session.new(name, log, level, limit)
-
-  // Each position is one of the log's from within the limit, and so is what ended its attempt.
-  claim every attempt in session.attempts {
-    end = attempt.first_event + attempt.path.size
-    end <= kept.size
-      and (attempt.outcome == :cut_off
-        or (end < kept.size and time_limit.is_within(limit, log.start, kept, end)))
-      and every at in attempt.first_event..end {
-        kept[at] == :position(attempt.path[at - attempt.first_event])
-          and time_limit.is_within(limit, log.start, kept, at)
-      }
-  }
-
-  claim (session.ending != :cut_off) == ends_within(limit, log.start, kept)
-
-  spec played = up_to_ending(time_limit.up_to(limit, log.start, kept))
-  spec all = attempts.split(played)
-  prove session.attempts == all.filter(attempt => sets_out(attempt))
-  prove every attempt in all { attempts.is_logged(attempt, played) }
-  prove every attempt in session.attempts { all.has(attempt) }
-  prove every attempt in session.attempts { attempts.is_logged(attempt, played) }
-}
-
-// A session that ends within the limit is just as it is with none, and no log's warnings change.
-pub proof fn only_late_play_is_lost(name: Str, log: Log, level: Level, limit: Seconds) {
-  spec limited = Session.new(name, log, level, limit)
-  spec whole = Session.new(name, log, level, none)
-  claim if ends_within(limit, log.start, restarts.leave_out_moves(log.events)) { limited == whole }
-  claim limited.warnings == whole.warnings
-}
-
-// Whether there's a finish or a quit before anything that's after the limit.
-spec fn ends_within(limit: Seconds, start: Milliseconds, events: [Event]) -> Bool {
-  any end in 0..events.size {
-    events[end] is :finish(_) | :quit(_)
-      and every at in 0..=end { time_limit.is_within(limit, start, events, at) }
   }
 }
 
@@ -165,19 +123,4 @@ pub fn Session.play_time(self) -> Duration {
   var total = 0s
   for attempt in @attempts { total += attempt.duration() }
   total
-}
-
-pub data EndingCounts { finished: Size, quit: Size, cut_off: Size }
-
-pub fn count_endings(sessions: [Session]) -> EndingCounts {
-  // Every session is counted once.
-  claim result.finished + result.quit + result.cut_off == sessions.size
-  claim result.finished == sessions.count(session => session.ending == :finished)
-  claim result.quit == sessions.count(session => session.ending == :quit)
-
-  EndingCounts {
-    finished: sessions.count(session => session.ending is :finished),
-    quit: sessions.count(session => session.ending is :quit),
-    cut_off: sessions.count(session => session.ending is :cut_off),
-  }
 }

@@ -20,10 +20,3 @@ test "standing still is only an attempt if it ends in a death" {
 test "a tester who never moved was last seen at the start" {
   expect flat_session_from_script(each("", "quit")).last_point == flat_level().start
 }
-
-test "sessions are counted by their endings" {
-  sessions = ["finish", "quit", "1 death quit", "", "1", "1 death"].map(
-    script => flat_session_from_script(script)
-  )
-  expect count_endings(sessions) == EndingCounts { finished: 1, quit: 2, cut_off: 3 }
-}

@@ -1,9 +1,9 @@
 // The top line: the level's name, how the sessions ended, and the tester who's shown alone.
 import extra/tui { Run }
 import ./app { App }
+import ./endings
 import ./playtest { Playtest }
 import ./screen_text { fitted, plain, selected, strong }
-import ./session
 
 const max_name_columns = 16
 
@@ -18,7 +18,7 @@ pub fn runs(app: App, playtest: Playtest, columns: Int) -> List<Run> {
 fn totals_of(playtest: Playtest) -> Text {
   limit: Text = if playtest.limit is some(seconds) { "first {seconds}s of " } else { "" }
   sessions = playtest.sessions.size.with_noun("session", "sessions")
-  counts = session.count_endings(playtest.sessions)
+  counts = endings.count(playtest.sessions)
   "{limit}{sessions}: {counts.finished} finished, {counts.quit} quit, {counts.cut_off} cut off"
 }
 
