@@ -15,7 +15,7 @@ It needs a window of 60 by 18, and looks best at 80 by 24 or more with 256 color
 
 | Key | What it does |
 |-|-|
-| `n` `p` | Jump to the next or previous row of the list |
+| `n` `p` | Go to the next or previous row of the list |
 | Tab | List trouble spots, sections or testers |
 | Enter | Zoom to the selected row |
 | `c` | Compare first attempts at the selected spot or section with successes, or first jumps at a hard jump |

@@ -99,8 +99,8 @@ pub fn App.apply(edit self, action: Action, playtest: Playtest, screen: Screen) 
     :right => @move(1, 0, playtest, screen)
     :up => @move(0, -1, playtest, screen)
     :down => @move(0, 1, playtest, screen)
-    :next => @jump(1, playtest, screen)
-    :previous => @jump(-1, playtest, screen)
+    :next => @visit_next(1, playtest, screen)
+    :previous => @visit_next(-1, playtest, screen)
     :open => @open(playtest, screen)
     :next_list => @next_list(playtest, screen)
     :next_tester => @step_tester(1, playtest)
@@ -149,8 +149,8 @@ fn App.step_tester(edit self, by: Int, playtest: Playtest) {
   @tester = if row == 0 { none } else { row - 1 }
 }
 
-// From the whole level, the first jump is to the place that's already selected.
-fn App.jump(edit self, by: Int, playtest: Playtest, screen: Screen) {
+// From the whole level, the first visit is to the place that's already selected.
+fn App.visit_next(edit self, by: Int, playtest: Playtest, screen: Screen) {
   if @is_zoomed() or @listing is :testers { @step(by, playtest) }
   @open(playtest, screen)
 }

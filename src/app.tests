@@ -23,7 +23,7 @@ fn looking_at(actions: [Action]) -> Int? {
   if app.is_zoomed() { app.camera.x / tile } else { none }
 }
 
-test "jumping starts at the selected spot, and goes round in both directions" {
+test "n and p start at the selected spot, and go round in both directions" {
   expect looking_at([:next]) == 10
   expect looking_at([:next, :next]) == 30
   expect looking_at([:next, :next, :next, :next]) == 10
@@ -36,7 +36,7 @@ test "on the whole level the arrows select, and zooming heads for the selection"
   expect looking_at([:zoom_in]) == 10
 }
 
-test "sections and testers can be jumped to as well" {
+test "sections and testers can be zoomed to as well" {
   expect looking_at([:next_list, :down, :open]) == 30
   expect looking_at([:next_list, :next_list, :previous]) == 50
 }
@@ -85,13 +85,13 @@ fn map_text(app: App, playtest: Playtest) -> Text {
   level_map.draw(playtest.level, playtest.sessions, view).text()
 }
 
-test "jumping to a hard spot shows its deaths, at the bottom of the pit" {
+test "zooming to a hard spot shows its deaths, at the bottom of the pit" {
   fall = "0,pos,1.5,10.5\n4,pos,28,10.5\n4.4,pos,30,7.7\n5,death,32,15.05\n6,restart\n"
   playtest = tall_playtest(fall.repeat(3))
   expect map_text(after(playtest, [:open]), playtest).contains("×")
 }
 
-test "jumping to a hard spot beside the map shows its deaths, at the edge" {
+test "zooming to a hard spot beside the map shows its deaths, at the edge" {
   fall = "0,pos,1.5,10.5\n1,pos,-4,11\n3,death,-8,35\n6,restart\n"
   playtest = tall_playtest(fall.repeat(3))
   expect map_text(after(playtest, [:open]), playtest).contains("×")
@@ -128,7 +128,7 @@ fn points_to_show(app: App, playtest: Playtest) -> List<Point> {
     .filter(point => span.has(point.x))
 }
 
-test "a jump shows all that happened at the place, in any level and window" (seed: u64) {
+test "zooming to a place shows all that happened there, in any level and window" (seed: u64) {
   var rng = random.new(seed)
   playtest = scattered_playtest(edit rng)
   window = Screen { columns: 60 + rng.below(60), rows: 18 + rng.below(30) }

@@ -185,7 +185,7 @@ spec fn stops(verdicts: [Verdict]) -> Bool {
 
 // A spot can be a single point, so its time includes a little on each side.
 pub fn Place.time_to_cross(self, attempt: Attempt, level: Level) -> Duration {
-  margin = if self is :spot(_) { spots.clearance } else { 0 }
+  margin = if self is :spot(_) { spots.passing_margin } else { 0 }
   time_within(attempt, @span(level).widened(margin))
 }
 

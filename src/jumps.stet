@@ -10,7 +10,7 @@ import ./log { Event, Sample }
 const short_fall = 2
 
 // A tester who goes further than this beyond a ledge has found some way on.
-const clearance = 10 * tile
+const way_on_distance = 10 * tile
 
 // `back_at` is where the attempt's path is next on the ledge that the jump left.
 pub type JumpOutcome = missed(back_at: Size) | got_past | unsettled
@@ -36,7 +36,7 @@ data Ahead {
 }
 
 pub fn find(attempt: Attempt, level: Level) -> List<Jump> {
-  claim every jump in result { is_true(jump, attempt, level) }
+  claim every jump in result { is_jump_of(jump, attempt, level) }
 
   // Each jump is there once, in order, and none is left out.
   claim every i in 1..result.size { result[i - 1].start < result[i].start }
@@ -55,7 +55,7 @@ pub fn find(attempt: Attempt, level: Level) -> List<Jump> {
     invariant is_ahead(ahead, path, start, level)
     invariant every at in start..path.size { path[at].point.x <= ahead.furthest }
     invariant any at in min(start, path.size - 1)..path.size { path[at].point.x == ahead.furthest }
-    invariant every jump in found { is_true(jump, attempt, level) and jump.start >= start }
+    invariant every jump in found { is_jump_of(jump, attempt, level) and jump.start >= start }
     invariant every from in start..path.size {
       every end in 0..path.size {
         if is_jump(path, from, end, level) {
@@ -104,7 +104,7 @@ fn outcome_of(ledge: Ledge, ahead: Ahead, attempt: Attempt, level: Level) -> Jum
     if ahead.next_on.get(ledge) is some(back_at) { return :missed(back_at) }
   }
 
-  goes_on = attempt.outcome is :finished or ahead.furthest > ledge.right_edge() + clearance
+  goes_on = attempt.outcome is :finished or ahead.furthest > ledge.right_edge() + way_on_distance
   if goes_on { :got_past } else { :unsettled }
 }
 
@@ -135,7 +135,7 @@ spec fn is_jump(path: [Sample], start: Int, end: Int, level: Level) -> Bool {
 }
 
 // Whether the attempt has that jump in it, and bears out its outcome.
-pub spec fn is_true(jump: Jump, attempt: Attempt, level: Level) -> Bool {
+pub spec fn is_jump_of(jump: Jump, attempt: Attempt, level: Level) -> Bool {
   end = jump.start + jump.path.size - 1
   is_jump(attempt.path, jump.start, end, level)
     and ledge_at(attempt.path, jump.start, level) == some(jump.ledge)
@@ -179,7 +179,7 @@ pub proof fn a_restart_is_never_a_jump_or_a_return(
   jump: Jump,
   level: Level,
 ) {
-  require attempts.is_logged(attempt, events) and is_true(jump, attempt, level)
+  require attempts.is_logged(attempt, events) and is_jump_of(jump, attempt, level)
   claim every at in jump.start..jump.start + jump.path.size {
     events[attempt.first_event + at] is :position(_)
   }
@@ -192,7 +192,7 @@ pub proof fn a_restart_is_never_a_jump_or_a_return(
 // Nobody is said to have missed without ending up lower and further on, and then coming back up.
 // The least fall is two rows, from a quarter of a tile below one top to a tile above the other.
 pub proof fn a_miss_is_a_fall_and_a_climb(attempt: Attempt, jump: Jump, level: Level) {
-  require is_true(jump, attempt, level)
+  require is_jump_of(jump, attempt, level)
   claim if jump.outcome is :missed(back_at) {
     every on_ledge in [jump.takeoff(), attempt.path[back_at].point] {
       on_ledge.x < jump.last_point().x and on_ledge.y + 750 <= jump.last_point().y

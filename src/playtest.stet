@@ -21,13 +21,13 @@ pub type Playtest {
   pub readonly spots: List<Spot>,
 }
   claim sections.are_sections_of(@sections.map(report => report.section), @level)
-  claim every report in @sections { is_true(report, @sessions) }
-  claim every spot in @spots { spots.is_true(spot, @sessions, @level) }
+  claim every report in @sections { is_report_of(report, @sessions) }
+  claim every spot in @spots { spots.is_spot_of(spot, @sessions, @level) }
   claim spots.has_every_quit(@spots, @sessions)
   claim spots.has_every_hard_jump(@spots, @sessions)
 
 // Whether the report's numbers are those of its section, over all of these sessions.
-spec fn is_true(report: SectionReport, sessions: [Session]) -> Bool {
+spec fn is_report_of(report: SectionReport, sessions: [Session]) -> Bool {
   sections.is_tally_of(report.tally, report.section, sessions)
     and report.misses == sessions.sum(session => misses_in(session, report.section))
     and report.wanders == sessions.sum(session => wanders_in(session, report.section))
@@ -64,7 +64,7 @@ pub fn Playtest.new(
 }
 
 fn report_on(section: Section, sessions: [Session]) -> SectionReport {
-  claim result.section == section and is_true(result, sessions)
+  claim result.section == section and is_report_of(result, sessions)
 
   SectionReport {
     section,

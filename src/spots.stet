@@ -14,7 +14,7 @@ import ./statistics { median }
 import ./wandering { Wander }
 
 // How far past a spot an attempt has to get, so that a slightly longer fall isn't a success.
-pub const clearance = 2 * tile
+pub const passing_margin = 2 * tile
 
 pub type Trouble =
   | hard(failures: Size, attempts: Size)
@@ -33,7 +33,7 @@ pub data Spot {
 
 // Returns the spots from left to right.
 pub fn find(sessions: [Session], level: Level) -> List<Spot> {
-  claim every spot in result { is_true(spot, sessions, level) }
+  claim every spot in result { is_spot_of(spot, sessions, level) }
   claim has_every_quit(result, sessions)
   claim has_every_hard_jump(result, sessions)
 
@@ -45,7 +45,7 @@ pub fn find(sessions: [Session], level: Level) -> List<Spot> {
 }
 
 // Whether the sessions bear out what the spot says of them.
-pub spec fn is_true(spot: Spot, sessions: [Session], level: Level) -> Bool {
+pub spec fn is_spot_of(spot: Spot, sessions: [Session], level: Level) -> Bool {
   is_hard_spot(spot, sessions, level)
     or is_hard_jump(spot, sessions)
     or is_confusing_spot(spot, sessions)
@@ -73,7 +73,8 @@ pub fn judge(span: Span, attempt: Attempt, level: Level) -> Verdict {
 
   if not attempt.extent.overlaps(span) { return :absent }
   if attempt.outcome is :finished { return :passed }
-  is_past = attempt.extent.right - clearance > span.right and not span.has(attempt.last_point().x)
+  is_past =
+    attempt.extent.right - passing_margin > span.right and not span.has(attempt.last_point().x)
   if is_past or sections.clears_one_beyond(attempt, span.right, level) { return :passed }
   sections.stopped(attempt)
 }
@@ -98,7 +99,7 @@ spec fn gets_past(attempt: Attempt, span: Span, level: Level) -> Bool {
 
 // A log that's cut off isn't a quit, and the attempt that it cuts off isn't a failure.
 pub proof fn a_crash_makes_no_spot(spot: Spot, sessions: [Session], level: Level) {
-  require is_true(spot, sessions, level)
+  require is_spot_of(spot, sessions, level)
     and every session in sessions { session.ending == :cut_off }
   claim spot.trouble is not :quitting(_)
   claim if sessions.all(session => session.attempts.all(each => each.outcome == :cut_off)) {
