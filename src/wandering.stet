@@ -14,13 +14,6 @@ const turn_distance = 4 * tile
 data Backtrack { from: Size, to: Size }
 
 fn backtracks(path: Path) -> List<Backtrack> {
-  claim every trip in result { goes_back(path, trip.from, trip.to) }
-  claim if result.is_empty() {
-    every to in 0..path.size {
-      every from in 0..to { not goes_back(path, from, to) }
-    }
-  }
-
   // Each trip is whole: none could be cut in two or joined to the next, and none is missed.
   claim are_trips(path, result) and never_goes_back(path, end_of(result), path.size)
 
