@@ -121,6 +121,9 @@ pub fn Place.picks(self, side: Side, sessions: [Session], level: Level) -> Picks
 
 // `tries` is what the place's verdicts on this session are about.
 fn Place.pick<T>(self, side: Side, tries: [T], session: Session, level: Level) -> Pick<T>? {
+  claim first_for(side, tries, @verdicts(session, level))
+    == if result is some(pick) { [(pick.chosen, pick.verdict)] } else { [] }
+
   history = try @history(session, level)
   (index, try_number) = match side {
     :first => (history.first, Size(1))
