@@ -86,13 +86,8 @@ Jumps, which README.md defines
 - A miss's walk back is the first backtrack that begins from its takeoff on, and before its return.
   Two misses may have the same walk back, and a miss may have none.
 
-Trouble spots
-- A backtrack is a trip of 4 tiles or more to the left, and lasts until the tester comes 4 tiles back
-  to the right. A wander is two or more in a row, in one attempt, each over some of the same ground as
-  the one before. A route that really goes left twice over the same ground shows up as confusing.
-- Confusing: wanders whose middles are within 12 tiles, by at least a tenth of the testers who got that
-  far, and by at least two unless only one did.
-- Quit: every quit, grouped with others within 10 tiles.
+Trouble spots, which README.md defines
+- A route that really goes left twice over the same ground shows up as confusing.
 - For each kind, the busiest stretch is grouped first, and the leftmost on a tie.
 - A hard jump is listed by the middle of its ledge's last column.
 - An attempt gets past a spot if it finishes, or goes more than 2 tiles beyond it and doesn't end in it.
@@ -102,7 +97,6 @@ Trouble spots
   even for a tester who then finishes.
 
 The screen
-- Traffic is the number of attempts through a place, each counted once however long it stayed.
 - In the line under the list of spots or sections, a tester who never got past and whose session was
   cut off counts as cut off, even if they had failed there before. That count is left off the line if
   there are none. The line for one such tester is "ann was cut off after 1 try."

@@ -1,0 +1,4 @@
+........................................
+........................................
+.S................C...................F.
+##########^^^###########################
